@@ -1,0 +1,49 @@
+// A duty is one step of a procedure, as it stands at one incident.
+import ./procedure { Step, is_mark, minute }
+
+pub data Duty {
+  step: Step,
+  // This is none once a step that doesn't repeat has been done.
+  due: Int?,
+  // When each unit answered the roll call that's open.
+  answers: Map<Text, Int> = Map(),
+}
+
+// A step is timed from the start of its incident. If its first mark has passed, it's due at once.
+pub fn Duty.new(step: Step, start: Int, now: Int) -> Duty {
+  Duty { step, due: max(start + step.timing.first * minute, now) }
+}
+
+pub fn Duty.is_due(self, now: Int) -> Bool { @due is some(due) and due <= now }
+
+pub fn Duty.is_roll_call(self) -> Bool { @step.kind == :roll_call }
+
+// Returns the deadline that follows a call which is finished at `now`. That's the next of the
+// step's own marks, however late the call was, and so one call stands for any marks that it missed.
+// A roll call only stands for those before its first answer, since that unit hasn't been heard
+// since.
+pub fn Duty.deadline_after(self, start: Int, now: Int) -> Int? {
+  claim (result is none) == (@step.timing.repeat is none)
+  claim if result is some(next) { is_mark(@step.timing, next - start) }
+
+  // No mark that's still to come is skipped, and nor is one that came after a unit had answered.
+  claim if result is some(next) {
+    every mark: Int {
+      if mark > now and is_mark(@step.timing, mark - start) { next <= mark }
+    }
+  }
+
+  claim if result is some(next) {
+    every _, heard in @answers {
+      every mark: Int {
+        if mark > heard and is_mark(@step.timing, mark - start) { next <= mark }
+      }
+    }
+  }
+
+  // A call isn't asked for again as soon as it has been made.
+  claim if result is some(next) and @answers.is_empty() { next > now }
+
+  began = min(now, @answers.values().min() else now)
+  start + (try @step.timing.repeat_after(began - start))
+}

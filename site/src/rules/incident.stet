@@ -1,0 +1,164 @@
+// An incident: its clock, its crew and the duties that its procedures have put on the dispatcher.
+import ./duty { Duty }
+import ./procedure { Procedure, Step, StepKey, is_mark }
+
+pub type Mode = live | practice
+
+// What a dispatcher knows about an incident when she starts it. `start` is on its mode's clock.
+pub data Report { name: Text, mode: Mode, channel: Text, start: Int, crew: List<Text> }
+
+pub type Refusal = no_such_step | not_due | unanswered | not_assigned
+
+// Only the functions here can change a crew or a deadline, so their claims cover every change.
+pub type Incident {
+  pub name: Text,
+  pub channel: Text,
+  pub readonly mode: Mode,
+  pub readonly start: Int,
+  pub readonly procedures: List<Text> = [],
+  pub readonly crew: Set<Text>,
+  pub readonly duties: Map<StepKey, Duty> = Map(),
+}
+  // No step is listed twice.
+  claim every key, duty in @duties { key == duty.step.key() }
+  // An answer belongs to a roll call, and goes when its unit is released.
+  claim every _, duty in @duties {
+    every unit, _ in duty.answers { duty.is_roll_call() and @crew.has(unit) }
+  }
+
+pub fn Incident.new(report: Report, procedure: Procedure, now: Int) -> Incident {
+  claim result.start == report.start and result.mode == report.mode
+  claim every unit: Text { result.crew.has(unit) == report.crew.has(unit) }
+  claim every step in procedure.steps { result.duties.has(step.key()) }
+
+  var incident = Incident {
+    name: report.name,
+    channel: report.channel,
+    mode: report.mode,
+    start: report.start,
+    crew: Set.of(report.crew),
+  }
+
+  incident.upgrade(procedure, now)
+  incident
+}
+
+// Follows `procedure` from now on, as well as those that the incident already follows.
+pub fn Incident.upgrade(edit self, procedure: Procedure, now: Int) {
+  claim @start == old @start and @mode == old @mode and @crew == old @crew
+
+  // Every step that it had is just as it was, whether that's waiting, half answered or done.
+  claim every key, duty in old @duties { @duties.get(key) == duty }
+
+  // It has all of the procedure's steps, and nothing else is new.
+  claim every step in procedure.steps { @duties.has(step.key()) }
+  claim every key, duty in @duties {
+    (old @duties).has(key)
+      or (procedure.steps.has(duty.step)
+        and duty.due == max(@start + duty.step.timing.first * 60, now)
+        and duty.answers.is_empty())
+  }
+
+  for step in procedure.steps {
+    if not @duties.has(step.key()) { @duties[step.key()] = Duty(step, @start, now) }
+  }
+
+  if not @procedures.has(procedure.name) { @procedures.push(procedure.name) }
+}
+
+// The units that a roll call is still waiting for.
+pub fn Incident.unanswered(self, duty: Duty) -> List<Text> {
+  @crew.keys().filter(unit => duty.is_roll_call() and not duty.answers.has(unit))
+}
+
+// Records that a call was made, or closes a roll call. Nothing else puts a deadline later.
+pub fn Incident.complete(edit self, key: StepKey, now: Int) {
+  spec was_ready = (old @duties).get(key) is some(duty)
+    and duty.due is some(due)
+    and due <= now
+    and (duty.step.kind != :roll_call or (every unit in old @crew { duty.answers.has(unit) }))
+
+  claim succeeds == was_ready
+  claim if fails { self == old self }
+  claim @start == old @start and @crew == old @crew
+  claim every other, duty in old @duties { other == key or @duties.get(other) == duty }
+
+  // However late this call was, the next is due on one of the step's marks, and none is skipped.
+  claim if succeeds {
+    @duties.get(key) is some(duty)
+      and duty.step == (old @duties)[key].step
+      and duty.answers.is_empty()
+      and match duty.due {
+        none => duty.step.timing.repeat is none
+        some(next) => is_mark(duty.step.timing, next - @start)
+          and (every mark: Int {
+            if mark > now and is_mark(duty.step.timing, mark - @start) { next <= mark }
+          })
+      }
+  }
+
+  duty = @duties.get(key) else fail Refusal.no_such_step
+  if not duty.is_due(now) { fail Refusal.not_due }
+  if not @unanswered(duty).is_empty() { fail Refusal.unanswered }
+  @duties[key] = Duty { step: duty.step, due: duty.deadline_after(@start, now) }
+}
+
+// Makes a step due at once, as when Command asks for a roll call. Its marks stay where they are.
+pub fn Incident.call_now(edit self, key: StepKey, now: Int) {
+  claim if succeeds { @duties[key].is_due(now) }
+  claim keeps_deadlines(self, old self)
+
+  edit duty = @duties.get(key) else fail Refusal.no_such_step
+  if not duty.is_due(now) { duty.due = now }
+}
+
+// Whether everything that `before` was waiting for is still owed, and no later than it was.
+pub spec fn keeps_deadlines(after: Incident, before: Incident) -> Bool {
+  every key, duty in before.duties {
+    if duty.due is some(due) { after.duties.get(key) is some(kept) and kept.is_due(due) }
+  }
+}
+
+// Records a unit's answer to a roll call that's open, or takes back one that was a slip.
+pub fn Incident.set_answer(edit self, key: StepKey, unit: Str, has_answered: Bool, now: Int) {
+  claim keeps_deadlines(self, old self) and @crew == old @crew
+  claim if succeeds { @duties[key].answers.has(unit) == has_answered }
+
+  // It answers for no other unit, and for no other roll call.
+  claim every other_key, duty in @duties {
+    every other, _ in duty.answers {
+      (other_key == key and other == unit) or (old @duties)[other_key].answers.has(other)
+    }
+  }
+
+  if not @crew.has(unit) { fail Refusal.not_assigned }
+  edit duty = @duties.get(key) else fail Refusal.no_such_step
+  if not (duty.is_roll_call() and duty.is_due(now)) { fail Refusal.not_due }
+  if has_answered {
+    _ = duty.answers.get_or_insert(unit, now)
+  } else {
+    duty.answers.swap_remove(unit)
+  }
+}
+
+pub fn Incident.assign(edit self, unit: Str) {
+  claim @duties == old @duties
+  claim every other: Text {
+    @crew.has(other) == (other == unit or (old @crew).has(other))
+  }
+
+  // A unit that arrives, or comes back, owes an answer to any roll call that's open.
+  claim (old @crew).has(unit) or (every _, duty in @duties { not duty.answers.has(unit) })
+
+  @crew.add(unit)
+}
+
+pub fn Incident.release(edit self, unit: Str) {
+  claim keeps_deadlines(self, old self)
+  claim every other: Text {
+    @crew.has(other) == (other != unit and (old @crew).has(other))
+  }
+
+  for _, edit duty in @duties { duty.answers.swap_remove(unit) }
+  @crew.retain(other => other != unit)
+}

@@ -1,0 +1,93 @@
+import ./fixtures { deadline, gas, minutes, notice, procedure, report, roll_call, started, step }
+
+fn answer(edit fire: Incident, unit: Str, at: Int) {
+  fire.set_answer(roll_call().key(), unit, true, minutes(at))
+}
+
+test "a late notice leaves the next one on its mark" {
+  var fire = started([notice()])
+  fire.complete(notice().key(), minutes(17))
+  expect deadline(fire, notice()) == minutes(20)
+}
+
+test "a very late notice stands for the marks that it missed" {
+  var fire = started([notice()])
+  fire.complete(notice().key(), minutes(34))
+  expect deadline(fire, notice()) == minutes(40)
+}
+
+test "a call can't be completed early, or twice" {
+  var fire = started([notice(), gas()])
+  expect fire.complete(notice().key(), minutes(10) - 1) fails :not_due
+  for call in [notice(), gas()] {
+    fire.complete(call.key(), minutes(10))
+    expect fire.complete(call.key(), minutes(10)) fails :not_due
+  }
+
+  expect deadline(fire, gas()) is none
+}
+
+test "an extra call leaves the marks where they were" {
+  var fire = started([notice()])
+  fire.call_now(notice().key(), minutes(4))
+  fire.complete(notice().key(), minutes(5))
+  expect deadline(fire, notice()) == minutes(10)
+}
+
+test "a roll call waits for a unit that's assigned while it's open" {
+  var fire = started([roll_call()])
+  answer(edit fire, "E1", 20)
+  answer(edit fire, "L1", 20)
+  fire.assign("M3")
+  expect fire.complete(roll_call().key(), minutes(21)) fails :unanswered
+  answer(edit fire, "M3", 22)
+  fire.complete(roll_call().key(), minutes(22))
+  expect deadline(fire, roll_call()) == minutes(40)
+
+  // The next roll call starts from nothing.
+  expect fire.unanswered(fire.duties[roll_call().key()]) == ["E1", "L1", "M3"]
+}
+
+test "a released unit isn't waited for, and has to answer again if it comes back" {
+  var fire = started([roll_call()])
+  answer(edit fire, "E1", 20)
+  fire.release("E1")
+  fire.assign("E1")
+  fire.release("L1")
+  expect fire.unanswered(fire.duties[roll_call().key()]) == ["E1"]
+}
+
+test "an answer counts only from the crew, and only while the roll call is open" {
+  var fire = started([roll_call()])
+  expect answer(edit fire, "E1", 19) fails :not_due
+  expect answer(edit fire, "E9", 20) fails :not_assigned
+}
+
+test "a roll call that drags past the next mark doesn't stand for that one too" {
+  var fire = started([roll_call()])
+  answer(edit fire, "E1", 21)
+  answer(edit fire, "L1", 43)
+  fire.complete(roll_call().key(), minutes(43))
+  expect deadline(fire, roll_call()) == minutes(40)
+}
+
+test "an upgrade adds only the steps that are lacking" {
+  var fire = started([notice(), gas()])
+  fire.complete(gas().key(), minutes(6))
+  sooner_notice = step("TIME NOTICE", :notice, 2, repeat: 2)
+  marshal = step("Fire marshal", :courtesy, 3)
+  fire.upgrade(procedure([sooner_notice, gas(), roll_call(), marshal]), minutes(7))
+
+  expect fire.duties.size == 4
+  expect deadline(fire, notice()) == minutes(10)
+  expect deadline(fire, gas()) is none
+  expect deadline(fire, roll_call()) == minutes(20)
+  expect deadline(fire, marshal) == minutes(7)
+}
+
+test "an incident that's entered late is timed from when it began" {
+  var fire = Incident(report(), procedure([notice(), roll_call()]), minutes(13))
+  expect deadline(fire, roll_call()) == minutes(20)
+  fire.complete(notice().key(), minutes(13))
+  expect deadline(fire, notice()) == minutes(20)
+}
