@@ -1,5 +1,5 @@
 // A duty is one step of a procedure, as it stands at one incident.
-import ./procedure { Step, is_mark, minute }
+import ./procedure { Step, is_mark, least, minute }
 
 pub data Duty {
   step: Step,
@@ -46,4 +46,30 @@ pub fn Duty.deadline_after(self, start: Int, now: Int) -> Int? {
 
   began = min(now, @answers.values().min() else now)
   start + (try @step.timing.repeat_after(began - start))
+}
+
+// Combines what two reports of one fire owe for the same step. A call that's done at one and
+// waiting at the other is still waiting, since it may have been about the other address.
+pub fn Duty.combined(self, other: Duty) -> Duty {
+  claim result.combines(self, other)
+
+  var answers = @answers
+  for unit, heard in other.answers { answers[unit] = min(heard, answers.get(unit) else heard) }
+
+  Duty {
+    step: Step { ..@step, timing: @step.timing.stricter(other.step.timing) },
+    due: least(@due, other.due),
+    answers,
+  }
+}
+
+pub spec fn Duty.combines(self, one: Duty, other: Duty) -> Bool {
+  @step.kind == one.step.kind
+    and @step.title == one.step.title
+    and (if one.due is some(due) { @is_due(due) })
+    and (if other.due is some(due) { @is_due(due) })
+    and (@due == one.due or @due == other.due)
+    and (every unit: Text {
+      @answers.has(unit) == (one.answers.has(unit) or other.answers.has(unit))
+    })
 }

@@ -1,13 +1,16 @@
 // An incident: its clock, its crew and the duties that its procedures have put on the dispatcher.
+import unicode
 import ./duty { Duty }
 import ./procedure { Procedure, Step, StepKey, is_mark }
+
+part joining
 
 pub type Mode = live | practice
 
 // What a dispatcher knows about an incident when she starts it. `start` is on its mode's clock.
 pub data Report { name: Text, mode: Mode, channel: Text, start: Int, crew: List<Text> }
 
-pub type Refusal = no_such_step | not_due | unanswered | not_assigned
+pub type Refusal = no_such_step | not_due | unanswered | not_assigned | mixed_modes
 
 // Only the functions here can change a crew or a deadline, so their claims cover every change.
 pub type Incident {
@@ -20,7 +23,9 @@ pub type Incident {
   pub readonly duties: Map<StepKey, Duty> = Map(),
 }
   // No step is listed twice.
-  claim every key, duty in @duties { key == duty.step.key() }
+  claim every key, duty in @duties {
+    key.kind == duty.step.kind and key.title == unicode.name_key(duty.step.title)
+  }
   // An answer belongs to a roll call, and goes when its unit is released.
   claim every _, duty in @duties {
     every unit, _ in duty.answers { duty.is_roll_call() and @crew.has(unit) }
@@ -79,7 +84,7 @@ pub fn Incident.complete(edit self, key: StepKey, now: Int) {
     and (duty.step.kind != :roll_call or (every unit in old @crew { duty.answers.has(unit) }))
 
   claim succeeds == was_ready
-  claim if fails { self == old self }
+  claim if fails { identical(self, old self) }
   claim @start == old @start and @crew == old @crew
   claim every other, duty in old @duties { other == key or @duties.get(other) == duty }
 

@@ -91,3 +91,52 @@ test "an incident that's entered late is timed from when it began" {
   fire.complete(notice().key(), minutes(13))
   expect deadline(fire, notice()) == minutes(20)
 }
+
+test "a join keeps the earlier start and the sooner of each deadline, whichever report is kept" {
+  var early = started([notice(), roll_call()], crew: ["E1", "L1"])
+  early.complete(notice().key(), minutes(10))
+  late = started([notice(), roll_call(), gas()], start: minutes(4), crew: ["L1", "M3"])
+
+  for (kept, other) in [(early, late), (late, early)] {
+    var joined = copy kept
+    joined.absorb(other)
+    expect joined.start == 0
+    expect joined.crew.keys().sorted() == ["E1", "L1", "M3"]
+    expect deadline(joined, notice()) == minutes(14)
+    expect deadline(joined, roll_call()) == minutes(20)
+    expect deadline(joined, gas()) == minutes(9)
+
+    // From then on, the notices follow the earlier clock.
+    joined.complete(notice().key(), minutes(14))
+    expect deadline(joined, notice()) == minutes(20)
+  }
+}
+
+test "a call that only one report has made is still owed after a join" {
+  var fire = started([gas()])
+  fire.complete(gas().key(), minutes(5))
+  fire.absorb(started([gas()], start: minutes(3)))
+  expect deadline(fire, gas()) == minutes(8)
+}
+
+test "a joined step repeats at the shorter interval" {
+  var fire = started([roll_call()], crew: [])
+  fire.absorb(started([step("Roll call", :roll_call, 20, repeat: 5)], crew: []))
+  fire.complete(roll_call().key(), minutes(20))
+  expect deadline(fire, roll_call()) == minutes(25)
+}
+
+test "a roll call that's open at a join keeps its answers, and waits for the other crew" {
+  var fire = started([roll_call()])
+  answer(edit fire, "E1", 20)
+  answer(edit fire, "L1", 20)
+  var second_report = started([roll_call()], start: minutes(6), crew: ["M3"])
+  second_report.absorb(fire)
+  expect second_report.unanswered(second_report.duties[roll_call().key()]) == ["M3"]
+  expect second_report.complete(roll_call().key(), minutes(21)) fails :unanswered
+}
+
+test "practice can't be joined to a live incident" {
+  var fire = started([notice()])
+  expect fire.absorb(Incident(report(mode: :practice), procedure([]), 0)) fails :mixed_modes
+}

@@ -68,11 +68,12 @@ pub fn Timing.stricter(self, other: Timing) -> Timing {
   claim if other.repeat is some(theirs) { result.repeat is some(kept) and kept <= theirs }
   claim result.repeat == @repeat or result.repeat == other.repeat
 
-  repeat = match (@repeat, other.repeat) {
-    (some(own), some(theirs)) => some(min(own, theirs))
-    (some(only), none) | (none, some(only)) => some(only)
-    (none, none) => none
-  }
+  Timing { first: min(@first, other.first), repeat: least(@repeat, other.repeat) }
+}
 
-  Timing { first: min(@first, other.first), repeat }
+// Returns the smaller of two times, where none means never.
+pub fn least<T: Ordered + Copy>(one: T?, other: T?) -> T? {
+  first = one else return other
+  second = other else return one
+  if second < first { second } else { first }
 }

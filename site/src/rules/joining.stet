@@ -1,0 +1,62 @@
+// Joining two reports of the same fire.
+part of incident
+
+// Takes over the other report's crew, clock and duties, and keeps this one's name and channel.
+pub fn Incident.absorb(edit self, other: Incident) {
+  claim fails == (old @mode != other.mode)
+  claim if fails { identical(self, old self) }
+  claim @mode == old @mode and @name == old @name and @channel == old @channel
+
+  // It has the earlier start, and both crews.
+  claim if succeeds { @start == min(old @start, other.start) }
+  claim if succeeds {
+    every unit: Text {
+      @crew.has(unit) == ((old @crew).has(unit) or other.crew.has(unit))
+    }
+  }
+
+  // Nothing that either was waiting for is dropped or put off, and no deadline is made up.
+  claim if succeeds {
+    keeps_deadlines(self, old self) and keeps_deadlines(self, other)
+  }
+
+  claim every key, duty in @duties {
+    ((old @duties).get(key) is some(own) and duty.due == own.due)
+      or (other.duties.get(key) is some(theirs) and duty.due == theirs.due)
+  }
+
+  // Nobody is counted as having answered who hadn't.
+  claim every key, duty in @duties {
+    every unit, _ in duty.answers {
+      ((old @duties).get(key) is some(own) and own.answers.has(unit))
+        or (other.duties.get(key) is some(theirs) and theirs.answers.has(unit))
+    }
+  }
+
+  if @mode != other.mode { fail Refusal.mixed_modes }
+  @start = min(@start, other.start)
+  @crew.add_all(other.crew)
+  @duties = combined_duties(@duties, other.duties)
+  for name in other.procedures {
+    if not @procedures.has(name) { @procedures.push(name) }
+  }
+}
+
+fn combined_duties(own: Map<StepKey, Duty>, theirs: Map<StepKey, Duty>) -> Map<StepKey, Duty> {
+  claim every key: StepKey { is_combined(result.get(key), own.get(key), theirs.get(key)) }
+
+  var duties = copy own
+  for key, duty in theirs {
+    duties[key] = if own.get(key) is some(kept) { kept.combined(duty) } else { duty }
+  }
+
+  duties
+}
+
+spec fn is_combined(joined: Duty?, own: Duty?, theirs: Duty?) -> Bool {
+  match (own, theirs) {
+    (some(one), some(other)) => joined is some(duty) and duty.combines(one, other)
+    (some(only), none) | (none, some(only)) => identical(joined, some(only))
+    (none, none) => joined is none
+  }
+}
