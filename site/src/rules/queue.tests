@@ -1,0 +1,72 @@
+import ./fixtures
+import ./incident { Mode }
+import ./procedure { Kind }
+import ./prompt { Line, PromptId }
+
+fn call(title: Str, kind: Kind, line: Line, late: Int = 0, mode: Mode = :live) -> Prompt {
+  step = fixtures.step(title, kind, 0)
+  id = PromptId { incident: 1, step: step.key() }
+  Prompt { id, place: "Oak Street", mode, step, line, wait: -late, elapsed: 0, roll: [] }
+}
+
+fn tac(number: Int) -> Line { :radio("TAC {number}") }
+
+fn titles(prompts: [Prompt]) -> List<Text> {
+  actions(prompts).map(action => action.calls.map(it => it.step.title).join(" + "))
+}
+
+test "nothing is queued until it's due" {
+  expect titles([]) == []
+  expect titles([call("soon", :notice, tac(2), late: -1), call("now", :notice, tac(2))]) == ["now"]
+}
+
+test "a safety check goes before a courtesy call that has waited an hour" {
+  expect titles([call("press", :courtesy, :phone, late: 3600), call("air", :safety_check, tac(2))])
+    == ["air", "press"]
+}
+
+test "among equals the latest goes first, and takes its channel with it" {
+  prompts = [
+    call("a", :notice, tac(2), late: 10),
+    call("b", :notice, tac(3), late: 20),
+    call("c", :notice, tac(2), late: 30),
+  ]
+
+  expect titles(prompts) == ["c + a", "b"]
+}
+
+test "a courtesy call shares a transmission only if nothing more urgent is waiting" {
+  together = [call("thanks", :courtesy, tac(2)), call("roll", :roll_call, tac(2), late: 5)]
+  expect titles(together) == ["roll + thanks"]
+  expect titles(together + [call("air", :safety_check, tac(3))]) == ["roll", "air", "thanks"]
+}
+
+test "phone calls are made one at a time" {
+  expect titles([call("gas", :utility, :phone), call("power", :utility, :phone)])
+    == ["gas", "power"]
+}
+
+test "practice waits for live traffic, and is never grouped with it" {
+  prompts = [call("drill", :roll_call, tac(2), mode: :practice), call("real", :courtesy, tac(2))]
+  expect titles(prompts) == ["real", "drill"]
+}
+
+type Few = Int where 0 <= it <= 2
+
+test "neighboring actions never share a channel, and the first is the most pressing" (
+  drawn: List<(Kind, Few, Few)>,
+) {
+  prompts = drawn.map(((kind, line, late)) => {
+    call("any", kind, if line == 0 { :phone } else { tac(line) }, late: late)
+  })
+
+  queue = actions(prompts)
+  for i in 1..queue.size {
+    expect queue[i].lead().line == :phone or queue[i].lead().line != queue[i - 1].lead().line
+  }
+
+  lead = queue.first()?.lead() else return
+  for other in prompts.filter(it => it.step.kind.rank == lead.step.kind.rank) {
+    expect lead.wait <= other.wait
+  }
+}
