@@ -10,7 +10,16 @@ pub type Mode = live | practice
 // What a dispatcher knows about an incident when she starts it. `start` is on its mode's clock.
 pub data Report { name: Text, mode: Mode, channel: Text, start: Int, crew: List<Text> }
 
-pub type Refusal = no_such_step | not_due | unanswered | not_assigned | mixed_modes
+// Why a change was refused, in the words that the dispatcher sees.
+pub table Refusal  | message: Str {
+  no_such_incident | "That incident is no longer open."
+  no_such_step     | "That step isn't part of this incident."
+  not_due          | "That call isn't due, or has already been made."
+  unanswered       | "A roll call is still waiting for answers."
+  not_assigned     | "That unit isn't assigned to this incident."
+  mixed_modes      | "Practice can't be joined to a live incident."
+  same_incident    | "An incident can't be joined to itself."
+}
 
 // Only the functions here can change a crew or a deadline, so their claims cover every change.
 pub type Incident {
@@ -64,16 +73,27 @@ pub fn Incident.upgrade(edit self, procedure: Procedure, now: Int) {
         and duty.answers.is_empty())
   }
 
-  for step in procedure.steps {
-    if not @duties.has(step.key()) { @duties[step.key()] = Duty(step, @start, now) }
-  }
-
+  for step in procedure.steps { @add_if_lacking(step, now) }
   if not @procedures.has(procedure.name) { @procedures.push(procedure.name) }
+}
+
+pub fn Incident.add_if_lacking(edit self, step: Step, now: Int) {
+  if not @duties.has(step.key()) { @duties[step.key()] = Duty(step, @start, now) }
 }
 
 // The units that a roll call is still waiting for.
 pub fn Incident.unanswered(self, duty: Duty) -> List<Text> {
   @crew.keys().filter(unit => duty.is_roll_call() and not duty.answers.has(unit))
+}
+
+pub fn Incident.awaits_answers(self, now: Int) -> Bool {
+  claim result == (any _, duty in @duties {
+    duty.step.kind == :roll_call
+      and duty.is_due(now)
+      and (any unit in @crew { not duty.answers.has(unit) })
+  })
+
+  @duties.any((_, duty) => duty.is_due(now) and not @unanswered(duty).is_empty())
 }
 
 // Records that a call was made, or closes a roll call. Nothing else puts a deadline later.

@@ -25,6 +25,12 @@ pub data Prompt {
 
 // Returns a prompt for each of the incident's duties that isn't finished.
 pub fn prompts_for(number: Int, incident: Incident, now: Int) -> List<Prompt> {
+  claim every key, duty in incident.duties {
+    if duty.due is some(due) {
+      any prompt in result { prompt.is_for(number, key, duty.step, due - now) }
+    }
+  }
+
   incident.duties.filter_map((key, duty) => {
     Prompt {
       id: PromptId { incident: number, step: key },
@@ -37,6 +43,10 @@ pub fn prompts_for(number: Int, incident: Incident, now: Int) -> List<Prompt> {
       roll: roll_for(duty, incident),
     }
   })
+}
+
+pub spec fn Prompt.is_for(self, number: Int, key: StepKey, step: Step, wait: Int) -> Bool {
+  @id.incident == number and @id.step == key and @step == step and @wait == wait
 }
 
 pub fn line_for(step: Step, incident: Incident) -> Line {

@@ -1,0 +1,137 @@
+// The desk holds every open incident, and an Order is anything that the dispatcher does to them.
+import ./clock { Clocks }
+import ./incident { Incident, Refusal, Report, keeps_deadlines }
+import ./procedure { Procedure, Step, Timing }
+import ./prompt { Prompt, PromptId, prompts_for }
+
+pub type Order =
+  | start(report: Report, procedure: Procedure)
+  | complete(id: PromptId)
+  | call_now(id: PromptId)
+  | answer(id: PromptId, unit: Text, has_answered: Bool)
+  | assign(number: Int, unit: Text)
+  | release(number: Int, unit: Text)
+  | amend(number: Int, name: Text, channel: Text)
+  | upgrade(number: Int, procedure: Procedure)
+  | join(kept: Int, other: Int)
+  | end(number: Int)
+  | clear_practice
+
+pub type Desk { pub readonly incidents: Map<Int, Incident>, pub readonly next_number: Int }
+  // A new incident never takes the place of one that's open.
+  claim every number, _ in @incidents { number < @next_number }
+
+pub fn Desk.new() -> Desk { Desk { incidents: Map(), next_number: 1 } }
+
+pub fn Desk.prompts(self, clocks: Clocks) -> List<Prompt> {
+  // Every deadline at every incident is prompted, by the right clock.
+  claim every number, incident in @incidents {
+    every key, duty in incident.duties {
+      if duty.due is some(due) {
+        any prompt in result {
+          prompt.is_for(number, key, duty.step, due - clocks.now(incident.mode))
+        }
+      }
+    }
+  }
+
+  var prompts = List<Prompt>()
+  for number, incident in @incidents {
+    prompts.append(prompts_for(number, incident, clocks.now(incident.mode)))
+  }
+
+  prompts
+}
+
+pub fn Desk.carry_out(edit self, order: Order, clocks: Clocks) {
+  match order {
+    :start(report, procedure) => {
+      @incidents[@next_number] = Incident(report, procedure, clocks.now(report.mode))
+      @next_number += 1
+    }
+    :complete(id) => @change(id.incident, clocks, (it, now) => it.complete(id.step, now))
+    :call_now(id) => @change(id.incident, clocks, (it, now) => it.call_now(id.step, now))
+    :answer(id, unit, has_answered) => {
+      @change(id.incident, clocks, (it, now) => it.set_answer(id.step, unit, has_answered, now))
+    }
+    :assign(number, unit) => @change(number, clocks, (it, _) => it.assign(unit))
+    :release(number, unit) => @change(number, clocks, (it, _) => it.release(unit))
+    :amend(number, name, channel) => {
+      @change(number, clocks, (it, _) => (it.name, it.channel) = (name, channel))
+    }
+    :upgrade(number, procedure) => @change(number, clocks, (it, now) => it.upgrade(procedure, now))
+    :join(kept, other) => @join(kept, other, clocks)
+    :end(number) => @end(number, clocks)
+    :clear_practice => @clear_practice()
+  }
+}
+
+// Makes a change to one incident, at the time that's on its own clock.
+fn Desk.change(edit self, number: Int, clocks: Clocks, make: fn(edit Incident, Int) fails Refusal) {
+  edit incident = @incidents.get(number) else fail Refusal.no_such_incident
+  now = clocks.now(incident.mode)
+  make(edit incident, now)
+}
+
+fn Desk.join(edit self, kept: Int, other: Int, clocks: Clocks) {
+  claim if fails { identical(self, old self) }
+  claim if succeeds {
+    not @incidents.has(other)
+      and @incidents.get(kept) is some(joined)
+      and joined.start == min((old @incidents)[kept].start, (old @incidents)[other].start)
+      and keeps_deadlines(joined, (old @incidents)[kept])
+      and keeps_deadlines(joined, (old @incidents)[other])
+  }
+
+  claim every number, incident in old @incidents {
+    number == kept or number == other or identical(@incidents.get(number), some(incident))
+  }
+
+  if kept == other { fail Refusal.same_incident }
+  var joined = copy (@incidents.get(kept) else fail Refusal.no_such_incident)
+  absorbed = @incidents.get(other) else fail Refusal.no_such_incident
+  joined.absorb(absorbed)
+  if channel_change(other, absorbed, joined.channel) is some(step) {
+    joined.add_if_lacking(step, clocks.now(joined.mode))
+  }
+
+  @incidents[kept] = joined
+  @incidents.retain((number, _) => number != other)
+}
+
+// A crew that's left on the other report's channel would miss every later call, so it's told first.
+pub fn channel_change(number: Int, absorbed: Incident, channel: Str) -> Step? {
+  if absorbed.channel == channel or absorbed.crew.is_empty() { return none }
+  units = absorbed.crew.keys().join(", ")
+  Step {
+    title: "Move crew of #{number} to {channel}",
+    kind: :safety_check,
+    route: :other_channel(absorbed.channel),
+    timing: Timing { first: 0 },
+    script: "{units}: you are now part of [incident]. Switch to {channel}.",
+  }
+}
+
+// Ending an incident is no way round a roll call.
+fn Desk.end(edit self, number: Int, clocks: Clocks) {
+  claim succeeds
+    == ((old @incidents).get(number) is some(ended)
+      and not ended.awaits_answers(clocks.now(ended.mode)))
+  claim if fails { identical(self, old self) } else { not @incidents.has(number) }
+  claim every other, incident in old @incidents {
+    other == number or identical(@incidents.get(other), some(incident))
+  }
+
+  incident = @incidents.get(number) else fail Refusal.no_such_incident
+  if incident.awaits_answers(clocks.now(incident.mode)) { fail Refusal.unanswered }
+  @incidents.retain((other, _) => other != number)
+}
+
+fn Desk.clear_practice(edit self) {
+  claim every _, incident in @incidents { incident.mode == :live }
+  claim every number, incident in old @incidents {
+    incident.mode == :practice or identical(@incidents.get(number), some(incident))
+  }
+
+  @incidents.retain((_, incident) => incident.mode == :live)
+}

@@ -1,0 +1,119 @@
+import ./fixtures { gas, minutes, notice, procedure, report, roll_call }
+import ./prompt { Line }
+
+fn at(count: Int) -> Clocks { Clocks { wall: minutes(count), practice: 0 } }
+
+fn desk_with(reports: [Report]) -> Desk {
+  var desk = Desk()
+  for each_report in reports {
+    desk.carry_out(:start(each_report, procedure([notice(), roll_call()])), at(0))
+  }
+
+  desk
+}
+
+test "each incident's prompts are timed by its own mode's clock" {
+  desk = desk_with([report(), report(mode: :practice)])
+  expect desk.prompts(Clocks { wall: 60, practice: 540 }).map(it => it.wait) == [540, 1140, 60, 660]
+}
+
+test "an incident can't end while its roll call waits for a unit" {
+  var desk = desk_with([report(crew: ["E1"])])
+  expect desk.carry_out(:end(1), at(20)) fails Refusal.unanswered
+  desk.carry_out(:answer(PromptId { incident: 1, step: roll_call().key() }, "E1", true), at(20))
+  desk.carry_out(:end(1), at(20))
+  expect desk.incidents.is_empty()
+  expect desk.carry_out(:assign(1, "E2"), at(20)) fails Refusal.no_such_incident
+}
+
+test "a join tells a crew on another channel to move, on the channel that it's listening to" {
+  var desk = desk_with([report(), Report { ..report(crew: ["E7", "M3"]), channel: "TAC 4" }])
+  desk.carry_out(:join(1, 2), at(3))
+  due = desk.prompts(at(3)).filter(it => it.is_due())
+  expect due.map(it => (it.line, it.words()))
+    == [(Line.radio("TAC 4"), "E7, M3: you are now part of Oak Street. Switch to TAC 2.")]
+}
+
+test "a join on one channel adds no step" {
+  var desk = desk_with([report(), report(crew: ["E7"])])
+  expect desk.carry_out(:join(2, 2), at(3)) fails Refusal.same_incident
+  desk.carry_out(:join(2, 1), at(3))
+  expect desk.incidents.keys() == [2]
+  expect desk.prompts(at(3)).size == 2
+}
+
+test "clearing practice leaves live incidents, and numbers aren't used again" {
+  var desk = desk_with([report(), report(mode: :practice)])
+  desk.carry_out(:clear_practice, at(1))
+  desk.carry_out(:start(report(), procedure([gas()])), at(1))
+  expect desk.incidents.keys() == [1, 3]
+}
+
+type Few = Int where 1 <= it <= 3
+
+type Move =
+  | pass(Few)
+  | open
+  | answer(Few, Few)
+  | close(Few)
+  | assign(Few, Few)
+  | release(Few, Few)
+  | join(Few, Few)
+
+// The model knows only what a listener would: who is on each crew, and who has been heard.
+data Heard { crew: Set<Text>, answered: Set<Text> = Set() }
+
+test "whatever is done at the desk, a roll call closes just when its whole crew has been heard" (
+  moves: List<Move>,
+) {
+  var desk = desk_with([report(crew: ["U1"]), report(crew: ["U2"]), report(crew: ["U1", "U3"])])
+  var model = Map.of(desk.incidents.keys(), n => (n, Heard { crew: desk.incidents[n].crew }))
+  var now = 20
+  for move in moves {
+    order = match move {
+      :pass(count) => {
+        now += 7 * count
+        continue
+      }
+      :open => Order.call_now(roll_call_at(1))
+      :answer(number, unit) => Order.answer(roll_call_at(number), "U{unit}", true)
+      :close(number) => Order.complete(roll_call_at(number))
+      :assign(number, unit) => Order.assign(number, "U{unit}")
+      :release(number, unit) => Order.release(number, "U{unit}")
+      :join(kept, other) => Order.join(kept, other)
+    }
+
+    desk.carry_out(order, at(now)) catch refusal {
+      if refusal == :unanswered and order is :complete(id) {
+        expect not model[id.incident].answered.has_all(model[id.incident].crew)
+      }
+
+      continue
+    }
+
+    follow(edit model, order)
+  }
+}
+
+fn roll_call_at(number: Int) -> PromptId { PromptId { incident: number, step: roll_call().key() } }
+
+fn follow(edit model: Map<Int, Heard>, order: Order) {
+  match order {
+    :answer(id, unit, _) => model[id.incident].answered.add(unit)
+    :assign(number, unit) => model[number].crew.add(unit)
+    :release(number, unit) => {
+      model[number].crew.swap_remove(unit)
+      model[number].answered.swap_remove(unit)
+    }
+    :complete(id) => {
+      expect model[id.incident].answered.has_all(model[id.incident].crew)
+      model[id.incident].answered.clear()
+    }
+    :join(kept, other) => {
+      absorbed = model.swap_remove(other) else panic("only an open incident is joined")
+      model[kept].crew.add_all(absorbed.crew)
+      model[kept].answered.add_all(absorbed.answered)
+    }
+    else => {}
+  }
+}
