@@ -1,4 +1,5 @@
 // The desk holds every open incident, and an Order is anything that the dispatcher does to them.
+import json { Json }
 import ./clock { Clocks }
 import ./incident { Incident, Refusal, Report, keeps_deadlines }
 import ./procedure { Procedure, Step, Timing }
@@ -20,6 +21,8 @@ pub type Order =
 pub type Desk { pub readonly incidents: Map<Int, Incident>, pub readonly next_number: Int }
   // A new incident never takes the place of one that's open.
   claim every number, _ in @incidents { number < @next_number }
+
+pub Desk is Json
 
 pub fn Desk.new() -> Desk { Desk { incidents: Map(), next_number: 1 } }
 

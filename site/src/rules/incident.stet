@@ -1,4 +1,5 @@
 // An incident: its clock, its crew and the duties that its procedures have put on the dispatcher.
+import json { Json }
 import unicode
 import ./duty { Duty }
 import ./procedure { Procedure, Step, StepKey, is_mark }
@@ -39,6 +40,8 @@ pub type Incident {
   claim every _, duty in @duties {
     every unit, _ in duty.answers { duty.is_roll_call() and @crew.has(unit) }
   }
+
+pub Incident is Json
 
 pub fn Incident.new(report: Report, procedure: Procedure, now: Int) -> Incident {
   claim result.start == report.start and result.mode == report.mode

@@ -1,0 +1,29 @@
+// The wall clock and the practice clock, as the page sees them.
+import json { Json }
+import storage
+import ./rules/clock { Clocks, PracticeClock }
+
+data Saved { clock: PracticeClock }
+Saved is Json
+
+// It starts paused, so that a first visit can be read at leisure.
+live practice = storage.slot("practice-clock", Saved {
+  clock: PracticeClock { reading: 0, set_at: 0, speed: :paused },
+})
+
+var wall = Clock.now().seconds()
+
+pub live now = Clocks { wall: @wall, practice: @practice.value.clock.at(@wall) }
+
+task tick {
+  loop {
+    await sleep(Duration.from_ms(1000 - Clock.now().ms().floor_mod(1000)))
+    @wall = Clock.now().seconds()
+  }
+}
+
+// A browser may hold up the ticks of a tab that's hidden, so a change reads the time afresh.
+pub fn read_now() -> Clocks {
+  @wall = Clock.now().seconds()
+  @now
+}

@@ -1,0 +1,27 @@
+// The center's saved state, what follows from it, and the one way to change it.
+import storage
+import widgets/toasts
+import ./clocks
+import ./rules/center { Center }
+import ./rules/desk { Order }
+import ./rules/queue
+
+live store = storage.slot("center", Center.for_first_visit())
+
+pub live desk = @store.value.desk
+pub live prompts = @desk.prompts(clocks.now)
+pub live actions = queue.actions(@prompts)
+
+pub live upcoming =
+  @prompts.filter(it => not it.is_due()).sorted_by(it => (it.wait, Int(it.step.kind.rank)))
+
+// Returns false, having told the dispatcher why, if the rules refuse the order.
+pub fn send(order: Order) -> ignorable Bool {
+  now = clocks.read_now()
+  @store.change(center => center.desk.carry_out(order, now)) catch refusal {
+    toasts.show(refusal.message, kind: :warning)
+    return false
+  }
+
+  true
+}

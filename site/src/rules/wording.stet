@@ -1,0 +1,28 @@
+// How times, lines and timings are put into words.
+import ./procedure { minute }
+import ./prompt { Line }
+
+const hour = 60 * minute
+
+pub fn stopwatch(seconds: Int) -> Text {
+  total = max(0, seconds)
+  (hours, minutes, rest) = (total / hour, total % hour / minute, (total % minute).zero_pad(2))
+  if hours == 0 { "{minutes}:{rest}" } else { "{hours}:{minutes.zero_pad(2)}:{rest}" }
+}
+
+pub fn countdown(wait: Int) -> Text {
+  if wait > 0 { return "in {stopwatch(wait)}" }
+  if wait == 0 { "due now" } else { "{stopwatch(-wait)} late" }
+}
+
+pub fn line_name(line: Line) -> Text {
+  match line {
+    :radio(channel) => channel
+    :phone => "Phone"
+  }
+}
+
+expect [-5, 0, 65, 3599, 3600, 36_062].map(stopwatch)
+  == ["0:00", "0:00", "1:05", "59:59", "1:00:00", "10:01:02"]
+
+expect [61, 0, -1].map(countdown) == ["in 1:01", "due now", "0:01 late"]

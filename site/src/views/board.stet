@@ -1,0 +1,6 @@
+// The working screen.
+import ./queue_column { QueueColumn }
+
+pub view Board() {
+  <div class="board"><QueueColumn/></div>
+}
