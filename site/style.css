@@ -42,6 +42,8 @@ main { max-width: calc(1360px + 2.5rem); margin-inline: auto; padding: 1rem 1.25
   gap: 1.25rem 1.5rem;
 }
 
+.incidents { display: grid; grid-template-columns: minmax(0, 1fr); gap: 0.5rem; outline: none }
+
 .eyebrow {
   margin: 0;
   color: var(--muted-foreground);

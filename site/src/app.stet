@@ -1,5 +1,6 @@
 import icons { Icon }
 import widgets/toasts
+import widgets/tooltips
 import ./views/board { Board }
 
 view Page() {
@@ -9,5 +10,6 @@ view Page() {
     </header>
     <main><Board/></main>
     <toasts.ToastList/>
+    <tooltips.Tooltips/>
   </div>
 }

@@ -26,6 +26,11 @@ pub Desk is Json
 
 pub fn Desk.new() -> Desk { Desk { incidents: Map(), next_number: 1 } }
 
+// The open incidents' numbers, with the live ones first.
+pub fn Desk.numbers(self) -> List<Int> {
+  @incidents.keys().sorted_by(number => (Int(@incidents[number].mode), number))
+}
+
 pub fn Desk.prompts(self, clocks: Clocks) -> List<Prompt> {
   // Every deadline at every incident is prompted, by the right clock.
   claim every number, incident in @incidents {

@@ -1,5 +1,5 @@
 // How times, lines and timings are put into words.
-import ./procedure { minute }
+import ./procedure { Timing, minute }
 import ./prompt { Line }
 
 const hour = 60 * minute
@@ -15,6 +15,12 @@ pub fn countdown(wait: Int) -> Text {
   if wait == 0 { "due now" } else { "{stopwatch(-wait)} late" }
 }
 
+pub fn timing(of_step: Timing) -> Text {
+  first = if of_step.first == 0 { "at once" } else { "at {of_step.first} min" }
+  repeat = of_step.repeat else return first
+  if repeat == of_step.first { "every {repeat} min" } else { "{first}, then every {repeat} min" }
+}
+
 pub fn line_name(line: Line) -> Text {
   match line {
     :radio(channel) => channel
@@ -26,3 +32,7 @@ expect [-5, 0, 65, 3599, 3600, 36_062].map(stopwatch)
   == ["0:00", "0:00", "1:05", "59:59", "1:00:00", "10:01:02"]
 
 expect [61, 0, -1].map(countdown) == ["in 1:01", "due now", "0:01 late"]
+
+expect [Timing { first: 0 }, Timing { first: 9, repeat: 9 }, Timing { first: 5, repeat: 9 }].map(
+  timing
+) == ["at once", "every 9 min", "at 5 min, then every 9 min"]

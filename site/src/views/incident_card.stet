@@ -1,0 +1,64 @@
+// An open incident: its clock, its next half hour, its crew and its steps.
+import ../clocks
+import ../dispatch
+import ../rules/incident { Incident }
+import ../rules/prompt { PromptId }
+import ../rules/wording
+import ./marks { KindMark, LineName, ModeBadge }
+import ./timeline { Timeline }
+
+pub view IncidentCard(number: Int, incident: Incident) {
+  live now = clocks.now.now(incident.mode)
+
+  <article id="incident-{number}" class="incident" aria-label="#{number} {incident.name}">
+    <header>
+      <div>
+        <h3><span class="muted">"#{number} "</span>{incident.name}</h3>
+        <p class="facts">
+          <ModeBadge mode={incident.mode}/>
+          <LineName line={:radio(incident.channel)}/>
+          <span class="muted">{incident.procedures.join(" + ")}</span>
+        </p>
+      </div>
+      <p class="elapsed digits" data-tip="Time since the incident began">
+        {wording.stopwatch(@now - incident.start)}
+      </p>
+    </header>
+    <Timeline incident={incident} now={@now}/>
+    <Steps number={number} incident={incident} now={@now}/>
+  </article>
+}
+
+view Steps(number: Int, incident: Incident, now: Int) {
+  live duties = incident.duties.values().sorted_by(duty => duty.due else Int.max_value())
+  live finished = @duties.count(duty => duty.due is none)
+
+  <details>
+    <summary>"{@duties.size.with_noun("step", "steps")}, {@finished} finished"</summary>
+    <ul class="steps">
+      for duty in @duties key duty.step.key() {
+        <li class.finished={duty.due is none}>
+          <KindMark kind={duty.step.kind}/>
+          <span class="title">
+            {duty.step.title}
+            <small class="muted">{wording.timing(duty.step.timing)}</small>
+          </span>
+          <span class="digits">
+            if duty.due is some(due) { {wording.countdown(due - now)} } else { "done" }
+          </span>
+          <button
+            class="small ghost"
+            aria-label="Call now: {duty.step.title}, #{number}"
+            disabled={duty.is_due(now)}
+            on.click={dispatch.send(:call_now(PromptId {
+              incident: number,
+              step: duty.step.key(),
+            }))}
+          >
+            "Call now"
+          </button>
+        </li>
+      }
+    </ul>
+  </details>
+}
