@@ -44,6 +44,21 @@ main { max-width: calc(1360px + 2.5rem); margin-inline: auto; padding: 1rem 1.25
 
 .incidents { display: grid; grid-template-columns: minmax(0, 1fr); gap: 0.5rem; outline: none }
 
+.blank-slate {
+  display: grid;
+  place-content: center;
+  justify-items: center;
+  gap: 0.5rem;
+  min-height: 14rem;
+  padding: 1.5rem;
+  border: 1px dashed var(--input);
+  border-radius: 12px;
+  text-align: center;
+}
+
+.blank-slate :is(h3, p) { margin: 0 }
+.blank-slate .row { justify-content: center; margin-top: 0.5rem }
+
 .eyebrow {
   margin: 0;
   color: var(--muted-foreground);

@@ -1,7 +1,7 @@
 // The wall clock and the practice clock, as the page sees them.
 import json { Json }
 import storage
-import ./rules/clock { Clocks, PracticeClock }
+import ./rules/clock { Clocks, PracticeClock, Speed }
 
 data Saved { clock: PracticeClock }
 Saved is Json
@@ -14,6 +14,7 @@ live practice = storage.slot("practice-clock", Saved {
 var wall = Clock.now().seconds()
 
 pub live now = Clocks { wall: @wall, practice: @practice.value.clock.at(@wall) }
+pub live practice_speed = @practice.value.clock.speed
 
 task tick {
   loop {
@@ -26,4 +27,14 @@ task tick {
 pub fn read_now() -> Clocks {
   @wall = Clock.now().seconds()
   @now
+}
+
+pub fn set_practice_speed(speed: Speed) {
+  moment = read_now().wall
+  @practice.change(saved => saved.clock.set_speed(speed, moment))
+}
+
+pub fn skip_practice(seconds: Int) {
+  moment = read_now().wall
+  @practice.change(saved => saved.clock.skip(seconds, moment))
 }

@@ -5,10 +5,12 @@ import ./clocks
 import ./rules/center { Center }
 import ./rules/desk { Order }
 import ./rules/queue
+import ./rules/samples
 
 live store = storage.slot("center", Center.for_first_visit())
 
 pub live desk = @store.value.desk
+pub live has_practice = @desk.incidents.any((_, incident) => incident.mode == :practice)
 pub live prompts = @desk.prompts(clocks.now)
 pub live actions = queue.actions(@prompts)
 
@@ -24,4 +26,10 @@ pub fn send(order: Order) -> ignorable Bool {
   }
 
   true
+}
+
+pub fn add_practice_shift() {
+  clocks.set_practice_speed(:paused)
+  now = clocks.read_now()
+  @store.change(center => samples.add_practice_shift(edit center.desk, now))
 }
