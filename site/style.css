@@ -33,6 +33,9 @@ body { background: color-mix(in oklab, var(--sidebar) 95%, #3d5488); overflow-wr
 .top h1 { display: flex; align-items: center; gap: 0.4rem; margin: 0; font-size: 1.2rem }
 .top h1 svg { color: var(--ember); fill: color-mix(in oklab, var(--ember) 35%, transparent) }
 
+.new-incident { border-color: transparent; background: var(--ember); color: #241002; font-weight: 600 }
+.new-incident:hover { background: color-mix(in oklab, var(--ember) 85%, white) }
+
 main { max-width: calc(1360px + 2.5rem); margin-inline: auto; padding: 1rem 1.25rem 3rem }
 
 .board {
@@ -67,6 +70,9 @@ main { max-width: calc(1360px + 2.5rem); margin-inline: auto; padding: 1rem 1.25
   letter-spacing: 0.09em;
   text-transform: uppercase;
 }
+
+.field { display: grid; align-content: start; gap: 0.375rem }
+.pair { display: grid; grid-template-columns: repeat(auto-fit, minmax(9rem, 1fr)); align-items: start; gap: 1rem }
 
 .digits { font-family: var(--font-digits); font-variant-numeric: tabular-nums }
 

@@ -9,6 +9,9 @@ import ./rules/samples
 
 live store = storage.slot("center", Center.for_first_visit())
 
+pub live procedures = @store.value.procedures
+pub live channels = @store.value.channels()
+pub live units = @store.value.units()
 pub live desk = @store.value.desk
 pub live has_practice = @desk.incidents.any((_, incident) => incident.mode == :practice)
 pub live prompts = @desk.prompts(clocks.now)

@@ -1,5 +1,5 @@
 // What the page tests do and read most often.
-import test_tabs { BrowserTab, css }
+import test_tabs { BrowserTab, css, open_tab }
 
 // Each call of the next action, as in "Roll call #1 Alder Street 0:20 late".
 pub fn next_calls(tab: BrowserTab) -> List<Text> { tab.texts(css("#next .what")) }
@@ -26,4 +26,28 @@ pub fn steps_of(tab: BrowserTab, number: Int) -> List<Text> {
   }
 
   tab.texts(css("#incident-{number} .steps li")).map(row => row.replace(" Call now", ""))
+}
+
+// Opens the page with the practice shift cleared away. The next incident is #4.
+pub fn open_quiet_desk() -> BrowserTab {
+  tab = open_tab("/")
+  tab.click("Clear practice")
+  tab
+}
+
+pub fn start_incident(
+  tab: BrowserTab,
+  name: Str,
+  procedure: Str = "Structure fire",
+  channel: Str = "TAC 1",
+  units: Str = "E1, L1",
+  minutes_ago: Str = "",
+) {
+  tab.click("New incident")
+  tab.type("Name", name)
+  tab.type("Procedure", procedure)
+  tab.type("Radio channel", channel)
+  tab.paste("Units", units)
+  tab.type("Minutes since it began", minutes_ago)
+  tab.click("Start the clock")
 }

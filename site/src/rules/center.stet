@@ -2,6 +2,7 @@
 import json { Json }
 import ./clock { Clocks }
 import ./desk { Desk }
+import ./names
 import ./procedure { Procedure }
 import ./samples
 
@@ -15,4 +16,20 @@ pub fn Center.for_first_visit() -> Center {
   }
 
   Center { procedures: samples.procedures(), desk }
+}
+
+const usual_channels: List<Text> = ["TAC 1", "TAC 2", "TAC 3", "TAC 4"]
+
+// Every channel that an open incident or a procedure names, and then a few usual ones.
+pub fn Center.channels(self) -> List<Text> {
+  var found = @desk.incidents.map((_, incident) => incident.channel)
+  for step in @procedures.flat_map(procedure => procedure.steps) {
+    if step.route is :other_channel(channel) { found.push(channel) }
+  }
+
+  names.call_signs(found + usual_channels, []).sorted()
+}
+
+pub fn Center.units(self) -> List<Text> {
+  @desk.incidents.values().flat_map(incident => incident.crew.keys())
 }

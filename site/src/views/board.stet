@@ -3,6 +3,7 @@ import ../dispatch
 import ./incident_card { IncidentCard }
 import ./practice_bar { PracticeBar }
 import ./queue_column { QueueColumn }
+import ./start_dialog
 
 pub view Board() {
   if dispatch.has_practice { <PracticeBar/> }
@@ -24,6 +25,7 @@ view NoIncidents() {
     <h3>"No open incidents"</h3>
     <p class="muted">"Start one from a procedure, and its calls will come up here on time."</p>
     <div class="row">
+      <button class="primary" on.click={start_dialog.open()}>"Start an incident"</button>
       <button on.click={dispatch.add_practice_shift()}>"Run the practice shift"</button>
     </div>
   </div>

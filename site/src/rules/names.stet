@@ -1,0 +1,27 @@
+// Units and channels are matched by name, so one of them mustn't end up with two spellings.
+import unicode
+
+pub fn tidy(typed: Str) -> Text { unicode.trim(typed).words().list().join(" ") }
+
+// Returns the name in capitals, or as it's already known if only spaces or hyphens differ.
+pub fn call_sign(typed: Str, known: [Text]) -> Text {
+  sign = unicode.upper(tidy(typed))
+  known.first_where(other => squeezed(other) == squeezed(sign)) else sign
+}
+
+// The same for several, with any blanks and repeats left out.
+pub fn call_signs(typed: [Text], known: [Text]) -> List<Text> {
+  var signs = List<Text>()
+  for name in typed {
+    sign = call_sign(name, known + signs)
+    if not sign.is_empty() and not signs.has(sign) { signs.push(sign) }
+  }
+
+  signs
+}
+
+fn squeezed(sign: Str) -> Text { sign.replace(" ", "").replace("-", "") }
+
+expect call_sign(" tac2 ", ["TAC 1", "TAC 2"]) == "TAC 2"
+expect call_sign("fire   ground", ["TAC 1"]) == "FIRE GROUND"
+expect call_signs(["e-1", "l 2", " ", "L2", "E11"], ["E1"]) == ["E1", "L 2", "E11"]

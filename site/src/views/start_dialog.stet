@@ -1,0 +1,114 @@
+// Starting an incident from a procedure.
+import widgets/combobox
+import widgets/dialog
+import ../clocks
+import ../dispatch
+import ../rules/incident { Mode, Report }
+import ../rules/names
+import ../rules/procedure { Minutes, minute }
+import ./form_parts { ChannelField, Problem }
+
+var is_open = false
+
+pub fn open() { @is_open = true }
+
+pub view StartDialog(on.start) {
+  if @is_open {
+    <dialog.AlertDialog aria-label="New incident" on.close={@is_open = false}>
+      <h2>"New incident"</h2>
+      <StartForm on.start={on.start()}/>
+    </dialog.AlertDialog>
+  }
+}
+
+view StartForm(on.start) {
+  var name = ""
+  var procedure_name = dispatch.procedures.first()?.name else ""
+  var channel = ""
+  var crew: List<Text> = []
+  var minutes_ago: Minutes? = none
+
+  // A real fire that was taken for practice could sit on a paused clock, so live is the default.
+  var mode = Mode.live
+  var has_tried = false
+
+  live chosen = dispatch.procedures.first_where(it => it.name == @procedure_name)
+  live problem = find_problem(@name, @channel, @chosen is not none)
+
+  fn start() {
+    @has_tried = true
+    if @problem is not none { return }
+    if @mode == :practice and not dispatch.has_practice { clocks.set_practice_speed(:real) }
+    report = Report {
+      name: names.tidy(@name),
+      mode: @mode,
+      channel: names.call_sign(@channel, dispatch.channels),
+      start: clocks.read_now().now(@mode) - (@minutes_ago else 0) * minute,
+      crew: @crew,
+    }
+
+    dispatch.send(:start(report, @chosen else return))
+    on.start()
+    @is_open = false
+  }
+
+  <form on.submit={start()}>
+    <div class="segmented" role="group" aria-label="Live or practice">
+      <button type="button" aria-pressed={@mode == :live} on.click={@mode = :live}>
+        "Live incident"
+      </button>
+      <button type="button" aria-pressed={@mode == :practice} on.click={@mode = :practice}>
+        "Practice incident"
+      </button>
+    </div>
+    <label>
+      "Name" <input autofocus maxlength="60" placeholder="Oak Street" value={edit @name}/>
+    </label>
+    <div class="pair">
+      <label>
+        "Procedure"
+        <select value={edit @procedure_name}>
+          for procedure in dispatch.procedures key procedure.name {
+            <option value={procedure.name}>{procedure.name}</option>
+          }
+        </select>
+      </label>
+      <ChannelField channel={edit @channel}/>
+    </div>
+    <CrewField crew={edit @crew}/>
+    <label>
+      "Minutes since it began"
+      <input inputmode="numeric" placeholder="0" value={edit @minutes_ago}/>
+    </label>
+    if @has_tried { <Problem text={@problem}/> }
+    <footer>
+      <button type="button" on.click={@is_open = false}>"Cancel"</button>
+      <button class="primary">"Start the clock"</button>
+    </footer>
+  </form>
+}
+
+view CrewField(edit crew: List<Text>) {
+  <div class="field">
+    <label for="crew">"Units"</label>
+    <combobox.MultiSelect
+      id="crew"
+      allows_custom={true}
+      options={[]}
+      no_options=""
+      chosen={@crew.map(unit => combobox.Option { value: unit, label: unit })}
+      on.change={@crew = names.call_signs(value.map(option => option.value), dispatch.units)}
+    />
+    <small class="muted">"Separate them with commas, as in E1, L2. You can add more later."</small>
+  </div>
+}
+
+fn find_problem(name: Str, channel: Str, has_procedure: Bool) -> Text? {
+  if names.tidy(name).is_empty() { return "Give the incident a name." }
+  if not has_procedure {
+    return "Choose a procedure. If there are none, add one under Procedures."
+  }
+
+  if names.tidy(channel).is_empty() { return "Say which radio channel it's on." }
+  none
+}
