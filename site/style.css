@@ -71,6 +71,8 @@ main { max-width: calc(1360px + 2.5rem); margin-inline: auto; padding: 1rem 1.25
   text-transform: uppercase;
 }
 
+.multi-select .chip { font-family: var(--font-digits); font-weight: 700 }
+.incident .multi-select:not(:focus-within) { border-color: var(--border) }
 .field { display: grid; align-content: start; gap: 0.375rem }
 .pair { display: grid; grid-template-columns: repeat(auto-fit, minmax(9rem, 1fr)); align-items: start; gap: 1rem }
 

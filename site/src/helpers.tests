@@ -22,7 +22,7 @@ pub fn catch_up(tab: BrowserTab) {
 // Opens an incident's list of steps, if it's shut, and reads it.
 pub fn steps_of(tab: BrowserTab, number: Int) -> List<Text> {
   if not tab.is_visible(css("#incident-{number} .steps")) {
-    tab.click(css("#incident-{number} summary"))
+    tab.click(css("#incident-{number} .steps-toggle"))
   }
 
   tab.texts(css("#incident-{number} .steps li")).map(row => row.replace(" Call now", ""))

@@ -24,6 +24,27 @@ pub view ChannelField(edit channel: Text) {
   </div>
 }
 
+pub view UnitsField(id: HtmlName, label: Str, units: [Text], on.change: List<Text>) {
+  <combobox.MultiSelect
+    id={id}
+    aria-label={label}
+    placeholder="Add a unit"
+    allows_custom={true}
+    options={[]}
+    no_options=""
+    chosen={units.map(unit => combobox.Option { value: unit, label: unit })}
+    on.change={on.change(
+      names.call_signs(value.map(option => option.value), units + dispatch.units)
+    )}
+  />
+}
+
+pub fn naming_problem(name: Str, channel: Str) -> Text? {
+  if names.tidy(name).is_empty() { return "Give the incident a name." }
+  if names.tidy(channel).is_empty() { return "Say which radio channel it's on." }
+  none
+}
+
 // Says what stops a form from being sent.
 pub view Problem(text: Str?) {
   if text is some(sentence) { <p class="alert danger" role="alert">{sentence}</p> }

@@ -15,8 +15,9 @@ h3 { margin: 0; font-size: 1.1rem }
 .facts { display: flex; flex-wrap: wrap; align-items: center; gap: 0.1rem 0.7rem; margin: 0.2rem 0 0; font-size: 0.85rem }
 .elapsed { margin: 0; font-size: 1.9rem; font-weight: 700; line-height: 1.1; white-space: nowrap }
 
-details { margin: 0; padding: 0; border: 0; border-top: 1px solid var(--border) }
-summary { padding: 0.45rem 0 0.1rem; color: var(--muted-foreground); font-size: 0.85rem; font-weight: 400 }
+footer { display: flex; flex-wrap: wrap; justify-content: space-between; gap: 0.25rem; margin-inline: -0.4rem }
+.steps-toggle { color: var(--muted-foreground) }
+.steps-toggle[aria-expanded="true"] :global(svg) { rotate: 90deg }
 
 .steps { --mark-size: 1.4rem; margin: 0.25rem 0 0; padding: 0; list-style: none }
 .steps li { display: flex; align-items: center; gap: 0.6rem; margin: 0; padding: 0.15rem 0 }

@@ -1,14 +1,19 @@
 // An open incident: its clock, its next half hour, its crew and its steps.
+import icons { Icon }
 import ../clocks
 import ../dispatch
 import ../rules/incident { Incident }
 import ../rules/prompt { PromptId }
 import ../rules/wording
+import ./crew { Crew }
+import ./incident_buttons { IncidentButtons }
 import ./marks { KindMark, LineName, ModeBadge }
 import ./timeline { Timeline }
 
 pub view IncidentCard(number: Int, incident: Incident) {
+  var shows_steps = false
   live now = clocks.now.now(incident.mode)
+  live finished = incident.duties.count((_, duty) => duty.due is none)
 
   <article id="incident-{number}" class="incident" aria-label="#{number} {incident.name}">
     <header>
@@ -25,40 +30,47 @@ pub view IncidentCard(number: Int, incident: Incident) {
       </p>
     </header>
     <Timeline incident={incident} now={@now}/>
-    <Steps number={number} incident={incident} now={@now}/>
+    <Crew number={number} incident={incident}/>
+    <footer>
+      <button
+        class="small ghost steps-toggle"
+        aria-expanded={@shows_steps}
+        on.click={@shows_steps = not @shows_steps}
+      >
+        <Icon name={icons.chevron_right}/>
+        "{incident.duties.size.with_noun("step", "steps")}, {@finished} finished"
+      </button>
+      <IncidentButtons number={number} incident={incident}/>
+    </footer>
+    if @shows_steps {
+      <Steps number={number} incident={incident} now={@now}/>
+    }
   </article>
 }
 
 view Steps(number: Int, incident: Incident, now: Int) {
   live duties = incident.duties.values().sorted_by(duty => duty.due else Int.max_value())
-  live finished = @duties.count(duty => duty.due is none)
 
-  <details>
-    <summary>"{@duties.size.with_noun("step", "steps")}, {@finished} finished"</summary>
-    <ul class="steps">
-      for duty in @duties key duty.step.key() {
-        <li class.finished={duty.due is none}>
-          <KindMark kind={duty.step.kind}/>
-          <span class="title">
-            {duty.step.title}
-            <small class="muted">{wording.timing(duty.step.timing)}</small>
-          </span>
-          <span class="digits">
-            if duty.due is some(due) { {wording.countdown(due - now)} } else { "done" }
-          </span>
-          <button
-            class="small ghost"
-            aria-label="Call now: {duty.step.title}, #{number}"
-            disabled={duty.is_due(now)}
-            on.click={dispatch.send(:call_now(PromptId {
-              incident: number,
-              step: duty.step.key(),
-            }))}
-          >
-            "Call now"
-          </button>
-        </li>
-      }
-    </ul>
-  </details>
+  <ul class="steps">
+    for duty in @duties key duty.step.key() {
+      <li class.finished={duty.due is none}>
+        <KindMark kind={duty.step.kind}/>
+        <span class="title">
+          {duty.step.title}
+          <small class="muted">{wording.timing(duty.step.timing)}</small>
+        </span>
+        <span class="digits">
+          if duty.due is some(due) { {wording.countdown(due - now)} } else { "done" }
+        </span>
+        <button
+          class="small ghost"
+          aria-label="Call now: {duty.step.title}, #{number}"
+          disabled={duty.is_due(now)}
+          on.click={dispatch.send(:call_now(PromptId { incident: number, step: duty.step.key() }))}
+        >
+          "Call now"
+        </button>
+      </li>
+    }
+  </ul>
 }

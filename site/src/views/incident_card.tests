@@ -8,7 +8,7 @@ test "each incident shows its own clock, channel and steps" {
   expect tab.texts(css(".incident h3")) == ["#1 Alder Street", "#2 Quarry Road", "#3 5th and Alder"]
   expect tab.texts(css(".elapsed")) == ["20:20", "15:10", "13:50"]
   expect tab.texts(css(".facts .line-name")) == ["TAC 2", "TAC 2", "TAC 3"]
-  expect tab.texts(css("#incident-3 summary")) == ["6 steps, 3 finished"]
+  expect tab.texts(css("#incident-3 .steps-toggle")) == ["6 steps, 3 finished"]
   expect steps_of(tab, 2) == [
     "Elapsed time every 15 min 0:10 late",
     "State forestry at 22 min in 6:50",

@@ -1,12 +1,11 @@
 // Starting an incident from a procedure.
-import widgets/combobox
 import widgets/dialog
 import ../clocks
 import ../dispatch
 import ../rules/incident { Mode, Report }
 import ../rules/names
 import ../rules/procedure { Minutes, minute }
-import ./form_parts { ChannelField, Problem }
+import ./form_parts { ChannelField, Problem, UnitsField, naming_problem }
 
 var is_open = false
 
@@ -33,7 +32,11 @@ view StartForm(on.start) {
   var has_tried = false
 
   live chosen = dispatch.procedures.first_where(it => it.name == @procedure_name)
-  live problem = find_problem(@name, @channel, @chosen is not none)
+  live problem = if @chosen is none {
+    some("Choose a procedure. If there are none, add one under Procedures.")
+  } else {
+    naming_problem(@name, @channel)
+  }
 
   fn start() {
     @has_tried = true
@@ -75,7 +78,13 @@ view StartForm(on.start) {
       </label>
       <ChannelField channel={edit @channel}/>
     </div>
-    <CrewField crew={edit @crew}/>
+    <div class="field">
+      <label for="crew">"Units"</label>
+      <UnitsField id="crew" label="Units" units={@crew} on.change={@crew = value}/>
+      <small class="muted">
+        "Separate them with commas, as in E1, L2. You can add more later."
+      </small>
+    </div>
     <label>
       "Minutes since it began"
       <input inputmode="numeric" placeholder="0" value={edit @minutes_ago}/>
@@ -86,29 +95,4 @@ view StartForm(on.start) {
       <button class="primary">"Start the clock"</button>
     </footer>
   </form>
-}
-
-view CrewField(edit crew: List<Text>) {
-  <div class="field">
-    <label for="crew">"Units"</label>
-    <combobox.MultiSelect
-      id="crew"
-      allows_custom={true}
-      options={[]}
-      no_options=""
-      chosen={@crew.map(unit => combobox.Option { value: unit, label: unit })}
-      on.change={@crew = names.call_signs(value.map(option => option.value), dispatch.units)}
-    />
-    <small class="muted">"Separate them with commas, as in E1, L2. You can add more later."</small>
-  </div>
-}
-
-fn find_problem(name: Str, channel: Str, has_procedure: Bool) -> Text? {
-  if names.tidy(name).is_empty() { return "Give the incident a name." }
-  if not has_procedure {
-    return "Choose a procedure. If there are none, add one under Procedures."
-  }
-
-  if names.tidy(channel).is_empty() { return "Say which radio channel it's on." }
-  none
 }

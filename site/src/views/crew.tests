@@ -1,0 +1,41 @@
+import test_tabs { BrowserTab, css, open_tab }
+import ../helpers { answer }
+
+with test_tabs
+
+fn assign(tab: BrowserTab, unit: Str) {
+  tab.type("Units of #1", unit)
+  tab.press("enter")
+}
+
+test "a unit that arrives during a roll call holds it open" {
+  tab = open_tab("/")
+  answer(tab, 1, ["E4", "L2", "BC1"])
+  assign(tab, "m9")
+  expect tab.is_visible("Waiting for M9") and tab.is_disabled("Close: Roll call, #1")
+}
+
+test "assigning a unit twice changes nothing" {
+  tab = open_tab("/")
+  assign(tab, "e 1")
+  expect tab.texts(css("#incident-1 .chip")) == ["E1 ×", "E4 ×", "L2 ×", "BC1 ×"]
+  expect tab.is_visible("Waiting for E4, L2, BC1")
+}
+
+test "releasing a unit that hasn't answered takes a second thought" {
+  tab = open_tab("/")
+  tab.click("Remove: L2")
+  expect tab.is_visible("L2 hasn't answered the roll call")
+  tab.click("Cancel")
+  expect tab.is_visible("Waiting for E4, L2, BC1")
+  tab.click("Remove: L2")
+  tab.click("Release L2")
+  expect tab.is_visible("Waiting for E4, BC1")
+}
+
+test "a unit that has answered is released at once, and is asked again if it returns" {
+  tab = open_tab("/")
+  tab.click("Remove: E1")
+  assign(tab, "E1")
+  expect tab.is_visible("Waiting for E4, L2, BC1, E1")
+}

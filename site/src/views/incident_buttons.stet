@@ -1,0 +1,49 @@
+// What can be done to an incident as a whole.
+import icons { Icon }
+import widgets/dialog
+import widgets/toasts
+import ../clocks
+import ../dispatch
+import ../rules/incident { Incident }
+import ./amend_dialog { AmendDialog }
+
+type Task = amend
+
+pub view IncidentButtons(number: Int, incident: Incident) {
+  var open: Task? = none
+
+  <div class="buttons">
+    <button class="small ghost" aria-label="Edit #{number}" on.click={@open = :amend}>
+      <Icon name={icons.pencil}/>"Edit"
+    </button>
+    <button class="small ghost" aria-label="End #{number}" on.click={end(number)}>
+      <Icon name={icons.flag}/>"End"
+    </button>
+  </div>
+  if @open is some(chosen) {
+    match chosen {
+      :amend => <AmendDialog number={number} incident={incident} on.close={@open = none}/>
+    }
+  }
+}
+
+action end(number: Int) {
+  skip if running
+
+  now = clocks.read_now()
+  incident = copy (dispatch.desk.incidents.get(number) else return)
+  if incident.awaits_answers(now.now(incident.mode)) {
+    toasts.show("#{number} can't end until every unit has answered its roll call.", kind: :warning)
+    return
+  }
+
+  due = dispatch.prompts.count(call => call.id.incident == number and call.is_due())
+  still_due = if due == 0 { "" } else { "It still has {due.with_noun("call", "calls")} due. " }
+  is_sure = await dialog.confirm(
+    "End #{number} {incident.name}?",
+    detail: "{still_due}Its prompts will stop.",
+    accept: "End incident",
+    is_destructive: true,
+  )
+  if is_sure { dispatch.send(:end(number)) }
+}

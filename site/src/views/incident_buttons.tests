@@ -1,0 +1,38 @@
+import test_tabs { css, open_tab, wait }
+import ../helpers { answer, later_calls, next_calls, open_quiet_desk, start_incident }
+
+with test_tabs
+
+test "moving an incident to another channel regroups its calls" {
+  tab = open_tab("/")
+  tab.click("Edit #2")
+  tab.type("Name", "")
+  tab.click("Save")
+  expect tab.is_visible("Give the incident a name.")
+  tab.type("Name", "Quarry Ridge")
+  tab.type("Radio channel", "tac 5")
+  tab.click("Save")
+  expect tab.texts(css(".action h3")) == ["TAC 2", "TAC 5", "Phone"]
+  expect later_calls(tab)[0] == "Elapsed time #2 Quarry Ridge 0:10 late"
+}
+
+test "an incident ends only once its roll call is answered" {
+  tab = open_tab("/")
+  tab.click("End #1")
+  expect tab.is_visible("#1 can't end until every unit has answered its roll call.")
+  answer(tab, 1, ["E4", "L2", "BC1"])
+  tab.click("End #1")
+  expect tab.is_visible("It still has 2 calls due. Its prompts will stop.")
+  tab.click("End incident")
+  expect next_calls(tab) == ["Elapsed time #2 Quarry Road 0:10 late"]
+}
+
+test "a roll call that comes due while the question is open still stops the end" {
+  tab = open_quiet_desk()
+  start_incident(tab, "Oak Street", minutes_ago: "19")
+  tab.click("End #4")
+  wait(61s)
+  tab.click("End incident")
+  expect tab.is_visible("A roll call is still waiting for answers.")
+  expect tab.count(css(".incident")) == 1
+}
