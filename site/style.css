@@ -73,6 +73,12 @@ main { max-width: calc(1360px + 2.5rem); margin-inline: auto; padding: 1rem 1.25
 
 .multi-select .chip { font-family: var(--font-digits); font-weight: 700 }
 .incident .multi-select:not(:focus-within) { border-color: var(--border) }
+dialog.roomy { width: min(44rem, 100% - 1.5rem); max-width: none }
+dialog.roomy table { width: 100%; min-width: 0 !important; table-layout: auto }
+dialog.roomy td { height: auto; padding-block: 0.35rem; white-space: normal; overflow-wrap: break-word }
+td.outcome { background: var(--selected); font-weight: 600 }
+
+.field > label { line-height: 1.5 }
 .field { display: grid; align-content: start; gap: 0.375rem }
 .pair { display: grid; grid-template-columns: repeat(auto-fit, minmax(9rem, 1fr)); align-items: start; gap: 1rem }
 

@@ -31,6 +31,12 @@ pub fn Desk.numbers(self) -> List<Int> {
   @incidents.keys().sorted_by(number => (Int(@incidents[number].mode), number))
 }
 
+// The incidents that this one could be joined to.
+pub fn Desk.partners(self, number: Int) -> List<Int> {
+  own = @incidents.get(number) else return []
+  @numbers().filter(other => other != number and @incidents[other].mode == own.mode)
+}
+
 pub fn Desk.prompts(self, clocks: Clocks) -> List<Prompt> {
   // Every deadline at every incident is prompted, by the right clock.
   claim every number, incident in @incidents {
@@ -107,7 +113,8 @@ fn Desk.join(edit self, kept: Int, other: Int, clocks: Clocks) {
   @incidents.retain((number, _) => number != other)
 }
 
-// A crew that's left on the other report's channel would miss every later call, so it's told first.
+// A crew that's left on the other report's channel would miss every later call, so it's told to
+// move.
 pub fn channel_change(number: Int, absorbed: Incident, channel: Str) -> Step? {
   if absorbed.channel == channel or absorbed.crew.is_empty() { return none }
   units = absorbed.crew.keys().join(", ")

@@ -13,7 +13,7 @@ pub fn call_sign(typed: Str, known: [Text]) -> Text {
 pub fn call_signs(typed: [Text], known: [Text]) -> List<Text> {
   var signs = List<Text>()
   for name in typed {
-    sign = call_sign(name, known + signs)
+    sign = call_sign(call_sign(name, signs), known)
     if not sign.is_empty() and not signs.has(sign) { signs.push(sign) }
   }
 

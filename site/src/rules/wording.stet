@@ -1,4 +1,5 @@
 // How times, lines and timings are put into words.
+import ./duty { Duty }
 import ./procedure { Timing, minute }
 import ./prompt { Line }
 
@@ -13,6 +14,10 @@ pub fn stopwatch(seconds: Int) -> Text {
 pub fn countdown(wait: Int) -> Text {
   if wait > 0 { return "in {stopwatch(wait)}" }
   if wait == 0 { "due now" } else { "{stopwatch(-wait)} late" }
+}
+
+pub fn standing(duty: Duty, now: Int) -> Text {
+  if duty.due is some(due) { countdown(due - now) } else { "done" }
 }
 
 pub fn timing(of_step: Timing) -> Text {

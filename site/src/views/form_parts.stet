@@ -11,7 +11,7 @@ pub view ChannelField(edit channel: Text) {
     <label for="channel">"Radio channel"</label>
     <combobox.Combobox
       id="channel"
-      placeholder="TAC 1"
+      placeholder="Such as TAC 1"
       maxlength="24"
       text={@channel}
       options={@offered}

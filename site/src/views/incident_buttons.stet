@@ -6,13 +6,26 @@ import ../clocks
 import ../dispatch
 import ../rules/incident { Incident }
 import ./amend_dialog { AmendDialog }
+import ./join_dialog { JoinDialog }
+import ./upgrade_dialog { UpgradeDialog }
 
-type Task = amend
+type Task = upgrade | join | amend
 
 pub view IncidentButtons(number: Int, incident: Incident) {
   var open: Task? = none
 
   <div class="buttons">
+    <button class="small" aria-label="Upgrade #{number}" on.click={@open = :upgrade}>
+      <Icon name={icons.chevrons_up}/>"Upgrade"
+    </button>
+    <button
+      class="small"
+      aria-label="Join #{number}"
+      disabled={dispatch.desk.partners(number).is_empty()}
+      on.click={@open = :join}
+    >
+      <Icon name={icons.merge}/>"Join"
+    </button>
     <button class="small ghost" aria-label="Edit #{number}" on.click={@open = :amend}>
       <Icon name={icons.pencil}/>"Edit"
     </button>
@@ -22,6 +35,8 @@ pub view IncidentButtons(number: Int, incident: Incident) {
   </div>
   if @open is some(chosen) {
     match chosen {
+      :upgrade => <UpgradeDialog number={number} incident={incident} on.close={@open = none}/>
+      :join => <JoinDialog number={number} incident={incident} on.close={@open = none}/>
       :amend => <AmendDialog number={number} incident={incident} on.close={@open = none}/>
     }
   }

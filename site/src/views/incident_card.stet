@@ -59,9 +59,7 @@ view Steps(number: Int, incident: Incident, now: Int) {
           {duty.step.title}
           <small class="muted">{wording.timing(duty.step.timing)}</small>
         </span>
-        <span class="digits">
-          if duty.due is some(due) { {wording.countdown(due - now)} } else { "done" }
-        </span>
+        <span class="digits">{wording.standing(duty, now)}</span>
         <button
           class="small ghost"
           aria-label="Call now: {duty.step.title}, #{number}"

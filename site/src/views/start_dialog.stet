@@ -65,7 +65,7 @@ view StartForm(on.start) {
       </button>
     </div>
     <label>
-      "Name" <input autofocus maxlength="60" placeholder="Oak Street" value={edit @name}/>
+      "Name" <input autofocus maxlength="60" placeholder="Such as Oak Street" value={edit @name}/>
     </label>
     <div class="pair">
       <label>
@@ -81,9 +81,7 @@ view StartForm(on.start) {
     <div class="field">
       <label for="crew">"Units"</label>
       <UnitsField id="crew" label="Units" units={@crew} on.change={@crew = value}/>
-      <small class="muted">
-        "Separate them with commas, as in E1, L2. You can add more later."
-      </small>
+      <small class="muted">"Separate them with commas, as in E1, L2."</small>
     </div>
     <label>
       "Minutes since it began"

@@ -1,0 +1,45 @@
+import test_tabs { css, open_tab }
+import ../helpers { start_incident }
+
+with test_tabs
+
+test "a join does what its comparison shows" {
+  tab = open_tab("/")
+  tab.click("Join #1")
+  tab.type("It's the same fire as", "#3 5th and Alder")
+  expect tab.texts(css("dialog tbody tr")).filter(row => not row.is_empty()) == [
+    "Name 5th and Alder Alder Street 5th and Alder",
+    "Clock 13:50 20:20 20:20",
+    "Channel TAC 3 TAC 2 TAC 3",
+    "Units E7, M3 E1, E4, L2, BC1 E7, M3, E1, E4, L2, BC1",
+    "Water supply done done done",
+    "Gas company done done done",
+    "Power company done done done",
+    "Elapsed time in 6:10 0:20 late 0:20 late",
+    "Duty chief 1:50 late done 1:50 late",
+    "Roll call in 6:10 0:20 late 0:20 late",
+    "Move crew of #1 to TAC 3 – – due now",
+  ]
+
+  tab.click("Join incidents")
+  expect tab.texts(css(".incident h3")) == ["#2 Quarry Road", "#3 5th and Alder"]
+  expect tab.texts(css("#incident-3 .elapsed")) == ["20:20"]
+  expect tab.is_visible("Waiting for E7, M3, E4, L2, BC1")
+  expect tab.is_visible("E1, E4, L2, BC1: you are now part of 5th and Alder. Switch to TAC 3.")
+}
+
+test "a live incident can't be joined to practice" {
+  tab = open_tab("/")
+  start_incident(tab, "Oak Street")
+  expect tab.is_disabled("Join #4")
+  tab.click("Join #1")
+  expect tab.texts(css("dialog option")) == ["#2 Quarry Road", "#3 5th and Alder"]
+}
+
+test "a join can't go ahead once another tab has ended its partner" {
+  (tab, other) = (open_tab("/"), open_tab("/"))
+  tab.click("Join #1")
+  other.click("End #2")
+  other.click("End incident")
+  expect tab.is_disabled("Join incidents")
+}

@@ -1,0 +1,35 @@
+import test_tabs { css, open_tab }
+import ../helpers { answer, next_calls, steps_of }
+
+with test_tabs
+
+test "an upgrade adds the steps that its preview lists, and disturbs nothing else" {
+  tab = open_tab("/")
+  answer(tab, 1, ["L2"])
+  before = steps_of(tab, 1)
+  tab.click("Upgrade #1")
+  expect tab.value("New procedure") == "Second alarm"
+  added: List<Text> = [
+    "Rescue team at once due now",
+    "Air check at 25 min, then every 15 min in 4:40",
+    "Station cover at 28 min in 7:40",
+    "Fire marshal at 35 min in 14:40",
+  ]
+
+  expect tab.texts(css(".added li")) == added
+  expect tab.texts(css(".kept li")).sorted() == before.sorted()
+  tab.click("Upgrade incident")
+  expect steps_of(tab, 1).sorted() == (before + added).sorted()
+  expect next_calls(tab)[1] == "Rescue team #1 Alder Street due now"
+  expect tab.is_visible("Waiting for E4, BC1") and tab.is_visible("Structure fire + Second alarm")
+}
+
+test "upgrading to the procedure that it already follows adds nothing" {
+  tab = open_tab("/")
+  before = steps_of(tab, 2)
+  tab.click("Upgrade #2")
+  tab.type("New procedure", "Brush fire")
+  expect tab.is_visible("It already has every step of this procedure.")
+  tab.click("Upgrade incident")
+  expect steps_of(tab, 2) == before
+}
