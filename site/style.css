@@ -33,9 +33,22 @@ body { background: color-mix(in oklab, var(--sidebar) 95%, #3d5488); overflow-wr
 .top h1 { display: flex; align-items: center; gap: 0.4rem; margin: 0; font-size: 1.2rem }
 .top h1 svg { color: var(--ember); fill: color-mix(in oklab, var(--ember) 35%, transparent) }
 
+.top [role="tablist"] { margin: 0; border: 0; box-shadow: none }
+
+.due-count {
+  margin-inline-start: 0.2rem;
+  padding: 0.05rem 0.45rem;
+  border-radius: 1rem;
+  background: #cf2f26;
+  color: #fff;
+  font-size: 0.75rem;
+  font-weight: 700;
+}
+
 .new-incident { border-color: transparent; background: var(--ember); color: #241002; font-weight: 600 }
 .new-incident:hover { background: color-mix(in oklab, var(--ember) 85%, white) }
 
+main > [role="tabpanel"] { padding: 0 }
 main { max-width: calc(1360px + 2.5rem); margin-inline: auto; padding: 1rem 1.25rem 3rem }
 
 .board {
@@ -44,6 +57,10 @@ main { max-width: calc(1360px + 2.5rem); margin-inline: auto; padding: 1rem 1.25
   align-items: start;
   gap: 1.25rem 1.5rem;
 }
+
+.panel { min-width: 0; padding: 1.25rem; border: 1px solid var(--border); border-radius: 12px; background: var(--card) }
+.panel hgroup > * { margin: 0 }
+td.wraps { white-space: normal }
 
 .incidents { display: grid; grid-template-columns: minmax(0, 1fr); gap: 0.5rem; outline: none }
 

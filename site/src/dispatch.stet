@@ -12,9 +12,11 @@ live store = storage.slot("center", Center.for_first_visit())
 pub live procedures = @store.value.procedures
 pub live channels = @store.value.channels()
 pub live units = @store.value.units()
+pub live log = @store.value.log
 pub live desk = @store.value.desk
 pub live has_practice = @desk.incidents.any((_, incident) => incident.mode == :practice)
 pub live prompts = @desk.prompts(clocks.now)
+pub live due_count = @prompts.count(it => it.is_due())
 pub live actions = queue.actions(@prompts)
 
 pub live upcoming =
@@ -23,7 +25,7 @@ pub live upcoming =
 // Returns false, having told the dispatcher why, if the rules refuse the order.
 pub fn send(order: Order) -> ignorable Bool {
   now = clocks.read_now()
-  @store.change(center => center.desk.carry_out(order, now)) catch refusal {
+  @store.change(center => center.carry_out(order, now)) catch refusal {
     toasts.show(refusal.message, kind: :warning)
     return false
   }

@@ -1,12 +1,13 @@
 // All that a dispatch center saves, as one value.
 import json { Json }
 import ./clock { Clocks }
-import ./desk { Desk }
+import ./desk { Desk, Order }
+import ./journal { Entry }
 import ./names
 import ./procedure { Procedure }
 import ./samples
 
-pub data Center { procedures: List<Procedure>, desk: Desk }
+pub data Center { procedures: List<Procedure>, desk: Desk, log: List<Entry> = [] }
 pub Center is Json
 
 pub fn Center.for_first_visit() -> Center {
@@ -16,6 +17,17 @@ pub fn Center.for_first_visit() -> Center {
   }
 
   Center { procedures: samples.procedures(), desk }
+}
+
+// Carries out an order and logs it. Clearing practice takes its entries out of the log too.
+pub fn Center.carry_out(edit self, order: Order, clocks: Clocks) {
+  before = copy @desk
+  @desk.carry_out(order, clocks)
+  if journal.entry_for(order, before, @desk, clocks) is some(entry) {
+    journal.append(edit @log, entry)
+  }
+
+  if order is :clear_practice { @log.retain(entry => entry.mode == :live) }
 }
 
 const usual_channels: List<Text> = ["TAC 1", "TAC 2", "TAC 3", "TAC 4"]

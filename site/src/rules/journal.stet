@@ -1,0 +1,98 @@
+// The log of what the dispatcher did, and how promptly.
+import ./clock { Clocks }
+import ./desk { Desk, Order }
+import ./incident { Incident, Mode }
+import ./procedure { minute }
+
+// The browser's storage is small, so only this many entries are kept.
+pub const capacity = 1000
+
+pub data Entry {
+  at: Moment,
+  incident: Text,
+  mode: Mode,
+  elapsed: Int,
+  text: Text,
+  // For a call, the seconds from its deadline until it was finished.
+  delay: Int? = none,
+}
+
+// Describes an order that took the desk from `before` to `after`.
+pub fn entry_for(order: Order, before: Desk, after: Desk, clocks: Clocks) -> Entry? {
+  number = try subject(order, before)
+  incident = before.incidents.get(number) else after.incidents[number]
+  now = clocks.now(incident.mode)
+  Entry {
+    at: Moment.from_seconds(clocks.wall),
+    incident: "#{number} {incident.name}",
+    mode: incident.mode,
+    elapsed: now - incident.start,
+    text: describe(order, incident, before, after),
+    delay: if order is :complete(id) {
+      incident.duties[id.step].due.map(due => now - due)
+    } else {
+      none
+    },
+  }
+}
+
+fn subject(order: Order, before: Desk) -> Int? {
+  match order {
+    :start(_, _) => before.next_number
+    :complete(id) | :call_now(id) | :answer(id, _, _) => id.incident
+    :assign(number, _) | :release(number, _) | :amend(number, _, _) => number
+    :upgrade(number, _) | :join(_, number) | :end(number) => number
+    :clear_practice => none
+  }
+}
+
+fn describe(order: Order, incident: Incident, before: Desk, after: Desk) -> Text {
+  match order {
+    :start(report, procedure) =>
+      "Started {procedure.name} on {report.channel}, with {crew_of(incident)}"
+    :complete(id) => {
+      duty = incident.duties[id.step]
+      if duty.is_roll_call() {
+        "{duty.step.title} closed, with {crew_of(incident)}"
+      } else {
+        "{duty.step.title} done"
+      }
+    }
+    :call_now(id) => "{incident.duties[id.step].step.title} asked for"
+    :answer(_, unit, true) => "{unit} answered"
+    :answer(_, unit, false) => "Took back the answer of {unit}"
+    :assign(_, unit) => "Assigned {unit}"
+    :release(_, unit) => "Released {unit}"
+    :amend(_, name, channel) => "Changed to {name}, on {channel}"
+    :upgrade(number, procedure) => {
+      added = after.incidents[number].duties.size - incident.duties.size
+      "Upgraded to {procedure.name}, adding {added.with_noun("step", "steps")}"
+    }
+    :join(kept, _) => "Joined into #{kept} {before.incidents[kept].name}"
+    :end(_) => "Ended"
+    :clear_practice => "Cleared practice"
+  }
+}
+
+fn crew_of(incident: Incident) -> Text {
+  if incident.crew.is_empty() { "no units" } else { incident.crew.keys().join(", ") }
+}
+
+// When the log is full, practice makes way before any record of a real incident does.
+pub fn append(edit log: List<Entry>, take entry: Entry) {
+  log.push(entry)
+  if log.size > capacity {
+    _ = log.remove(log.find_where(it => it.mode == :practice) else 0)
+  }
+}
+
+pub data Promptness { calls: Int, within_a_minute: Int, longest_delay: Int? }
+
+pub fn promptness(entries: [Entry]) -> Promptness {
+  delays = entries.filter_map(entry => entry.delay)
+  Promptness {
+    calls: delays.size,
+    within_a_minute: delays.count(delay => delay <= minute),
+    longest_delay: delays.max(),
+  }
+}
