@@ -35,6 +35,8 @@ body { background: color-mix(in oklab, var(--sidebar) 95%, #3d5488); overflow-wr
 
 .top [role="tablist"] { margin: 0; border: 0; box-shadow: none }
 
+.tools { display: flex; align-items: center; gap: 0.15rem; margin-inline-start: auto }
+
 .due-count {
   margin-inline-start: 0.2rem;
   padding: 0.05rem 0.45rem;
@@ -49,6 +51,7 @@ body { background: color-mix(in oklab, var(--sidebar) 95%, #3d5488); overflow-wr
 .new-incident:hover { background: color-mix(in oklab, var(--ember) 85%, white) }
 
 main > [role="tabpanel"] { padding: 0 }
+main > .alert { margin: 0 0 1rem }
 main { max-width: calc(1360px + 2.5rem); margin-inline: auto; padding: 1rem 1.25rem 3rem }
 
 .board {

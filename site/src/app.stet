@@ -20,6 +20,11 @@ view Page() {
   <div class="app">
     <TopBar/>
     <main>
+      if dispatch.is_unreadable {
+        <p class="alert danger" role="alert">
+          "What this browser had saved can't be read, so the page has started over. Start any live incidents again."
+        </p>
+      }
       <tabs.Panel id="screens">
         match @screen {
           :board => <Board/>
@@ -51,7 +56,27 @@ view TopBar() {
         }
       }
     </tabs.Tabs>
-    <button class="new-incident end" on.click={start_dialog.open()}>
+    <div class="tools end">
+      <button
+        class="ghost icon"
+        aria-label="Undo"
+        data-tip="Undo"
+        disabled={not dispatch.can_undo}
+        on.click={dispatch.undo_change()}
+      >
+        <Icon name={icons.undo_2}/>
+      </button>
+      <button
+        class="ghost icon"
+        aria-label="Redo"
+        data-tip="Redo"
+        disabled={not dispatch.can_redo}
+        on.click={dispatch.redo_change()}
+      >
+        <Icon name={icons.redo_2}/>
+      </button>
+    </div>
+    <button class="new-incident" on.click={start_dialog.open()}>
       <Icon name={icons.plus}/>"New incident"
     </button>
   </header>

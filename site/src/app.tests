@@ -58,3 +58,38 @@ test "answers outlast a reload, and two tabs work the same roll call" {
   first.reload()
   expect first.is_visible("Waiting for BC1") and second.is_visible("Waiting for BC1")
 }
+
+test "Undo takes back a call and its log entry, and Redo puts them back" {
+  tab = open_tab("/")
+  expect tab.is_disabled("Undo")
+  tab.click("Done: Duty chief, #3")
+  tab.click("Clear practice")
+  tab.click("Undo")
+  expect next_calls(tab).size == 3 and later_calls(tab) == []
+  tab.click("Undo")
+  expect tab.is_visible("Undone: Duty chief done (#3 5th and Alder)") and tab.is_disabled("Undo")
+  expect later_calls(tab) == ["Duty chief #3 5th and Alder 1:50 late"]
+  tab.click("Log")
+  expect tab.texts(css(".stats dd"))[0] == "0"
+  tab.click("Redo")
+  expect tab.texts(css(".stats dd"))[0] == "1"
+}
+
+test "Undo can't erase what another tab has done" {
+  (first, second) = (open_tab("/"), open_tab("/"))
+  answer(first, 1, ["E4"])
+  expect not first.is_disabled("Undo")
+  answer(second, 1, ["L2"])
+  expect first.is_disabled("Undo")
+}
+
+test "saved text that breaks a rule is refused, and the page says so" {
+  tab = open_tab("/")
+  answer(tab, 1, ["E4"])
+  saved = tab.stored(:local, "center") else panic("nothing was saved")
+
+  // This leaves an answer from a unit that isn't on the crew.
+  tab.store(:local, "center", saved.replace(`"crew":["E1","E4",`, `"crew":["E1",`))
+  tab.reload()
+  expect tab.has_text(css(".alert"), "can't be read")
+}

@@ -1,5 +1,6 @@
-// The center's saved state, what follows from it, and the one way to change it.
+// The center's saved state, what follows from it, and the only ways to change it.
 import storage
+import extra/undo
 import widgets/toasts
 import ./clocks
 import ./rules/center { Center }
@@ -7,7 +8,20 @@ import ./rules/desk { Order }
 import ./rules/queue
 import ./rules/samples
 
-live store = storage.slot("center", Center.for_first_visit())
+const undo_depth = 50
+
+// A state that Undo can go back to, and the name of the change that led to it.
+data Version { center: Center, change: Text }
+
+var history = undo.History<Version>.new(max_steps: undo_depth)
+var last_change = ""
+
+// Undo puts back a whole state, so it would erase what another tab has done since.
+live store = storage.slot("center", Center.for_first_visit(), on.outside_change: @history.clear())
+
+pub live is_unreadable = @store.is_unreadable
+pub live can_undo = @history.can_undo()
+pub live can_redo = @history.can_redo()
 
 pub live procedures = @store.value.procedures
 pub live channels = @store.value.channels()
@@ -15,6 +29,7 @@ pub live units = @store.value.units()
 pub live log = @store.value.log
 pub live desk = @store.value.desk
 pub live has_practice = @desk.incidents.any((_, incident) => incident.mode == :practice)
+
 pub live prompts = @desk.prompts(clocks.now)
 pub live due_count = @prompts.count(it => it.is_due())
 pub live actions = queue.actions(@prompts)
@@ -22,19 +37,47 @@ pub live actions = queue.actions(@prompts)
 pub live upcoming =
   @prompts.filter(it => not it.is_due()).sorted_by(it => (it.wait, Int(it.step.kind.rank)))
 
-// Returns false, having told the dispatcher why, if the rules refuse the order.
-pub fn send(order: Order) -> ignorable Bool {
+// If the rules refuse the order, the dispatcher is told why.
+pub fn send(order: Order) {
   now = clocks.read_now()
-  @store.change(center => center.carry_out(order, now)) catch refusal {
+  (before, change) = @store.change(
+    center => (copy center, center.carry_out(order, now))
+  ) catch refusal {
     toasts.show(refusal.message, kind: :warning)
-    return false
+    return
   }
 
-  true
+  remember(before, change)
 }
 
 pub fn add_practice_shift() {
   clocks.set_practice_speed(:paused)
   now = clocks.read_now()
+  before = copy @store.value
   @store.change(center => samples.add_practice_shift(edit center.desk, now))
+  remember(before, "Began the practice shift")
+}
+
+fn remember(take before: Center, change: Str) {
+  @history.record(Version { center: before, change: @last_change })
+  @last_change = change
+}
+
+pub fn undo_change() {
+  var version = Version { center: @store.value, change: @last_change }
+  if not @history.undo(edit version) { return }
+  toasts.show("Undone: {@last_change}")
+  restore(version)
+}
+
+pub fn redo_change() {
+  var version = Version { center: @store.value, change: @last_change }
+  if not @history.redo(edit version) { return }
+  toasts.show("Redone: {version.change}")
+  restore(version)
+}
+
+fn restore(version: Version) {
+  @store.set(version.center)
+  @last_change = version.change
 }

@@ -19,15 +19,15 @@ pub fn Center.for_first_visit() -> Center {
   Center { procedures: samples.procedures(), desk }
 }
 
-// Carries out an order and logs it. Clearing practice takes its entries out of the log too.
-pub fn Center.carry_out(edit self, order: Order, clocks: Clocks) {
+// Carries out an order, logs it, and returns what it did in a few words.
+pub fn Center.carry_out(edit self, order: Order, clocks: Clocks) -> Text {
   before = copy @desk
   @desk.carry_out(order, clocks)
-  if journal.entry_for(order, before, @desk, clocks) is some(entry) {
-    journal.append(edit @log, entry)
-  }
-
   if order is :clear_practice { @log.retain(entry => entry.mode == :live) }
+  entry = journal.entry_for(order, before, @desk, clocks) else return "Cleared practice"
+  summary = "{entry.text} ({entry.incident})"
+  journal.append(edit @log, entry)
+  summary
 }
 
 const usual_channels: List<Text> = ["TAC 1", "TAC 2", "TAC 3", "TAC 4"]

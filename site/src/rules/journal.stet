@@ -17,7 +17,7 @@ pub data Entry {
   delay: Int? = none,
 }
 
-// Describes an order that took the desk from `before` to `after`.
+// Describes an order that took the desk from `before` to `after`. Clearing practice has no entry.
 pub fn entry_for(order: Order, before: Desk, after: Desk, clocks: Clocks) -> Entry? {
   number = try subject(order, before)
   incident = before.incidents.get(number) else after.incidents[number]
