@@ -1,0 +1,79 @@
+// Changes to a center's list of procedures. An open incident has its own copy of each step, so
+// nothing here can move a deadline.
+import unicode
+import ./names
+import ./procedure { Procedure, Step, StepKey }
+
+pub type Revision =
+  | add(procedure: Procedure)
+  | rename(name: Text, new_name: Text)
+  | delete(name: Text)
+  | save_step(name: Text, replaces: StepKey?, step: Step)
+  | remove_step(name: Text, step: Step)
+
+pub table Objection | message: Str {
+  no_name           | "Give the procedure a name."
+  name_taken        | "There's already a procedure with that name."
+  no_such_procedure | "That procedure has been renamed or deleted."
+  no_title          | "Give the step a title."
+  no_channel        | "Say which radio channel it's on."
+  step_taken        | "A procedure can't have the same step twice. To repeat one, give it an interval."
+}
+
+// Makes the change and says what it did, or objects and leaves the list as it was.
+pub fn revise(edit procedures: List<Procedure>, revision: Revision) -> Text {
+  claim if fails { identical(procedures, old procedures) }
+
+  match revision {
+    :add(procedure) => {
+      var added = Procedure { name: free_name(procedures, procedure.name, none), steps: [] }
+      for step in procedure.steps { added.steps = with_step(added.steps, none, step) }
+      procedures.push(added)
+      "Added {added.name}"
+    }
+    :rename(name, new_name) => {
+      at = position_of(procedures, name)
+      procedures[at].name = free_name(procedures, new_name, at)
+      "Renamed {name}"
+    }
+    :delete(name) => "Deleted {procedures.remove(position_of(procedures, name)).name}"
+    :save_step(name, replaces, step) => {
+      at = position_of(procedures, name)
+      procedures[at].steps = with_step(procedures[at].steps, replaces, step)
+      "Saved {step.title} in {name}"
+    }
+    :remove_step(name, step) => {
+      at = position_of(procedures, name)
+      procedures[at].steps.retain(other => other.key() != step.key())
+      "Removed {step.title} from {name}"
+    }
+  }
+}
+
+fn position_of(procedures: [Procedure], name: Str) -> Size {
+  procedures.find_where(it => it.name == name) else fail Objection.no_such_procedure
+}
+
+// Returns the name tidied, so long as no procedure but the one at `own` has it.
+fn free_name(procedures: [Procedure], typed: Str, own: Int?) -> Text {
+  name = names.tidy(typed)
+  if name.is_empty() { fail Objection.no_name }
+  for at, other in procedures {
+    if at != own and unicode.name_key(other.name) == unicode.name_key(name) {
+      fail Objection.name_taken
+    }
+  }
+
+  name
+}
+
+// Steps are kept in the order that they first fall due.
+fn with_step(steps: [Step], replaces: StepKey?, typed: Step) -> List<Step> {
+  step = Step { ..typed, title: names.tidy(typed.title), script: names.tidy(typed.script) }
+  if step.title.is_empty() { fail Objection.no_title }
+  if step.route is :other_channel(channel) and channel.is_blank() { fail Objection.no_channel }
+  var kept = steps.filter(other => other.key() != replaces)
+  if kept.any(other => other.key() == step.key()) { fail Objection.step_taken }
+  kept.push(step)
+  kept.sorted_by(it => it.timing.first)
+}

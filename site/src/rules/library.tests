@@ -1,0 +1,34 @@
+import ./fixtures { gas, notice, procedure, roll_call }
+
+test "a procedure needs a name of its own" {
+  var all: List<Procedure> = [procedure([]), Procedure { name: "Flood", steps: [] }]
+  expect revise(edit all, :add(Procedure { name: " fire ", steps: [] })) fails :name_taken
+  expect revise(edit all, :rename("Flood", "FIRE")) fails :name_taken
+  expect revise(edit all, :rename("Flood", " ")) fails :no_name
+  _ = revise(edit all, :rename("Fire", "FIRE"))
+  _ = revise(edit all, :delete("Flood"))
+  expect all.map(it => it.name) == ["FIRE"]
+  expect revise(edit all, :delete("Flood")) fails :no_such_procedure
+}
+
+test "steps stay in order of time, and none is listed twice" {
+  var all: List<Procedure> = [procedure([notice(), roll_call()])]
+  _ = revise(edit all, :save_step("Fire", none, gas()))
+  expect revise(edit all, :save_step("Fire", none, gas())) fails :step_taken
+  expect revise(edit all, :save_step("Fire", notice().key(), gas())) fails :step_taken
+
+  later_gas = fixtures.step("Gas company", :utility, 15)
+  _ = revise(edit all, :save_step("Fire", gas().key(), later_gas))
+  expect all[0].steps == [notice(), later_gas, roll_call()]
+  _ = revise(edit all, :remove_step("Fire", notice()))
+  expect all[0].steps == [later_gas, roll_call()]
+}
+
+test "a step needs a title, and a channel if it isn't on the incident's" {
+  var all: List<Procedure> = []
+  expect revise(edit all, :add(procedure([Step { ..gas(), title: " " }]))) fails :no_title
+  expect revise(edit all, :add(procedure([
+    Step { ..gas(), route: :other_channel("") },
+  ]))) fails :no_channel
+  expect all.is_empty()
+}
