@@ -7,10 +7,12 @@ import widgets/tooltips
 import ./dispatch
 import ./views/board { Board }
 import ./views/log_screen { LogScreen }
+import ./views/procedures_screen { ProceduresScreen }
 import ./views/start_dialog { StartDialog }
 
 table Screen | label: Str {
   board      | "Board"
+  procedures | "Procedures"
   log        | "Log"
 }
 
@@ -28,6 +30,7 @@ view Page() {
       <tabs.Panel id="screens">
         match @screen {
           :board => <Board/>
+          :procedures => <ProceduresScreen/>
           :log => <LogScreen/>
         }
       </tabs.Panel>

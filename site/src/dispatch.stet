@@ -5,6 +5,7 @@ import widgets/toasts
 import ./clocks
 import ./rules/center { Center }
 import ./rules/desk { Order }
+import ./rules/library { Objection, Revision }
 import ./rules/queue
 import ./rules/samples
 
@@ -48,6 +49,18 @@ pub fn send(order: Order) {
   }
 
   remember(before, change)
+}
+
+// Returns the objection, if there is one, for the form to show.
+pub fn revise(revision: Revision) -> Objection? {
+  (before, change) = @store.change(center => {
+    (copy center, library.revise(edit center.procedures, revision))
+  }) catch objection {
+    return objection
+  }
+
+  remember(before, change)
+  none
 }
 
 pub fn add_practice_shift() {

@@ -28,6 +28,8 @@ pub fn steps_of(tab: BrowserTab, number: Int) -> List<Text> {
   tab.texts(css("#incident-{number} .steps li")).map(row => row.replace(" Call now", ""))
 }
 
+pub fn show_board(tab: BrowserTab) { tab.click(css("[role=tab]:first-child")) }
+
 // Opens the page with the practice shift cleared away. The next incident is #4.
 pub fn open_quiet_desk() -> BrowserTab {
   tab = open_tab("/")

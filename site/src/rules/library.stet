@@ -77,3 +77,14 @@ fn with_step(steps: [Step], replaces: StepKey?, typed: Step) -> List<Step> {
   kept.push(step)
   kept.sorted_by(it => it.timing.first)
 }
+
+// One example of each step that other procedures have and this one doesn't.
+pub fn steps_lacking(procedures: [Procedure], own: Procedure) -> List<Step> {
+  var seen = Set.of(own.steps.map(step => step.key()))
+  var found = List<Step>()
+  for step in procedures.flat_map(it => it.steps) {
+    if seen.add(step.key()) { found.push(step) }
+  }
+
+  found
+}

@@ -1,7 +1,7 @@
 // An incident's next half hour, laid out as pins along a line.
 import ./duty { Duty }
 import ./incident { Incident }
-import ./procedure { Step, StepKey, minute }
+import ./procedure { Step, StepKey, Timing, minute }
 
 pub const span = 30 * minute
 
@@ -46,4 +46,16 @@ fn assign_rows(edit sorted: List<Pin>) {
     free_from[row] = pin.position() + pin_width
     pin.row = row
   }
+}
+
+// The minutes of an incident's first hour at which a step falls due.
+pub fn first_hour(timing: Timing) -> List<Int> {
+  var found = List<Int>()
+  var mark = timing.first * minute
+  while mark <= 60 * minute {
+    found.push(mark / minute)
+    mark = timing.repeat_after(mark) else break
+  }
+
+  found
 }

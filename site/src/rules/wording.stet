@@ -1,6 +1,6 @@
 // How times, lines and timings are put into words.
 import ./duty { Duty }
-import ./procedure { Timing, minute }
+import ./procedure { Route, Timing, minute }
 import ./prompt { Line }
 
 const hour = 60 * minute
@@ -24,6 +24,14 @@ pub fn timing(of_step: Timing) -> Text {
   first = if of_step.first == 0 { "at once" } else { "at {of_step.first} min" }
   repeat = of_step.repeat else return first
   if repeat == of_step.first { "every {repeat} min" } else { "{first}, then every {repeat} min" }
+}
+
+pub fn route(of_step: Route) -> Text {
+  match of_step {
+    :incident_channel => "on the incident's channel"
+    :other_channel(channel) => "on {channel}"
+    :phone => "by phone"
+  }
 }
 
 pub fn line_name(line: Line) -> Text {

@@ -1,5 +1,5 @@
 import test_tabs { BrowserTab, css, open_tab, wait }
-import ../helpers { catch_up, start_incident }
+import ../helpers { catch_up, show_board, start_incident }
 
 with test_tabs
 
@@ -60,7 +60,7 @@ test "the log downloads as a spreadsheet" {
   tab = open_tab("/")
   tab.click("Log")
   expect tab.is_disabled("Download CSV") and tab.texts(css(".stats dd")) == ["0", "0", "–"]
-  tab.click(css("[role=tab]:first-child"))
+  show_board(tab)
   tab.click("Done: Duty chief, #3")
   tab.click("Log")
   tab.click("Download CSV")

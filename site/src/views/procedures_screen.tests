@@ -1,0 +1,108 @@
+import test_tabs { BrowserTab, css, open_tab, wait }
+import ../helpers { open_quiet_desk, show_board, start_incident, steps_of }
+
+with test_tabs
+
+fn name_it(tab: BrowserTab, button: Str, name: Str) {
+  tab.click(button)
+  tab.type("Name", name)
+  tab.click("Save")
+}
+
+test "a procedure that she writes prompts in her own words, on her own channel" {
+  tab = open_quiet_desk()
+  tab.click("Procedures")
+  name_it(tab, "New procedure", "Water rescue")
+  tab.click("Add a step")
+  tab.type("Title", "Diver check")
+  tab.type("Kind", "Safety check")
+  tab.type("Goes out on", "Another channel")
+  tab.type("Radio channel", "marine 16")
+  tab.type("First due at minute", "3")
+  tab.type("Minutes between repeats", "25")
+  tab.type("What to say", "[incident], divers have been down for [elapsed].")
+  tab.click("Save step")
+  expect tab.texts(css(".about")) == ["Safety check on MARINE 16, at 3 min, then every 25 min"]
+  expect tab.count(css(".dot")) == 3
+  expect tab.attribute(css(".dot:last-child"), "data-tip") == "53 min"
+
+  start_incident(tab, "Mill Pond", procedure: "Water rescue")
+  wait(3m)
+  expect tab.texts(css("#next h3")) == ["MARINE 16"]
+  expect tab.texts(css("#next .script")) == ["Mill Pond, divers have been down for 3 minutes."]
+}
+
+test "a step can be borrowed from another procedure, but not listed twice" {
+  tab = open_tab("/")
+  tab.click("Procedures")
+  tab.click("Add a step")
+  tab.click("Save step")
+  expect tab.is_visible("Give the step a title.")
+  tab.type("Title", "ELAPSED TIME")
+  tab.click("Save step")
+  expect tab.has_text(css("dialog .alert"), "can't have the same step twice")
+  tab.type("Title", "wind")
+  tab.click(css("[role=option]"))
+  tab.click("Save step")
+  expect tab.texts(css(".about"))[3]
+    == "Safety check on the incident's channel, at 8 min, then every 20 min"
+}
+
+test "an interval of zero, or no first time, isn't saved" {
+  tab = open_tab("/")
+  tab.click("Procedures")
+  before = tab.texts(css(".about"))
+  for (first, repeat) in [("20", "0"), ("", "5")] {
+    tab.click("Edit Roll call")
+    tab.type("First due at minute", first)
+    tab.type("Minutes between repeats", repeat)
+    tab.click("Save step")
+    tab.click("Cancel")
+  }
+
+  expect tab.texts(css(".about")) == before
+}
+
+test "changing or deleting a procedure leaves open incidents as they were" {
+  tab = open_tab("/")
+  before = steps_of(tab, 3)
+  tab.click("Procedures")
+  tab.click("Edit Roll call")
+  tab.type("First due at minute", "45")
+  tab.click("Save step")
+  tab.click("Remove Duty chief")
+  expect tab.texts(css("li b"))
+    == ["Water supply", "Gas company", "Power company", "Elapsed time", "Roll call"]
+  tab.click("Delete")
+  tab.click("Delete procedure")
+  expect tab.texts(css(".choice b")) == ["Second alarm", "Brush fire", "Gas leak"]
+  show_board(tab)
+  expect steps_of(tab, 3) == before
+}
+
+test "a duplicate has the same steps, and needs a name of its own" {
+  tab = open_tab("/")
+  tab.click("Procedures")
+  tab.click("Gas leak")
+  name_it(tab, "Duplicate", "gas LEAK")
+  expect tab.is_visible("There's already a procedure with that name.")
+  tab.click("Cancel")
+  name_it(tab, "Duplicate", "Propane")
+  name_it(tab, "Rename", "Propane leak")
+  expect tab.texts(css(".choice"))[3..] == ["Gas leak 4 steps", "Propane leak 4 steps"]
+  expect tab.texts(css(".panel h2")) == ["Propane leak"]
+}
+
+test "with no procedures, the page says how to get going" {
+  tab = open_tab("/")
+  tab.click("Procedures")
+  for _ in 0..4 {
+    tab.click("Delete")
+    tab.click("Delete procedure")
+  }
+
+  expect tab.is_visible("No procedures yet")
+  tab.click("New incident")
+  tab.click("Start the clock")
+  expect tab.is_visible("Choose a procedure. If there are none, add one under Procedures.")
+}
