@@ -16,40 +16,6 @@ body { background: color-mix(in oklab, var(--sidebar) 95%, #3d5488); overflow-wr
 .rank-routine { --rank: var(--primary-text) }
 .rank-courtesy { --rank: var(--muted-foreground) }
 
-.top {
-  position: sticky;
-  top: 0;
-  z-index: 5;
-  display: flex;
-  flex-wrap: wrap;
-  align-items: center;
-  gap: 0.5rem 1.5rem;
-  padding: 0.55rem max(1.25rem, (100% - 1360px) / 2);
-  border-bottom: 1px solid var(--border);
-  background: var(--console);
-  color: var(--foreground);
-}
-
-.top h1 { display: flex; align-items: center; gap: 0.4rem; margin: 0; font-size: 1.2rem }
-.top h1 svg { color: var(--ember); fill: color-mix(in oklab, var(--ember) 35%, transparent) }
-
-.top [role="tablist"] { margin: 0; border: 0; box-shadow: none }
-
-.tools { display: flex; align-items: center; gap: 0.15rem; margin-inline-start: auto }
-
-.due-count {
-  margin-inline-start: 0.2rem;
-  padding: 0.05rem 0.45rem;
-  border-radius: 1rem;
-  background: #cf2f26;
-  color: #fff;
-  font-size: 0.75rem;
-  font-weight: 700;
-}
-
-.new-incident { border-color: transparent; background: var(--ember); color: #241002; font-weight: 600 }
-.new-incident:hover { background: color-mix(in oklab, var(--ember) 85%, white) }
-
 main > [role="tabpanel"] { padding: 0 }
 main > .alert { margin: 0 0 1rem }
 main { max-width: calc(1360px + 2.5rem); margin-inline: auto; padding: 1rem 1.25rem 3rem }
@@ -138,7 +104,6 @@ td.outcome { background: var(--selected); font-weight: 600 }
 
 @media (max-width: 900px) {
   .board { grid-template-columns: minmax(0, 1fr) }
-  .top { position: static; padding-inline: 0.75rem }
   main { padding-inline: 0.75rem }
 }
 

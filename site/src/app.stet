@@ -1,25 +1,20 @@
 // Ten Mark: a fire dispatcher's timed prompts. This is the frame round the screens.
-import icons { Icon }
 import widgets/dialog
 import widgets/tabs
 import widgets/toasts
 import widgets/tooltips
 import ./dispatch
+import ./keys
+import ./screens
 import ./views/board { Board }
+import ./views/help { HelpDialog }
 import ./views/log_screen { LogScreen }
 import ./views/procedures_screen { ProceduresScreen }
 import ./views/start_dialog { StartDialog }
-
-table Screen | label: Str {
-  board      | "Board"
-  procedures | "Procedures"
-  log        | "Log"
-}
-
-var screen = Screen.board
+import ./views/top_bar { TopBar }
 
 view Page() {
-  <div class="app">
+  <div on.keydown={keys.press(event)}>
     <TopBar/>
     <main>
       if dispatch.is_unreadable {
@@ -28,59 +23,17 @@ view Page() {
         </p>
       }
       <tabs.Panel id="screens">
-        match @screen {
+        match screens.current {
           :board => <Board/>
           :procedures => <ProceduresScreen/>
           :log => <LogScreen/>
         }
       </tabs.Panel>
     </main>
-    <StartDialog on.start={@screen = :board}/>
+    <StartDialog/>
+    <HelpDialog/>
     <dialog.ConfirmDialog/>
     <toasts.ToastList/>
     <tooltips.Tooltips/>
   </div>
-}
-
-view TopBar() {
-  <header class="top dark">
-    <h1><Icon name={icons.flame}/>"Ten Mark"</h1>
-    <tabs.Tabs
-      id="screens"
-      aria-label="Screens"
-      items={Screen.all}
-      selected={@screen}
-      on.select={@screen = value}
-    >
-      view label(each_screen) {
-        {each_screen.label}
-        if each_screen == :board and dispatch.due_count > 0 {
-          <span class="due-count">"{dispatch.due_count} due"</span>
-        }
-      }
-    </tabs.Tabs>
-    <div class="tools end">
-      <button
-        class="ghost icon"
-        aria-label="Undo"
-        data-tip="Undo"
-        disabled={not dispatch.can_undo}
-        on.click={dispatch.undo_change()}
-      >
-        <Icon name={icons.undo_2}/>
-      </button>
-      <button
-        class="ghost icon"
-        aria-label="Redo"
-        data-tip="Redo"
-        disabled={not dispatch.can_redo}
-        on.click={dispatch.redo_change()}
-      >
-        <Icon name={icons.redo_2}/>
-      </button>
-    </div>
-    <button class="new-incident" on.click={start_dialog.open()}>
-      <Icon name={icons.plus}/>"New incident"
-    </button>
-  </header>
 }

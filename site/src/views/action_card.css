@@ -72,6 +72,18 @@ ol { margin: 0; padding: 0; list-style: none }
   color: var(--success);
 }
 
+kbd {
+  min-width: 0;
+  height: auto;
+  padding: 0 0.25rem;
+  border: 1px solid currentColor;
+  background: none;
+  box-shadow: none;
+  color: inherit;
+  font: 400 0.65rem / 1.4 var(--font-digits);
+  opacity: 0.6;
+}
+
 .tally { color: var(--muted-foreground) }
 
 @keyframes arrive {
@@ -79,6 +91,7 @@ ol { margin: 0; padding: 0; list-style: none }
 }
 
 @media (max-width: 560px) {
+  kbd { display: none }
   .finish { grid-area: auto / 2 / auto / -1; order: 1; margin-top: 0.6rem }
   .first .script { font-size: 1.15rem }
 }

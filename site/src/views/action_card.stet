@@ -1,6 +1,7 @@
 // One action of the queue: its line, and each call to make on it.
 import icons { Icon }
 import ../dispatch
+import ../keys
 import ../rules/prompt { Prompt }
 import ../rules/queue { Action }
 import ../rules/wording
@@ -45,17 +46,18 @@ view Call(call: Prompt, is_first: Bool) {
     >
       <Icon name={icons.check}/>
       {@verb}
+      if is_first { <kbd aria-hidden="true">"D"</kbd> }
     </button>
     if not call.step.script.is_empty() { <p class="script">{call.words()}</p> }
-    if @is_roll_call { <Roll call={call}/> }
+    if @is_roll_call { <Roll call={call} has_keys={is_first}/> }
   </li>
 }
 
-view Roll(call: Prompt) {
+view Roll(call: Prompt, has_keys: Bool) {
   live missing = call.unanswered()
 
   <div class="roll">
-    for answer in call.roll {
+    for position, answer in call.roll {
       <button
         class="unit"
         aria-label="{answer.unit} answered, #{call.id.incident}"
@@ -73,6 +75,9 @@ view Roll(call: Prompt) {
           <Icon name={icons.circle_dashed}/>
         }
         {answer.unit}
+        if has_keys and position < keys.numbered_units {
+          <kbd aria-hidden="true">{position + 1}</kbd>
+        }
       </button>
     }
     <p class="tally" role="status">

@@ -1,11 +1,13 @@
 // The working screen: what to do on the left, and how each incident stands on the right.
 import ../dispatch
+import ./help { Welcome }
 import ./incident_card { IncidentCard }
 import ./practice_bar { PracticeBar }
 import ./queue_column { QueueColumn }
 import ./start_dialog
 
 pub view Board() {
+  <Welcome/>
   if dispatch.has_practice { <PracticeBar/> }
   <div class="board">
     <QueueColumn/>

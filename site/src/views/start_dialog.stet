@@ -5,22 +5,23 @@ import ../dispatch
 import ../rules/incident { Mode, Report }
 import ../rules/names
 import ../rules/procedure { Minutes, minute }
+import ../screens
 import ./form_parts { ChannelField, Problem, UnitsField, naming_problem }
 
 var is_open = false
 
 pub fn open() { @is_open = true }
 
-pub view StartDialog(on.start) {
+pub view StartDialog() {
   if @is_open {
     <dialog.AlertDialog aria-label="New incident" on.close={@is_open = false}>
       <h2>"New incident"</h2>
-      <StartForm on.start={on.start()}/>
+      <StartForm/>
     </dialog.AlertDialog>
   }
 }
 
-view StartForm(on.start) {
+view StartForm() {
   var name = ""
   var procedure_name = dispatch.procedures.first()?.name else ""
   var channel = ""
@@ -51,7 +52,7 @@ view StartForm(on.start) {
     }
 
     dispatch.send(:start(report, @chosen else return))
-    on.start()
+    screens.show(:board)
     @is_open = false
   }
 

@@ -1,0 +1,39 @@
+.top {
+  position: sticky;
+  top: 0;
+  z-index: 5;
+  display: flex;
+  flex-wrap: wrap;
+  align-items: center;
+  gap: 0.5rem 1.5rem;
+  padding: 0.55rem max(1.25rem, (100% - 1360px) / 2);
+  border-bottom: 1px solid var(--border);
+  background: var(--console);
+  color: var(--foreground);
+}
+
+h1 { display: flex; align-items: center; gap: 0.4rem; margin: 0; font-size: 1.2rem }
+h1 :global(svg) { color: var(--ember); fill: color-mix(in oklab, var(--ember) 35%, transparent) }
+
+.top :global([role="tablist"]) { margin: 0; border: 0; box-shadow: none }
+
+.tools { display: flex; align-items: center; gap: 0.15rem; margin-inline-start: auto }
+
+.due-count {
+  margin-inline-start: 0.2rem;
+  padding: 0.05rem 0.45rem;
+  border-radius: 1rem;
+  background: #cf2f26;
+  color: #fff;
+  font-size: 0.75rem;
+  font-weight: 700;
+}
+
+.new-incident { border-color: transparent; background: var(--ember); color: #241002; font-weight: 600 }
+.new-incident:hover { background: color-mix(in oklab, var(--ember) 85%, white) }
+
+@media (max-width: 760px) {
+  .top { position: static; justify-content: space-between; gap: 0.25rem 0.5rem; padding: 0.55rem 0.75rem 0.2rem }
+  .top :global([role="tablist"]) { order: 1; flex-basis: 100% }
+  .new-incident { padding-inline: 0.6rem }
+}
