@@ -5,6 +5,7 @@ import widgets/toasts
 import widgets/tooltips
 import ./dispatch
 import ./keys
+import ./rules/wording
 import ./screens
 import ./views/board { Board }
 import ./views/help { HelpDialog }
@@ -15,6 +16,7 @@ import ./views/top_bar { TopBar }
 
 view Page() {
   <div on.keydown={keys.press(event)}>
+    <Announcement/>
     <TopBar/>
     <main>
       if dispatch.is_unreadable {
@@ -36,4 +38,14 @@ view Page() {
     <toasts.ToastList/>
     <tooltips.Tooltips/>
   </div>
+}
+
+// The next action in a few words, for a tab that's in the background and for a screen reader.
+view Announcement() {
+  live headline = dispatch.actions.first().map(next => wording.headline(next.lead()))
+
+  <title>
+    {if @headline is some(text) { "({dispatch.due_count}) {text}" } else { "Ten Mark" }}
+  </title>
+  <p class="sr-only" role="status">{@headline else "No call is due."}</p>
 }

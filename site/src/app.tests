@@ -93,3 +93,10 @@ test "saved text that breaks a rule is refused, and the page says so" {
   tab.reload()
   expect tab.has_text(css(".alert"), "can't be read")
 }
+
+test "the tab's title names the next action" {
+  tab = open_tab("/")
+  expect tab.title() == "(4) Roll call, Alder Street, TAC 2 (practice)"
+  catch_up(tab)
+  expect tab.title() == "Ten Mark"
+}

@@ -1,7 +1,7 @@
 // How times, lines and timings are put into words.
 import ./duty { Duty }
 import ./procedure { Route, Timing, minute }
-import ./prompt { Line }
+import ./prompt { Line, Prompt }
 
 const hour = 60 * minute
 
@@ -32,6 +32,11 @@ pub fn route(of_step: Route) -> Text {
     :other_channel(channel) => "on {channel}"
     :phone => "by phone"
   }
+}
+
+pub fn headline(call: Prompt) -> Text {
+  practice = if call.mode == :practice { " (practice)" } else { "" }
+  "{call.step.title}, {call.place}, {line_name(call.line)}{practice}"
 }
 
 pub fn line_name(line: Line) -> Text {

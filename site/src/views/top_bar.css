@@ -32,6 +32,13 @@ h1 :global(svg) { color: var(--ember); fill: color-mix(in oklab, var(--ember) 35
 .new-incident { border-color: transparent; background: var(--ember); color: #241002; font-weight: 600 }
 .new-incident:hover { background: color-mix(in oklab, var(--ember) 85%, white) }
 
+.speaker { display: flex }
+.speaker:not([data-rung="0"]) { animation: pulse 0.8s }
+
+@keyframes pulse {
+  30% { scale: 1.4; color: var(--ember) }
+}
+
 @media (max-width: 760px) {
   .top { position: static; justify-content: space-between; gap: 0.25rem 0.5rem; padding: 0.55rem 0.75rem 0.2rem }
   .top :global([role="tablist"]) { order: 1; flex-basis: 100% }

@@ -1,6 +1,7 @@
 // The bar that's on every screen, which keeps the count of due calls in sight.
 import icons { Icon }
 import widgets/tabs
+import ../chime
 import ../dispatch
 import ../screens { Screen }
 import ./help
@@ -24,6 +25,7 @@ pub view TopBar() {
       }
     </tabs.Tabs>
     <div class="tools">
+      <SoundSwitch/>
       <Tool label="Undo" disabled={not dispatch.can_undo} on.click={dispatch.undo_change()}>
         <Icon name={icons.undo_2}/>
       </Tool>
@@ -38,6 +40,18 @@ pub view TopBar() {
       <Icon name={icons.plus}/>"New incident"
     </button>
   </header>
+}
+
+view SoundSwitch() {
+  live label = if chime.is_on { "Sound on" } else { "Sound off" }
+
+  <button class="ghost sound" aria-label={@label} on.click={chime.toggle()}>
+    // Each ring draws the speaker afresh, which makes it pulse.
+    <span class="speaker" key={chime.times_rung} data-rung={chime.times_rung}>
+      if chime.is_on { <Icon name={icons.volume_2}/> } else { <Icon name={icons.volume_x}/> }
+    </span>
+    <span class="wide-only">{@label}</span>
+  </button>
 }
 
 view Tool(label: Str, children: view(), ...button) {

@@ -1,0 +1,30 @@
+import test_tabs { BrowserTab, css, open_tab, wait }
+import ./helpers { open_quiet_desk, start_incident }
+
+with test_tabs
+
+fn times(tab: BrowserTab) -> Text? { tab.attribute(css(".speaker"), "data-rung") }
+
+test "it rings when a call comes due, and each minute until it's made" {
+  tab = open_quiet_desk()
+  start_incident(tab, "Quarry Road", procedure: "Brush fire")
+  tab.click("Sound off")
+  wait(479s)
+  expect times(tab) == "1"
+  wait(2s)
+  expect times(tab) == "2"
+  wait(2m)
+  expect times(tab) == "4"
+  tab.click("Done: Wind check, #4")
+  wait(2m)
+  expect times(tab) == "4"
+}
+
+test "it's silent while it's off, and doesn't nag about practice" {
+  tab = open_tab("/")
+  tab.click("Skip to next call")
+  expect times(tab) == "0"
+  tab.click("Sound off")
+  wait(3m)
+  expect times(tab) == "1"
+}
