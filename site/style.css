@@ -10,7 +10,7 @@
   --practice: #8b5cf6;
 }
 
-body { background: color-mix(in oklab, var(--sidebar) 95%, #3d5488); overflow-wrap: anywhere }
+body { min-height: 100dvh; background: color-mix(in oklab, var(--sidebar) 95%, #3d5488); overflow-wrap: anywhere }
 
 .rank-safety { --rank: var(--destructive) }
 .rank-routine { --rank: var(--primary-text) }
@@ -28,6 +28,8 @@ main { max-width: calc(1360px + 2.5rem); margin-inline: auto; padding: 1rem 1.25
 }
 
 .panel { min-width: 0; padding: 1.25rem; border: 1px solid var(--border); border-radius: 12px; background: var(--card) }
+.panel { --background: var(--card) }
+.panel h2 { font-size: 1.35rem }
 .panel hgroup > * { margin: 0 }
 td.wraps { white-space: normal }
 

@@ -1,5 +1,5 @@
 import test_tabs { css, open_tab }
-import ./helpers { answer, catch_up, later_calls, next_calls }
+import ./helpers { answer, catch_up, later_calls, next_calls, start_incident }
 
 with test_tabs
 
@@ -99,4 +99,21 @@ test "the tab's title names the next action" {
   expect tab.title() == "(4) Roll call, Alder Street, TAC 2 (practice)"
   catch_up(tab)
   expect tab.title() == "Ten Mark"
+}
+
+test "every screen fits a phone" {
+  tab = open_tab("/")
+  tab.resize(360, 740)
+  start_incident(
+    tab,
+    "W".repeat(60),
+    channel: "W".repeat(24),
+    units: "W".repeat(40),
+    minutes_ago: "25",
+  )
+  expect not tab.overflows_horizontally(css("html"))
+  for screen in ["Procedures", "Log"] {
+    tab.click(screen)
+    expect not tab.overflows_horizontally(css("html"))
+  }
 }

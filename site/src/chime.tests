@@ -6,10 +6,12 @@ with test_tabs
 fn times(tab: BrowserTab) -> Text? { tab.attribute(css(".speaker"), "data-rung") }
 
 test "it rings when a call comes due, and each minute until it's made" {
+  // Sound needs Chromium, where each second on the clock is drawn.
+  set_time_limit(120s)
   tab = open_quiet_desk()
-  start_incident(tab, "Quarry Road", procedure: "Brush fire")
+  start_incident(tab, "Quarry Road", procedure: "Brush fire", minutes_ago: "7")
   tab.click("Sound off")
-  wait(479s)
+  wait(59s)
   expect times(tab) == "1"
   wait(2s)
   expect times(tab) == "2"
@@ -21,6 +23,7 @@ test "it rings when a call comes due, and each minute until it's made" {
 }
 
 test "it's silent while it's off, and doesn't nag about practice" {
+  set_time_limit(120s)
   tab = open_tab("/")
   tab.click("Skip to next call")
   expect times(tab) == "0"

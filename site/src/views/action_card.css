@@ -92,6 +92,7 @@ kbd {
 
 @media (max-width: 560px) {
   kbd { display: none }
+  header .muted { order: 1; flex-basis: 100% }
   .finish { grid-area: auto / 2 / auto / -1; order: 1; margin-top: 0.6rem }
   .first .script { font-size: 1.15rem }
 }

@@ -11,3 +11,5 @@
 }
 
 p { display: flex; flex: 1 1 18rem; align-items: center; gap: 0.6rem; margin: 0 }
+
+.ghost { gap: 0.3em }

@@ -37,6 +37,12 @@ pub view PracticeBar() {
     >
       <Icon name={icons.skip_forward}/>"Skip to next call"
     </button>
-    <button class="small ghost" on.click={dispatch.send(:clear_practice)}>"Clear practice"</button>
+    <button
+      class="small ghost"
+      aria-label="Clear practice"
+      on.click={dispatch.send(:clear_practice)}
+    >
+      "Clear"<span class="wide-only">"practice"</span>
+    </button>
   </section>
 }

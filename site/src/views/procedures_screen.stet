@@ -54,7 +54,7 @@ view Heading(procedure: Procedure, on.name: Naming) {
   <header class="row">
     <hgroup>
       <h2>{procedure.name}</h2>
-      <p class="muted">"Changes apply to incidents that you start or upgrade from now on."</p>
+      <p class="muted">"Changes here don't alter the steps of an open incident."</p>
     </hgroup>
     <div class="row end">
       <button class="small ghost" on.click={on.name(:rename(procedure.name))}>"Rename"</button>

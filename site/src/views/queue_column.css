@@ -33,3 +33,7 @@ li :global(.line-name) { color: var(--muted-foreground); font-size: 0.8rem; font
 .what { flex: 1; min-width: 0 }
 .when { min-width: 4.6rem; text-align: end; white-space: nowrap }
 .more { margin: 0; font-size: 0.85rem }
+
+@media (max-width: 560px) {
+  .what > * { display: block }
+}

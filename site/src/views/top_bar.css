@@ -41,6 +41,8 @@ h1 :global(svg) { color: var(--ember); fill: color-mix(in oklab, var(--ember) 35
 
 @media (max-width: 760px) {
   .top { position: static; justify-content: space-between; gap: 0.25rem 0.5rem; padding: 0.55rem 0.75rem 0.2rem }
-  .top :global([role="tablist"]) { order: 1; flex-basis: 100% }
-  .new-incident { padding-inline: 0.6rem }
+  .tools { flex: 1 0 50%; justify-content: end }
+  .top :global([role="tablist"]) { order: 1; gap: 0.8rem }
+  .new-incident { order: 2; padding-inline: 0.6rem }
+  .new-incident :global(svg) { display: none }
 }
