@@ -117,3 +117,12 @@ test "every screen fits a phone" {
     expect not tab.overflows_horizontally(css("html"))
   }
 }
+
+test "a paused practice call never hides the countdown to a live one" {
+  tab = open_tab("/")
+  catch_up(tab)
+  start_incident(tab, "Ridge Trail", procedure: "Brush fire")
+  expect tab.texts(css(".all-clear p"))[1..] == ["8:00", "until Wind check for Ridge Trail"]
+  expect tab.texts(css("#upcoming li"))[3..5]
+    == ["Roll call Ridge Trail TAC 1 in 30:00", "Roll call 5th and Alder Practice TAC 3 in 6:10"]
+}

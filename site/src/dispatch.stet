@@ -29,14 +29,13 @@ pub live channels = @store.value.channels()
 pub live units = @store.value.units()
 pub live log = @store.value.log
 pub live desk = @store.value.desk
+pub live has_live = @desk.incidents.any((_, incident) => incident.mode == :live)
 pub live has_practice = @desk.incidents.any((_, incident) => incident.mode == :practice)
 
 pub live prompts = @desk.prompts(clocks.now)
 pub live due_count = @prompts.count(it => it.is_due())
 pub live actions = queue.actions(@prompts)
-
-pub live upcoming =
-  @prompts.filter(it => not it.is_due()).sorted_by(it => (it.wait, Int(it.step.kind.rank)))
+pub live upcoming = queue.upcoming(@prompts)
 
 // If the rules refuse the order, the dispatcher is told why.
 pub fn send(order: Order) {

@@ -84,6 +84,14 @@ pub fn Incident.add_if_lacking(edit self, step: Step, now: Int) {
   if not @duties.has(step.key()) { @duties[step.key()] = Duty(step, @start, now) }
 }
 
+// The procedure's steps that repeat more often than the incident's own, which an upgrade keeps.
+pub fn Incident.stricter_steps(self, procedure: Procedure) -> List<Step> {
+  procedure.steps.filter(step => {
+    own = @duties.get(step.key()) else return false
+    own.step.timing.stricter(step.timing).repeat != own.step.timing.repeat
+  })
+}
+
 // The units that a roll call is still waiting for.
 pub fn Incident.unanswered(self, duty: Duty) -> List<Text> {
   @crew.keys().filter(unit => duty.is_roll_call() and not duty.answers.has(unit))

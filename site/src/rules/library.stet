@@ -1,11 +1,13 @@
 // Changes to a center's list of procedures. An open incident has its own copy of each step, so
 // nothing here can move a deadline.
+import json { Json }
 import unicode
 import ./names
 import ./procedure { Procedure, Step, StepKey }
 
 pub type Revision =
   | add(procedure: Procedure)
+  | take_in(incoming: List<Procedure>)
   | rename(name: Text, new_name: Text)
   | delete(name: Text)
   | save_step(name: Text, replaces: StepKey?, step: Step)
@@ -26,10 +28,12 @@ pub fn revise(edit procedures: List<Procedure>, revision: Revision) -> Text {
 
   match revision {
     :add(procedure) => {
-      var added = Procedure { name: free_name(procedures, procedure.name, none), steps: [] }
-      for step in procedure.steps { added.steps = with_step(added.steps, none, step) }
-      procedures.push(added)
-      "Added {added.name}"
+      procedures.push(checked(procedures, procedure))
+      "Added {procedure.name}"
+    }
+    :take_in(incoming) => {
+      procedures = taken_in(procedures, incoming)
+      "Imported procedures"
     }
     :rename(name, new_name) => {
       at = position_of(procedures, name)
@@ -50,6 +54,24 @@ pub fn revise(edit procedures: List<Procedure>, revision: Revision) -> Text {
   }
 }
 
+// Returns the procedure tidied, so long as it could be added to these.
+fn checked(procedures: [Procedure], procedure: Procedure) -> Procedure {
+  var steps = List<Step>()
+  for step in procedure.steps { steps = with_step(steps, none, step) }
+  Procedure { name: free_name(procedures, procedure.name, none), steps }
+}
+
+// An incoming procedure replaces one of the same name.
+fn taken_in(procedures: [Procedure], incoming: [Procedure]) -> List<Procedure> {
+  var merged = procedures.filter(own => not incoming.any(it => is_same_name(it.name, own.name)))
+  for procedure in incoming { merged.push(checked(merged, procedure)) }
+  merged
+}
+
+fn is_same_name(one: Str, other: Str) -> Bool {
+  unicode.name_key(names.tidy(one)) == unicode.name_key(names.tidy(other))
+}
+
 fn position_of(procedures: [Procedure], name: Str) -> Size {
   procedures.find_where(it => it.name == name) else fail Objection.no_such_procedure
 }
@@ -59,9 +81,7 @@ fn free_name(procedures: [Procedure], typed: Str, own: Int?) -> Text {
   name = names.tidy(typed)
   if name.is_empty() { fail Objection.no_name }
   for at, other in procedures {
-    if at != own and unicode.name_key(other.name) == unicode.name_key(name) {
-      fail Objection.name_taken
-    }
+    if at != own and is_same_name(other.name, name) { fail Objection.name_taken }
   }
 
   name
@@ -69,9 +89,13 @@ fn free_name(procedures: [Procedure], typed: Str, own: Int?) -> Text {
 
 // Steps are kept in the order that they first fall due.
 fn with_step(steps: [Step], replaces: StepKey?, typed: Step) -> List<Step> {
-  step = Step { ..typed, title: names.tidy(typed.title), script: names.tidy(typed.script) }
+  var step = Step { ..typed, title: names.tidy(typed.title), script: names.tidy(typed.script) }
   if step.title.is_empty() { fail Objection.no_title }
-  if step.route is :other_channel(channel) and channel.is_blank() { fail Objection.no_channel }
+  if typed.route is :other_channel(channel) {
+    if names.tidy(channel).is_empty() { fail Objection.no_channel }
+    step.route = :other_channel(names.call_sign(channel, []))
+  }
+
   var kept = steps.filter(other => other.key() != replaces)
   if kept.any(other => other.key() == step.key()) { fail Objection.step_taken }
   kept.push(step)
@@ -87,4 +111,13 @@ pub fn steps_lacking(procedures: [Procedure], own: Procedure) -> List<Step> {
   }
 
   found
+}
+
+data ProcedureFile { procedures: List<Procedure> }
+ProcedureFile is Json { is_saved = true }
+
+pub fn to_file(procedures: [Procedure]) -> Text { json.encode(ProcedureFile { procedures }) }
+
+pub fn from_file(text: Str) -> List<Procedure>? {
+  (try json.try_decode<ProcedureFile>(text)).procedures
 }

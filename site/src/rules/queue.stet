@@ -94,3 +94,11 @@ fn rides_with(lead: Prompt, call: Prompt, rival: read Prompt?) -> Bool {
   shares_channel(lead, call)
     and (if rival is some(other) { tier(call) <= tier(other) } else { true })
 }
+
+// The calls that aren't due yet, soonest first. The practice clock may be paused, so its calls go
+// after the live ones, where they can't hide a real countdown.
+pub fn upcoming(prompts: [Prompt]) -> List<Prompt> {
+  claim is_permutation(result, prompts.filter(it => it.wait > 0))
+
+  prompts.filter(it => not it.is_due()).sorted_by(it => (Int(it.mode), it.wait, tier(it)))
+}

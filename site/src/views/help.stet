@@ -16,8 +16,7 @@ pub fn open() { @is_open = true }
 
 // Its advice is about the first visit's incidents, and it has no place beside a real one.
 pub view Welcome() {
-  live incidents = dispatch.desk.incidents
-  live applies = @incidents.has(1) and @incidents.all((_, it) => it.mode == :practice)
+  live applies = dispatch.desk.incidents.has(1) and not dispatch.has_live
 
   if @applies and not @welcomed.value {
     <aside class="welcome" aria-label="Welcome">

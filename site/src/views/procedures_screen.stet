@@ -6,6 +6,7 @@ import ../rules/library { Objection }
 import ../rules/names
 import ../rules/procedure { Procedure, Step }
 import ./form_parts { Problem }
+import ./sharing { Sharing }
 import ./step_list { StepList }
 
 // What the dialog that asks for a name will do with it.
@@ -32,6 +33,7 @@ pub view ProceduresScreen() {
         </button>
       }
       <button on.click={@naming = :add([])}><Icon name={icons.plus}/>"New procedure"</button>
+      <Sharing/>
     </nav>
     if @open is some(procedure) {
       <section class="panel stack" key={procedure.name}>

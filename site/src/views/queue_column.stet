@@ -3,7 +3,7 @@ import icons { Icon }
 import ../dispatch
 import ../rules/wording
 import ./action_card { ActionCard }
-import ./marks { KindMark, LineName }
+import ./marks { KindMark, LineName, ModeBadge }
 
 const upcoming_shown = 6
 
@@ -53,6 +53,7 @@ view Upcoming() {
           <span class="what">
             <b>{call.step.title}</b>" "<span class="muted">{call.place}</span>
           </span>
+          if dispatch.has_live and call.mode == :practice { <ModeBadge mode={:practice}/> }
           <LineName line={call.line}/>
           <span class="when digits">{wording.countdown(call.wait)}</span>
         </li>

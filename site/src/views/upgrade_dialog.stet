@@ -49,6 +49,11 @@ view Preview(incident: Incident, procedure: Procedure) {
   live after = upgraded(incident, procedure, @now)
   live added = @after.duties.values().filter(duty => not incident.duties.has(duty.step.key()))
 
+  for step in incident.stricter_steps(procedure) key step.key() {
+    <p class="alert warning">
+      "{procedure.name} has {step.title} {wording.timing(step.timing)}, but this incident keeps its own timing."
+    </p>
+  }
   <section class="added">
     <h3 class="eyebrow">"Adds {@added.size.with_noun("step", "steps")}"</h3>
     if @added.is_empty() {

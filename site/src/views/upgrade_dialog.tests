@@ -33,3 +33,17 @@ test "upgrading to the procedure that it already follows adds nothing" {
   tab.click("Upgrade incident")
   expect steps_of(tab, 2) == before
 }
+
+test "the preview warns when a kept step repeats less often than the new procedure asks" {
+  tab = open_tab("/")
+  tab.click("Upgrade #2")
+  tab.type("New procedure", "Second alarm")
+  expect tab.texts(css("dialog .alert")) == [
+    "Second alarm has Elapsed time every 10 min, but this incident keeps its own timing.",
+    "Second alarm has Roll call every 20 min, but this incident keeps its own timing.",
+  ]
+  tab.click("Cancel")
+  tab.click("Upgrade #1")
+  tab.type("New procedure", "Brush fire")
+  expect tab.count(css("dialog .alert")) == 0
+}

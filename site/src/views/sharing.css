@@ -1,0 +1,1 @@
+.row { justify-content: center }

@@ -1,0 +1,46 @@
+import test_tabs { BrowserTab, css, open_tab }
+
+with test_tabs
+
+fn import_text(tab: BrowserTab, text: Str) {
+  tab.add_file("procedures.json", "application/json", text.bytes)
+  tab.type(css("input[type=file]"), "procedures.json")
+}
+
+fn exported() -> Text {
+  tab = open_tab("/", browser: "first console")
+  tab.click("Procedures")
+  tab.click("Remove Duty chief")
+  tab.click("Export")
+  tab.downloads()[0].text()
+}
+
+test "procedures move to another console, where they replace their namesakes" {
+  tab = open_tab("/")
+  tab.click("Procedures")
+  import_text(tab, exported().replace("Gas leak", "Propane leak"))
+  expect tab.texts(css(".choice")).sorted() == [
+    "Brush fire 4 steps",
+    "Gas leak 4 steps",
+    "Propane leak 4 steps",
+    "Second alarm 8 steps",
+    "Structure fire 5 steps",
+  ]
+}
+
+test "a file that's damaged, or breaks a rule, changes nothing" {
+  tab = open_tab("/")
+  tab.click("Procedures")
+  good = exported()
+  for text in [
+    "hello",
+    good.replace(`"repeat":15`, `"repeat":0`),
+    good.replace("Power company", "Gas company"),
+  ] {
+    import_text(tab, text)
+    expect tab.is_disabled("Undo")
+  }
+
+  expect tab.has_text(css(".toasts"), "That isn't a file of procedures from this page.")
+  expect tab.has_text(css(".toasts"), "Nothing was imported.")
+}
