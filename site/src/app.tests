@@ -86,10 +86,10 @@ test "Undo can't erase what another tab has done" {
 test "saved text that breaks a rule is refused, and the page says so" {
   tab = open_tab("/")
   answer(tab, 1, ["E4"])
-  saved = tab.stored(:local, "center") else panic("nothing was saved")
+  saved = tab.stored(:unsent, "center") else panic("nothing was saved")
 
   // This leaves an answer from a unit that isn't on the crew.
-  tab.store(:local, "center", saved.replace(`"crew":["E1","E4",`, `"crew":["E1",`))
+  tab.store(:unsent, "center", saved.replace(`"crew":["E1","E4",`, `"crew":["E1",`))
   tab.reload()
   expect tab.has_text(css(".alert"), "can't be read")
 }
@@ -125,4 +125,20 @@ test "a paused practice call never hides the countdown to a live one" {
   expect tab.texts(css(".all-clear p"))[1..] == ["8:00", "until Wind check for Ridge Trail"]
   expect tab.texts(css("#upcoming li"))[3..5]
     == ["Roll call Ridge Trail TAC 1 in 30:00", "Roll call 5th and Alder Practice TAC 3 in 6:10"]
+}
+
+test "the desk goes on working when the browser has no room to save it" {
+  tab = open_tab("/")
+  answer(tab, 1, ["E4"])
+  tab.set_storage_full(true)
+  start_incident(tab, "Mill Lane", procedure: "Gas leak")
+  answer(tab, 1, ["L2"])
+  expect next_calls(tab) == ["Gas company #4 Mill Lane due now"]
+    and tab.is_visible("Waiting for BC1")
+  expect tab.screen().contains("saved")
+}
+
+test "clicking and typing at random breaks nothing" {
+  set_time_limit(180s)
+  open_tab("/").run_random_steps(80)
 }

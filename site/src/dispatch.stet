@@ -17,8 +17,14 @@ data Version { center: Center, change: Text }
 var history = undo.History<Version>.new(max_steps: undo_depth)
 var last_change = ""
 
-// Undo puts back a whole state, so it would erase what another tab has done since.
-live store = storage.slot("center", Center.for_first_visit(), on.outside_change: @history.clear())
+// The area :unsent outlasts a browser's crash. Undo puts back a whole state, so it has to be
+// forgotten when another tab makes a change.
+live store = storage.slot(
+  "center",
+  Center.for_first_visit(),
+  area: :unsent,
+  on.outside_change: @history.clear(),
+)
 
 pub live is_unreadable = @store.is_unreadable
 pub live can_undo = @history.can_undo()

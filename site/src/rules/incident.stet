@@ -151,7 +151,9 @@ pub fn Incident.call_now(edit self, key: StepKey, now: Int) {
 // Whether everything that `before` was waiting for is still owed, and no later than it was.
 pub spec fn keeps_deadlines(after: Incident, before: Incident) -> Bool {
   every key, duty in before.duties {
-    if duty.due is some(due) { after.duties.get(key) is some(kept) and kept.is_due(due) }
+    if duty.due is some(due) {
+      after.duties.get(key) is some(kept) and kept.due is some(kept_due) and kept_due <= due
+    }
   }
 }
 
