@@ -42,8 +42,9 @@ td.wraps { white-space: normal }
   gap: 0.5rem;
   min-height: 14rem;
   padding: 1.5rem;
-  border: 1px dashed var(--input);
+  border: 1px solid var(--border);
   border-radius: 12px;
+  background: var(--card);
   text-align: center;
 }
 

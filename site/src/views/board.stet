@@ -25,7 +25,7 @@ pub view Board() {
 view NoIncidents() {
   <div class="blank-slate">
     <h3>"No open incidents"</h3>
-    <p class="muted">"Start one from a procedure, and its calls will come up here on time."</p>
+    <p class="muted">"Start one from a procedure, and each of its calls will come up on time."</p>
     <div class="row">
       <button class="primary" on.click={start_dialog.open()}>"Start an incident"</button>
       <button on.click={dispatch.add_practice_shift()}>"Run the practice shift"</button>

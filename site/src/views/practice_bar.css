@@ -13,3 +13,8 @@
 p { display: flex; flex: 1 1 18rem; align-items: center; gap: 0.6rem; margin: 0 }
 
 .ghost { gap: 0.3em }
+
+@media (max-width: 560px) {
+  .practice-bar { column-gap: 0.35rem }
+  button :global(svg) { display: none }
+}
