@@ -140,3 +140,13 @@ test "practice can't be joined to a live incident" {
   var fire = started([notice()])
   expect fire.absorb(Incident(report(mode: :practice), procedure([]), 0)) fails :mixed_modes
 }
+
+test "a unit that answered at both reports counts from its earlier answer" {
+  var fire = started([roll_call()], crew: ["E1"])
+  var other = started([roll_call()], crew: ["E1"])
+  answer(edit fire, "E1", 21)
+  answer(edit other, "E1", 41)
+  fire.absorb(other)
+  fire.complete(roll_call().key(), minutes(42))
+  expect deadline(fire, roll_call()) == minutes(40)
+}

@@ -39,3 +39,10 @@ test "a unit that has answered is released at once, and is asked again if it ret
   assign(tab, "E1")
   expect tab.is_visible("Waiting for E4, L2, BC1, E1")
 }
+
+test "a unit that's missing from one roll call is released from another incident without a question" {
+  tab = open_tab("/")
+  tab.paste("Units of #2", "L2, T1")
+  tab.click(css("#incident-2 [aria-label='Remove: L2']"))
+  expect tab.texts(css("#incident-2 .chip")) == ["B6 ×", "T9 ×", "T1 ×"]
+}

@@ -106,3 +106,28 @@ test "with no procedures, the page says how to get going" {
   tab.click("Start the clock")
   expect tab.is_visible("Choose a procedure. If there are none, add one under Procedures.")
 }
+
+test "opening a step and saving it changes nothing" {
+  tab = open_tab("/")
+  tab.click("Procedures")
+  tab.click("Second alarm")
+  before = tab.texts(css(".panel li"))
+  for title in ["Air check", "Station cover", "Fire marshal"] {
+    tab.click("Edit {title}")
+    tab.click("Save step")
+  }
+
+  expect tab.texts(css(".panel li")) == before
+}
+
+test "a step's dots stand at its minutes on the ruler" {
+  tab = open_tab("/")
+  tab.resize(1200, 800)
+  tab.click("Procedures")
+  ruler = tab.bounding_box(css("li:last-child .ruler"))
+  expect tab.count(css("li:last-child .dot")) == 3
+  for third in 1..=3 {
+    dot = tab.bounding_box(css("li:last-child .dot:nth-child({third})"))
+    expect (dot.x + dot.width / 2.0 - ruler.x - ruler.width * F64(third) / 3.0).abs() < 2.0
+  }
+}

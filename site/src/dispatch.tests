@@ -1,0 +1,35 @@
+import json
+import test_tabs { css, open_tab, wait }
+import ./rules/clock { Clocks }
+import ./rules/incident { Report }
+import ./rules/journal
+
+with test_tabs
+
+// Thirty live second alarms that began at the epoch, and a log that's full.
+fn busiest_night() -> Center {
+  var center = Center.for_first_visit()
+  long_ago = Clocks { wall: 0, practice: 0 }
+  for i in 0..30 {
+    crew = List.filled_by(12, unit => "E{i}-{unit}")
+    report = Report { name: "Fire {i}", mode: :live, channel: "TAC {i % 5}", start: 0, crew }
+    _ = center.carry_out(:start(report, center.procedures[1]), long_ago)
+  }
+
+  center.log = List.filled(journal.capacity, copy center.log[0])
+  center
+}
+
+test "the page copes with thirty incidents that are long overdue, and a full log" {
+  set_time_limit(120s)
+  tab = open_tab("/")
+  tab.store(:unsent, "center", json.encode(busiest_night()))
+  wait(2s)
+  expect tab.texts(css(".due-count")) == ["244 due"]
+
+  // Its six incidents each owe three safety calls, and other channels' safety calls are waiting.
+  expect tab.texts(css("#next header")) == ["TAC 0 18 calls on this channel Live"]
+  tab.click("Done: Rescue team, #4")
+  tab.click("Log")
+  expect tab.texts(css(".due-count")) == ["243 due"] and tab.is_visible("1–25 of 1,000")
+}
