@@ -51,8 +51,8 @@ The page can only prompt while it's open, and a browser may slow a hidden tab's 
 - **Safety outranks routine, which outranks courtesy,** and grouping never puts a call ahead of one
   that outranks it. Live calls outrank practice.
 - **Every deadline has a prompt, and the queue has each due prompt once.** An action's calls share
-  one radio channel and one mode. A call on that channel is left for a later action only if a more
-  urgent one is waiting on another line.
+  one radio channel and one mode. That a channel's calls are split only for a more urgent one on
+  another line is proved of the function that forms each action, and tested of the whole queue.
 - **Clearing practice leaves live incidents alone.**
 
 These are only tested: telling which steps, units and channels are the same from their names; which
@@ -63,7 +63,7 @@ Undo, saving and importing. The tests count the chimes, but nothing checks how t
 ## Smaller rules
 
 - Roll calls and safety checks are safety, and time notices and utility calls are routine. Among
-  equals the latest goes first, and takes its channel's calls with it. Phone calls are never grouped.
+  equals the most overdue goes first, with its channel's calls. Phone calls are never grouped.
 - Steps are the same if they have the same kind and title, case aside. Units and channels are
   written in capitals, and spaces and hyphens don't tell them apart.
 - A step is timed from its incident's start. One that's added after its time is due at once.

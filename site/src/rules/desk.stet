@@ -93,6 +93,8 @@ fn Desk.join(edit self, kept: Int, other: Int, clocks: Clocks) {
     not @incidents.has(other)
       and @incidents.get(kept) is some(joined)
       and joined.start == min((old @incidents)[kept].start, (old @incidents)[other].start)
+      and joined.crew.has_all((old @incidents)[kept].crew)
+      and joined.crew.has_all((old @incidents)[other].crew)
       and keeps_deadlines(joined, (old @incidents)[kept])
       and keeps_deadlines(joined, (old @incidents)[other])
   }

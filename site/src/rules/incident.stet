@@ -142,7 +142,7 @@ pub fn Incident.complete(edit self, key: StepKey, now: Int) {
 // Makes a step due at once, as when Command asks for a roll call. Its marks stay where they are.
 pub fn Incident.call_now(edit self, key: StepKey, now: Int) {
   claim if succeeds { @duties[key].is_due(now) }
-  claim keeps_deadlines(self, old self)
+  claim keeps_deadlines(self, old self) and adds_no_answers(self, old self)
 
   edit duty = @duties.get(key) else fail Refusal.no_such_step
   if not duty.is_due(now) { duty.due = now }
@@ -153,6 +153,14 @@ pub spec fn keeps_deadlines(after: Incident, before: Incident) -> Bool {
   every key, duty in before.duties {
     if duty.due is some(due) {
       after.duties.get(key) is some(kept) and kept.due is some(kept_due) and kept_due <= due
+    }
+  }
+}
+
+spec fn adds_no_answers(after: Incident, before: Incident) -> Bool {
+  every key, duty in after.duties {
+    every unit, _ in duty.answers {
+      before.duties.get(key) is some(was) and was.answers.has(unit)
     }
   }
 }
@@ -192,7 +200,7 @@ pub fn Incident.assign(edit self, unit: Str) {
 }
 
 pub fn Incident.release(edit self, unit: Str) {
-  claim keeps_deadlines(self, old self)
+  claim keeps_deadlines(self, old self) and adds_no_answers(self, old self)
   claim every other: Text {
     @crew.has(other) == (other != unit and (old @crew).has(other))
   }

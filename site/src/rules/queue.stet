@@ -53,6 +53,8 @@ pub fn actions(prompts: [Prompt]) -> List<Action> {
   var queue = List<Action>()
   while not waiting.is_empty() {
     invariant is_permutation(calls_of(queue) + waiting, prompts.filter(it => it.wait <= 0))
+
+    // Both lists are in order, and nothing that's queued is less urgent than what's still waiting.
     invariant is_in_order(calls_of(queue)) and is_in_order(waiting)
     invariant every call in calls_of(queue) {
       every left in waiting { tier(call) <= tier(left) }
