@@ -56,9 +56,10 @@ The page can only prompt while it's open, and a browser may slow a hidden tab's 
 - **Clearing practice leaves live incidents alone.**
 
 These are only tested: telling which steps, units and channels are the same from their names; which
-line and mode a prompt carries; that a joined step goes on at the shorter interval; the order among
-calls of one rank; that each button sends the right order; all that's drawn, and the log, the keys,
-Undo, saving and importing. The tests count the chimes, but nothing checks how they sound.
+line and mode a prompt carries, and which clock times it; that a joined step goes on at the shorter
+interval; the order among calls of one rank; that each button sends the right order; all that's
+drawn, and the log, the keys, Undo, saving and importing. The tests count the chimes, but nothing
+checks how they sound.
 
 ## Smaller rules
 
