@@ -118,6 +118,15 @@ fn Desk.join(edit self, kept: Int, other: Int, clocks: Clocks) {
 // A crew that's left on the other report's channel would miss every later call, so it's told to
 // move.
 pub fn channel_change(number: Int, absorbed: Incident, channel: Str) -> Step? {
+  claim (result is none) == (absorbed.channel == channel or absorbed.crew.is_empty())
+
+  // It's a safety check, made once and straight away, on the channel that the crew can hear.
+  claim if result is some(step) {
+    step.kind == :safety_check
+      and step.route == :other_channel(absorbed.channel)
+      and step.timing == Timing { first: 0, repeat: none }
+  }
+
   if absorbed.channel == channel or absorbed.crew.is_empty() { return none }
   units = absorbed.crew.keys().join(", ")
   Step {

@@ -1,5 +1,6 @@
 import ./fixtures { gas, minutes, notice, procedure, report, roll_call }
 import ./prompt { Line }
+import ./queue
 
 fn at(count: Int) -> Clocks { Clocks { wall: minutes(count), practice: 0 } }
 
@@ -32,6 +33,19 @@ test "a join tells a crew on another channel to move, on the channel that it's l
   due = desk.prompts(at(3)).filter(it => it.is_due())
   expect due.map(it => (it.line, it.words()))
     == [(Line.radio("TAC 4"), "E7, M3: you are now part of Oak Street. Switch to TAC 2.")]
+}
+
+test "telling a crew to move goes ahead of a notice that's late" {
+  var desk = desk_with([report(), Report { ..report(crew: ["E7"]), channel: "TAC 4" }])
+  desk.carry_out(:join(1, 2), at(15))
+  expect queue.actions(desk.prompts(at(15))).map(action => action.lead().step.title)
+    == ["Move crew of #2 to TAC 2", "Time notice"]
+}
+
+test "a report with no crew has nobody to move" {
+  var desk = desk_with([report(), Report { ..report(crew: []), channel: "TAC 4" }])
+  desk.carry_out(:join(1, 2), at(3))
+  expect desk.prompts(at(3)).size == 2
 }
 
 test "a join on one channel adds no step" {

@@ -63,13 +63,25 @@ pub fn Duty.combined(self, other: Duty) -> Duty {
   }
 }
 
+// `one` is the duty of the report that's kept.
 pub spec fn Duty.combines(self, one: Duty, other: Duty) -> Bool {
   @step.kind == one.step.kind
     and @step.title == one.step.title
-    and (if one.due is some(due) { @is_due(due) })
-    and (if other.due is some(due) { @is_due(due) })
-    and (@due == one.due or @due == other.due)
+    and @step.route == one.step.route
+    and @step.script == one.step.script
+    and @step.timing.first == min(one.step.timing.first, other.step.timing.first)
+    and is_sooner(@step.timing.repeat, one.step.timing.repeat, other.step.timing.repeat)
+    and is_sooner(@due, one.due, other.due)
     and (every unit: Text {
-      @answers.has(unit) == (one.answers.has(unit) or other.answers.has(unit))
+      is_sooner(@answers.get(unit), one.answers.get(unit), other.answers.get(unit))
     })
+}
+
+// Whether `time` is the sooner of the other two, where none means never.
+spec fn is_sooner(time: Int?, one: Int?, other: Int?) -> Bool {
+  match (one, other) {
+    (some(first), some(second)) => time == some(min(first, second))
+    (some(only), none) | (none, some(only)) => time == some(only)
+    (none, none) => time is none
+  }
 }

@@ -126,6 +126,14 @@ test "a joined step repeats at the shorter interval" {
   expect deadline(fire, roll_call()) == minutes(25)
 }
 
+test "a joined step keeps the wording and the line of the report that's kept" {
+  own = Step { ..gas(), script: "Shut it off." }
+  theirs = Step { ..step("GAS COMPANY", :utility, 2, route: :other_channel("MAIN")), script: "Go." }
+  var fire = started([own])
+  fire.absorb(started([theirs]))
+  expect fire.duties[own.key()].step == Step { ..own, timing: theirs.timing }
+}
+
 test "a roll call that's open at a join keeps its answers, and waits for the other crew" {
   var fire = started([roll_call()])
   answer(edit fire, "E1", 20)

@@ -33,12 +33,30 @@ pub fn Incident.absorb(edit self, other: Incident) {
     }
   }
 
+  // Nobody who had answered is asked again, or counted as heard any later than they were.
+  claim if succeeds { keeps_answers(self, old self) and keeps_answers(self, other) }
+
+  // A step that both have is combined, and one that only one has is just as it was.
+  claim if succeeds {
+    every key: StepKey {
+      is_combined(@duties.get(key), (old @duties).get(key), other.duties.get(key))
+    }
+  }
+
   if @mode != other.mode { fail Refusal.mixed_modes }
   @start = min(@start, other.start)
   @crew.add_all(other.crew)
   @duties = combined_duties(@duties, other.duties)
   for name in other.procedures {
     if not @procedures.has(name) { @procedures.push(name) }
+  }
+}
+
+pub spec fn keeps_answers(after: Incident, before: Incident) -> Bool {
+  every key, duty in before.duties {
+    every unit, heard in duty.answers {
+      after.duties.get(key) is some(kept) and kept.answers.get(unit) is some(at) and at <= heard
+    }
   }
 }
 
