@@ -70,9 +70,7 @@ pub fn Desk.carry_out(edit self, order: Order, clocks: Clocks) {
     }
     :assign(number, unit) => @change(number, clocks, (it, _) => it.assign(unit))
     :release(number, unit) => @change(number, clocks, (it, _) => it.release(unit))
-    :amend(number, name, channel) => {
-      @change(number, clocks, (it, _) => (it.name, it.channel) = (name, channel))
-    }
+    :amend(number, name, channel) => @change(number, clocks, (it, _) => it.amend(name, channel))
     :upgrade(number, procedure) => @change(number, clocks, (it, now) => it.upgrade(procedure, now))
     :join(kept, other) => @join(kept, other, clocks)
     :end(number) => @end(number, clocks)

@@ -11,7 +11,13 @@ pub data Duty {
 
 // A step is timed from the start of its incident. If its first mark has passed, it's due at once.
 pub fn Duty.new(step: Step, start: Int, now: Int) -> Duty {
+  claim result.step == step and result.is_new(start, now)
+
   Duty { step, due: max(start + step.timing.first * minute, now) }
+}
+
+pub spec fn Duty.is_new(self, start: Int, now: Int) -> Bool {
+  @due == max(start + @step.timing.first * 60, now) and @answers.is_empty()
 }
 
 pub fn Duty.is_due(self, now: Int) -> Bool { @due is some(due) and due <= now }

@@ -24,8 +24,8 @@ pub table Refusal  | message: Str {
 
 // Only the functions here can change a crew or a deadline, so their claims cover every change.
 pub type Incident {
-  pub name: Text,
-  pub channel: Text,
+  pub readonly name: Text,
+  pub readonly channel: Text,
   pub readonly mode: Mode,
   pub readonly start: Int,
   pub readonly procedures: List<Text> = [],
@@ -40,13 +40,32 @@ pub type Incident {
   claim every _, duty in @duties {
     every unit, _ in duty.answers { duty.is_roll_call() and @crew.has(unit) }
   }
+  // A step that repeats is never finished.
+  claim every _, duty in @duties { duty.due is not none or duty.step.timing.repeat is none }
+  // An answer that was given before a roll call came due doesn't count for it.
+  claim every _, duty in @duties {
+    every _, heard in duty.answers { duty.due is some(due) and due <= heard }
+  }
+  // These hold of any method that's added later, too.
+  claim every method { @mode == old @mode }
+  claim every method except [amend] { @name == old @name and @channel == old @channel }
+  claim every method except [absorb] { @start == old @start }
+  claim every method except [complete] { keeps_deadlines(self, old self) }
+  claim every method except [release] { @crew.has_all(old @crew) }
+  claim every method except [set_answer, absorb] { adds_no_answers(self, old self) }
 
 pub Incident is Json
 
 pub fn Incident.new(report: Report, procedure: Procedure, now: Int) -> Incident {
   claim result.start == report.start and result.mode == report.mode
   claim every unit: Text { result.crew.has(unit) == report.crew.has(unit) }
+  claim result.name == report.name and result.channel == report.channel
+
+  // It owes just the procedure's steps, each at its first mark, or at once if that has passed.
   claim every step in procedure.steps { result.duties.has(step.key()) }
+  claim every _, duty in result.duties {
+    procedure.steps.has(duty.step) and duty.is_new(report.start, now)
+  }
 
   var incident = Incident {
     name: report.name,
@@ -185,6 +204,11 @@ pub fn Incident.set_answer(edit self, key: StepKey, unit: Str, has_answered: Boo
   } else {
     duty.answers.swap_remove(unit)
   }
+}
+
+pub fn Incident.amend(edit self, name: Str, channel: Str) {
+  @name = name
+  @channel = channel
 }
 
 pub fn Incident.assign(edit self, unit: Str) {
