@@ -29,6 +29,7 @@ pub fn Duty.is_roll_call(self) -> Bool { @step.kind == :roll_call }
 // A roll call only stands for those before its first answer, since that unit hasn't been heard
 // since.
 pub fn Duty.deadline_after(self, start: Int, now: Int) -> Int? {
+  claim @is_followed_by(result, start, now)
   claim (result is none) == (@step.timing.repeat is none)
   claim if result is some(next) { is_mark(@step.timing, next - start) }
 
@@ -52,6 +53,24 @@ pub fn Duty.deadline_after(self, start: Int, now: Int) -> Int? {
 
   began = min(now, @answers.values().min() else now)
   start + (try @step.timing.repeat_after(began - start))
+}
+
+// Whether `deadline` is the first of the step's marks after the call began, which was at its first
+// answer if it had any. Only a step that doesn't repeat has none.
+pub spec fn Duty.is_followed_by(self, deadline: Int?, start: Int, now: Int) -> Bool {
+  match deadline {
+    none => @step.timing.repeat is none
+    some(next) => @step.timing.repeat is not none
+      and is_mark(@step.timing, next - start)
+      and @began_before(next, now)
+      and (every mark: Int {
+        if @began_before(mark, now) and is_mark(@step.timing, mark - start) { next <= mark }
+      })
+  }
+}
+
+spec fn Duty.began_before(self, time: Int, now: Int) -> Bool {
+  now < time or (any _, heard in @answers { heard < time })
 }
 
 // Combines what two reports of one fire owe for the same step. A call that's done at one and

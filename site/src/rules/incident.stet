@@ -5,6 +5,7 @@ import ./duty { Duty }
 import ./procedure { Procedure, Step, StepKey, is_mark }
 
 part joining
+part outcomes
 
 pub type Mode = live | practice
 
@@ -57,15 +58,7 @@ pub type Incident {
 pub Incident is Json
 
 pub fn Incident.new(report: Report, procedure: Procedure, now: Int) -> Incident {
-  claim result.start == report.start and result.mode == report.mode
-  claim every unit: Text { result.crew.has(unit) == report.crew.has(unit) }
-  claim result.name == report.name and result.channel == report.channel
-
-  // It owes just the procedure's steps, each at its first mark, or at once if that has passed.
-  claim every step in procedure.steps { result.duties.has(step.key()) }
-  claim every _, duty in result.duties {
-    procedure.steps.has(duty.step) and duty.is_new(report.start, now)
-  }
+  claim result.is_started(report, procedure, now)
 
   var incident = Incident {
     name: report.name,
@@ -81,19 +74,7 @@ pub fn Incident.new(report: Report, procedure: Procedure, now: Int) -> Incident 
 
 // Follows `procedure` from now on, as well as those that the incident already follows.
 pub fn Incident.upgrade(edit self, procedure: Procedure, now: Int) {
-  claim @start == old @start and @mode == old @mode and @crew == old @crew
-
-  // Every step that it had is just as it was, whether that's waiting, half answered or done.
-  claim every key, duty in old @duties { @duties.get(key) == duty }
-
-  // It has all of the procedure's steps, and nothing else is new.
-  claim every step in procedure.steps { @duties.has(step.key()) }
-  claim every key, duty in @duties {
-    (old @duties).has(key)
-      or (procedure.steps.has(duty.step)
-        and duty.due == max(@start + duty.step.timing.first * 60, now)
-        and duty.answers.is_empty())
-  }
+  claim @is_upgraded(old self, procedure, now)
 
   for step in procedure.steps { @add_if_lacking(step, now) }
   if not @procedures.has(procedure.name) { @procedures.push(procedure.name) }
@@ -128,15 +109,8 @@ pub fn Incident.awaits_answers(self, now: Int) -> Bool {
 
 // Records that a call was made, or closes a roll call. Nothing else puts a deadline later.
 pub fn Incident.complete(edit self, key: StepKey, now: Int) {
-  spec was_ready = (old @duties).get(key) is some(duty)
-    and duty.due is some(due)
-    and due <= now
-    and (duty.step.kind != :roll_call or (every unit in old @crew { duty.answers.has(unit) }))
-
-  claim succeeds == was_ready
-  claim if fails { identical(self, old self) }
-  claim @start == old @start and @crew == old @crew
-  claim every other, duty in old @duties { other == key or @duties.get(other) == duty }
+  claim succeeds == (old self).can_complete(key, now)
+  claim if fails { identical(self, old self) } else { @is_completed(old self, key, now) }
 
   // However late this call was, the next is due on one of the step's marks, and none is skipped.
   claim if succeeds {
@@ -160,8 +134,8 @@ pub fn Incident.complete(edit self, key: StepKey, now: Int) {
 
 // Makes a step due at once, as when Command asks for a roll call. Its marks stay where they are.
 pub fn Incident.call_now(edit self, key: StepKey, now: Int) {
-  claim if succeeds { @duties[key].is_due(now) }
-  claim keeps_deadlines(self, old self) and adds_no_answers(self, old self)
+  claim succeeds == (old @duties).has(key)
+  claim if fails { identical(self, old self) } else { @is_called(old self, key, now) }
 
   edit duty = @duties.get(key) else fail Refusal.no_such_step
   if not duty.is_due(now) { duty.due = now }
@@ -186,8 +160,9 @@ spec fn adds_no_answers(after: Incident, before: Incident) -> Bool {
 
 // Records a unit's answer to a roll call that's open, or takes back one that was a slip.
 pub fn Incident.set_answer(edit self, key: StepKey, unit: Str, has_answered: Bool, now: Int) {
-  claim keeps_deadlines(self, old self) and @crew == old @crew
-  claim if succeeds { @duties[key].answers.has(unit) == has_answered }
+  claim succeeds == (old self).can_answer(key, unit, now)
+  claim if fails { identical(self, old self) }
+  claim if succeeds { @is_answered(old self, key, unit, has_answered, now) }
 
   // It answers for no other unit, and for no other roll call.
   claim every other_key, duty in @duties {
@@ -207,15 +182,14 @@ pub fn Incident.set_answer(edit self, key: StepKey, unit: Str, has_answered: Boo
 }
 
 pub fn Incident.amend(edit self, name: Str, channel: Str) {
+  claim @is_amended(old self, name, channel)
+
   @name = name
   @channel = channel
 }
 
 pub fn Incident.assign(edit self, unit: Str) {
-  claim @duties == old @duties
-  claim every other: Text {
-    @crew.has(other) == (other == unit or (old @crew).has(other))
-  }
+  claim @is_assigned(old self, unit)
 
   // A unit that arrives, or comes back, owes an answer to any roll call that's open.
   claim (old @crew).has(unit) or (every _, duty in @duties { not duty.answers.has(unit) })
@@ -224,10 +198,7 @@ pub fn Incident.assign(edit self, unit: Str) {
 }
 
 pub fn Incident.release(edit self, unit: Str) {
-  claim keeps_deadlines(self, old self) and adds_no_answers(self, old self)
-  claim every other: Text {
-    @crew.has(other) == (other != unit and (old @crew).has(other))
-  }
+  claim @is_released(old self, unit)
 
   for _, edit duty in @duties { duty.answers.swap_remove(unit) }
   @crew.retain(other => other != unit)

@@ -1,0 +1,128 @@
+// What each change to an incident does, said once, so that the methods here and the desk's orders
+// are held to the same words.
+part of incident
+
+// It owes just the procedure's steps, each at its first mark, or at once if that has passed.
+pub spec fn Incident.is_started(self, report: Report, procedure: Procedure, now: Int) -> Bool {
+  @name == report.name
+    and @channel == report.channel
+    and @mode == report.mode
+    and @start == report.start
+    and (every unit: Text { @crew.has(unit) == report.crew.has(unit) })
+    and (every step in procedure.steps { @duties.has(step.key()) })
+    and (every _, duty in @duties { procedure.steps.has(duty.step) and duty.is_new(@start, now) })
+}
+
+// Every step that it had is just as it was, whether that's waiting, half answered or done. It has
+// all of the procedure's steps, and nothing else is new.
+pub spec fn Incident.is_upgraded(self, before: Incident, procedure: Procedure, now: Int) -> Bool {
+  @has_header_of(before)
+    and @crew == before.crew
+    and (every key, duty in before.duties { @duties.get(key) == duty })
+    and (every step in procedure.steps { @duties.has(step.key()) })
+    and (every key, duty in @duties {
+      before.duties.has(key) or (procedure.steps.has(duty.step) and duty.is_new(@start, now))
+    })
+}
+
+pub spec fn Incident.can_complete(self, key: StepKey, now: Int) -> Bool {
+  @duties.get(key) is some(duty)
+    and duty.due is some(due)
+    and due <= now
+    and (duty.step.kind != :roll_call or (every unit in @crew { duty.answers.has(unit) }))
+}
+
+pub spec fn Incident.is_completed(self, before: Incident, key: StepKey, now: Int) -> Bool {
+  @differs_only_in(key, before)
+    and before.duties.get(key) is some(was)
+    and @duties.get(key) is some(duty)
+    and duty.answers.is_empty()
+    and was.is_followed_by(duty.due, @start, now)
+}
+
+pub spec fn Incident.is_called(self, before: Incident, key: StepKey, now: Int) -> Bool {
+  @differs_only_in(key, before)
+    and before.duties.get(key) is some(was)
+    and @duties.get(key) is some(duty)
+    and duty.answers == was.answers
+    and duty.due == min(was.due else now, now)
+}
+
+pub spec fn Incident.can_answer(self, key: StepKey, unit: Str, now: Int) -> Bool {
+  @crew.has(unit)
+    and @duties.get(key) is some(duty)
+    and duty.step.kind == :roll_call
+    and duty.due is some(due)
+    and due <= now
+}
+
+// A unit that answers twice counts from its first answer.
+pub spec fn Incident.is_answered(
+  self,
+  before: Incident,
+  key: StepKey,
+  unit: Str,
+  has_answered: Bool,
+  now: Int,
+) -> Bool {
+  @differs_only_in(key, before)
+    and before.duties.get(key) is some(was)
+    and @duties.get(key) is some(duty)
+    and duty.due == was.due
+    and duty.answers.get(unit)
+      == (if has_answered { some(was.answers.get(unit) else now) } else { none })
+    and (every other: Text {
+      other == unit or duty.answers.get(other) == was.answers.get(other)
+    })
+}
+
+pub spec fn Incident.is_amended(self, before: Incident, name: Str, channel: Str) -> Bool {
+  @name == name
+    and @channel == channel
+    and @mode == before.mode
+    and @start == before.start
+    and @crew == before.crew
+    and @duties == before.duties
+}
+
+pub spec fn Incident.is_assigned(self, before: Incident, unit: Str) -> Bool {
+  @has_header_of(before)
+    and @duties == before.duties
+    and (every other: Text {
+      @crew.has(other) == (other == unit or before.crew.has(other))
+    })
+}
+
+// The unit's answers go with it, and everyone else's stay.
+pub spec fn Incident.is_released(self, before: Incident, unit: Str) -> Bool {
+  @has_header_of(before)
+    and (every other: Text {
+      @crew.has(other) == (other != unit and before.crew.has(other))
+    })
+    and (every key, _ in @duties { before.duties.has(key) })
+    and (every key, was in before.duties {
+      @duties.get(key) is some(duty)
+        and duty.step == was.step
+        and duty.due == was.due
+        and (every other: Text {
+          duty.answers.get(other) == (if other == unit { none } else { was.answers.get(other) })
+        })
+    })
+}
+
+spec fn Incident.has_header_of(self, before: Incident) -> Bool {
+  @name == before.name
+    and @channel == before.channel
+    and @mode == before.mode
+    and @start == before.start
+}
+
+// Whether all is as it was, apart from this one duty's deadline and answers.
+spec fn Incident.differs_only_in(self, key: StepKey, before: Incident) -> Bool {
+  @has_header_of(before)
+    and @crew == before.crew
+    and @duties.get(key)?.step == before.duties.get(key)?.step
+    and (every other: StepKey {
+      other == key or @duties.get(other) == before.duties.get(other)
+    })
+}
