@@ -21,6 +21,10 @@ pub fn Center.for_first_visit() -> Center {
 
 // Carries out an order, logs it, and returns what it did in a few words.
 pub fn Center.carry_out(edit self, order: Order, clocks: Clocks) -> Text {
+  claim succeeds == (old @desk).allows(order, clocks)
+  claim if fails { identical(self, old self) } else { @desk.follows(old @desk, order, clocks) }
+  claim @procedures == old @procedures
+
   before = copy @desk
   @desk.carry_out(order, clocks)
   if order is :clear_practice { @log.retain(entry => entry.mode == :live) }

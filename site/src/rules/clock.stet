@@ -5,10 +5,17 @@ import ./incident { Mode }
 pub data Clocks { wall: Int, practice: Int }
 
 pub fn Clocks.now(self, mode: Mode) -> Int {
+  claim result == time_at(mode, self)
+
   match mode {
     :live => @wall
     :practice => @practice
   }
+}
+
+// Claims say this and not `now`, so that a slip there isn't in them too.
+pub spec fn time_at(mode: Mode, clocks: Clocks) -> Int {
+  if mode == :live { clocks.wall } else { clocks.practice }
 }
 
 pub table Speed | label: Str | rate: Int {

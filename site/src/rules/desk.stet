@@ -1,9 +1,11 @@
 // The desk holds every open incident, and an Order is anything that the dispatcher does to them.
 import json { Json }
-import ./clock { Clocks }
+import ./clock { Clocks, time_at }
 import ./incident { Incident, Refusal, Report, keeps_deadlines }
-import ./procedure { Procedure, Step, Timing }
+import ./procedure { Procedure, Step, StepKey, Timing }
 import ./prompt { Prompt, PromptId, prompts_for }
+
+part orders
 
 pub type Order =
   | start(report: Report, procedure: Procedure)
@@ -58,6 +60,11 @@ pub fn Desk.prompts(self, clocks: Clocks) -> List<Prompt> {
 }
 
 pub fn Desk.carry_out(edit self, order: Order, clocks: Clocks) {
+  claim succeeds == (old self).allows(order, clocks)
+  claim if fails { identical(self, old self) } else { @follows(old self, order, clocks) }
+  claim if succeeds { @forgets_no_unit(old self, order, clocks) }
+  claim if succeeds { @drops_no_call(old self, order) }
+
   match order {
     :start(report, procedure) => {
       @incidents[@next_number] = Incident(report, procedure, clocks.now(report.mode))
@@ -86,7 +93,13 @@ fn Desk.change(edit self, number: Int, clocks: Clocks, make: fn(edit Incident, I
 }
 
 fn Desk.join(edit self, kept: Int, other: Int, clocks: Clocks) {
-  claim if fails { identical(self, old self) }
+  claim succeeds == (old self).allows(:join(kept, other), clocks)
+  claim if fails {
+    identical(self, old self)
+  } else {
+    @follows(old self, :join(kept, other), clocks)
+  }
+
   claim if succeeds {
     not @incidents.has(other)
       and @incidents.get(kept) is some(joined)

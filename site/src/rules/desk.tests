@@ -1,4 +1,5 @@
-import ./fixtures { gas, minutes, notice, procedure, report, roll_call }
+import ./incident { Mode }
+import ./fixtures { deadline, gas, minutes, notice, procedure, report, roll_call }
 import ./prompt { Line }
 import ./queue
 
@@ -16,6 +17,22 @@ fn desk_with(reports: [Report]) -> Desk {
 test "each incident's prompts are timed by its own mode's clock" {
   desk = desk_with([report(), report(mode: :practice)])
   expect desk.prompts(Clocks { wall: 60, practice: 540 }).map(it => it.wait) == [540, 1140, 60, 660]
+}
+
+test "each order is timed by its own incident's clock" {
+  clocks = Clocks { wall: minutes(7), practice: minutes(9) }
+  for (mode, now) in [(Mode.live, minutes(7)), (Mode.practice, minutes(9))] {
+    var desk = desk_with([report(mode: mode)])
+    desk.carry_out(:upgrade(1, procedure([gas()])), clocks)
+    desk.carry_out(:call_now(roll_call_at(1)), clocks)
+    desk.carry_out(
+      :start(Report { ..report(mode: mode), channel: "TAC 4" }, procedure([gas()])),
+      clocks,
+    )
+    expect deadline(desk.incidents[2], gas()) == now
+    desk.carry_out(:join(1, 2), clocks)
+    expect desk.incidents[1].duties.values().map(duty => duty.due) == [minutes(10), now, now, now]
+  }
 }
 
 test "an incident can't end while its roll call waits for a unit" {

@@ -52,7 +52,34 @@ pub fn Incident.absorb(edit self, other: Incident) {
   }
 }
 
-pub spec fn keeps_answers(after: Incident, before: Incident) -> Bool {
+// Whether this is the two reports joined, with `extra` as a new step if neither of them has it.
+pub spec fn Incident.is_joined(
+  self,
+  kept: Incident,
+  other: Incident,
+  extra: Step?,
+  now: Int,
+) -> Bool {
+  @name == kept.name
+    and @channel == kept.channel
+    and @mode == kept.mode
+    and @start == min(kept.start, other.start)
+    and (every unit: Text {
+      @crew.has(unit) == (kept.crew.has(unit) or other.crew.has(unit))
+    })
+    and (every key: StepKey {
+      if extra is some(step)
+          and key == step.key()
+          and not kept.duties.has(key)
+          and not other.duties.has(key) {
+        @duties.get(key) is some(duty) and duty.step == step and duty.is_new(@start, now)
+      } else {
+        is_combined(@duties.get(key), kept.duties.get(key), other.duties.get(key))
+      }
+    })
+}
+
+spec fn keeps_answers(after: Incident, before: Incident) -> Bool {
   every key, duty in before.duties {
     every unit, heard in duty.answers {
       after.duties.get(key) is some(kept) and kept.answers.get(unit) is some(at) and at <= heard
