@@ -30,6 +30,8 @@ pub fn Desk.new() -> Desk { Desk { incidents: Map(), next_number: 1 } }
 
 // The open incidents' numbers, with the live ones first.
 pub fn Desk.numbers(self) -> List<Int> {
+  claim is_permutation(result, @incidents.keys())
+
   @incidents.keys().sorted_by(number => (Int(@incidents[number].mode), number))
 }
 
@@ -45,11 +47,19 @@ pub fn Desk.prompts(self, clocks: Clocks) -> List<Prompt> {
     every key, duty in incident.duties {
       if duty.due is some(due) {
         any prompt in result {
-          prompt.is_for(number, key, duty.step, due - clocks.now(incident.mode))
+          prompt.is_for(number, key, duty.step, due - time_at(incident.mode, clocks))
         }
       }
     }
   }
+
+  // None is made up, and none is there twice.
+  claim every prompt in result {
+    @incidents.get(prompt.id.incident) is some(incident)
+      and prompt.shows(incident, time_at(incident.mode, clocks))
+  }
+
+  claim result.all_distinct(prompt => prompt.id)
 
   var prompts = List<Prompt>()
   for number, incident in @incidents {

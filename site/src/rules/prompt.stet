@@ -31,6 +31,10 @@ pub fn prompts_for(number: Int, incident: Incident, now: Int) -> List<Prompt> {
     }
   }
 
+  // None is made up, and none is there twice.
+  claim every prompt in result { prompt.id.incident == number and prompt.shows(incident, now) }
+  claim result.all_distinct(prompt => prompt.id)
+
   incident.duties.filter_map((key, duty) => {
     Prompt {
       id: PromptId { incident: number, step: key },
@@ -49,6 +53,29 @@ pub spec fn Prompt.is_for(self, number: Int, key: StepKey, step: Step, wait: Int
   @id.incident == number and @id.step == key and @step == step and @wait == wait
 }
 
+// Whether it tells the truth about a duty that the incident still owes.
+pub spec fn Prompt.shows(self, incident: Incident, now: Int) -> Bool {
+  incident.duties.get(@id.step) is some(duty)
+    and duty.due == now + @wait
+    and @step == duty.step
+    and @place == incident.name
+    and @mode == incident.mode
+    and @elapsed == now - incident.start
+    and match @step.route {
+      :incident_channel => @line == :radio(incident.channel)
+      :other_channel(channel) => @line == :radio(channel)
+      :phone => @line == :phone
+    }
+    and is_roll(@roll, duty, incident)
+}
+
+// A roll lists each unit that's now assigned, once, and ticks off just those that have answered.
+spec fn is_roll(roll: [Answer], duty: Duty, incident: Incident) -> Bool {
+  if duty.step.kind != :roll_call { return roll.is_empty() }
+  roll.map(answer => answer.unit) == incident.crew.keys()
+    and (every answer in roll { answer.has_answered == duty.answers.has(answer.unit) })
+}
+
 pub fn line_for(step: Step, incident: Incident) -> Line {
   match step.route {
     :incident_channel => :radio(incident.channel)
@@ -58,6 +85,8 @@ pub fn line_for(step: Step, incident: Incident) -> Line {
 }
 
 fn roll_for(duty: Duty, incident: Incident) -> List<Answer> {
+  claim is_roll(result, duty, incident)
+
   if not duty.is_roll_call() { return [] }
   incident.crew.map(unit => Answer { unit, has_answered: duty.answers.has(unit) })
 }
@@ -65,6 +94,10 @@ fn roll_for(duty: Duty, incident: Incident) -> List<Answer> {
 pub fn Prompt.is_due(self) -> Bool { @wait <= 0 }
 
 pub fn Prompt.unanswered(self) -> List<Text> {
+  claim every unit: Text {
+    result.has(unit) == @roll.has(Answer { unit, has_answered: false })
+  }
+
   @roll.filter(answer => not answer.has_answered).map(answer => answer.unit)
 }
 
