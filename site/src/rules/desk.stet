@@ -72,8 +72,6 @@ pub fn Desk.prompts(self, clocks: Clocks) -> List<Prompt> {
 pub fn Desk.carry_out(edit self, order: Order, clocks: Clocks) {
   claim succeeds == (old self).allows(order, clocks)
   claim if fails { identical(self, old self) } else { @follows(old self, order, clocks) }
-  claim if succeeds { @forgets_no_unit(old self, order, clocks) }
-  claim if succeeds { @drops_no_call(old self, order) }
 
   match order {
     :start(report, procedure) => {

@@ -73,55 +73,67 @@ spec fn is_changed(it: Incident, was: Incident, order: Order, before: Desk, now:
 }
 
 // A roll call that a unit hasn't answered goes on waiting for it, here or at the incident that this
-// one is joined to, until it's heard or released.
-pub spec fn Desk.forgets_no_unit(self, before: Desk, order: Order, clocks: Clocks) -> Bool {
-  every number, was in before.incidents {
-    now = time_at(was.mode, clocks)
-    every key, _ in was.duties {
-      every unit in was.crew {
-        if waits_for(was, key, unit, now) and not clears(order, was) {
-          order == :answer(PromptId { incident: number, step: key }, unit, true)
-            or order == :release(number, unit)
-            or before.joins_in_answer(order, number, key, unit)
-            or (@incidents.get(heir(order, number)) is some(it) and waits_for(it, key, unit, now))
-        }
-      }
-    }
-  }
+// one is joined to, until it's heard or released. The first line is what `carry_out` claims.
+pub proof fn no_order_forgets_a_unit(
+  before: Desk,
+  order: Order,
+  clocks: Clocks,
+  after: Desk,
+  id: PromptId,
+  unit: Text,
+) {
+  require before.allows(order, clocks) and after.follows(before, order, clocks)
+  require before.waits_for(id.incident, id.step, unit, clocks)
+  claim after.waits_for(heir(order, id.incident), id.step, unit, clocks)
+    or order == :answer(id, unit, true)
+    or order == :release(id.incident, unit)
+    or before.joins_in_answer(order, id.incident, id.step, unit)
+    or before.clears(order, id.incident)
 }
 
 // A call that's owed is still owed, and no later, until it's made or its incident is ended.
-pub spec fn Desk.drops_no_call(self, before: Desk, order: Order) -> Bool {
-  every number, was in before.incidents {
-    every key, duty in was.duties {
-      if duty.due is some(due) and not clears(order, was) {
-        order == :complete(PromptId { incident: number, step: key })
-          or order == :end(number)
-          or (@incidents.get(heir(order, number)) is some(it)
-            and it.mode == was.mode
-            and it.duties.get(key) is some(kept)
-            and kept.due is some(kept_due)
-            and kept_due <= due)
-      }
-    }
-  }
+pub proof fn no_order_drops_a_call(
+  before: Desk,
+  order: Order,
+  clocks: Clocks,
+  after: Desk,
+  id: PromptId,
+  time: Int,
+) {
+  require before.allows(order, clocks) and after.follows(before, order, clocks)
+  require before.owes_by(id.incident, id.step, time)
+  claim after.owes_by(heir(order, id.incident), id.step, time)
+    or order == :complete(id)
+    or order == :end(id.incident)
+    or before.clears(order, id.incident)
 }
 
-spec fn waits_for(incident: Incident, key: StepKey, unit: Str, now: Int) -> Bool {
-  incident.can_answer(key, unit, now) and not incident.duties[key].answers.has(unit)
+spec fn Desk.waits_for(self, number: Int, key: StepKey, unit: Str, clocks: Clocks) -> Bool {
+  @incidents.get(number) is some(it)
+    and it.can_answer(key, unit, time_at(it.mode, clocks))
+    and not @has_heard(number, key, unit)
+}
+
+spec fn Desk.has_heard(self, number: Int, key: StepKey, unit: Str) -> Bool {
+  @incidents.get(number) is some(it) and it.duties.get(key) is some(duty) and duty.answers.has(unit)
+}
+
+spec fn Desk.owes_by(self, number: Int, key: StepKey, time: Int) -> Bool {
+  @incidents.get(number) is some(it)
+    and it.duties.get(key) is some(duty)
+    and duty.due is some(due)
+    and due <= time
 }
 
 // Whether the order joins this incident with one at which the unit has answered the same roll call.
 spec fn Desk.joins_in_answer(self, order: Order, number: Int, key: StepKey, unit: Str) -> Bool {
   order is :join(kept, other)
     and (number == kept or number == other)
-    and @incidents.get(if number == kept { other } else { kept }) is some(partner)
-    and partner.duties.get(key) is some(duty)
-    and duty.answers.has(unit)
+    and (@has_heard(kept, key, unit) or @has_heard(other, key, unit))
 }
 
-spec fn clears(order: Order, incident: Incident) -> Bool {
-  order is :clear_practice and incident.mode == :practice
+spec fn Desk.clears(self, order: Order, number: Int) -> Bool {
+  order is :clear_practice and @incidents.get(number)?.mode == :practice
 }
 
 // The number that an incident goes on under.
