@@ -4,7 +4,7 @@ import ./prompt { Prompt }
 // What the dispatcher does in one go: a phone call, or the calls that share a radio channel.
 pub type Action { pub readonly calls: List<Prompt> } where calls.size >= 1
   claim every i in 1..@calls.size { shares_channel(@calls[0], @calls[i]) }
-  claim is_in_order(@calls)
+  claim is_in_order(@calls) and is_by_pressure(@calls)
 
 pub fn Action.lead(self) -> read Prompt { @calls[0] }
 
@@ -39,6 +39,27 @@ pub proof fn tiers_follow_rank(one: Prompt, other: Prompt) {
   claim (tier(one) < tier(other)) == outranks(one, other)
 }
 
+// Among calls of one rank, the one that's most overdue is the most pressing.
+spec fn presses(one: Prompt, other: Prompt) -> Bool {
+  tier(one) < tier(other) or (tier(one) == tier(other) and one.wait <= other.wait)
+}
+
+spec fn is_by_pressure(calls: [Prompt]) -> Bool {
+  every later in 0..calls.size {
+    every earlier in 0..later { presses(calls[earlier], calls[later]) }
+  }
+}
+
+spec fn leads(lead: Prompt, calls: [Prompt]) -> Bool {
+  every call in calls { presses(lead, call) }
+}
+
+spec fn splits_fairly(lead: Prompt, next: Prompt, left: [Prompt]) -> Bool {
+  every call in left {
+    if shares_channel(lead, call) { not shares_channel(lead, next) and tier(next) < tier(call) }
+  }
+}
+
 spec fn calls_of(queue: [Action]) -> [Prompt] { queue.flat_map(action => action.calls) }
 
 pub fn actions(prompts: [Prompt]) -> List<Action> {
@@ -47,6 +68,18 @@ pub fn actions(prompts: [Prompt]) -> List<Action> {
 
   // Grouping never puts a call ahead of one that outranks it.
   claim is_in_order(calls_of(result))
+
+  // Each action is led by the most pressing of all the calls that are left.
+  claim every later in 0..result.size {
+    every earlier in 0..=later { leads(result[earlier].calls[0], result[later].calls) }
+  }
+
+  // A channel's calls are split only if the action that comes next is more urgent, on another line.
+  claim every later in 0..result.size {
+    every earlier in 0..later {
+      splits_fairly(result[earlier].calls[0], result[earlier + 1].calls[0], result[later].calls)
+    }
+  }
 
   var waiting = prompts.filter(it => it.is_due())
   waiting.sort_by(call => (tier(call), call.wait))
@@ -60,6 +93,26 @@ pub fn actions(prompts: [Prompt]) -> List<Action> {
       every left in waiting { tier(call) <= tier(left) }
     }
 
+    invariant is_by_pressure(waiting)
+    invariant every action in queue { leads(action.calls[0], waiting) }
+    invariant every later in 0..queue.size {
+      every earlier in 0..=later { leads(queue[earlier].calls[0], queue[later].calls) }
+    }
+
+    invariant every later in 0..queue.size {
+      every earlier in 0..later {
+        splits_fairly(queue[earlier].calls[0], queue[earlier + 1].calls[0], queue[later].calls)
+      }
+    }
+
+    invariant every i in 1..queue.size {
+      splits_fairly(queue[i - 1].calls[0], queue[i].calls[0], waiting)
+    }
+
+    invariant queue.is_empty()
+      or waiting.is_empty()
+      or splits_fairly(queue[queue.size - 1].calls[0], waiting[0], waiting)
+
     (action, rest) = split_first_action(waiting)
     queue.push(action)
     waiting = rest
@@ -71,13 +124,15 @@ pub fn actions(prompts: [Prompt]) -> List<Action> {
 // The first call leads, and takes with it the others on its channel. One stays behind only if it
 // would get ahead of a more urgent call on another line.
 fn split_first_action(waiting: [Prompt]) -> (Action, List<Prompt>) {
-  proved require waiting.size >= 1 and is_in_order(waiting)
+  proved require waiting.size >= 1 and is_by_pressure(waiting)
   claim result.0.calls[0] == waiting[0]
   claim is_permutation(result.0.calls + result.1, waiting) and is_in_order(result.1)
   claim every call in result.0.calls {
     every left in result.1 { tier(call) <= tier(left) }
   }
 
+  claim is_by_pressure(result.0.calls) and is_by_pressure(result.1)
+  claim result.1.is_empty() or splits_fairly(waiting[0], result.1[0], result.1)
   claim every left in result.1 {
     if shares_channel(waiting[0], left) {
       any other in waiting {
@@ -101,6 +156,12 @@ fn rides_with(lead: Prompt, call: Prompt, rival: read Prompt?) -> Bool {
 // after the live ones, where they can't hide a real countdown.
 pub fn upcoming(prompts: [Prompt]) -> List<Prompt> {
   claim is_permutation(result, prompts.filter(it => it.wait > 0))
+  claim every later in 0..result.size {
+    every earlier in 0..later {
+      (one, other) = (result[earlier], result[later])
+      if one.mode == other.mode { one.wait <= other.wait } else { one.mode == :live }
+    }
+  }
 
   prompts.filter(it => not it.is_due()).sorted_by(it => (Int(it.mode), it.wait, tier(it)))
 }
