@@ -3,16 +3,33 @@ import widgets/dialog
 import widgets/tabs
 import widgets/toasts
 import widgets/tooltips
+import ./clocks
 import ./dispatch
 import ./keys
+import ./rules/center { Center }
 import ./rules/wording
 import ./screens
 import ./views/board { Board }
+import ./views/crew
 import ./views/help { HelpDialog }
 import ./views/log_screen { LogScreen }
 import ./views/procedures_screen { ProceduresScreen }
 import ./views/start_dialog { StartDialog }
 import ./views/top_bar { TopBar }
+
+// Whichever control sends it, an order is timed by a reading of the clocks that was taken for it.
+claim before Center.carry_out(_, _, now) { clocks.read_now returned now }
+claim never uses Center.carry_out except [dispatch.send]
+
+// Ending an incident takes a yes, and so does releasing a unit that a roll call is waiting for.
+claim before dispatch.send(order) {
+  match order {
+    :end(_) => dialog.confirm returned true
+    :release(number, unit) =>
+      crew.is_missing(number, unit) returned false or dialog.confirm returned true
+    else => true
+  }
+}
 
 view Page() {
   <div on.keydown={keys.press(event)}>

@@ -25,6 +25,9 @@ task tick {
 
 // A browser may hold up the ticks of a tab that's hidden, so a change reads the time afresh.
 pub fn read_now() -> Clocks {
+  claim last Clock.now returned moment and result.wall == moment.seconds()
+  claim result.practice == @practice.value.clock.at(result.wall)
+
   @wall = Clock.now().seconds()
   @now
 }

@@ -49,3 +49,7 @@ test "the practice clock keeps its place through a change of speed" {
   clock.skip(60, 55)
   expect clock.at(56) == 193
 }
+
+test "the practice clock waits if the computer's is set back" {
+  expect PracticeClock { reading: 100, set_at: 50, speed: :fast }.at(20) == 100
+}
