@@ -59,7 +59,8 @@ pub fn send(order: Order) {
 // Returns the objection, if there is one, for the form to show.
 pub fn revise(revision: Revision) -> Objection? {
   (before, change) = @store.change(center => {
-    (copy center, library.revise(edit center.procedures, revision))
+    known_channels = center.channels()
+    (copy center, library.revise(edit center.procedures, revision, known_channels: known_channels))
   }) catch objection {
     return objection
   }

@@ -36,10 +36,11 @@ pub fn Center.carry_out(edit self, order: Order, clocks: Clocks) -> Text {
 
 const usual_channels: List<Text> = ["TAC 1", "TAC 2", "TAC 3", "TAC 4"]
 
-// Every channel that an open incident or a procedure names, and then a few usual ones.
+// Every channel that an open incident, one of its steps or a procedure names, and a few usual ones.
 pub fn Center.channels(self) -> List<Text> {
   var found = @desk.incidents.map((_, incident) => incident.channel)
-  for step in @procedures.flat_map(procedure => procedure.steps) {
+  open_steps = @desk.incidents.values().flat_map(it => it.duties.map((_, duty) => duty.step))
+  for step in open_steps + @procedures.flat_map(procedure => procedure.steps) {
     if step.route is :other_channel(channel) { found.push(channel) }
   }
 

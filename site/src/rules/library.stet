@@ -23,7 +23,11 @@ pub table Objection | message: Str {
 }
 
 // Makes the change and says what it did, or objects and leaves the list as it was.
-pub fn revise(edit procedures: List<Procedure>, revision: Revision) -> Text {
+pub fn revise(
+  edit procedures: List<Procedure>,
+  revision: Revision,
+  known_channels: [Text] = [],
+) -> Text {
   claim if fails { identical(procedures, old procedures) }
 
   match revision {
@@ -32,7 +36,7 @@ pub fn revise(edit procedures: List<Procedure>, revision: Revision) -> Text {
       "Added {procedure.name}"
     }
     :take_in(incoming) => {
-      procedures = taken_in(procedures, incoming)
+      procedures = taken_in(procedures, respelled(incoming, known_channels))
       "Imported procedures"
     }
     :rename(name, new_name) => {
@@ -66,6 +70,20 @@ fn taken_in(procedures: [Procedure], incoming: [Procedure]) -> List<Procedure> {
   var merged = procedures.filter(own => not incoming.any(it => is_same_name(it.name, own.name)))
   for procedure in incoming { merged.push(checked(merged, procedure)) }
   merged
+}
+
+// Another console may spell a channel in its own way, and calls are grouped by their spelling.
+fn respelled(take incoming: List<Procedure>, take known_channels: List<Text>) -> List<Procedure> {
+  for edit procedure in incoming {
+    for edit step in procedure.steps {
+      :other_channel(typed) = step.route else continue
+      channel = names.call_sign(typed, known_channels)
+      if not known_channels.has(channel) { known_channels.push(channel) }
+      step.route = :other_channel(channel)
+    }
+  }
+
+  incoming
 }
 
 fn is_same_name(one: Str, other: Str) -> Bool {

@@ -32,3 +32,14 @@ test "a step needs a title, and a channel if it isn't on the incident's" {
   ]))) fails :no_channel
   expect all.is_empty()
 }
+
+test "a file's channels take the spellings in use here, or else the file's first" {
+  steps = ["tac-2", "Marine 16", "MARINE16"].map(channel => {
+    Step { ..gas(), title: channel, route: :other_channel(channel) }
+  })
+
+  var all: List<Procedure> = []
+  _ = revise(edit all, :take_in([procedure(steps)]), known_channels: ["TAC 2"])
+  expect all[0].steps.map(step => step.route)
+    == [:other_channel("TAC 2"), :other_channel("MARINE 16"), :other_channel("MARINE 16")]
+}

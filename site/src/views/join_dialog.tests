@@ -1,5 +1,5 @@
 import test_tabs { css, open_tab }
-import ../helpers { start_incident }
+import ../helpers { next_calls, open_quiet_desk, start_incident }
 
 with test_tabs
 
@@ -42,4 +42,15 @@ test "a join can't go ahead once another tab has ended its partner" {
   other.click("End #2")
   other.click("End incident")
   expect tab.is_disabled("Join incidents")
+}
+
+test "a channel keeps its spelling for as long as a crew has still to be moved from it" {
+  tab = open_quiet_desk()
+  start_incident(tab, "Oak Street")
+  start_incident(tab, "Elm Street", channel: "OPS 5", units: "E2")
+  tab.click("Join #5")
+  tab.click("Join incidents")
+  start_incident(tab, "Mill Lane", procedure: "Second alarm", channel: "ops5", units: "E3")
+  expect tab.texts(css(".action h3")) == ["OPS 5"]
+  expect next_calls(tab).size == 2
 }

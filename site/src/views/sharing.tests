@@ -1,4 +1,5 @@
 import test_tabs { BrowserTab, css, open_tab }
+import ../helpers { open_quiet_desk, show_board, start_incident }
 
 with test_tabs
 
@@ -43,4 +44,16 @@ test "a file that's damaged, or breaks a rule, changes nothing" {
 
   expect tab.has_text(css(".toasts"), "That isn't a file of procedures from this page.")
   expect tab.has_text(css(".toasts"), "Nothing was imported.")
+}
+
+test "an imported step's channel is the one that's in use here, however the file spells it" {
+  tab = open_quiet_desk()
+  start_incident(tab, "Oak Street", procedure: "Brush fire", minutes_ago: "28")
+  tab.click("Procedures")
+  import_text(tab, exported().replace("DISPATCH", "tac-1"))
+  show_board(tab)
+  tab.click("Upgrade #4")
+  tab.type("New procedure", "Second alarm")
+  tab.click("Upgrade incident")
+  expect tab.texts(css(".action h3")).filter(line => line != "Phone") == ["TAC 1", "TAC 1"]
 }
