@@ -24,6 +24,7 @@ pub fn Center.carry_out(edit self, order: Order, clocks: Clocks) -> Text {
   claim succeeds == (old @desk).allows(order, clocks)
   claim if fails { identical(self, old self) } else { @desk.follows(old @desk, order, clocks) }
   claim @procedures == old @procedures
+  claim if order is :clear_practice { @log == (old @log).filter(entry => entry.mode == :live) }
 
   before = copy @desk
   @desk.carry_out(order, clocks)

@@ -1,5 +1,5 @@
 // The log of what the dispatcher did, and how promptly.
-import ./clock { Clocks }
+import ./clock { Clocks, time_at }
 import ./desk { Desk, Order }
 import ./incident { Incident, Mode }
 import ./procedure { minute }
@@ -19,6 +19,16 @@ pub data Entry {
 
 // Describes an order that took the desk from `before` to `after`. Clearing practice has no entry.
 pub fn entry_for(order: Order, before: Desk, after: Desk, clocks: Clocks) -> Entry? {
+  claim (result is none) == (order is :clear_practice)
+
+  // A call is logged under its incident's mode, and is late by that incident's clock.
+  claim if order is :complete(id) and before.incidents.get(id.incident) is some(it) {
+    result is some(entry)
+      and entry.mode == it.mode
+      and entry.elapsed == time_at(it.mode, clocks) - it.start
+      and (if it.duties[id.step].due is some(due) { entry.delay == time_at(it.mode, clocks) - due })
+  }
+
   number = try subject(order, before)
   incident = before.incidents.get(number) else after.incidents[number]
   now = clocks.now(incident.mode)
@@ -80,6 +90,16 @@ fn crew_of(incident: Incident) -> Text {
 
 // When the log is full, practice makes way before any record of a real incident does.
 pub fn append(edit log: List<Entry>, take entry: Entry) {
+  spec all = (old log) + [old entry]
+  claim log.size == if all.size > 1000 { all.size - 1 } else { all.size }
+
+  // No live entry is lost, unless the log is full of them. Then it's the oldest.
+  claim if all.size > 1000 and all.all(it => it.mode == :live) {
+    log == all[1..]
+  } else {
+    log.filter(it => it.mode == :live) == all.filter(it => it.mode == :live)
+  }
+
   log.push(entry)
   if log.size > capacity {
     _ = log.remove(log.find_where(it => it.mode == :practice) else 0)

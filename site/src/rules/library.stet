@@ -29,6 +29,7 @@ pub fn revise(
   known_channels: [Text] = [],
 ) -> Text {
   claim if fails { identical(procedures, old procedures) }
+  claim if repeats_no_step(old procedures) { repeats_no_step(procedures) }
 
   match revision {
     :add(procedure) => {
@@ -58,8 +59,17 @@ pub fn revise(
   }
 }
 
+// An incident has each step once, so the second of two would never be prompted.
+spec fn repeats_no_step(procedures: [Procedure]) -> Bool {
+  every procedure in procedures { are_distinct(procedure.steps) }
+}
+
+spec fn are_distinct(steps: [Step]) -> Bool { steps.all_distinct(step => step.key()) }
+
 // Returns the procedure tidied, so long as it could be added to these.
 fn checked(procedures: [Procedure], procedure: Procedure) -> Procedure {
+  claim if succeeds { are_distinct(result.steps) }
+
   var steps = List<Step>()
   for step in procedure.steps { steps = with_step(steps, none, step) }
   Procedure { name: free_name(procedures, procedure.name, none), steps }
@@ -67,6 +77,8 @@ fn checked(procedures: [Procedure], procedure: Procedure) -> Procedure {
 
 // An incoming procedure replaces one of the same name.
 fn taken_in(procedures: [Procedure], incoming: [Procedure]) -> List<Procedure> {
+  claim if succeeds and repeats_no_step(procedures) { repeats_no_step(result) }
+
   var merged = procedures.filter(own => not incoming.any(it => is_same_name(it.name, own.name)))
   for procedure in incoming { merged.push(checked(merged, procedure)) }
   merged
@@ -107,6 +119,8 @@ fn free_name(procedures: [Procedure], typed: Str, own: Int?) -> Text {
 
 // Steps are kept in the order that they first fall due.
 fn with_step(steps: [Step], replaces: StepKey?, typed: Step) -> List<Step> {
+  claim if succeeds and are_distinct(steps) { are_distinct(result) }
+
   var step = Step { ..typed, title: names.tidy(typed.title), script: names.tidy(typed.script) }
   if step.title.is_empty() { fail Objection.no_title }
   if typed.route is :other_channel(channel) {
