@@ -1,5 +1,5 @@
 import test_tabs { css, open_tab }
-import ./helpers { answer, catch_up, later_calls, next_calls, start_incident }
+import ./helpers { answer, catch_up, later_calls, next_calls, open_quiet_desk, start_incident }
 
 with test_tabs
 
@@ -73,6 +73,34 @@ test "Undo takes back a call and its log entry, and Redo puts them back" {
   expect tab.texts(css(".stats dd"))[0] == "0"
   tab.click("Redo")
   expect tab.texts(css(".stats dd"))[0] == "1"
+}
+
+test "Undo goes back fifty changes, and no further" {
+  set_time_limit(120s)
+  tab = open_tab("/")
+  answer(tab, 1, ["L2"])
+  for _ in 0..50 { tab.press_in("E4 answered, #1", "enter") }
+  for _ in 0..50 { tab.press("ctrl+z") }
+  expect tab.is_disabled("Undo") and tab.is_visible("Waiting for E4, BC1")
+}
+
+test "Undo doesn't wind back a clock" {
+  tab = open_tab("/")
+  tab.click("Done: Duty chief, #3")
+  tab.click("Skip to next call")
+  tab.click("Undo")
+  expect later_calls(tab).has("Duty chief #3 5th and Alder 8:00 late")
+}
+
+test "Undo takes back a practice shift or a procedure's edit by itself" {
+  tab = open_quiet_desk()
+  tab.click("Run the practice shift")
+  tab.click("Procedures")
+  tab.click("Remove Duty chief")
+  tab.click("Undo")
+  expect tab.is_visible("Remove Duty chief") and tab.texts(css(".due-count")) == ["4 due"]
+  tab.click("Undo")
+  expect tab.is_visible("Undone: Began the practice shift") and tab.count(css(".due-count")) == 0
 }
 
 test "Undo can't erase what another tab has done" {

@@ -1,5 +1,5 @@
 import test_tabs { becomes_true, css, open_tab, wait }
-import ./helpers { next_calls, open_quiet_desk, start_incident }
+import ./helpers { answer, next_calls, open_quiet_desk, start_incident }
 
 with test_tabs
 
@@ -48,4 +48,43 @@ test "the help lists the keys, and the welcome stays hidden once it's dismissed"
   tab.click("Hide this welcome")
   tab.reload()
   expect not tab.is_visible("Hide this welcome")
+}
+
+test "the keys leave calls alone while a dialog hides them" {
+  tab = open_quiet_desk()
+  start_incident(tab, "Mill Lane", procedure: "Gas leak")
+  wait(1s)
+  for (button, way_out) in [
+    ("How it works", "Close"), ("Upgrade #4", "Cancel"), ("End #4", "Cancel"),
+  ] {
+    tab.click(button)
+    tab.press_in(way_out, "d")
+    tab.click(way_out)
+    expect tab.texts(css(".due-count")) == ["1 due"]
+  }
+
+  tab.press("d")
+  expect tab.count(css(".due-count")) == 0
+}
+
+test "a unit's key takes its answer back, but not by being held down" {
+  tab = open_tab("/")
+  wait(1s)
+  tab.key_down("2")
+  tab.key_repeat("2")
+  tab.key_up("2")
+  expect tab.is_visible("Waiting for L2, BC1")
+  tab.press("2")
+  expect tab.is_visible("Waiting for E4, L2, BC1")
+}
+
+test "the keys undo, redo and start an incident" {
+  tab = open_tab("/")
+  answer(tab, 1, ["E4"])
+  tab.press("ctrl+z")
+  expect tab.is_visible("Waiting for E4, L2, BC1")
+  tab.press("ctrl+shift+z")
+  expect tab.is_visible("Waiting for L2, BC1")
+  tab.press("n")
+  expect tab.is_visible("Start the clock")
 }
