@@ -146,6 +146,13 @@ test "every screen fits a phone" {
   }
 }
 
+test "each action says whether it's live or practice" {
+  tab = open_tab("/")
+  start_incident(tab, "Mill Lane", procedure: "Gas leak")
+  expect tab.texts(css(".action header"))
+    == ["Phone Live", "TAC 2 3 calls on this channel Practice", "Phone Practice"]
+}
+
 test "a paused practice call never hides the countdown to a live one" {
   tab = open_tab("/")
   catch_up(tab)

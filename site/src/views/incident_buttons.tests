@@ -36,3 +36,10 @@ test "a roll call that comes due while the question is open still stops the end"
   expect tab.is_visible("A roll call is still waiting for answers.")
   expect tab.count(css(".incident")) == 1
 }
+
+test "a live incident's open roll call stops its end before any question is asked" {
+  tab = open_quiet_desk()
+  start_incident(tab, "Oak Street", minutes_ago: "20")
+  tab.click("End #4")
+  expect tab.is_visible("#4 can't end until every unit has answered its roll call.")
+}

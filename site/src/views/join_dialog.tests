@@ -28,6 +28,17 @@ test "a join does what its comparison shows" {
   expect tab.is_visible("E1, E4, L2, BC1: you are now part of 5th and Alder. Switch to TAC 3.")
 }
 
+test "two live reports are compared by the wall clock, and the join names both procedures" {
+  tab = open_tab("/")
+  start_incident(tab, "Oak Street", minutes_ago: "1")
+  start_incident(tab, "Elm Street", procedure: "Gas leak", units: "E2", minutes_ago: "3")
+  tab.click("Join #5")
+  rows = tab.texts(css("dialog tbody tr"))
+  expect rows.has("Clock 1:00 3:00 3:00") and rows.has("Roll call in 19:00 in 17:00 in 17:00")
+  tab.click("Join incidents")
+  expect tab.texts(css("#incident-4 .facts")) == ["Live TAC 1 Structure fire + Gas leak"]
+}
+
 test "a live incident can't be joined to practice" {
   tab = open_tab("/")
   start_incident(tab, "Oak Street")

@@ -1,5 +1,5 @@
 import test_tabs { BrowserTab, css, open_tab, wait }
-import ../helpers { catch_up, show_board, start_incident }
+import ../helpers { catch_up, show_board, start_incident, steps_of }
 
 with test_tabs
 
@@ -67,4 +67,28 @@ test "the log downloads as a spreadsheet" {
   lines = tab.downloads()[0].text().lines()
   expect lines.size == 2
   expect lines[1].ends_with(`"#3 5th and Alder","practice","830","Duty chief done","110"`)
+}
+
+test "the log says what each order was, and whether it was practice" {
+  tab = open_tab("/")
+  tab.click("E1 answered, #1")
+  tab.paste("Units of #2", "T1,")
+  _ = steps_of(tab, 2)
+  tab.click("Call now: Wind check, #2")
+  tab.click("Edit #3")
+  tab.type("Name", "Alder Court")
+  tab.click("Save")
+  start_incident(tab, "Oak Street", units: "")
+  tab.click("Log")
+  expect column(tab, 5) == [
+    "Started Structure fire on TAC 1, with no units",
+    "Changed to Alder Court, on TAC 3",
+    "Wind check asked for",
+    "Assigned T1",
+    "Took back the answer of E1",
+  ]
+  expect column(tab, 3) == ["Live", "Practice", "Practice", "Practice", "Practice"]
+
+  // Practice is stamped with the real time too.
+  expect column(tab, 1).all(time => time.starts_with("3/1/27, 9:00:0"))
 }

@@ -36,3 +36,12 @@ test "practice can be cleared away, and run again" {
   tab.click("Run the practice shift")
   expect tab.texts(css(".elapsed")) == ["20:20", "15:10", "13:50"]
 }
+
+test "the practice shift opens paused, however the clock was left" {
+  tab = open_tab("/")
+  tab.click("10×")
+  tab.click("Clear practice")
+  tab.click("Run the practice shift")
+  wait(5s)
+  expect tab.texts(css(".elapsed")) == ["20:20", "15:10", "13:50"]
+}

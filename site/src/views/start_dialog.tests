@@ -60,3 +60,14 @@ test "a practice incident that starts alone sets the practice clock going" {
   expect tab.texts(css(".facts")) == ["Practice TAC 4 Structure fire"]
   expect tab.texts(css(".elapsed")) == ["0:05"]
 }
+
+test "a practice incident that's added to a paused shift leaves it paused" {
+  tab = open_tab("/")
+  tab.click("New incident")
+  tab.click("Practice incident")
+  tab.type("Name", "Tower drill")
+  tab.type("Radio channel", "TAC 4")
+  tab.click("Start the clock")
+  wait(5s)
+  expect tab.texts(css(".elapsed")) == ["20:20", "15:10", "13:50", "0:00"]
+}

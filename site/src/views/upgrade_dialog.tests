@@ -1,5 +1,5 @@
 import test_tabs { css, open_tab }
-import ../helpers { answer, next_calls, steps_of }
+import ../helpers { answer, next_calls, start_incident, steps_of }
 
 with test_tabs
 
@@ -46,4 +46,20 @@ test "the preview warns when a kept step repeats less often than the new procedu
   tab.click("Upgrade #1")
   tab.type("New procedure", "Brush fire")
   expect tab.count(css("dialog .alert")) == 0
+}
+
+test "a live incident's upgrade is previewed and timed by the wall clock" {
+  tab = open_tab("/")
+  start_incident(tab, "Oak Street", minutes_ago: "26")
+  tab.click("Upgrade #4")
+  added: List<Text> = [
+    "Rescue team at once due now",
+    "Air check at 25 min, then every 15 min due now",
+    "Station cover at 28 min in 2:00",
+    "Fire marshal at 35 min in 9:00",
+  ]
+
+  expect tab.texts(css(".added li")) == added
+  tab.click("Upgrade incident")
+  expect steps_of(tab, 4).filter(row => added.has(row)) == added
 }
