@@ -31,3 +31,13 @@ test "it's silent while it's off, and doesn't nag about practice" {
   wait(3m)
   expect times(tab) == "1"
 }
+
+test "it doesn't ring again for the calls that are left when one is made" {
+  set_time_limit(120s)
+  tab = open_tab("/")
+  tab.click("Sound off")
+  tab.click("Done: Duty chief, #3")
+  expect times(tab) == "1"
+  tab.click("Skip to next call")
+  expect times(tab) == "2"
+}

@@ -34,6 +34,13 @@ test "an extra call leaves the marks where they were" {
   expect deadline(fire, notice()) == minutes(10)
 }
 
+test "a step that happens once is finished by an early call" {
+  var fire = started([gas()])
+  fire.call_now(gas().key(), minutes(1))
+  fire.complete(gas().key(), minutes(1))
+  expect deadline(fire, gas()) is none
+}
+
 test "a roll call waits for a unit that's assigned while it's open" {
   var fire = started([roll_call()])
   answer(edit fire, "E1", 20)

@@ -43,3 +43,9 @@ test "a file's channels take the spellings in use here, or else the file's first
   expect all[0].steps.map(step => step.route)
     == [:other_channel("TAC 2"), :other_channel("MARINE 16"), :other_channel("MARINE 16")]
 }
+
+test "an imported procedure replaces its namesake, case and spaces aside" {
+  var all: List<Procedure> = [procedure([notice()])]
+  _ = revise(edit all, :take_in([Procedure { name: " FIRE", steps: [gas()] }]))
+  expect all == [Procedure { name: "FIRE", steps: [gas()] }]
+}

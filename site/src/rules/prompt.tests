@@ -20,3 +20,9 @@ test "a script gives the minutes that have really passed, however late it's read
   expect prompts_for(1, fire, minutes(14))[0].words() == "Oak Street Command, 13 minutes in."
   expect prompts_for(1, fire, minutes(2))[0].words() == "Oak Street Command, 1 minute in."
 }
+
+test "a name with brackets in it is read as it's written" {
+  var fire = started([Step { ..notice(), script: "[incident], [elapsed] in." }])
+  fire.amend("Pier [elapsed]", "TAC 2")
+  expect prompts_for(1, fire, minutes(10))[0].words() == "Pier [elapsed], 10 minutes in."
+}

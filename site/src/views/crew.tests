@@ -1,5 +1,5 @@
 import test_tabs { BrowserTab, css, open_tab }
-import ../helpers { answer }
+import ../helpers { answer, open_quiet_desk, start_incident }
 
 with test_tabs
 
@@ -45,4 +45,22 @@ test "a unit that's missing from one roll call is released from another incident
   tab.paste("Units of #2", "L2, T1")
   tab.click(css("#incident-2 [aria-label='Remove: L2']"))
   expect tab.texts(css("#incident-2 .chip")) == ["B6 ×", "T9 ×", "T1 ×"]
+}
+
+test "a unit that two reports spell differently answers once when they're joined" {
+  tab = open_tab("/")
+  tab.paste("Units of #3", "l-2,")
+  tab.click("Join #3")
+  tab.click("Join incidents")
+  expect tab.is_visible("Waiting for E4, L2, BC1, E7, M3")
+}
+
+test "a roll call has a button for every unit, even past the ninth" {
+  tab = open_quiet_desk()
+  units = List.filled_by(11, i => "E{i + 1}")
+  start_incident(tab, "Oak Street", units: units.join(", "), minutes_ago: "20")
+  answer(tab, 4, units[..10])
+  expect tab.is_visible("Waiting for E11")
+  answer(tab, 4, units[10..])
+  expect not tab.is_disabled("Close: Roll call, #4")
 }

@@ -43,3 +43,13 @@ test "a live incident's open roll call stops its end before any question is aske
   tab.click("End #4")
   expect tab.is_visible("#4 can't end until every unit has answered its roll call.")
 }
+
+test "an incident that's moved to another's channel joins its calls, however that's typed" {
+  tab = open_quiet_desk()
+  start_incident(tab, "Oak Street", procedure: "Second alarm", channel: "OPS 5")
+  start_incident(tab, "Elm Street", procedure: "Second alarm")
+  tab.click("Edit #5")
+  tab.type("Radio channel", "ops-5")
+  tab.click("Save")
+  expect tab.texts(css(".action header")) == ["OPS 5 2 calls on this channel Live"]
+}

@@ -45,3 +45,11 @@ test "a call that's asked for early is due at once, and its mark stays" {
   tab.click("Done: Wind check, #2")
   expect steps_of(tab, 2).has("Wind check at 8 min, then every 20 min in 12:50")
 }
+
+test "a step that's finished can be asked for again" {
+  tab = open_tab("/")
+  catch_up(tab)
+  _ = steps_of(tab, 1)
+  tab.click("Call now: Water supply, #1")
+  expect next_calls(tab) == ["Water supply #1 Alder Street due now"]
+}

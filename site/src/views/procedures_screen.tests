@@ -131,3 +131,13 @@ test "a step's dots stand at its minutes on the ruler" {
     expect (dot.x + dot.width / 2.0 - ruler.x - ruler.width * F64(third) / 3.0).abs() < 2.0
   }
 }
+
+test "a step's channel takes the spelling that's in use" {
+  tab = open_tab("/")
+  tab.click("Procedures")
+  tab.click("Edit Water supply")
+  tab.type("Goes out on", "Another channel")
+  tab.type("Radio channel", "tac2")
+  tab.click("Save step")
+  expect tab.texts(css(".about"))[0] == "Safety check on TAC 2, at 4 min"
+}
