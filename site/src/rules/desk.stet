@@ -135,7 +135,7 @@ fn Desk.join(edit self, kept: Int, other: Int, clocks: Clocks) {
 }
 
 // A crew that's left on the other report's channel would miss every later call, so it's told to
-// move.
+// move. The channel to move to is left as a blank, since it may change before the call is made.
 pub fn channel_change(number: Int, absorbed: Incident, channel: Str) -> Step? {
   claim (result is none) == (absorbed.channel == channel or absorbed.crew.is_empty())
 
@@ -149,11 +149,11 @@ pub fn channel_change(number: Int, absorbed: Incident, channel: Str) -> Step? {
   if absorbed.channel == channel or absorbed.crew.is_empty() { return none }
   units = absorbed.crew.keys().join(", ")
   Step {
-    title: "Move crew of #{number} to {channel}",
+    title: "Move crew of #{number}",
     kind: :safety_check,
     route: :other_channel(absorbed.channel),
     timing: Timing { first: 0 },
-    script: "{units}: you are now part of [incident]. Switch to {channel}.",
+    script: "{units}: you are now part of [incident]. Switch to [channel].",
   }
 }
 

@@ -56,7 +56,23 @@ test "telling a crew to move goes ahead of a notice that's late" {
   var desk = desk_with([report(), Report { ..report(crew: ["E7"]), channel: "TAC 4" }])
   desk.carry_out(:join(1, 2), at(15))
   expect queue.actions(desk.prompts(at(15))).map(action => action.lead().step.title)
-    == ["Move crew of #2 to TAC 2", "Time notice"]
+    == ["Move crew of #2", "Time notice"]
+}
+
+test "a crew that has still to be moved is sent to the channel that the incident is now on" {
+  var desk = desk_with([
+    report(),
+    Report { ..report(crew: ["E7"]), channel: "TAC 3" },
+    Report { ..report(crew: ["M3"]), channel: "TAC 4" },
+  ])
+
+  desk.carry_out(:join(2, 3), at(1))
+  desk.carry_out(:join(1, 2), at(1))
+  desk.carry_out(:amend(1, "Oak Street", "TAC 5"), at(1))
+  expect desk.prompts(at(1)).filter(it => it.is_due()).map(it => (it.line, it.words())) == [
+    (Line.radio("TAC 4"), "M3: you are now part of Oak Street. Switch to TAC 5."),
+    (Line.radio("TAC 3"), "E7, M3: you are now part of Oak Street. Switch to TAC 5."),
+  ]
 }
 
 test "a report with no crew has nobody to move" {

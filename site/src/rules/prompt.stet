@@ -12,6 +12,8 @@ pub data Answer { key unit: Text, has_answered: Bool }
 pub data Prompt {
   key id: PromptId,
   place: Text,
+  // Its incident's channel, which needn't be its own line.
+  channel: Text,
   mode: Mode,
   step: Step,
   line: Line,
@@ -39,6 +41,7 @@ pub fn prompts_for(number: Int, incident: Incident, now: Int) -> List<Prompt> {
     Prompt {
       id: PromptId { incident: number, step: key },
       place: incident.name,
+      channel: incident.channel,
       mode: incident.mode,
       step: duty.step,
       line: line_for(duty.step, incident),
@@ -59,6 +62,7 @@ pub spec fn Prompt.shows(self, incident: Incident, now: Int) -> Bool {
     and duty.due == now + @wait
     and @step == duty.step
     and @place == incident.name
+    and @channel == incident.channel
     and @mode == incident.mode
     and @elapsed == now - incident.start
     and match @step.route {
@@ -106,5 +110,6 @@ pub fn Prompt.unanswered(self) -> List<Text> {
 pub fn Prompt.words(self) -> Text {
   @step.script
     .replace("[elapsed]", (@elapsed / minute).with_noun("minute", "minutes"))
+    .replace("[channel]", @channel)
     .replace("[incident]", @place)
 }

@@ -6,7 +6,17 @@ import ./prompt { Line, PromptId }
 fn call(title: Str, kind: Kind, line: Line, late: Int = 0, mode: Mode = :live) -> Prompt {
   step = fixtures.step(title, kind, 0)
   id = PromptId { incident: 1, step: step.key() }
-  Prompt { id, place: "Oak Street", mode, step, line, wait: -late, elapsed: 0, roll: [] }
+  Prompt {
+    id,
+    place: "Oak Street",
+    channel: "TAC 2",
+    mode,
+    step,
+    line,
+    wait: -late,
+    elapsed: 0,
+    roll: [],
+  }
 }
 
 fn tac(number: Int) -> Line { :radio("TAC {number}") }

@@ -18,7 +18,7 @@ test "a join does what its comparison shows" {
     "Elapsed time in 6:10 0:20 late 0:20 late",
     "Duty chief 1:50 late done 1:50 late",
     "Roll call in 6:10 0:20 late 0:20 late",
-    "Move crew of #1 to TAC 3 – – due now",
+    "Move crew of #1 – – due now",
   ]
 
   tab.click("Join incidents")

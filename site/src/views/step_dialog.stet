@@ -125,6 +125,8 @@ view Details(edit form: Form) {
   </div>
   <div class="field">
     <label>"What to say" <textarea maxlength="300" value={edit @form.script}></textarea></label>
-    <small class="muted">"[incident] becomes its name, and [elapsed] the minutes so far."</small>
+    <small class="muted">
+      "[incident] becomes its name, [channel] its channel, and [elapsed] the minutes so far."
+    </small>
   </div>
 }
