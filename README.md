@@ -35,31 +35,56 @@ The page can only prompt while it's open, and a browser may slow a hidden tab's 
    one after stays on its mark. A roll call only stands for the marks before its first answer.
 4. **What if one report has made a call, and the other hasn't?** After a join it's still owed, since
    it may have been about the wrong address.
+5. **Does *Call now* use up a step that happens only once?** Here it does, even a roll call or a
+   safety check, so it isn't prompted again at its own time. A step that repeats keeps its marks.
 
 ## The rules, and what's proved
 
-`stet prove` proves these of the functions in site/src/rules, for every call that returns.
+`stet prove` proves these for every call that returns. They're about the orders that the page
+carries out, the prompts that follow from them, and the queue that's made of those.
 
+- **An order is refused just when the rules say so, and then changes nothing.** Otherwise it does
+  its own job and no other, leaves other incidents alone, and is timed by its incident's clock.
+- **A new incident owes just its procedure's steps,** each at its first time, or at once if that has
+  passed. Only a join moves its start, and nothing changes its mode.
 - **A roll call closes just when it's due and every unit now assigned has answered.** A unit that
-  arrives or comes back has to answer, and one unit's answer never counts for another. An incident
-  can't be ended while a roll call waits for a unit.
-- **A late call never pushes back the later ones.** The next deadline is one of the step's own
-  marks, counted from the incident's start, and no mark that's still to come is skipped.
-- **A join keeps the earlier start, both crews and the sooner of each deadline.** It counts nobody
-  as having answered who hadn't, and leaves other incidents alone.
+  arrives or comes back has to answer, and one unit's answer never counts for another. No order
+  stops the wait for a unit until it's heard or released, or practice is cleared.
+- **A late call never pushes back the later ones.** The next deadline is the step's first mark after
+  the call, or after a roll call's first answer, counted from the incident's start.
+- **No call is dropped or put off** until it's made, its incident is ended, or practice is cleared.
+- **A join keeps the earlier start, both crews and the sooner of each deadline.** It keeps every
+  answer and adds none. A step that both have takes the sooner first time, the shorter interval, and
+  the kept report's wording and line. A crew on another channel gets a safety check on that channel,
+  unless a step of that very title and kind is there already.
 - **An upgrade adds just the steps that are lacking,** and leaves the rest exactly as they were.
-- **Safety outranks routine, which outranks courtesy,** and grouping never puts a call ahead of one
-  that outranks it. Live calls outrank practice.
-- **Every deadline has a prompt, and the queue has each due prompt once.** An action's calls share
-  one radio channel and one mode. That a channel's calls are split only for a more urgent one on
-  another line is proved of the function that forms each action, and tested of the whole queue.
-- **Clearing practice leaves live incidents alone.**
+- **Every deadline has one prompt, and no prompt is made up.** Each has the right wait, line and
+  mode, and a roll call's lists the crew that's now assigned, with just those ticked who've answered.
+- **The queue has each due prompt once. Safety outranks routine, which outranks courtesy,** and live
+  calls outrank practice. Each action is led by the most overdue call of the highest rank that's
+  left, and grouping never puts a call ahead of one that outranks it.
+- **An action's calls share one radio channel and one mode.** A channel's calls are split only for
+  a more urgent one on another line. Calls that aren't due are listed soonest first, live ones ahead.
+- **Clearing practice leaves live incidents and their log entries alone.** A full log drops a live
+  entry only if it has no practice, and a call's entry has the right delay.
+- **No edit or import gives a procedure the same step twice,** and one that's refused changes nothing.
 
-These are only tested: telling which steps, units and channels are the same from their names; which
-line and mode a prompt carries, and which clock times it; that a joined step goes on at the shorter
-interval; the order among calls of one rank; that each button sends the right order; all that's
-drawn, and the log, the keys, Undo, saving and importing. The tests count the chimes, but nothing
+Two more are proved of every control on the page, by Stet's experimental model of one:
+
+- **An order is timed by a fresh reading of the clock,** and not by the last tick. No test can check
+  that, since a test's ticks are never late.
+- **Ending an incident takes a yes.** So does releasing a unit, unless the page has just found that
+  no roll call is waiting for it. Finding that, and which question is asked, are only tested.
+
+These are only tested: telling which steps, units and channels are the same from their names; the
+words of a script, including the channel that a crew is told to move to; how fast the practice clock
+runs; that each button and key sends the right order, with the right start for a new incident; that
+each order is logged and saved; all that's drawn; and exporting and importing. Undo puts back an
+earlier state without an order, and is only tested too. The tests count the chimes, but nothing
 checks how they sound.
+
+Saved incidents are checked at run time, as they're read. If one breaks a rule, as by having an
+answer from a unit that isn't on its crew, the page starts over and says so.
 
 ## Smaller rules
 
@@ -70,9 +95,11 @@ checks how they sound.
 - A step is timed from its incident's start. One that's added after its time is due at once.
 - A joined step takes the sooner first time and the shorter interval, counted from the earlier
   start, and keeps the wording and the line of the report that's kept. If the other crew was on
-  another channel, a safety check is added to tell it to move. Practice can't be joined to live.
+  another channel, a safety check is added to tell it to move, to whichever channel the incident is
+  on when that call is made. Practice can't be joined to live.
 - Releasing a unit that hasn't answered an open roll call takes a confirmation.
-- Editing a procedure doesn't change an open incident. Importing replaces those of the same name.
+- Editing a procedure doesn't change an open incident. Importing replaces those of the same name,
+  and spells their channels as this console does.
 - The log keeps 1,000 entries, and drops practice first. Clearing practice removes its entries, and
   drops its roll calls unanswered.
 - Undo goes back 50 changes, until a reload or a change in another tab. It doesn't wind back a clock.
@@ -80,8 +107,9 @@ checks how they sound.
 ## The code
 
 site/src/rules has the rules, with no state or views: start at procedure.stet, then incident.stet,
-queue.stet and desk.stet. site/src/dispatch.stet holds the saved state, and site/src/views draws it.
-Tests are beside the files that they test.
+queue.stet and desk.stet. What each change has to do is stated in outcomes.stet and orders.stet.
+site/src/dispatch.stet holds the saved state, and site/src/views draws it. Tests are beside the
+files that they test.
 
     stet prove --thorough && stet test --thorough --scripts
 

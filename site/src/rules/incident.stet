@@ -23,7 +23,7 @@ pub table Refusal  | message: Str {
   same_incident    | "An incident can't be joined to itself."
 }
 
-// Only the functions here can change a crew or a deadline, so their claims cover every change.
+// Only the functions here can change an incident, so their claims cover every change.
 pub type Incident {
   pub readonly name: Text,
   pub readonly channel: Text,
