@@ -71,8 +71,8 @@ carries out, the prompts that follow from them, and the queue that's made of tho
 
 Two more are proved of every control on the page, by Stet's experimental model of one:
 
-- **An order is timed by a fresh reading of the clock,** and not by the last tick. No test can check
-  that, since a test's ticks are never late.
+- **An order is timed by a fresh reading of the clock,** and not by the last tick. That leaves out
+  the practice shift, which is back-dated. No test checks it, since a test's ticks are never late.
 - **Ending an incident takes a yes.** So does releasing a unit, unless the page has just found that
   no roll call is waiting for it. Finding that, and which question is asked, are only tested.
 
@@ -83,7 +83,7 @@ each order is logged and saved; all that's drawn; and exporting and importing. U
 earlier state without an order, and is only tested too. The tests count the chimes, but nothing
 checks how they sound.
 
-Saved incidents are checked at run time, as they're read. If one breaks a rule, as by having an
+Saved incidents are checked at run time, as they're read. If one contradicts itself, as by having an
 answer from a unit that isn't on its crew, the page starts over and says so.
 
 ## Smaller rules

@@ -7,11 +7,14 @@ import ./clocks
 import ./dispatch
 import ./keys
 import ./rules/center { Center }
+import ./rules/desk { Desk }
+import ./rules/samples
 import ./rules/wording
 import ./screens
 import ./views/board { Board }
 import ./views/crew
 import ./views/help { HelpDialog }
+import ./views/join_dialog
 import ./views/log_screen { LogScreen }
 import ./views/procedures_screen { ProceduresScreen }
 import ./views/start_dialog { StartDialog }
@@ -20,6 +23,13 @@ import ./views/top_bar { TopBar }
 // Whichever control sends it, an order is timed by a reading of the clocks that was taken for it.
 claim before Center.carry_out(_, _, now) { clocks.read_now returned now }
 claim never uses Center.carry_out except [dispatch.send]
+
+// Only the practice shift, which is back-dated, and a join's preview go to the desk directly.
+claim never uses Desk.carry_out except [
+  Center.carry_out,
+  samples.add_practice_shift,
+  join_dialog.joined,
+]
 
 // Ending an incident takes a yes, and so does releasing a unit that a roll call is waiting for.
 claim before dispatch.send(order) {
