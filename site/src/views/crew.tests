@@ -64,3 +64,9 @@ test "a roll call has a button for every unit, even past the ninth" {
   answer(tab, 4, units[10..])
   expect not tab.is_disabled("Close: Roll call, #4")
 }
+
+test "units whose numbers are split differently are each on the roll call" {
+  tab = open_quiet_desk()
+  start_incident(tab, "Oak Street", units: "E1-12, E11-2, E112", minutes_ago: "20")
+  expect tab.texts(css(".tally")) == ["Waiting for E1-12, E11-2, E112"]
+}
