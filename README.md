@@ -91,7 +91,8 @@ answer from a unit that isn't on its crew, the page starts over and says so.
 - Roll calls and safety checks are safety, and time notices and utility calls are routine. Among
   equals the most overdue goes first, with its channel's calls. Phone calls are never grouped.
 - Steps are the same if they have the same kind and title, case aside. Units and channels are
-  written in capitals, and spaces and hyphens don't tell them apart.
+  written in capitals. A space or a hyphen tells them apart only between two numbers, so E-11 is
+  E11, and E1-1 is another unit.
 - A step is timed from its incident's start. One that's added after its time is due at once.
 - A joined step takes the sooner first time and the shorter interval, counted from the earlier
   start, and keeps the wording and the line of the report that's kept. If the other crew was on

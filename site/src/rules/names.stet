@@ -3,7 +3,7 @@ import unicode
 
 pub fn tidy(typed: Str) -> Text { unicode.trim(typed).words().list().join(" ") }
 
-// Returns the name in capitals, or as it's already known if only spaces or hyphens differ.
+// Returns the name in capitals, or as it's already known if that's another way of writing it.
 pub fn call_sign(typed: Str, known: [Text]) -> Text {
   sign = unicode.upper(tidy(typed))
   known.first_where(other => squeezed(other) == squeezed(sign)) else sign
@@ -20,7 +20,19 @@ pub fn call_signs(typed: [Text], known: [Text]) -> List<Text> {
   signs
 }
 
-fn squeezed(sign: Str) -> Text { sign.replace(" ", "").replace("-", "") }
+// A gap counts only between two numbers, since E1-12 and E11-2 are different engines.
+fn squeezed(sign: Str) -> Text {
+  var joined = ""
+  for piece in sign.replace("-", " ").words() {
+    if joined.bytes.last() is some(last) and last.is_digit() and piece[0].is_digit() {
+      joined.add("-")
+    }
+
+    joined.add(piece)
+  }
+
+  joined
+}
 
 expect call_sign(" tac2 ", ["TAC 1", "TAC 2"]) == "TAC 2"
 expect call_sign("fire   ground", ["TAC 1"]) == "FIRE GROUND"
