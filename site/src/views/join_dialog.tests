@@ -1,5 +1,5 @@
-import test_tabs { css, open_tab }
-import ../helpers { next_calls, open_quiet_desk, start_incident }
+import test_tabs { css, open_tab, wait }
+import ../helpers { answer, next_calls, open_quiet_desk, start_incident }
 
 with test_tabs
 
@@ -64,4 +64,16 @@ test "a channel keeps its spelling for as long as a crew has still to be moved f
   start_incident(tab, "Mill Lane", procedure: "Second alarm", channel: "ops5", units: "E3")
   expect tab.texts(css(".action h3")) == ["OPS 5"]
   expect next_calls(tab).size == 2
+}
+
+test "a unit that's missing from one report's roll call is still missing after a join" {
+  tab = open_quiet_desk()
+  start_incident(tab, "Oak Street", units: "E1, L1", minutes_ago: "20")
+  answer(tab, 4, ["E1", "L1"])
+  start_incident(tab, "Elm Street", units: "E1", minutes_ago: "19")
+  wait(1m)
+  expect tab.texts(css(".tally")) == ["Every unit has answered.", "Waiting for E1"]
+  tab.click(each("Join #4", "Join #5"))
+  tab.click("Join incidents")
+  expect tab.texts(css(".tally")) == ["Waiting for E1"]
 }
