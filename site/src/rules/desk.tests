@@ -130,6 +130,8 @@ test "whatever is done at the desk, a roll call closes just when its whole crew 
       :join(kept, other) => Order.join(kept, other)
     }
 
+    calls = desk.prompts(at(now)).filter(it => it.id == roll_call_at(it.id.incident))
+    calling = calls.filter(it => it.is_due()).map(it => it.id.incident)
     desk.carry_out(order, at(now)) catch refusal {
       if refusal == :unanswered and order is :complete(id) {
         expect not model[id.incident].answered.has_all(model[id.incident].crew)
@@ -138,13 +140,18 @@ test "whatever is done at the desk, a roll call closes just when its whole crew 
       continue
     }
 
-    follow(edit model, order)
+    follow(edit model, order, calling)
+    for number, incident in desk.incidents {
+      expect incident.crew == model[number].crew
+      expect Set.of(incident.duties[roll_call().key()].answers.keys()) == model[number].answered
+    }
   }
 }
 
 fn roll_call_at(number: Int) -> PromptId { PromptId { incident: number, step: roll_call().key() } }
 
-fn follow(edit model: Map<Int, Heard>, order: Order) {
+// `calling` has the incidents whose roll calls were open.
+fn follow(edit model: Map<Int, Heard>, order: Order, calling: [Int]) {
   match order {
     :answer(id, unit, _) => model[id.incident].answered.add(unit)
     :assign(number, unit) => model[number].crew.add(unit)
@@ -157,9 +164,14 @@ fn follow(edit model: Map<Int, Heard>, order: Order) {
       model[id.incident].answered.clear()
     }
     :join(kept, other) => {
+      missing = [kept, other].filter(number => calling.has(number)).flat_map(number => {
+        model[number].crew.keys().filter(unit => not model[number].answered.has(unit))
+      })
+
       absorbed = model.swap_remove(other) else panic("only an open incident is joined")
       model[kept].crew.add_all(absorbed.crew)
       model[kept].answered.add_all(absorbed.answered)
+      model[kept].answered.retain(unit => not missing.has(unit))
     }
     else => {}
   }

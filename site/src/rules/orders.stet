@@ -87,7 +87,6 @@ pub proof fn no_order_forgets_a_unit(
   claim after.waits_for(heir(order, id.incident), id.step, unit, clocks)
     or order == :answer(id, unit, true)
     or order == :release(id.incident, unit)
-    or before.joins_in_answer(order, id.incident, id.step, unit)
     or before.clears(order, id.incident)
 }
 
@@ -123,13 +122,6 @@ spec fn Desk.owes_by(self, number: Int, key: StepKey, time: Int) -> Bool {
     and it.duties.get(key) is some(duty)
     and duty.due is some(due)
     and due <= time
-}
-
-// Whether the order joins this incident with one at which the unit has answered the same roll call.
-spec fn Desk.joins_in_answer(self, order: Order, number: Int, key: StepKey, unit: Str) -> Bool {
-  order is :join(kept, other)
-    and (number == kept or number == other)
-    and (@has_heard(kept, key, unit) or @has_heard(other, key, unit))
 }
 
 spec fn Desk.clears(self, order: Order, number: Int) -> Bool {
