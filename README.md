@@ -53,10 +53,11 @@ carries out, the prompts that follow from them, and the queue that's made of tho
 - **A late call never pushes back the later ones.** The next deadline is the step's first mark after
   the call, or after a roll call's first answer, counted from the incident's start.
 - **No call is dropped or put off** until it's made, its incident is ended, or practice is cleared.
-- **A join keeps the earlier start, both crews and the sooner of each deadline.** It keeps every
-  answer and adds none. A step that both have takes the sooner first time, the shorter interval, and
-  the kept report's wording and line. A crew on another channel gets a safety check on that channel,
-  unless a step of that very title and kind is there already.
+- **A join keeps the earlier start, both crews and the sooner of each deadline.** It adds no answer,
+  and keeps all but those of a unit that the other report's roll call is waiting for. A step that
+  both have takes the sooner first time, the shorter interval, and the kept report's wording and
+  line. A crew on another channel gets a safety check on that channel, unless a step of that very
+  title and kind is there already.
 - **An upgrade adds just the steps that are lacking,** and leaves the rest exactly as they were.
 - **Every deadline has one prompt, and no prompt is made up.** Each has the right wait, line and
   mode, and a roll call's lists the crew that's now assigned, with just those ticked who've answered.

@@ -125,9 +125,10 @@ fn Desk.join(edit self, kept: Int, other: Int, clocks: Clocks) {
   if kept == other { fail Refusal.same_incident }
   var joined = copy (@incidents.get(kept) else fail Refusal.no_such_incident)
   absorbed = @incidents.get(other) else fail Refusal.no_such_incident
-  joined.absorb(absorbed)
+  now = clocks.now(joined.mode)
+  joined.absorb(absorbed, now)
   if channel_change(other, absorbed, joined.channel) is some(step) {
-    joined.add_if_lacking(step, clocks.now(joined.mode))
+    joined.add_if_lacking(step, now)
   }
 
   @incidents[kept] = joined

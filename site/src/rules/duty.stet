@@ -74,12 +74,28 @@ spec fn Duty.began_before(self, time: Int, now: Int) -> Bool {
 }
 
 // Combines what two reports of one fire owe for the same step. A call that's done at one and
-// waiting at the other is still waiting, since it may have been about the other address.
-pub fn Duty.combined(self, other: Duty) -> Duty {
+// waiting at the other is still waiting, since it may have been about the other address. The units
+// that are `missing` lose any answer that they had given.
+pub fn Duty.combined(self, other: Duty, missing: [Text]) -> Duty {
   claim result.combines(self, other)
+  claim every unit: Text {
+    if missing.has(unit) { not result.answers.has(unit) } else { result.pools(unit, self, other) }
+  }
 
   var answers = @answers
-  for unit, heard in other.answers { answers[unit] = min(heard, answers.get(unit) else heard) }
+  for unit, heard in other.answers {
+    invariant every name: Text {
+      is_sooner(
+        answers.get(name),
+        @answers.get(name),
+        if _rest.has(name) { none } else { other.answers.get(name) },
+      )
+    }
+
+    answers[unit] = min(heard, answers.get(unit) else heard)
+  }
+
+  answers.retain((unit, _) => not missing.has(unit))
 
   Duty {
     step: Step { ..@step, timing: @step.timing.stricter(other.step.timing) },
@@ -97,9 +113,11 @@ pub spec fn Duty.combines(self, one: Duty, other: Duty) -> Bool {
     and @step.timing.first == min(one.step.timing.first, other.step.timing.first)
     and is_sooner(@step.timing.repeat, one.step.timing.repeat, other.step.timing.repeat)
     and is_sooner(@due, one.due, other.due)
-    and (every unit: Text {
-      is_sooner(@answers.get(unit), one.answers.get(unit), other.answers.get(unit))
-    })
+}
+
+// Whether the unit counts as heard just if it was at either report, and from the earlier time.
+pub spec fn Duty.pools(self, unit: Str, one: Duty, other: Duty) -> Bool {
+  is_sooner(@answers.get(unit), one.answers.get(unit), other.answers.get(unit))
 }
 
 // Whether `time` is the sooner of the other two, where none means never.

@@ -97,6 +97,14 @@ pub fn Incident.unanswered(self, duty: Duty) -> List<Text> {
   @crew.keys().filter(unit => duty.is_roll_call() and not duty.answers.has(unit))
 }
 
+// The units that this step is waiting for, if it's a roll call that's open.
+pub fn Incident.missing(self, key: StepKey, now: Int) -> List<Text> {
+  claim every unit: Text { result.has(unit) == @waits_for(key, unit, now) }
+
+  duty = @duties.get(key) else return []
+  if duty.is_due(now) { @unanswered(duty) } else { [] }
+}
+
 pub fn Incident.awaits_answers(self, now: Int) -> Bool {
   claim result == (any _, duty in @duties {
     duty.step.kind == :roll_call

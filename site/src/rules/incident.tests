@@ -106,7 +106,7 @@ test "a join keeps the earlier start and the sooner of each deadline, whichever 
 
   for (kept, other) in [(early, late), (late, early)] {
     var joined = copy kept
-    joined.absorb(other)
+    joined.absorb(other, minutes(12))
     expect joined.start == 0
     expect joined.crew.keys().sorted() == ["E1", "L1", "M3"]
     expect deadline(joined, notice()) == minutes(14)
@@ -122,13 +122,13 @@ test "a join keeps the earlier start and the sooner of each deadline, whichever 
 test "a call that only one report has made is still owed after a join" {
   var fire = started([gas()])
   fire.complete(gas().key(), minutes(5))
-  fire.absorb(started([gas()], start: minutes(3)))
+  fire.absorb(started([gas()], start: minutes(3)), minutes(6))
   expect deadline(fire, gas()) == minutes(8)
 }
 
 test "a joined step repeats at the shorter interval" {
   var fire = started([roll_call()], crew: [])
-  fire.absorb(started([step("Roll call", :roll_call, 20, repeat: 5)], crew: []))
+  fire.absorb(started([step("Roll call", :roll_call, 20, repeat: 5)], crew: []), 0)
   fire.complete(roll_call().key(), minutes(20))
   expect deadline(fire, roll_call()) == minutes(25)
 }
@@ -137,7 +137,7 @@ test "a joined step keeps the wording and the line of the report that's kept" {
   own = Step { ..gas(), script: "Shut it off." }
   theirs = Step { ..step("GAS COMPANY", :utility, 2, route: :other_channel("MAIN")), script: "Go." }
   var fire = started([own])
-  fire.absorb(started([theirs]))
+  fire.absorb(started([theirs]), 0)
   expect fire.duties[own.key()].step == Step { ..own, timing: theirs.timing }
 }
 
@@ -146,14 +146,14 @@ test "a roll call that's open at a join keeps its answers, and waits for the oth
   answer(edit fire, "E1", 20)
   answer(edit fire, "L1", 20)
   var second_report = started([roll_call()], start: minutes(6), crew: ["M3"])
-  second_report.absorb(fire)
+  second_report.absorb(fire, minutes(21))
   expect second_report.unanswered(second_report.duties[roll_call().key()]) == ["M3"]
   expect second_report.complete(roll_call().key(), minutes(21)) fails :unanswered
 }
 
 test "practice can't be joined to a live incident" {
   var fire = started([notice()])
-  expect fire.absorb(Incident(report(mode: :practice), procedure([]), 0)) fails :mixed_modes
+  expect fire.absorb(Incident(report(mode: :practice), procedure([]), 0), 0) fails :mixed_modes
 }
 
 test "a unit that answered at both reports counts from its earlier answer" {
@@ -161,7 +161,18 @@ test "a unit that answered at both reports counts from its earlier answer" {
   var other = started([roll_call()], crew: ["E1"])
   answer(edit fire, "E1", 21)
   answer(edit other, "E1", 41)
-  fire.absorb(other)
+  fire.absorb(other, minutes(41))
   fire.complete(roll_call().key(), minutes(42))
   expect deadline(fire, roll_call()) == minutes(40)
+}
+
+test "a unit on both crews keeps its answer at a join, unless the other roll call has opened" {
+  var fire = started([roll_call()], crew: ["E1"])
+  answer(edit fire, "E1", 21)
+  other = started([roll_call()], start: minutes(6), crew: ["E1"])
+  for (now, missing) in [(minutes(26) - 1, 0), (minutes(26), 1)] {
+    var joined = copy fire
+    joined.absorb(other, now)
+    expect joined.missing(roll_call().key(), now).size == missing
+  }
 }

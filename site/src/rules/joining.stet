@@ -2,7 +2,7 @@
 part of incident
 
 // Takes over the other report's crew, clock and duties, and keeps this one's name and channel.
-pub fn Incident.absorb(edit self, other: Incident) {
+pub fn Incident.absorb(edit self, other: Incident, now: Int) {
   claim fails == (old @mode != other.mode)
   claim if fails { identical(self, old self) }
   claim @mode == old @mode and @name == old @name and @channel == old @channel
@@ -33,20 +33,21 @@ pub fn Incident.absorb(edit self, other: Incident) {
     }
   }
 
-  // Nobody who had answered is asked again, or counted as heard any later than they were.
-  claim if succeeds { keeps_answers(self, old self) and keeps_answers(self, other) }
+  // Nobody who had answered is asked again, or counted as heard any later than they were, unless
+  // the other report is waiting for them.
+  claim if succeeds {
+    keeps_answers(self, old self, other, now) and keeps_answers(self, other, old self, now)
+  }
 
   // A step that both have is combined, and one that only one has is just as it was.
   claim if succeeds {
-    every key: StepKey {
-      is_combined(@duties.get(key), (old @duties).get(key), other.duties.get(key))
-    }
+    every key: StepKey { is_combined(@duties.get(key), key, old self, other, now) }
   }
 
   if @mode != other.mode { fail Refusal.mixed_modes }
+  @duties = combined_duties(self, other, now)
   @start = min(@start, other.start)
   @crew.add_all(other.crew)
-  @duties = combined_duties(@duties, other.duties)
   for name in other.procedures {
     if not @procedures.has(name) { @procedures.push(name) }
   }
@@ -74,33 +75,57 @@ pub spec fn Incident.is_joined(
           and not other.duties.has(key) {
         @duties.get(key) is some(duty) and duty.step == step and duty.is_new(@start, now)
       } else {
-        is_combined(@duties.get(key), kept.duties.get(key), other.duties.get(key))
+        is_combined(@duties.get(key), key, kept, other, now)
       }
     })
 }
 
-spec fn keeps_answers(after: Incident, before: Incident) -> Bool {
+spec fn keeps_answers(after: Incident, before: Incident, partner: Incident, now: Int) -> Bool {
   every key, duty in before.duties {
     every unit, heard in duty.answers {
-      after.duties.get(key) is some(kept) and kept.answers.get(unit) is some(at) and at <= heard
+      partner.waits_for(key, unit, now)
+        or (after.duties.get(key) is some(kept)
+          and kept.answers.get(unit) is some(at)
+          and at <= heard)
     }
   }
 }
 
-fn combined_duties(own: Map<StepKey, Duty>, theirs: Map<StepKey, Duty>) -> Map<StepKey, Duty> {
-  claim every key: StepKey { is_combined(result.get(key), own.get(key), theirs.get(key)) }
+fn combined_duties(own: Incident, theirs: Incident, now: Int) -> Map<StepKey, Duty> {
+  claim every key: StepKey { is_combined(result.get(key), key, own, theirs, now) }
 
-  var duties = copy own
-  for key, duty in theirs {
-    duties[key] = if own.get(key) is some(kept) { kept.combined(duty) } else { duty }
+  var duties = copy own.duties
+  for key, duty in theirs.duties {
+    missing = own.missing(key, now) + theirs.missing(key, now)
+    duties[key] = if own.duties.get(key) is some(kept) {
+      kept.combined(duty, missing)
+    } else {
+      duty
+    }
   }
 
   duties
 }
 
-spec fn is_combined(joined: Duty?, own: Duty?, theirs: Duty?) -> Bool {
-  match (own, theirs) {
-    (some(one), some(other)) => joined is some(duty) and duty.combines(one, other)
+// A unit that either roll call is waiting for has still to answer, since what it told the other may
+// have been before it went missing.
+spec fn is_combined(
+  joined: Duty?,
+  key: StepKey,
+  own: Incident,
+  theirs: Incident,
+  now: Int,
+) -> Bool {
+  match (own.duties.get(key), theirs.duties.get(key)) {
+    (some(one), some(other)) => joined is some(duty)
+      and duty.combines(one, other)
+      and (every unit: Text {
+        if own.waits_for(key, unit, now) or theirs.waits_for(key, unit, now) {
+          not duty.answers.has(unit)
+        } else {
+          duty.pools(unit, one, other)
+        }
+      })
     (some(only), none) | (none, some(only)) => identical(joined, some(only))
     (none, none) => joined is none
   }

@@ -108,13 +108,7 @@ pub proof fn no_order_drops_a_call(
 }
 
 spec fn Desk.waits_for(self, number: Int, key: StepKey, unit: Str, clocks: Clocks) -> Bool {
-  @incidents.get(number) is some(it)
-    and it.can_answer(key, unit, time_at(it.mode, clocks))
-    and not @has_heard(number, key, unit)
-}
-
-spec fn Desk.has_heard(self, number: Int, key: StepKey, unit: Str) -> Bool {
-  @incidents.get(number) is some(it) and it.duties.get(key) is some(duty) and duty.answers.has(unit)
+  @incidents.get(number) is some(it) and it.waits_for(key, unit, time_at(it.mode, clocks))
 }
 
 spec fn Desk.owes_by(self, number: Int, key: StepKey, time: Int) -> Bool {

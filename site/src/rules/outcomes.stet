@@ -56,6 +56,11 @@ pub spec fn Incident.can_answer(self, key: StepKey, unit: Str, now: Int) -> Bool
     and due <= now
 }
 
+// Whether this roll call is open, and has yet to hear from the unit.
+pub spec fn Incident.waits_for(self, key: StepKey, unit: Str, now: Int) -> Bool {
+  @can_answer(key, unit, now) and @duties.get(key) is some(duty) and not duty.answers.has(unit)
+}
+
 // A unit that answers twice counts from its first answer.
 pub spec fn Incident.is_answered(
   self,

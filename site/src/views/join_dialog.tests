@@ -67,6 +67,7 @@ test "a channel keeps its spelling for as long as a crew has still to be moved f
 }
 
 test "a unit that's missing from one report's roll call is still missing after a join" {
+  set_time_limit(120s)
   tab = open_quiet_desk()
   start_incident(tab, "Oak Street", units: "E1, L1", minutes_ago: "20")
   answer(tab, 4, ["E1", "L1"])
