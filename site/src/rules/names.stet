@@ -22,13 +22,11 @@ pub fn call_signs(typed: [Text], known: [Text]) -> List<Text> {
 
 // A gap counts only between two numbers, since E1-12 and E11-2 are different engines.
 fn squeezed(sign: Str) -> Text {
-  var joined = ""
+  var joined = "", ends_in_digit = false
   for piece in sign.replace("-", " ").words() {
-    if joined.bytes.last() is some(last) and last.is_digit() and piece[0].is_digit() {
-      joined.add("-")
-    }
-
+    if ends_in_digit and piece[0].is_digit() { joined.add("-") }
     joined.add(piece)
+    ends_in_digit = piece[piece.size - 1].is_digit()
   }
 
   joined
