@@ -1,5 +1,6 @@
 import json
-import test_tabs { css, open_tab, wait }
+import test_tabs { BrowserTab, css, open_tab, wait }
+import ./helpers { answer }
 import ./rules/clock { Clocks }
 import ./rules/incident { Report }
 import ./rules/journal
@@ -32,4 +33,21 @@ test "the page copes with thirty incidents that are long overdue, and a full log
   tab.click("Done: Rescue team, #4")
   tab.click("Log")
   expect tab.texts(css(".due-count")) == ["243 due"] and tab.is_visible("1–25 of 1,000")
+}
+
+// Another tab starts a live incident while this one is frozen, and so isn't told.
+fn start_unheard(tab: BrowserTab) {
+  var center = json.decode<Center>(tab.stored(:unsent, "center") else panic("nothing was saved"))
+  report = Report { name: "Oak Street", mode: :live, channel: "TAC 1", start: 0, crew: [] }
+  _ = center.carry_out(:start(report, center.procedures[0]), Clocks { wall: 0, practice: 0 })
+  tab.store(:unsent, "center", json.encode(center), is_heard: false)
+}
+
+test "Undo doesn't erase an incident that this tab hadn't heard of" {
+  tab = open_tab("/")
+  answer(tab, 1, ["E4"])
+  start_unheard(tab)
+  tab.click("Undo")
+  expect tab.texts(css(".incident h3"))[0] == "#4 Oak Street"
+  expect tab.is_visible("Waiting for L2, BC1") and tab.is_disabled("Undo")
 }
