@@ -1,6 +1,6 @@
 import json
 import test_tabs { BrowserTab, css, open_tab, wait }
-import ./helpers { answer }
+import ./helpers { answer, open_quiet_desk, show_board, start_incident }
 import ./rules/clock { Clocks }
 import ./rules/incident { Report }
 import ./rules/journal
@@ -50,4 +50,32 @@ test "Undo doesn't erase an incident that this tab hadn't heard of" {
   tab.click("Undo")
   expect tab.texts(css(".incident h3"))[0] == "#4 Oak Street"
   expect tab.is_visible("Waiting for L2, BC1") and tab.is_disabled("Undo")
+}
+
+// There's one of these for each way that a tab saves a change.
+type Change = order | revision | practice_shift
+
+fn make(tab: BrowserTab, change: Change) {
+  match change {
+    :order => start_incident(tab, "Elm Street")
+    :revision => {
+      tab.click("Procedures")
+      tab.click("Remove Duty chief")
+      show_board(tab)
+    }
+    :practice_shift => tab.click("Run the practice shift")
+  }
+}
+
+test "whenever another tab's incident goes unheard, no change, Undo or Redo erases it" {
+  set_time_limit(120s)
+  (change, unheard_at) = (each(Change.order, :revision, :practice_shift), each(0..4))
+  tab = open_quiet_desk()
+  for position, key in ["", "ctrl+z", "ctrl+z", "ctrl+shift+z"] {
+    if position == unheard_at { start_unheard(tab) }
+    if key.is_empty() { make(tab, change) } else { tab.press(key) }
+  }
+
+  tab.reload()
+  expect tab.texts(css(".incident h3")).count(title => title.ends_with("Oak Street")) == 1
 }
