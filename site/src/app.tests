@@ -177,3 +177,13 @@ test "clicking and typing at random breaks nothing" {
   set_time_limit(180s)
   open_tab("/").run_random_steps(80)
 }
+
+test "Undo and Redo go on working when the browser has no room to save" {
+  tab = open_tab("/")
+  answer(tab, 1, ["E4"])
+  tab.set_storage_full(true)
+  start_incident(tab, "Mill Lane", procedure: "Brush fire")
+  answer(tab, 1, ["L2"])
+  for key in ["ctrl+z", "ctrl+z", "ctrl+shift+z"] { tab.press(key) }
+  expect tab.count(css(".incident")) == 4 and tab.is_visible("Waiting for L2, BC1")
+}

@@ -14,6 +14,8 @@ const undo_depth = 50
 // A state that Undo can go back to, and the name of the change that led to it.
 data Version { center: Center, change: Text }
 
+type Direction = back | forward
+
 var history = undo.History<Version>.new(max_steps: undo_depth)
 var last_change = ""
 
@@ -72,8 +74,12 @@ pub fn revise(revision: Revision) -> Objection? {
 pub fn add_practice_shift() {
   clocks.set_practice_speed(:paused)
   now = clocks.read_now()
-  before = copy @store.value
-  @store.change(center => samples.add_practice_shift(edit center.desk, now))
+  before = @store.change(center => {
+    was = copy center
+    samples.add_practice_shift(edit center.desk, now)
+    was
+  })
+
   remember(before, "Began the practice shift")
 }
 
@@ -82,21 +88,34 @@ fn remember(take before: Center, change: Str) {
   @last_change = change
 }
 
-pub fn undo_change() {
-  var version = Version { center: @store.value, change: @last_change }
-  if not @history.undo(edit version) { return }
-  toasts.show("Undone: {@last_change}")
-  restore(version)
+pub fn undo_change() { travel(:back) }
+pub fn redo_change() { travel(:forward) }
+
+fn travel(direction: Direction) {
+  current = Version { center: @store.value, change: @last_change }
+  var version = copy current
+  (has_moved, news) = match direction {
+    :back => (@history.undo(edit version), "Undone: {current.change}")
+    :forward => (@history.redo(edit version), "Redone: {version.change}")
+  }
+
+  if not has_moved { return }
+  if restore(version, current.center) {
+    toasts.show(news)
+  } else {
+    @history.clear()
+    toasts.show("Another tab has made a change since, so nothing was put back.", kind: :warning)
+  }
 }
 
-pub fn redo_change() {
-  var version = Version { center: @store.value, change: @last_change }
-  if not @history.redo(edit version) { return }
-  toasts.show("Redone: {version.change}")
-  restore(version)
-}
+// A tab that was frozen isn't told what another saved, so this checks that `seen` is the latest.
+fn restore(version: Version, seen: Center) -> Bool {
+  is_restored = @store.change(center => {
+    is_latest = center == seen
+    if is_latest { center = version.center }
+    is_latest
+  })
 
-fn restore(version: Version) {
-  @store.set(version.center)
-  @last_change = version.change
+  if is_restored { @last_change = version.change }
+  is_restored
 }
