@@ -1,4 +1,4 @@
-import test_tabs { css, open_tab }
+import test_tabs { css, open_tab, wait }
 import ./helpers { answer, catch_up, later_calls, next_calls, open_quiet_desk, start_incident }
 
 with test_tabs
@@ -186,4 +186,33 @@ test "Undo and Redo go on working when the browser has no room to save" {
   answer(tab, 1, ["L2"])
   for key in ["ctrl+z", "ctrl+z", "ctrl+shift+z"] { tab.press(key) }
   expect tab.count(css(".incident")) == 4 and tab.is_visible("Waiting for L2, BC1")
+}
+
+test "Redo doesn't end an incident whose roll call has opened since, without a yes" {
+  tab = open_quiet_desk()
+  start_incident(tab, "Oak Street", minutes_ago: "19")
+  tab.click("End #4")
+  tab.click("End incident")
+  tab.click("Undo")
+  wait(1m)
+  tab.click("Redo")
+  expect tab.count(css(".incident")) == 1
+  expect tab.is_visible("A roll call is waiting for E1, L1")
+  tab.click("Cancel")
+  expect tab.is_visible("Waiting for E1, L1")
+  tab.click("Redo")
+  tab.click("Redo anyway")
+  expect tab.count(css(".incident")) == 0
+}
+
+test "Undo doesn't take a unit off a roll call that's waiting for it, without a yes" {
+  tab = open_quiet_desk()
+  start_incident(tab, "Oak Street", minutes_ago: "19")
+  tab.paste("Units of #4", "M9,")
+  wait(1m)
+  tab.click("Undo")
+  expect tab.texts(css(".tally")) == ["Waiting for E1, L1, M9"]
+  expect tab.is_visible("A roll call is waiting for M9")
+  tab.click("Undo anyway")
+  expect tab.texts(css(".tally")) == ["Waiting for E1, L1"]
 }
