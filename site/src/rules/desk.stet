@@ -6,6 +6,7 @@ import ./procedure { Procedure, Step, StepKey, Timing }
 import ./prompt { Prompt, PromptId, prompts_for }
 
 part orders
+part restoring
 
 pub type Order =
   | start(report: Report, procedure: Procedure)

@@ -176,3 +176,16 @@ fn follow(edit model: Map<Int, Heard>, order: Order, calling: [Int]) {
     else => {}
   }
 }
+
+test "a unit is forgotten by a desk where its live roll call neither waits for it nor has heard it" {
+  desk = desk_with([report(), report(crew: ["M3"], mode: :practice)])
+  now = Clocks { wall: minutes(20), practice: minutes(20) }
+  expect desk.forgotten_by(Desk(), now).keys() == ["E1", "L1"]
+  expect desk.forgotten_by(Desk(), at(19)).is_empty()
+
+  var next = copy desk
+  next.carry_out(:answer(roll_call_at(1), "E1", true), now)
+  expect desk.forgotten_by(next, now).is_empty()
+  next.carry_out(:release(1, "L1"), now)
+  expect desk.forgotten_by(next, now).keys() == ["L1"]
+}
