@@ -70,19 +70,22 @@ carries out, the prompts that follow from them, and the queue that's made of tho
   entry only if it has no practice, and a call's entry has the right delay.
 - **No edit or import gives a procedure the same step twice,** and one that's refused changes nothing.
 
-Two more are proved of every control on the page, by Stet's experimental model of one:
+Three more are proved of every control on the page, by Stet's experimental model of one:
 
 - **An order is timed by a fresh reading of the clock,** and not by the last tick. That leaves out
   the practice shift, which is back-dated. No test checks it, since a test's ticks are never late.
-- **Ending an incident takes a yes.** So does releasing a unit, unless the page has just found that
-  no roll call is waiting for it. Finding that, and which question is asked, are only tested.
+- **An order to end an incident takes a yes.** So does one to release a unit, unless the page has
+  just found that no roll call is waiting for it. Finding that, and which question is asked, are
+  only tested.
+- **Undo and Redo take a yes if a live roll call would stop waiting for a unit** that the state
+  they put back hasn't heard. Otherwise they ask nothing, even to take back an incident's start.
 
 These are only tested: telling which steps, units and channels are the same from their names; the
 words of a script, including the channel that a crew is told to move to; how fast the practice clock
 runs; that each button and key sends the right order, with the right start for a new incident; that
 each order is logged and saved; all that's drawn; and exporting and importing. Undo puts back an
-earlier state without an order, and is only tested too. The tests count the chimes, but nothing
-checks how they sound.
+earlier state without an order. Which state that is, and that it never erases another tab's work,
+are only tested too. The tests count the chimes, but nothing checks how they sound.
 
 Saved incidents are checked at run time, as they're read. If one contradicts itself, as by having an
 answer from a unit that isn't on its crew, the page starts over and says so.

@@ -216,3 +216,23 @@ test "Undo doesn't take a unit off a roll call that's waiting for it, without a 
   tab.click("Undo anyway")
   expect tab.texts(css(".tally")) == ["Waiting for E1, L1"]
 }
+
+test "a yes to Undo can't erase what another tab did while the question was open" {
+  (first, second) = (open_quiet_desk(), open_tab("/"))
+  start_incident(first, "Oak Street", minutes_ago: "20")
+  first.click("Undo")
+  answer(second, 4, ["E1"])
+  first.click("Undo anyway")
+  expect first.is_visible("Waiting for L1") and first.is_disabled("Undo")
+  expect first.is_visible("Another tab has made a change since, so nothing was put back.")
+}
+
+test "an answer to a live roll call is undone and redone without a question" {
+  tab = open_quiet_desk()
+  start_incident(tab, "Oak Street", minutes_ago: "20")
+  answer(tab, 4, ["E1"])
+  tab.press("ctrl+z")
+  expect tab.is_visible("Waiting for E1, L1")
+  tab.press("ctrl+shift+z")
+  expect tab.is_visible("Waiting for L1")
+}

@@ -1,6 +1,7 @@
 // The center's saved state, what follows from it, and the only ways to change it.
 import storage
 import extra/undo
+import widgets/dialog
 import widgets/toasts
 import ./clocks
 import ./rules/center { Center }
@@ -14,7 +15,10 @@ const undo_depth = 50
 // A state that Undo can go back to, and the name of the change that led to it.
 data Version { center: Center, change: Text }
 
-type Direction = back | forward
+table Direction | verb: Str | outcome: Str {
+  back          | "Undo"    | "Undone"
+  forward       | "Redo"    | "Redone"
+}
 
 var history = undo.History<Version>.new(max_steps: undo_depth)
 var last_change = ""
@@ -91,17 +95,32 @@ fn remember(take before: Center, change: Str) {
 pub fn undo_change() { travel(:back) }
 pub fn redo_change() { travel(:forward) }
 
-fn travel(direction: Direction) {
+action travel(direction: Direction) {
+  skip if running
+
+  // The history moves only once its version has been put back.
   current = Version { center: @store.value, change: @last_change }
-  var version = copy current
-  (has_moved, news) = match direction {
-    :back => (@history.undo(edit version), "Undone: {current.change}")
-    :forward => (@history.redo(edit version), "Redone: {version.change}")
+  var moved = copy @history, version = copy current
+  (has_moved, change) = match direction {
+    :back => (moved.undo(edit version), copy current.change)
+    :forward => (moved.redo(edit version), copy version.change)
   }
 
   if not has_moved { return }
+  forgotten = current.center.desk.forgotten_by(version.center.desk, clocks.read_now())
+  if not forgotten.is_empty() {
+    is_sure = await dialog.confirm(
+      "A roll call is waiting for {forgotten.keys().join(", ")}",
+      detail: "It will stop waiting if this is {direction.outcome.lower_ascii()}: {change}.",
+      accept: "{direction.verb} anyway",
+      is_destructive: true,
+    )
+    if not is_sure { return }
+  }
+
   if restore(version, current.center) {
-    toasts.show(news)
+    @history = moved
+    toasts.show("{direction.outcome}: {change}")
   } else {
     @history.clear()
     toasts.show("Another tab has made a change since, so nothing was put back.", kind: :warning)
