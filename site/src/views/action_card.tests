@@ -1,4 +1,4 @@
-import test_tabs { becomes_true, css, wait }
+import test_tabs { BrowserTab, becomes_true, css, wait }
 import ../helpers { next_calls, open_quiet_desk, start_incident }
 
 with test_tabs
@@ -13,4 +13,62 @@ test "a click doesn't finish a safety check that has only just come up under the
   tab.pointer_down()
   tab.pointer_up()
   expect tab.texts(css(".due-count")) == ["2 due"]
+}
+
+// Each call in the queue, from the top down, as in ("Roll call", "#4").
+fn calls(tab: BrowserTab) -> List<(Text, Text)> {
+  places = tab.texts(css(".call .place"))
+  titles = tab.texts(css(".call .what b"))
+  List.filled_by(titles.size, i => (copy titles[i], Text(places[i].cut(' ').0)))
+}
+
+fn press(tab: BrowserTab, call: (Text, Text)) {
+  (title, number) = call
+  tab.click(if title == "Roll call" { "E1 answered, {number}" } else { "Done: {title}, {number}" })
+}
+
+fn progress(tab: BrowserTab) -> List<Text> { tab.texts(css(".due-count, .tally")) }
+
+test "as a call comes due, each press counts unless another call was just in that place" {
+  set_time_limit(120s)
+  tab = open_quiet_desk()
+  start_incident(tab, "Oak Street", minutes_ago: "20")
+
+  // A minute later, these bring a safety check, a roll call, a utility call and a courtesy call.
+  (procedure, minutes_ago) = each(
+    ("Brush fire", "7"),
+    ("Structure fire", "19"),
+    ("Structure fire", "7"),
+    ("Structure fire", "11"),
+  )
+  start_incident(
+    tab,
+    "Elm Street",
+    procedure: procedure,
+    channel: "TAC 2",
+    minutes_ago: minutes_ago,
+  )
+  wait(59s)
+  before = calls(tab)
+  expect becomes_true(2s, () => calls(tab).size > before.size)
+  after = calls(tab)
+  first_moved = before.find_where(call => before.find(call) != after.find(call)) else after.size
+
+  untouched = progress(tab)
+  for call in after[first_moved..] {
+    press(tab, call)
+    expect progress(tab) == untouched
+  }
+
+  press(tab, after[first_moved - 1])
+  expect progress(tab) != untouched
+}
+
+test "a call that has moved can be pressed half a second later" {
+  tab = open_quiet_desk()
+  start_incident(tab, "Mill Lane", procedure: "Gas leak", minutes_ago: "4")
+  expect becomes_true(61s, () => next_calls(tab)[0].starts_with("Meter readings"))
+  wait(500ms)
+  tab.click("Done: Meter readings, #4")
+  expect tab.texts(css(".due-count")) == ["1 due"]
 }
