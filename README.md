@@ -103,6 +103,8 @@ answer from a unit that isn't on its crew, the page starts over and says so.
   another channel, a safety check is added to tell it to move, to whichever channel the incident is
   on when that call is made. Practice can't be joined to live.
 - Releasing a unit that hasn't answered an open roll call takes a confirmation.
+- For half a second after a call comes due, a press on it or on any call below it doesn't count if
+  it has pushed another call down, and the page says so. The keys wait as long for any new top call.
 - Editing a procedure doesn't change an open incident. Importing replaces those of the same name,
   and spells their channels as this console does.
 - The log keeps 1,000 entries, and drops practice first. Clearing practice removes its entries, and

@@ -42,11 +42,11 @@ claim before dispatch.send(order) {
 }
 
 // So does an Undo or a Redo that would stop a live roll call from waiting for a unit.
-claim before dispatch.restore(version, seen) {
+claim before dispatch.restore(version, known) {
   dialog.confirm returned true
     or (any Desk.forgotten_by(desk, next, now) returned units {
       units.is_empty()
-        and desk == seen.desk
+        and desk == known.desk
         and next == version.center.desk
         and clocks.read_now returned now
     })

@@ -12,6 +12,9 @@ import ./rules/samples
 
 const undo_depth = 50
 
+// A press that comes this soon after the queue has moved was meant for what was there before.
+pub const settling_time = 500ms
+
 // A state that Undo can go back to, and the name of the change that led to it.
 data Version { center: Center, change: Text }
 
@@ -49,8 +52,25 @@ pub live due_count = @prompts.count(it => it.is_due())
 pub live actions = queue.actions(@prompts)
 pub live upcoming = queue.upcoming(@prompts)
 
-// If the rules refuse the order, the dispatcher is told why.
+live shown = @actions.flat_map(action => action.calls.map(call => copy call.id))
+
+// The queue as she has had time to see it. She expects it to move when she makes a change herself.
+var seen = @shown
+
+task settle {
+  restart on @shown
+
+  await sleep(settling_time)
+  @seen = @shown
+}
+
+// If the order is refused, the dispatcher is told why.
 pub fn send(order: Order) {
+  if order is :complete(id) | :answer(id, _, _) and queue.has_displaced(id, @shown, @seen) {
+    toasts.show("The calls had just moved, so that press wasn't counted.", kind: :warning)
+    return
+  }
+
   now = clocks.read_now()
   (before, change) = @store.change(
     center => (copy center, center.carry_out(order, now))
@@ -90,6 +110,7 @@ pub fn add_practice_shift() {
 fn remember(take before: Center, change: Str) {
   @history.record(Version { center: before, change: @last_change })
   @last_change = change
+  @seen = @shown
 }
 
 pub fn undo_change() { travel(:back) }
@@ -120,6 +141,7 @@ action travel(direction: Direction) {
 
   if restore(version, current.center) {
     @history = moved
+    @seen = @shown
     toasts.show("{direction.outcome}: {change}")
   } else {
     @history.clear()
@@ -127,10 +149,10 @@ action travel(direction: Direction) {
   }
 }
 
-// A tab that was frozen isn't told what another saved, so this checks that `seen` is the latest.
-fn restore(version: Version, seen: Center) -> Bool {
+// A tab that was frozen isn't told what another saved, so this checks that `known` is the latest.
+fn restore(version: Version, known: Center) -> Bool {
   is_restored = @store.change(center => {
-    is_latest = center == seen
+    is_latest = center == known
     if is_latest { center = version.center }
     is_latest
   })

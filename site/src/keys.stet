@@ -10,9 +10,6 @@ pub type Intent = finish | answer(position: Int) | start | show(Screen) | undo |
 // The units of a roll call have the keys 1 to 9.
 pub const numbered_units = 9
 
-// A key that's pressed this soon after another call has come to the top was meant for the last one.
-const settling_time = 500ms
-
 var listener = shortcuts.Listener()
 var is_settled = true
 
@@ -42,7 +39,7 @@ task settle {
   restart on @first_id
 
   @is_settled = false
-  await sleep(settling_time)
+  await sleep(dispatch.settling_time)
   @is_settled = true
 }
 

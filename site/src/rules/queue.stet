@@ -1,5 +1,5 @@
 // Merges everything that's due, at every incident, into one list of actions.
-import ./prompt { Prompt }
+import ./prompt { Prompt, PromptId }
 
 // What the dispatcher does in one go: a phone call, or the calls that share a radio channel.
 pub type Action { pub readonly calls: List<Prompt> } where calls.size >= 1
@@ -150,6 +150,13 @@ fn split_first_action(waiting: [Prompt]) -> (Action, List<Prompt>) {
 fn rides_with(lead: Prompt, call: Prompt, rival: read Prompt?) -> Bool {
   shares_channel(lead, call)
     and (if rival is some(other) { tier(call) <= tier(other) } else { true })
+}
+
+// Whether a call that's `shown` may stand where she had `seen` another. Both go from the top down.
+pub fn has_displaced(id: PromptId, shown: [PromptId], seen: [PromptId]) -> Bool {
+  position = shown.find(id) else return false
+  depth = min(position + 1, seen.size)
+  shown[..depth] != seen[..depth]
 }
 
 // The calls that aren't due yet, soonest first. The practice clock may be paused, so its calls go
