@@ -49,3 +49,13 @@ test "an imported procedure replaces its namesake, case and spaces aside" {
   _ = revise(edit all, :take_in([Procedure { name: " FIRE", steps: [gas()] }]))
   expect all == [Procedure { name: "FIRE", steps: [gas()] }]
 }
+
+// This is written out so that a file from an earlier export goes on being read.
+test "an exported file is read as it was written" {
+  file = `{"procedures":[{"name":"Fire","steps":[`
+    + `{"title":"Gas company","kind":"utility","route":"phone","timing":{"first":5},"script":""},`
+    + `{"title":"Roll call","kind":"roll_call","route":{"other_channel":"MAIN"},`
+    + `"timing":{"first":20,"repeat":20},"script":"Stand by."}]}]}`
+  on_main = Step { ..roll_call(), route: :other_channel("MAIN"), script: "Stand by." }
+  expect from_file(file) == some([procedure([gas(), on_main])])
+}
