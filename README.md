@@ -30,13 +30,23 @@ The page can only prompt while it's open, and a browser may slow a hidden tab's 
 1. **Does a practice safety check outrank a live courtesy call?** Here it doesn't. Live calls all go
    first, so that a drill never delays a real fire, and the ranks apply within each mode.
 2. **Should an upgrade tighten a step that the incident already has?** Here it doesn't, since the
-   brief says that it only adds. The preview warns if the new procedure repeats a step more often.
+   brief says that it only adds. The preview warns if the new procedure repeats a step more often,
+   but not if it only starts it sooner, as Gas leak does the call to the gas company.
 3. **What if a call is so late that the next one has come round?** One call stands for both, and the
    one after stays on its mark. A roll call only stands for the marks before its first answer.
 4. **What if one report has made a call, and the other hasn't?** After a join it's still owed, since
-   it may have been about the wrong address.
+   it may have been about the wrong address. Likewise a unit that has answered one report's roll
+   call has to answer again if the other's is waiting for it.
 5. **Does *Call now* use up a step that happens only once?** Here it does, even a roll call or a
    safety check, so it isn't prompted again at its own time. A step that repeats keeps its marks.
+6. **Should *Move crew* go ahead of other safety calls?** Here it waits its turn, so after a join the
+   next action can be a roll call on a channel that half the crew isn't on yet. Its script names the
+   crew as it was at the join, and editing an incident's channel adds no such call.
+7. **Should a join bring a deadline forward to suit the earlier start?** Here it only keeps the sooner
+   of the two. If just the later report has an air check at 25 minutes, it stays on that report's
+   time, though the first crew may have been inside for longer.
+8. **Can an incident end while a roll call is answered but not closed?** Here it can, even if the next
+   one's time has passed. The question says how many calls are still due.
 
 ## The rules, and what's proved
 
@@ -83,9 +93,11 @@ Three more are proved of every control on the page, by Stet's experimental model
 These are only tested: telling which steps, units and channels are the same from their names; the
 words of a script, including the channel that a crew is told to move to; how fast the practice clock
 runs; that each button and key sends the right order, with the right start for a new incident; that
-each order is logged and saved; all that's drawn; and exporting and importing. Undo puts back an
-earlier state without an order. Which state that is, and that it never erases another tab's work,
-are only tested too. The tests count the chimes, but nothing checks how they sound.
+each order is saved, and logged under the right mode; that a press on a call that has just moved
+isn't counted; all that's drawn; and that editing, exporting and importing procedures do what was
+asked. Undo puts back an earlier state without an order. Which state that is, and that it never
+erases another tab's work, are only tested too. The tests count the chimes, but nothing checks how
+they sound.
 
 Saved incidents are checked at run time, as they're read. If one contradicts itself, as by having an
 answer from a unit that isn't on its crew, the page starts over and says so.
@@ -103,8 +115,9 @@ answer from a unit that isn't on its crew, the page starts over and says so.
   another channel, a safety check is added to tell it to move, to whichever channel the incident is
   on when that call is made. Practice can't be joined to live.
 - Releasing a unit that hasn't answered an open roll call takes a confirmation.
-- For half a second after a call comes due, a press on it or on any call below it doesn't count if
-  it has pushed another call down, and the page says so. The keys wait as long for any new top call.
+- When a call comes due and pushes others down, a press on any of them doesn't count for half a
+  second, and the page says so. The keys wait as long whenever the top call changes.
+- If two tabs edit the same step, or the same incident's name and channel, the last to save wins.
 - Editing a procedure doesn't change an open incident. Importing replaces those of the same name,
   and spells their channels as this console does.
 - The log keeps 1,000 entries, and drops practice first. Clearing practice removes its entries, and
@@ -114,7 +127,8 @@ answer from a unit that isn't on its crew, the page starts over and says so.
 ## The code
 
 site/src/rules has the rules, with no state or views: start at procedure.stet, then incident.stet,
-queue.stet and desk.stet. What each change has to do is stated in outcomes.stet and orders.stet.
+queue.stet and desk.stet. What each change has to do is stated in outcomes.stet and orders.stet,
+and what an Undo would lose in restoring.stet.
 site/src/dispatch.stet holds the saved state, and site/src/views draws it. Tests are beside the
 files that they test.
 
