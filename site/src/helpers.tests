@@ -53,3 +53,17 @@ pub fn start_incident(
   tab.type("Minutes since it began", minutes_ago)
   tab.click("Start the clock")
 }
+
+// Starts Oak, which is #4, and then Elm, which is #5 and has another crew on another channel.
+pub fn open_oak_and_elm(oak_minutes_ago: Str = "") -> BrowserTab {
+  tab = open_quiet_desk()
+  start_incident(tab, "Oak", minutes_ago: oak_minutes_ago)
+  start_incident(tab, "Elm", procedure: "Second alarm", channel: "TAC 2", units: "E7, M3")
+  tab
+}
+
+// Joins this incident into the first that it could be the same fire as.
+pub fn join(tab: BrowserTab, number: Int) {
+  tab.click("Join #{number}")
+  tab.click("Join incidents")
+}

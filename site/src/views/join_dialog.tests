@@ -1,5 +1,5 @@
 import test_tabs { css, open_tab, wait }
-import ../helpers { answer, next_calls, open_quiet_desk, start_incident }
+import ../helpers { answer, join, later_calls, next_calls, open_quiet_desk, start_incident }
 
 with test_tabs
 
@@ -77,4 +77,18 @@ test "a unit that's missing from one report's roll call is still missing after a
   tab.click(each("Join #4", "Join #5"))
   tab.click("Join incidents")
   expect tab.texts(css(".tally")) == ["Waiting for E1"]
+}
+
+test "a crew is moved before the roll call that it couldn't hear" {
+  tab = open_tab("/")
+  join(tab, 3)
+  expect next_calls(tab) == ["Move crew of #3 #1 Alder Street due now"]
+  expect tab.texts(css(".action header"))
+    == ["TAC 3 Practice", "TAC 2 3 calls on this channel Practice", "Phone Practice"]
+  expect later_calls(tab) == [
+    "Roll call #1 Alder Street 0:20 late",
+    "Elapsed time #1 Alder Street 0:20 late",
+    "Elapsed time #2 Quarry Road 0:10 late",
+    "Duty chief #1 Alder Street 1:50 late",
+  ]
 }
