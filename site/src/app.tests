@@ -1,4 +1,4 @@
-import test_tabs { css, open_tab, wait }
+import test_tabs { BrowserTab, css, open_tab, wait }
 import ./helpers { answer, catch_up, later_calls, next_calls, open_quiet_desk, start_incident }
 
 with test_tabs
@@ -235,4 +235,29 @@ test "an answer to a live roll call is undone and redone without a question" {
   expect tab.is_visible("Waiting for E1, L1")
   tab.press("ctrl+shift+z")
   expect tab.is_visible("Waiting for L1")
+}
+
+// Opens the page on an incident as the first version saved it, just after a join at minute 1 and a
+// Call now on Water supply.
+fn open_first_version() -> BrowserTab {
+  saved = `{"procedures":[],"desk":{"incidents":[[4,{"name":"Oak","channel":"TAC 1",`
+    + `"mode":"practice","start":-60,"procedures":["Structure fire"],"crew":["E1","L1","E7","M3"],`
+    + `"duties":[[{"kind":"safety_check","title":"water supply"},{"step":{"title":"Water supply",`
+    + `"kind":"safety_check","route":"incident_channel","timing":{"first":4},`
+    + `"script":"[incident] Command, do you have water?"},"due":0,"answers":{}}],`
+    + `[{"kind":"safety_check","title":"move crew of #5"},{"step":{"title":"Move crew of #5",`
+    + `"kind":"safety_check","route":{"other_channel":"TAC 2"},"timing":{"first":0},`
+    + `"script":"E7, M3: you are now part of [incident]. Switch to [channel]."},`
+    + `"due":0,"answers":{}}]]}]],"next_number":6},"log":[]}`
+  tab = open_tab("/")
+  tab.store(:unsent, "center", saved)
+  tab.reload()
+  tab
+}
+
+test "an incident that the first version saved still opens, and can be saved again" {
+  tab = open_first_version()
+  tab.click("Done: Water supply, #4")
+  tab.reload()
+  expect next_calls(tab) == ["Move crew of #5 #4 Oak due now"]
 }

@@ -129,7 +129,7 @@ fn Desk.join(edit self, kept: Int, other: Int, clocks: Clocks) {
   now = clocks.now(joined.mode)
   joined.absorb(absorbed, now)
   if channel_change(other, absorbed, joined.channel) is some(step) {
-    joined.add_if_lacking(step, now)
+    joined.add_if_lacking(step, now, :join(absorbed.crew.keys()))
   }
 
   @incidents[kept] = joined

@@ -189,3 +189,13 @@ test "a unit is forgotten by a desk where its live roll call neither waits for i
   next.carry_out(:release(1, "L1"), now)
   expect desk.forgotten_by(next, now).keys() == ["L1"]
 }
+
+test "only the call that a join adds is a Move crew call, and it's still one if it's asked for again" {
+  var desk = desk_with([report(), Report { ..report(crew: ["E7", "M3"]), channel: "TAC 4" }])
+  desk.carry_out(:join(1, 2), at(3))
+  move = copy desk.prompts(at(3))[2]
+  desk.carry_out(:start(report(), procedure([move.step])), at(3))
+  desk.carry_out(:complete(move.id), at(3))
+  desk.carry_out(:call_now(move.id), at(3))
+  expect desk.prompts(at(3)).filter(it => it.to_move is not none) == [move]
+}

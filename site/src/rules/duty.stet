@@ -1,5 +1,9 @@
 // A duty is one step of a procedure, as it stands at one incident.
-import ./procedure { Step, is_mark, least, minute }
+import ./procedure { Procedure, Step, is_mark, least, minute }
+
+// A join adds a Move crew call, for the other report's crew as it was then. Earlier versions of the
+// page saved no origin.
+pub type Origin = procedure | join(crew: List<Text>) | unrecorded
 
 pub data Duty {
   step: Step,
@@ -7,22 +11,47 @@ pub data Duty {
   due: Int?,
   // When each unit answered the roll call that's open.
   answers: Map<Text, Int> = Map(),
+  origin: Origin = :unrecorded,
 }
 
 // A step is timed from the start of its incident. If its first mark has passed, it's due at once.
-pub fn Duty.new(step: Step, start: Int, now: Int) -> Duty {
-  claim result.step == step and result.is_new(start, now)
+pub fn Duty.new(step: Step, start: Int, now: Int, origin: Origin) -> Duty {
+  claim result.step == step and result.is_new(start, now) and result.origin == origin
 
-  Duty { step, due: max(start + step.timing.first * minute, now) }
+  Duty { step, due: max(start + step.timing.first * minute, now), origin }
 }
 
 pub spec fn Duty.is_new(self, start: Int, now: Int) -> Bool {
   @due == max(start + @step.timing.first * 60, now) and @answers.is_empty()
 }
 
+// Whatever its title, a procedure's step is never a Move crew call.
+pub spec fn Duty.is_from(self, procedure: Procedure) -> Bool {
+  procedure.steps.has(@step) and @origin == :procedure
+}
+
 pub fn Duty.is_due(self, now: Int) -> Bool { @due is some(due) and due <= now }
 
 pub fn Duty.is_roll_call(self) -> Bool { @step.kind == :roll_call }
+
+// The crew that this is for, if it's a Move crew call.
+pub fn Duty.crew_to_move(self) -> List<Text>? {
+  claim if @origin is :procedure { result is none }
+  claim if @origin is :join(crew) { result == crew }
+
+  match @origin {
+    :procedure => none
+    :join(crew) => crew
+    :unrecorded => crew_named_by(@step)
+  }
+}
+
+// Only its words mark a Move crew call that an earlier version saved.
+fn crew_named_by(step: Step) -> List<Text>? {
+  if step.kind != :safety_check or not step.title.starts_with("Move crew of #") { return none }
+  (units, some(_)) = step.script.cut_text(": you are now part of [incident]. ") else return none
+  units.split_text(", ").list().map(unit => Text(unit))
+}
 
 // Returns the deadline that follows a call which is finished at `now`. That's the next of the
 // step's own marks, however late the call was, and so one call stands for any marks that it missed.
@@ -101,6 +130,7 @@ pub fn Duty.combined(self, other: Duty, missing: [Text]) -> Duty {
     step: Step { ..@step, timing: @step.timing.stricter(other.step.timing) },
     due: least(@due, other.due),
     answers,
+    origin: @origin,
   }
 }
 
@@ -110,6 +140,7 @@ pub spec fn Duty.combines(self, one: Duty, other: Duty) -> Bool {
     and @step.title == one.step.title
     and @step.route == one.step.route
     and @step.script == one.step.script
+    and @origin == one.origin
     and @step.timing.first == min(one.step.timing.first, other.step.timing.first)
     and is_sooner(@step.timing.repeat, one.step.timing.repeat, other.step.timing.repeat)
     and is_sooner(@due, one.due, other.due)

@@ -1,7 +1,7 @@
 // An incident: its clock, its crew and the duties that its procedures have put on the dispatcher.
 import json { Json }
 import unicode
-import ./duty { Duty }
+import ./duty { Duty, Origin }
 import ./procedure { Procedure, Step, StepKey, is_mark }
 
 part joining
@@ -76,12 +76,12 @@ pub fn Incident.new(report: Report, procedure: Procedure, now: Int) -> Incident 
 pub fn Incident.upgrade(edit self, procedure: Procedure, now: Int) {
   claim @is_upgraded(old self, procedure, now)
 
-  for step in procedure.steps { @add_if_lacking(step, now) }
+  for step in procedure.steps { @add_if_lacking(step, now, :procedure) }
   if not @procedures.has(procedure.name) { @procedures.push(procedure.name) }
 }
 
-pub fn Incident.add_if_lacking(edit self, step: Step, now: Int) {
-  if not @duties.has(step.key()) { @duties[step.key()] = Duty(step, @start, now) }
+pub fn Incident.add_if_lacking(edit self, step: Step, now: Int, origin: Origin) {
+  if not @duties.has(step.key()) { @duties[step.key()] = Duty(step, @start, now, origin) }
 }
 
 // The procedure's steps that repeat more often than the incident's own, which an upgrade keeps.
@@ -137,7 +137,7 @@ pub fn Incident.complete(edit self, key: StepKey, now: Int) {
   duty = @duties.get(key) else fail Refusal.no_such_step
   if not duty.is_due(now) { fail Refusal.not_due }
   if not @unanswered(duty).is_empty() { fail Refusal.unanswered }
-  @duties[key] = Duty { step: duty.step, due: duty.deadline_after(@start, now) }
+  @duties[key] = Duty { ..duty, due: duty.deadline_after(@start, now), answers: Map() }
 }
 
 // Makes a step due at once, as when Command asks for a roll call. Its marks stay where they are.

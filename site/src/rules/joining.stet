@@ -53,7 +53,8 @@ pub fn Incident.absorb(edit self, other: Incident, now: Int) {
   }
 }
 
-// Whether this is the two reports joined, with `extra` as a new step if neither of them has it.
+// Whether this is the two reports joined, with `extra` as a Move crew call if neither has that
+// step.
 pub spec fn Incident.is_joined(
   self,
   kept: Incident,
@@ -73,7 +74,10 @@ pub spec fn Incident.is_joined(
           and key == step.key()
           and not kept.duties.has(key)
           and not other.duties.has(key) {
-        @duties.get(key) is some(duty) and duty.step == step and duty.is_new(@start, now)
+        @duties.get(key) is some(duty)
+          and duty.step == step
+          and duty.is_new(@start, now)
+          and duty.origin is :join(crew) and crew == other.crew.keys()
       } else {
         is_combined(@duties.get(key), key, kept, other, now)
       }

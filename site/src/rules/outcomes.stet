@@ -10,7 +10,7 @@ pub spec fn Incident.is_started(self, report: Report, procedure: Procedure, now:
     and @start == report.start
     and (every unit: Text { @crew.has(unit) == report.crew.has(unit) })
     and (every step in procedure.steps { @duties.has(step.key()) })
-    and (every _, duty in @duties { procedure.steps.has(duty.step) and duty.is_new(@start, now) })
+    and (every _, duty in @duties { duty.is_from(procedure) and duty.is_new(@start, now) })
 }
 
 // Every step that it had is just as it was, whether that's waiting, half answered or done. It has
@@ -21,7 +21,7 @@ pub spec fn Incident.is_upgraded(self, before: Incident, procedure: Procedure, n
     and (every key, duty in before.duties { @duties.get(key) == duty })
     and (every step in procedure.steps { @duties.has(step.key()) })
     and (every key, duty in @duties {
-      before.duties.has(key) or (procedure.steps.has(duty.step) and duty.is_new(@start, now))
+      before.duties.has(key) or (duty.is_from(procedure) and duty.is_new(@start, now))
     })
 }
 
@@ -108,6 +108,7 @@ pub spec fn Incident.is_released(self, before: Incident, unit: Str) -> Bool {
     and (every key, was in before.duties {
       @duties.get(key) is some(duty)
         and duty.step == was.step
+        and duty.origin == was.origin
         and duty.due == was.due
         and (every other: Text {
           duty.answers.get(other) == (if other == unit { none } else { was.answers.get(other) })
@@ -127,6 +128,7 @@ spec fn Incident.differs_only_in(self, key: StepKey, before: Incident) -> Bool {
   @has_header_of(before)
     and @crew == before.crew
     and @duties.get(key)?.step == before.duties.get(key)?.step
+    and @duties.get(key)?.origin == before.duties.get(key)?.origin
     and (every other: StepKey {
       other == key or @duties.get(other) == before.duties.get(other)
     })

@@ -23,6 +23,8 @@ pub data Prompt {
   elapsed: Int,
   // This is empty unless it's a roll call.
   roll: List<Answer>,
+  // The units to name, if it's a Move crew call.
+  to_move: List<Text>? = none,
 }
 
 // Returns a prompt for each of the incident's duties that isn't finished.
@@ -48,6 +50,7 @@ pub fn prompts_for(number: Int, incident: Incident, now: Int) -> List<Prompt> {
       wait: (try duty.due) - now,
       elapsed: now - incident.start,
       roll: roll_for(duty, incident),
+      to_move: duty.crew_to_move(),
     }
   })
 }
@@ -71,6 +74,7 @@ pub spec fn Prompt.shows(self, incident: Incident, now: Int) -> Bool {
       :phone => @line == :phone
     }
     and is_roll(@roll, duty, incident)
+    and (@to_move is none) == (duty.crew_to_move() is none)
 }
 
 // A roll lists each unit that's now assigned, once, and ticks off just those that have answered.
