@@ -77,7 +77,8 @@ pub spec fn Incident.is_joined(
         @duties.get(key) is some(duty)
           and duty.step == step
           and duty.is_new(@start, now)
-          and duty.origin is :join(crew) and crew == other.crew.keys()
+          and duty.origin is :join(crew)
+          and crew == other.crew.keys()
       } else {
         is_combined(@duties.get(key), key, kept, other, now)
       }

@@ -1,4 +1,5 @@
 // Merges everything that's due, at every incident, into one list of actions.
+import ./incident { Mode }
 import ./prompt { Prompt, PromptId }
 
 // What the dispatcher does in one go: a phone call, or the calls that share a radio channel.
@@ -16,9 +17,12 @@ fn shares_channel(one: Prompt, other: Prompt) -> Bool {
   one.line != :phone and one.line == other.line and one.mode == other.mode
 }
 
-// Real incidents come before practice. Among either, it's safety, then routine, then courtesy.
+// Real incidents come before practice. Among either, moving a crew is first, since until then it
+// can't hear the rest. Then it's safety, then routine, then courtesy.
 spec fn outranks(one: Prompt, other: Prompt) -> Bool {
   if one.mode != other.mode { return one.mode == :live }
+  if other.to_move is not none { return false }
+  if one.to_move is not none { return true }
   match one.step.kind {
     :roll_call | :safety_check => other.step.kind is :notice | :utility | :courtesy
     :notice | :utility => other.step.kind is :courtesy
@@ -62,6 +66,11 @@ spec fn splits_fairly(lead: Prompt, next: Prompt, left: [Prompt]) -> Bool {
 
 spec fn calls_of(queue: [Action]) -> [Prompt] { queue.flat_map(action => action.calls) }
 
+spec fn begins_with_move(queue: [Action], mode: Mode) -> Bool {
+  queue.find_where(action => action.calls[0].mode == mode) is some(first)
+    and queue[first].calls[0].to_move is not none
+}
+
 pub fn actions(prompts: [Prompt]) -> List<Action> {
   // Every call that's due is there once, and nothing else is.
   claim is_permutation(calls_of(result), prompts.filter(it => it.wait <= 0))
@@ -72,6 +81,11 @@ pub fn actions(prompts: [Prompt]) -> List<Action> {
   // Each action is led by the most pressing of all the calls that are left.
   claim every later in 0..result.size {
     every earlier in 0..=later { leads(result[earlier].calls[0], result[later].calls) }
+  }
+
+  // While a Move crew call is due, the first action of its mode begins with such a call.
+  claim every prompt in prompts {
+    if prompt.wait <= 0 and prompt.to_move is not none { begins_with_move(result, prompt.mode) }
   }
 
   // A channel's calls are split only if the action that comes next is more urgent, on another line.

@@ -1,5 +1,4 @@
 import ./fixtures
-import ./incident { Mode }
 import ./procedure { Kind }
 import ./prompt { Line, PromptId }
 
