@@ -257,6 +257,7 @@ fn open_first_version() -> BrowserTab {
 
 test "an incident that the first version saved still opens, and can be saved again" {
   tab = open_first_version()
+  expect next_calls(tab) == ["Move crew of #5 #4 Oak due now"]
   tab.click("Done: Water supply, #4")
   tab.reload()
   expect next_calls(tab) == ["Move crew of #5 #4 Oak due now"]

@@ -37,7 +37,9 @@ spec fn is_in_order(calls: [Prompt]) -> Bool {
 }
 
 // The lower its tier, the more urgent a call is.
-fn tier(call: Prompt) -> Int { 3 * Int(call.mode) + Int(call.step.kind.rank) }
+fn tier(call: Prompt) -> Int {
+  4 * Int(call.mode) + (if call.to_move is none { 1 + Int(call.step.kind.rank) } else { 0 })
+}
 
 pub proof fn tiers_follow_rank(one: Prompt, other: Prompt) {
   claim (tier(one) < tier(other)) == outranks(one, other)

@@ -60,6 +60,22 @@ test "practice waits for live traffic, and is never grouped with it" {
   expect titles(prompts) == ["real", "drill"]
 }
 
+fn move(title: Str, line: Line, late: Int = 0, mode: Mode = :live) -> Prompt {
+  Prompt { ..call(title, :safety_check, line, late: late, mode: mode), to_move: some(["E7"]) }
+}
+
+test "crews are moved first, the most overdue ahead, but a practice one waits for live traffic" {
+  prompts = [
+    move("drill", tac(5), late: 900, mode: :practice),
+    call("thanks", :courtesy, :phone),
+    call("roll", :roll_call, tac(3), late: 600),
+    move("newer", tac(3)),
+    move("older", tac(4), late: 5),
+  ]
+
+  expect titles(prompts) == ["older", "newer + roll", "thanks", "drill"]
+}
+
 type Few = Int where 0 <= it <= 2
 
 test "neighboring actions never share a channel, and the first is the most pressing" (

@@ -44,7 +44,7 @@ pub view HelpDialog() {
           <h3 class="eyebrow">"The rules"</h3>
           <ul class="rules">
             <li>
-              "Safety comes first, then routine calls, then courtesy. Live incidents go ahead of practice."
+              "Moving a crew after a join comes first, then safety, then routine calls, then courtesy. Live incidents go ahead of practice."
             </li>
             <li>"A roll call closes only when every unit assigned has answered."</li>
             <li>"A late notice never pushes back the next one."</li>
