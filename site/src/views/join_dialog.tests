@@ -1,5 +1,7 @@
 import test_tabs { css, open_tab, wait }
-import ../helpers { answer, join, later_calls, next_calls, open_quiet_desk, start_incident }
+import ../helpers {
+  answer, join, later_calls, next_calls, open_oak_and_elm, open_quiet_desk, start_incident,
+}
 
 with test_tabs
 
@@ -91,4 +93,16 @@ test "a crew is moved before the roll call that it couldn't hear" {
     "Elapsed time #2 Quarry Road 0:10 late",
     "Duty chief #1 Alder Street 1:50 late",
   ]
+}
+
+test "Move crew doesn't name a unit that has been released, and stays when none is left" {
+  tab = open_oak_and_elm()
+  join(tab, 5)
+  tab.click("Remove: M3")
+  expect tab.texts(css("#next .script")) == ["E7: you are now part of Oak. Switch to TAC 1."]
+  tab.click("Remove: E7")
+  expect next_calls(tab) == ["Move crew of #5 #4 Oak due now"]
+  expect tab.texts(css("#next .script")) == ["Nobody is left to move."]
+  tab.click("Done: Move crew of #5, #4")
+  expect next_calls(tab) == ["Rescue team #4 Oak due now"]
 }
