@@ -74,7 +74,16 @@ pub spec fn Prompt.shows(self, incident: Incident, now: Int) -> Bool {
       :phone => @line == :phone
     }
     and is_roll(@roll, duty, incident)
-    and (@to_move is none) == (duty.crew_to_move() is none)
+    and is_left_to_move(@to_move, duty, incident)
+}
+
+// A Move crew call names just those of its crew who are now assigned.
+spec fn is_left_to_move(named: List<Text>?, duty: Duty, incident: Incident) -> Bool {
+  crew = duty.crew_to_move() else return named is none
+  named is some(units)
+    and (every unit: Text {
+      units.has(unit) == (crew.has(unit) and incident.crew.has(unit))
+    })
 }
 
 // A roll lists each unit that's now assigned, once, and ticks off just those that have answered.
