@@ -262,3 +262,9 @@ test "an incident that the first version saved still opens, and can be saved aga
   tab.reload()
   expect next_calls(tab) == ["Move crew of #5 #4 Oak due now"]
 }
+
+test "a Move crew call that the first version saved leaves out a unit that's released" {
+  tab = open_first_version()
+  tab.click("Remove: E7")
+  expect tab.texts(css("#next .script")) == ["M3: you are now part of Oak. Switch to TAC 1."]
+}

@@ -48,6 +48,14 @@ pub fn Center.channels(self) -> List<Text> {
   names.call_signs(found + usual_channels, []).sorted()
 }
 
+// Every unit that's assigned, and then those that a Move crew call would name if they came back.
 pub fn Center.units(self) -> List<Text> {
-  @desk.incidents.values().flat_map(incident => incident.crew.keys())
+  var found = @desk.incidents.values().flat_map(incident => incident.crew.keys())
+  for _, incident in @desk.incidents {
+    for _, duty in incident.duties {
+      if duty.crew_to_move() is some(crew) { found.append(crew) }
+    }
+  }
+
+  found
 }

@@ -3,7 +3,7 @@ import json { Json }
 import ./clock { Clocks, time_at }
 import ./incident { Incident, Refusal, Report, keeps_deadlines }
 import ./procedure { Procedure, Step, StepKey, Timing }
-import ./prompt { Prompt, PromptId, prompts_for }
+import ./prompt { Prompt, PromptId, move_script, prompts_for }
 
 part orders
 part restoring
@@ -137,7 +137,7 @@ fn Desk.join(edit self, kept: Int, other: Int, clocks: Clocks) {
 }
 
 // A crew that's left on the other report's channel would miss every later call, so it's told to
-// move. The channel to move to is left as a blank, since it may change before the call is made.
+// move.
 pub fn channel_change(number: Int, absorbed: Incident, channel: Str) -> Step? {
   claim (result is none) == (absorbed.channel == channel or absorbed.crew.is_empty())
 
@@ -149,13 +149,12 @@ pub fn channel_change(number: Int, absorbed: Incident, channel: Str) -> Step? {
   }
 
   if absorbed.channel == channel or absorbed.crew.is_empty() { return none }
-  units = absorbed.crew.keys().join(", ")
   Step {
     title: "Move crew of #{number}",
     kind: :safety_check,
     route: :other_channel(absorbed.channel),
     timing: Timing { first: 0 },
-    script: "{units}: you are now part of [incident]. Switch to [channel].",
+    script: move_script(absorbed.crew.keys()),
   }
 }
 

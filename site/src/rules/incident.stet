@@ -137,7 +137,7 @@ pub fn Incident.complete(edit self, key: StepKey, now: Int) {
   duty = @duties.get(key) else fail Refusal.no_such_step
   if not duty.is_due(now) { fail Refusal.not_due }
   if not @unanswered(duty).is_empty() { fail Refusal.unanswered }
-  @duties[key] = Duty { ..duty, due: duty.deadline_after(@start, now), answers: Map() }
+  @duties[key] = Duty { ..copy duty, due: duty.deadline_after(@start, now), answers: Map() }
 }
 
 // Makes a step due at once, as when Command asks for a roll call. Its marks stay where they are.

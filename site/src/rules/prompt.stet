@@ -50,7 +50,7 @@ pub fn prompts_for(number: Int, incident: Incident, now: Int) -> List<Prompt> {
       wait: (try duty.due) - now,
       elapsed: now - incident.start,
       roll: roll_for(duty, incident),
-      to_move: duty.crew_to_move(),
+      to_move: left_to_move(duty, incident),
     }
   })
 }
@@ -108,6 +108,12 @@ fn roll_for(duty: Duty, incident: Incident) -> List<Answer> {
   incident.crew.map(unit => Answer { unit, has_answered: duty.answers.has(unit) })
 }
 
+fn left_to_move(duty: Duty, incident: Incident) -> List<Text>? {
+  claim is_left_to_move(result, duty, incident)
+
+  (try duty.crew_to_move()).filter(unit => incident.crew.has(unit))
+}
+
 pub fn Prompt.is_due(self) -> Bool { @wait <= 0 }
 
 pub fn Prompt.unanswered(self) -> List<Text> {
@@ -121,8 +127,15 @@ pub fn Prompt.unanswered(self) -> List<Text> {
 // The step's script, with its blanks filled in. The place goes in last, so that a name with
 // brackets in it is read as it's written.
 pub fn Prompt.words(self) -> Text {
-  @step.script
+  script = if @to_move is some(units) { move_script(units) } else { @step.script }
+  script
     .replace("[elapsed]", (@elapsed / minute).with_noun("minute", "minutes"))
     .replace("[channel]", @channel)
     .replace("[incident]", @place)
+}
+
+// The channel to move to is left as a blank, since it may change before the call is made.
+pub fn move_script(units: [Text]) -> Text {
+  if units.is_empty() { return "Nobody is left to move." }
+  "{units.join(", ")}: you are now part of [incident]. Switch to [channel]."
 }

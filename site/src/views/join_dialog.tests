@@ -106,3 +106,11 @@ test "Move crew doesn't name a unit that has been released, and stays when none 
   tab.click("Done: Move crew of #5, #4")
   expect next_calls(tab) == ["Rescue team #4 Oak due now"]
 }
+
+test "Move crew names a unit that comes back, however it's spelled, but not one that's new" {
+  tab = open_oak_and_elm()
+  join(tab, 5)
+  tab.click("Remove: E7")
+  tab.paste("Units of #4", "e-7, T9,")
+  expect tab.texts(css("#next .script")) == ["E7, M3: you are now part of Oak. Switch to TAC 1."]
+}
