@@ -1,6 +1,7 @@
 import test_tabs { css, open_tab, wait }
 import ../helpers {
   answer, join, later_calls, next_calls, open_oak_and_elm, open_quiet_desk, start_incident,
+  steps_of,
 }
 
 with test_tabs
@@ -113,4 +114,24 @@ test "Move crew names a unit that comes back, however it's spelled, but not one 
   tab.click("Remove: E7")
   tab.paste("Units of #4", "e-7, T9,")
   expect tab.texts(css("#next .script")) == ["E7, M3: you are now part of Oak. Switch to TAC 1."]
+}
+
+test "an air check that only the later report has is due at once if the fire is past its time" {
+  tab = open_oak_and_elm(oak_minutes_ago: "30")
+  (other, kept) = each((5, 4), (4, 5))
+  join(tab, other)
+  steps = steps_of(tab, kept)
+  expect steps.has("Air check at 25 min, then every 15 min due now")
+  expect steps.has("Station cover at 28 min in 28:00")
+  expect steps.has("Fire marshal at 35 min in 35:00")
+  tab.click("Done: Air check, #{kept}")
+  expect steps_of(tab, kept).has("Air check at 25 min, then every 15 min in 10:00")
+}
+
+test "the preview and the join both time that air check from the earlier start" {
+  tab = open_oak_and_elm(oak_minutes_ago: "10")
+  tab.click("Join #5")
+  expect tab.texts(css("dialog tbody tr")).has("Air check – in 25:00 in 15:00")
+  tab.click("Join incidents")
+  expect steps_of(tab, 4).has("Air check at 25 min, then every 15 min in 15:00")
 }
