@@ -1,5 +1,5 @@
 // A duty is one step of a procedure, as it stands at one incident.
-import ./procedure { Procedure, Step, is_mark, least, minute }
+import ./procedure { Procedure, Step, is_mark, is_safety, least, minute }
 
 // A join adds a Move crew call, for the other report's crew as it was then. Earlier versions of the
 // page saved no origin.
@@ -144,6 +144,14 @@ pub spec fn Duty.combines(self, one: Duty, other: Duty) -> Bool {
     and @step.timing.first == min(one.step.timing.first, other.step.timing.first)
     and is_sooner(@step.timing.repeat, one.step.timing.repeat, other.step.timing.repeat)
     and is_sooner(@due, one.due, other.due)
+}
+
+// Whether this is what a join makes of a duty that only the report which began at `start` has.
+pub spec fn Duty.carries(self, only: Duty, start: Int, other_start: Int, now: Int) -> Bool {
+  if start <= other_start or not is_safety(only.step) { return identical(self, only) }
+  due = only.due else return identical(self, only)
+  first_time = other_start + only.step.timing.first * 60
+  @due == min(due, max(first_time, now)) and identical(self, Duty { ..only, due: @due })
 }
 
 // Whether the unit counts as heard just if it was at either report, and from the earlier time.

@@ -2,7 +2,7 @@
 import json { Json }
 import unicode
 import ./duty { Duty, Origin }
-import ./procedure { Procedure, Step, StepKey, is_mark }
+import ./procedure { Procedure, Step, StepKey, is_mark, is_safety }
 
 part joining
 part outcomes

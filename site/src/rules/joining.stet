@@ -15,14 +15,20 @@ pub fn Incident.absorb(edit self, other: Incident, now: Int) {
     }
   }
 
-  // Nothing that either was waiting for is dropped or put off, and no deadline is made up.
+  // Nothing that either was waiting for is dropped or put off.
   claim if succeeds {
     keeps_deadlines(self, old self) and keeps_deadlines(self, other)
   }
 
+  // No deadline is made up. Each is a report's own, or a safety step's first time at this fire.
   claim every key, duty in @duties {
     ((old @duties).get(key) is some(own) and duty.due == own.due)
       or (other.duties.get(key) is some(theirs) and duty.due == theirs.due)
+      or (is_safety(duty.step) and duty.due == max(@start + duty.step.timing.first * 60, now))
+  }
+
+  claim if succeeds {
+    checks_first_crew(self, old self, other, now) and checks_first_crew(self, other, old self, now)
   }
 
   // Nobody is counted as having answered who hadn't.
@@ -39,7 +45,7 @@ pub fn Incident.absorb(edit self, other: Incident, now: Int) {
     keeps_answers(self, old self, other, now) and keeps_answers(self, other, old self, now)
   }
 
-  // A step that both have is combined, and one that only one has is just as it was.
+  // A step that both have is combined, and one that only one has is carried over.
   claim if succeeds {
     every key: StepKey { is_combined(@duties.get(key), key, old self, other, now) }
   }
@@ -81,6 +87,18 @@ pub spec fn Incident.is_joined(
           and crew == other.crew.keys()
       } else {
         is_combined(@duties.get(key), key, kept, other, now)
+      }
+    })
+}
+
+// The crew that has been there longer doesn't wait past its time for a check that's new to it.
+spec fn checks_first_crew(after: Incident, first: Incident, second: Incident, now: Int) -> Bool {
+  first.start >= second.start
+    or (every key, duty in second.duties {
+      if is_safety(duty.step) and duty.due is not none and not first.duties.has(key) {
+        after.duties.get(key) is some(kept)
+          and kept.due is some(due)
+          and (due <= now or due - first.start <= duty.step.timing.first * 60)
       }
     })
 }
@@ -131,7 +149,8 @@ spec fn is_combined(
           duty.pools(unit, one, other)
         }
       })
-    (some(only), none) | (none, some(only)) => identical(joined, some(only))
+    (some(only), none) => joined is some(duty) and duty.carries(only, own.start, theirs.start, now)
+    (none, some(only)) => joined is some(duty) and duty.carries(only, theirs.start, own.start, now)
     (none, none) => joined is none
   }
 }

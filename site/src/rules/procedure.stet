@@ -33,6 +33,9 @@ pub data StepKey { kind: Kind, title: Text }
 
 pub fn Step.key(self) -> StepKey { StepKey { kind: @kind, title: unicode.name_key(@title) } }
 
+// Claims say this and don't read the ranks, so that a slip in that table isn't in them too.
+pub spec fn is_safety(step: Step) -> Bool { step.kind is :roll_call | :safety_check }
+
 pub data Procedure { name: Text, steps: List<Step> }
 
 // A step's marks are the times at which it falls due, in seconds since its incident began. This is
