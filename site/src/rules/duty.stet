@@ -146,6 +146,16 @@ pub spec fn Duty.combines(self, one: Duty, other: Duty) -> Bool {
     and is_sooner(@due, one.due, other.due)
 }
 
+// Takes a duty that only the report which began at `start` has into a join. If the other began
+// sooner, its crew has never had this check, so that's owed by its first time on their clock.
+pub fn Duty.carried(self, start: Int, other_start: Int, now: Int) -> Duty {
+  claim result.carries(self, start, other_start, now)
+
+  if start <= other_start or @step.kind.rank != :safety { return self }
+  first_time = other_start + @step.timing.first * minute
+  Duty { ..self, due: @due.map(due => min(due, max(first_time, now))) }
+}
+
 // Whether this is what a join makes of a duty that only the report which began at `start` has.
 pub spec fn Duty.carries(self, only: Duty, start: Int, other_start: Int, now: Int) -> Bool {
   if start <= other_start or not is_safety(only.step) { return identical(self, only) }

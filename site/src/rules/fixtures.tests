@@ -16,6 +16,7 @@ pub fn step(
 
 pub fn notice() -> Step { step("Time notice", :notice, 10, repeat: 10) }
 pub fn roll_call() -> Step { step("Roll call", :roll_call, 20, repeat: 20) }
+pub fn water() -> Step { step("Water supply", :safety_check, 4) }
 pub fn gas() -> Step { step("Gas company", :utility, 5, route: :phone) }
 
 pub fn procedure(steps: [Step]) -> Procedure { Procedure { name: "Fire", steps } }

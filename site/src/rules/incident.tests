@@ -1,4 +1,6 @@
-import ./fixtures { deadline, gas, minutes, notice, procedure, report, roll_call, started, step }
+import ./fixtures {
+  deadline, gas, minutes, notice, procedure, report, roll_call, started, step, water,
+}
 
 fn answer(edit fire: Incident, unit: Str, at: Int) {
   fire.set_answer(roll_call().key(), unit, true, minutes(at))
@@ -175,4 +177,41 @@ test "a unit on both crews keeps its answer at a join, unless the other roll cal
     joined.absorb(other, now)
     expect joined.missing(roll_call().key(), now).size == missing
   }
+}
+
+// Tries the join each way round.
+fn joined_at(now: Int, one: Incident, two: Incident) -> Incident {
+  (kept, other) = each((one, two), (two, one))
+  var joined = copy kept
+  joined.absorb(other, minutes(now))
+  joined
+}
+
+test "of the steps that only one report has, a join brings forward just the later's safety steps" {
+  steps = [
+    step("Roll", :roll_call, 25),
+    step("Air", :safety_check, 25),
+    step("Time", :notice, 25),
+    step("Gas", :utility, 25),
+    step("Chief", :courtesy, 25),
+  ]
+
+  joined = joined_at(12, started([]), started(steps, start: minutes(10)))
+  expect steps.map(it => deadline(joined, it)) == [25, 25, 35, 35, 35].map(it => some(minutes(it)))
+}
+
+test "a repeating check that has been made is owed again only to a crew that came earlier" {
+  air = step("Air check", :safety_check, 25, repeat: 15)
+  var checked = started([air], start: minutes(10))
+  checked.complete(air.key(), minutes(35))
+  (other_start, expected) = each((9, 36), (10, 50), (11, 50))
+  expect deadline(joined_at(36, checked, started([], start: minutes(other_start))), air)
+    == minutes(expected)
+}
+
+test "a later report's check that's late stays as late, and one that's done stays done" {
+  var later = started([water()], start: minutes(10))
+  expect deadline(joined_at(16, started([]), later), water()) == minutes(14)
+  later.complete(water().key(), minutes(15))
+  expect deadline(joined_at(16, started([]), later), water()) is none
 }

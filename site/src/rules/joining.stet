@@ -118,12 +118,13 @@ fn combined_duties(own: Incident, theirs: Incident, now: Int) -> Map<StepKey, Du
   claim every key: StepKey { is_combined(result.get(key), key, own, theirs, now) }
 
   var duties = copy own.duties
+  for _, edit duty in duties { duty = duty.carried(own.start, theirs.start, now) }
   for key, duty in theirs.duties {
     missing = own.missing(key, now) + theirs.missing(key, now)
     duties[key] = if own.duties.get(key) is some(kept) {
       kept.combined(duty, missing)
     } else {
-      duty
+      duty.carried(theirs.start, own.start, now)
     }
   }
 
