@@ -36,7 +36,7 @@ test "an extra call leaves the marks where they were" {
   expect deadline(fire, notice()) == minutes(10)
 }
 
-test "a step that happens once is finished by an early call" {
+test "a utility call that happens once is finished by an early call" {
   var fire = started([gas()])
   fire.call_now(gas().key(), minutes(1))
   fire.complete(gas().key(), minutes(1))
@@ -214,4 +214,28 @@ test "a later report's check that's late stays as late, and one that's done stay
   expect deadline(joined_at(16, started([]), later), water()) == minutes(14)
   later.complete(water().key(), minutes(15))
   expect deadline(joined_at(16, started([]), later), water()) is none
+}
+
+test "a once-only roll call that's made early is made afresh at its own time" {
+  once = step("Roll call", :roll_call, 10)
+  var fire = started([once])
+  fire.call_now(once.key(), minutes(5))
+  for (now, next) in [(5, some(minutes(10))), (10, none)] {
+    expect fire.missing(once.key(), minutes(now)) == ["E1", "L1"]
+    for unit in ["E1", "L1"] { answer(edit fire, unit, now) }
+    fire.complete(once.key(), minutes(now))
+    expect deadline(fire, once) == next
+  }
+}
+
+test "a once-only roll call is early just if its first answer is" {
+  once = step("Roll call", :roll_call, 10)
+  for (first_answer, next) in [(9, some(minutes(10))), (10, none)] {
+    var fire = started([once])
+    fire.call_now(once.key(), minutes(5))
+    answer(edit fire, "E1", first_answer)
+    answer(edit fire, "L1", 11)
+    fire.complete(once.key(), minutes(11))
+    expect deadline(fire, once) == next
+  }
 }

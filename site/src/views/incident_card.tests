@@ -1,5 +1,5 @@
-import test_tabs { css, open_tab }
-import ../helpers { catch_up, next_calls, steps_of }
+import test_tabs { css, open_tab, wait }
+import ../helpers { catch_up, next_calls, open_quiet_desk, start_incident, steps_of }
 
 with test_tabs
 
@@ -52,4 +52,22 @@ test "a step that's finished can be asked for again" {
   _ = steps_of(tab, 1)
   tab.click("Call now: Water supply, #1")
   expect next_calls(tab) == ["Water supply #1 Alder Street due now"]
+}
+
+test "an early safety check is prompted again at its own time, but an early utility call isn't" {
+  set_time_limit(180s)
+  tab = open_quiet_desk()
+  start_incident(tab, "Oak", minutes_ago: "1")
+  _ = steps_of(tab, 4)
+  for title in ["Water supply", "Gas company"] {
+    tab.click("Call now: {title}, #4")
+    tab.click("Done: {title}, #4")
+  }
+
+  expect steps_of(tab, 4).has("Water supply at 4 min in 3:00")
+  expect steps_of(tab, 4).has("Gas company at 5 min done")
+  wait(3m)
+  expect next_calls(tab) == ["Water supply #4 Oak due now"]
+  tab.click("Done: Water supply, #4")
+  expect steps_of(tab, 4).has("Water supply at 4 min done")
 }
