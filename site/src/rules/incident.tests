@@ -239,3 +239,48 @@ test "a once-only roll call is early just if its first answer is" {
     expect deadline(fire, once) == next
   }
 }
+
+type Few = Int where 1 <= it <= 6
+
+// One report's start and timing of a check, and what's done about that check before a join.
+data Side { start: Few, first: Few, repeat: Few?, is_made: Bool, is_asked: Bool }
+
+fn make(edit fire: Incident, key: StepKey, now: Int) {
+  for unit in fire.missing(key, now) { fire.set_answer(key, unit, true, now) }
+  fire.complete(key, now)
+}
+
+test "an early check never cancels the one that would have been prompted without it" (
+  is_roll_call: Bool,
+  one: Side,
+  two: Side,
+) {
+  (now, has_both) = (minutes(each(6, 8)), each(false, true))
+  check = step("Check", if is_roll_call { :roll_call } else { :safety_check }, 0)
+  var plain = List<Incident>(), asked = List<Incident>()
+  for (side, has_check) in [(one, true), (two, has_both)] {
+    timed = step("Check", check.kind, side.first, repeat: side.repeat.map(it => it))
+    var fire = started([timed].filter(_ => has_check), start: minutes(side.start))
+    if has_check and side.is_made and fire.duties[check.key()].is_due(now) {
+      make(edit fire, check.key(), now)
+    }
+
+    plain.push(fire)
+    if has_check and side.is_asked { fire.call_now(check.key(), now) }
+    asked.push(fire)
+  }
+
+  kept = each(0, 1)
+  var undisturbed = copy plain[kept], early = copy asked[kept]
+  undisturbed.absorb(plain[1 - kept], now)
+  early.absorb(asked[1 - kept], now)
+  early.call_now(check.key(), now)
+  make(edit early, check.key(), now)
+
+  own = undisturbed.duties[check.key()]
+  if own.step.timing.repeat is none {
+    expect deadline(early, check) == if own.is_due(now) { none } else { own.due }
+  } else if own.due is some(time) and time > now {
+    expect deadline(early, check) is some(next) and now < next <= time
+  }
+}
