@@ -261,6 +261,7 @@ test "an incident that the first version saved still opens, and can be saved aga
   tab.click("Done: Water supply, #4")
   tab.reload()
   expect next_calls(tab) == ["Move crew of #5 #4 Oak due now"]
+  expect tab.texts(css("#upcoming li")) == ["Water supply Oak TAC 1 in 3:00"]
 }
 
 test "a Move crew call that the first version saved leaves out a unit that's released" {

@@ -16,6 +16,10 @@ test "whatever she types, what's saved reads back the same" (
   _ = center.carry_out(:join(4, 5), clocks)
   roll_call = PromptId { incident: 4, step: fixtures.roll_call().key() }
   for unit in crew { _ = center.carry_out(:answer(roll_call, unit, true), clocks) }
+  for key in center.desk.incidents[3].duties.keys() {
+    _ = center.carry_out(:call_now(PromptId { incident: 3, step: key }), clocks)
+  }
+
   center.procedures.push(typed)
   expect json.try_decode<Center>(json.encode(center)) == center
 }

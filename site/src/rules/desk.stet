@@ -2,7 +2,7 @@
 import json { Json }
 import ./clock { Clocks, time_at }
 import ./incident { Incident, Refusal, Report, keeps_deadlines }
-import ./procedure { Procedure, Step, StepKey, Timing }
+import ./procedure { Procedure, Step, StepKey, Timing, is_safety }
 import ./prompt { Prompt, PromptId, move_script, prompts_for }
 
 part orders

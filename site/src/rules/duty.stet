@@ -5,6 +5,10 @@ import ./procedure { Procedure, Step, is_mark, is_safety, least, minute }
 // page saved no origin.
 pub type Origin = procedure | join(crew: List<Text>) | unrecorded
 
+// The deadline that Call now took the place of, which is none if the step was done. It's kept since
+// after a join it can't be worked out from the step's timing.
+pub data Asked { own_due: Int? }
+
 pub data Duty {
   step: Step,
   // This is none once a step that doesn't repeat has been done.
@@ -12,6 +16,8 @@ pub data Duty {
   // When each unit answered the roll call that's open.
   answers: Map<Text, Int> = Map(),
   origin: Origin = :unrecorded,
+  // This is set from Call now until that call is made.
+  asked: Asked? = none,
 }
 
 // A step is timed from the start of its incident. If its first mark has passed, it's due at once.
@@ -22,7 +28,7 @@ pub fn Duty.new(step: Step, start: Int, now: Int, origin: Origin) -> Duty {
 }
 
 pub spec fn Duty.is_new(self, start: Int, now: Int) -> Bool {
-  @due == max(start + @step.timing.first * 60, now) and @answers.is_empty()
+  @due == max(start + @step.timing.first * 60, now) and @answers.is_empty() and @asked is none
 }
 
 // Whatever its title, a procedure's step is never a Move crew call.
@@ -33,6 +39,11 @@ pub spec fn Duty.is_from(self, procedure: Procedure) -> Bool {
 pub fn Duty.is_due(self, now: Int) -> Bool { @due is some(due) and due <= now }
 
 pub fn Duty.is_roll_call(self) -> Bool { @step.kind == :roll_call }
+
+// When it would be due if Call now hadn't been used.
+pub fn Duty.own_due(self) -> Int? {
+  if @asked is some(asked) { asked.own_due } else { @due }
+}
 
 // The crew that this is for, if it's a Move crew call.
 pub fn Duty.crew_to_move(self) -> List<Text>? {
@@ -53,23 +64,30 @@ fn crew_named_by(step: Step) -> List<Text>? {
   units.split_text(", ").list().map(unit => Text(unit))
 }
 
+// The duty as it stands once its call is finished.
+pub fn Duty.made(self, start: Int, now: Int) -> Duty {
+  Duty { ..copy self, due: @deadline_after(start, now), answers: Map(), asked: none }
+}
+
 // Returns the deadline that follows a call which is finished at `now`. That's the next of the
 // step's own marks, however late the call was, and so one call stands for any marks that it missed.
 // A roll call only stands for those before its first answer, since that unit hasn't been heard
-// since.
-pub fn Duty.deadline_after(self, start: Int, now: Int) -> Int? {
+// since. An early roll call or safety check doesn't stand for the one at its own time.
+fn Duty.deadline_after(self, start: Int, now: Int) -> Int? {
   claim @is_followed_by(result, start, now)
-  claim (result is none) == (@step.timing.repeat is none)
-  claim if result is some(next) { is_mark(@step.timing, next - start) }
+  claim (result is none) == (@step.timing.repeat is none and not @is_early_check(start, now))
+  claim if result is some(next) {
+    is_mark(@step.timing, next - start) or (is_safety(@step) and next == @own_due())
+  }
 
   // No mark that's still to come is skipped, and nor is one that came after a unit had answered.
-  claim if result is some(next) {
+  claim if result is some(next) and @step.timing.repeat is not none {
     every mark: Int {
       if mark > now and is_mark(@step.timing, mark - start) { next <= mark }
     }
   }
 
-  claim if result is some(next) {
+  claim if result is some(next) and @step.timing.repeat is not none {
     every _, heard in @answers {
       every mark: Int {
         if mark > heard and is_mark(@step.timing, mark - start) { next <= mark }
@@ -81,24 +99,46 @@ pub fn Duty.deadline_after(self, start: Int, now: Int) -> Int? {
   claim if result is some(next) and @answers.is_empty() { next > now }
 
   began = min(now, @answers.values().min() else now)
-  start + (try @step.timing.repeat_after(began - start))
+  next_mark = @step.timing.repeat_after(began - start).map(elapsed => start + elapsed)
+  own_time = @asked?.own_due else (start + @step.timing.first * minute)
+  if @step.kind.rank == :safety and began < own_time {
+    least(next_mark, own_time)
+  } else {
+    next_mark
+  }
 }
 
-// Whether `deadline` is the first of the step's marks after the call began, which was at its first
-// answer if it had any. Only a step that doesn't repeat has none.
+// Whether `deadline` is the first time that the step is owed after the call began, which was at its
+// first answer if it had any. Only a step that doesn't repeat has none, and never an early check.
 pub spec fn Duty.is_followed_by(self, deadline: Int?, start: Int, now: Int) -> Bool {
   match deadline {
-    none => @step.timing.repeat is none
-    some(next) => @step.timing.repeat is not none
-      and is_mark(@step.timing, next - start)
+    none => @step.timing.repeat is none and not @is_early_check(start, now)
+    some(next) => @is_owed_at(next, start)
       and @began_before(next, now)
-      and (every mark: Int {
-        if @began_before(mark, now) and is_mark(@step.timing, mark - start) { next <= mark }
+      and (every time: Int {
+        if @began_before(time, now) and @is_owed_at(time, start) { next <= time }
       })
   }
 }
 
-spec fn Duty.began_before(self, time: Int, now: Int) -> Bool {
+// Whether the step is owed at this time, whatever calls were made before it.
+spec fn Duty.is_owed_at(self, time: Int, start: Int) -> Bool {
+  (@step.timing.repeat is not none and is_mark(@step.timing, time - start))
+    or (is_safety(@step) and time == @own_time(start))
+}
+
+spec fn Duty.is_early_check(self, start: Int, now: Int) -> Bool {
+  is_safety(@step) and @began_before(@own_time(start), now)
+}
+
+// A call is early if it's before the deadline that Call now replaced, or else the step's first
+// time.
+spec fn Duty.own_time(self, start: Int) -> Int {
+  if @asked is some(asked) and asked.own_due is some(time) { return time }
+  start + @step.timing.first * 60
+}
+
+pub spec fn Duty.began_before(self, time: Int, now: Int) -> Bool {
   now < time or (any _, heard in @answers { heard < time })
 }
 
@@ -131,6 +171,11 @@ pub fn Duty.combined(self, other: Duty, missing: [Text]) -> Duty {
     due: least(@due, other.due),
     answers,
     origin: @origin,
+    asked: if @asked is none and other.asked is none {
+      none
+    } else {
+      Asked { own_due: least(@own_due(), other.own_due()) }
+    },
   }
 }
 
@@ -144,6 +189,7 @@ pub spec fn Duty.combines(self, one: Duty, other: Duty) -> Bool {
     and @step.timing.first == min(one.step.timing.first, other.step.timing.first)
     and is_sooner(@step.timing.repeat, one.step.timing.repeat, other.step.timing.repeat)
     and is_sooner(@due, one.due, other.due)
+    and is_sooner(@own_due(), one.own_due(), other.own_due())
 }
 
 // Takes a duty that only the report which began at `start` has into a join. If the other began
@@ -153,7 +199,11 @@ pub fn Duty.carried(self, start: Int, other_start: Int, now: Int) -> Duty {
 
   if start <= other_start or @step.kind.rank != :safety { return self }
   first_time = other_start + @step.timing.first * minute
-  Duty { ..self, due: @due.map(due => min(due, max(first_time, now))) }
+  Duty {
+    ..copy self,
+    due: @due.map(due => min(due, max(first_time, now))),
+    asked: @asked.map(asked => Asked { own_due: asked.own_due.map(due => min(due, first_time)) }),
+  }
 }
 
 // Whether this is what a join makes of a duty that only the report which began at `start` has.
@@ -161,7 +211,13 @@ pub spec fn Duty.carries(self, only: Duty, start: Int, other_start: Int, now: In
   if start <= other_start or not is_safety(only.step) { return identical(self, only) }
   due = only.due else return identical(self, only)
   first_time = other_start + only.step.timing.first * 60
-  @due == min(due, max(first_time, now)) and identical(self, Duty { ..only, due: @due })
+  @due == min(due, max(first_time, now))
+    and identical(self, Duty { ..only, due: @due, asked: @asked })
+    and if only.asked?.own_due is some(own) {
+      @asked?.own_due == min(own, first_time)
+    } else {
+      @asked == only.asked
+    }
 }
 
 // Whether the unit counts as heard just if it was at either report, and from the earlier time.

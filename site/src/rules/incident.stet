@@ -1,7 +1,7 @@
 // An incident: its clock, its crew and the duties that its procedures have put on the dispatcher.
 import json { Json }
 import unicode
-import ./duty { Duty, Origin }
+import ./duty { Asked, Duty, Origin }
 import ./procedure { Procedure, Step, StepKey, is_mark, is_safety }
 
 part joining
@@ -121,23 +121,26 @@ pub fn Incident.complete(edit self, key: StepKey, now: Int) {
   claim if fails { identical(self, old self) } else { @is_completed(old self, key, now) }
 
   // However late this call was, the next is due on one of the step's marks, and none is skipped.
+  // Only an early check can be followed by the deadline that it had, which a join may have set.
   claim if succeeds {
     @duties.get(key) is some(duty)
       and duty.step == (old @duties)[key].step
       and duty.answers.is_empty()
       and match duty.due {
         none => duty.step.timing.repeat is none
-        some(next) => is_mark(duty.step.timing, next - @start)
-          and (every mark: Int {
-            if mark > now and is_mark(duty.step.timing, mark - @start) { next <= mark }
-          })
+        some(next) => (is_mark(duty.step.timing, next - @start)
+            or (is_safety(duty.step) and next == (old @duties)[key].own_due()))
+          and (duty.step.timing.repeat is none
+            or (every mark: Int {
+              if mark > now and is_mark(duty.step.timing, mark - @start) { next <= mark }
+            }))
       }
   }
 
   duty = @duties.get(key) else fail Refusal.no_such_step
   if not duty.is_due(now) { fail Refusal.not_due }
   if not @unanswered(duty).is_empty() { fail Refusal.unanswered }
-  @duties[key] = Duty { ..copy duty, due: duty.deadline_after(@start, now), answers: Map() }
+  @duties[key] = duty.made(@start, now)
 }
 
 // Makes a step due at once, as when Command asks for a roll call. Its marks stay where they are.
@@ -146,7 +149,9 @@ pub fn Incident.call_now(edit self, key: StepKey, now: Int) {
   claim if fails { identical(self, old self) } else { @is_called(old self, key, now) }
 
   edit duty = @duties.get(key) else fail Refusal.no_such_step
-  if not duty.is_due(now) { duty.due = now }
+  if duty.is_due(now) { return }
+  duty.asked = Asked { own_due: duty.own_due() }
+  duty.due = now
 }
 
 // Whether everything that `before` was waiting for is still owed, and no later than it was.

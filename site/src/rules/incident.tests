@@ -284,3 +284,19 @@ test "an early check never cancels the one that would have been prompted without
     expect deadline(early, check) is some(next) and now < next <= time
   }
 }
+
+test "a deadline that a join left between marks outlasts two early checks" {
+  repeating = step("Air check", :safety_check, 4, repeat: 20)
+  (check, last) = each<(Step, Int?)>((repeating, some(minutes(24))), (water(), none))
+  var first = started([check])
+  first.complete(check.key(), minutes(4))
+  var fire = joined_at(10, first, started([check], start: minutes(10)))
+  for now in [11, 12] {
+    fire.call_now(check.key(), minutes(now))
+    fire.complete(check.key(), minutes(now))
+    expect deadline(fire, check) == minutes(14)
+  }
+
+  fire.complete(check.key(), minutes(14))
+  expect deadline(fire, check) == last
+}

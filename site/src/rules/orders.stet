@@ -107,6 +107,40 @@ pub proof fn no_order_drops_a_call(
     or before.clears(order, id.incident)
 }
 
+// A roll call or a safety check keeps its own time, or gets a sooner one, through Call now, joins
+// and early calls. Only a call that begins at or after that time uses it up.
+pub proof fn no_early_call_cancels_a_check(
+  before: Desk,
+  order: Order,
+  clocks: Clocks,
+  after: Desk,
+  id: PromptId,
+  time: Int,
+) {
+  require before.allows(order, clocks) and after.follows(before, order, clocks)
+  require before.checks_by(id.incident, id.step, time)
+  require order != :complete(id) or before.is_early(id, clocks)
+  claim after.checks_by(heir(order, id.incident), id.step, time)
+    or order == :end(id.incident)
+    or before.clears(order, id.incident)
+  claim if order == :complete(id) { after.owes_by(id.incident, id.step, time) }
+}
+
+spec fn Desk.checks_by(self, number: Int, key: StepKey, time: Int) -> Bool {
+  @incidents.get(number) is some(it)
+    and it.duties.get(key) is some(duty)
+    and is_safety(duty.step)
+    and duty.own_due() is some(own)
+    and own <= time
+}
+
+spec fn Desk.is_early(self, id: PromptId, clocks: Clocks) -> Bool {
+  @incidents.get(id.incident) is some(it)
+    and it.duties.get(id.step) is some(duty)
+    and duty.own_due() is some(own)
+    and duty.began_before(own, time_at(it.mode, clocks))
+}
+
 spec fn Desk.waits_for(self, number: Int, key: StepKey, unit: Str, clocks: Clocks) -> Bool {
   @incidents.get(number) is some(it) and it.waits_for(key, unit, time_at(it.mode, clocks))
 }

@@ -37,6 +37,7 @@ pub spec fn Incident.is_completed(self, before: Incident, key: StepKey, now: Int
     and before.duties.get(key) is some(was)
     and @duties.get(key) is some(duty)
     and duty.answers.is_empty()
+    and duty.asked is none
     and was.is_followed_by(duty.due, @start, now)
 }
 
@@ -46,6 +47,7 @@ pub spec fn Incident.is_called(self, before: Incident, key: StepKey, now: Int) -
     and @duties.get(key) is some(duty)
     and duty.answers == was.answers
     and duty.due == min(was.due else now, now)
+    and duty.own_due() == was.own_due()
 }
 
 pub spec fn Incident.can_answer(self, key: StepKey, unit: Str, now: Int) -> Bool {
@@ -74,6 +76,7 @@ pub spec fn Incident.is_answered(
     and before.duties.get(key) is some(was)
     and @duties.get(key) is some(duty)
     and duty.due == was.due
+    and duty.asked == was.asked
     and duty.answers.get(unit)
       == (if has_answered { some(was.answers.get(unit) else now) } else { none })
     and (every other: Text {
@@ -110,6 +113,7 @@ pub spec fn Incident.is_released(self, before: Incident, unit: Str) -> Bool {
         and duty.step == was.step
         and duty.origin == was.origin
         and duty.due == was.due
+        and duty.asked == was.asked
         and (every other: Text {
           duty.answers.get(other) == (if other == unit { none } else { was.answers.get(other) })
         })

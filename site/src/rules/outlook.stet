@@ -29,10 +29,10 @@ pub fn pins(incident: Incident, now: Int) -> List<Pin> {
 // The duty's deadlines up to the end of the line, if each call is made as soon as it can be.
 fn deadlines(duty: Duty, start: Int, now: Int) -> List<Int> {
   var found = List<Int>()
-  var due = duty.due else return found
-  while due <= now + span {
+  var coming = Duty { ..duty, answers: Map() }
+  while coming.due is some(due) and due <= now + span {
     found.push(due)
-    due = start + (duty.step.timing.repeat_after(max(due, now) - start) else break)
+    coming = coming.made(start, max(due, now))
   }
 
   found

@@ -1,4 +1,4 @@
-import ./fixtures { gas, minutes, notice, roll_call, started }
+import ./fixtures { gas, minutes, notice, roll_call, started, water }
 
 test "the outlook has each coming mark, and stacks those that coincide" {
   var fire = started([notice(), roll_call(), gas()])
@@ -15,4 +15,11 @@ test "the outlook has each coming mark, and stacks those that coincide" {
 
 test "a call that's hours late has one pin for all the marks that it missed" {
   expect pins(started([notice()]), minutes(605)).map(pin => pin.wait / 60) == [-595, 5, 15, 25]
+}
+
+test "a safety check that's asked for early keeps the pin at its own time" {
+  var fire = started([water(), gas()])
+  for call in [water(), gas()] { fire.call_now(call.key(), minutes(1)) }
+  expect pins(fire, minutes(1)).map(pin => (pin.step.title, pin.wait / 60))
+    == [("Water supply", 0), ("Gas company", 0), ("Water supply", 3)]
 }
