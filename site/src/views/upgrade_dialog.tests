@@ -1,5 +1,5 @@
 import test_tabs { css, open_tab }
-import ../helpers { answer, next_calls, start_incident, steps_of }
+import ../helpers { answer, next_calls, open_quiet_desk, start_incident, steps_of }
 
 with test_tabs
 
@@ -62,4 +62,26 @@ test "a live incident's upgrade is previewed and timed by the wall clock" {
   expect tab.texts(css(".added li")) == added
   tab.click("Upgrade incident")
   expect steps_of(tab, 4).filter(row => added.has(row)) == added
+}
+
+test "the preview warns of a sooner first time unless the step is done, and the upgrade keeps it" {
+  is_done = each(false, true)
+  tab = open_quiet_desk()
+  start_incident(tab, "Oak", minutes_ago: "1")
+  if is_done {
+    _ = steps_of(tab, 4)
+    tab.click("Call now: Gas company, #4")
+    tab.click("Done: Gas company, #4")
+  }
+
+  tab.click("Upgrade #4")
+  tab.type("New procedure", "Gas leak")
+  warnings = tab.texts(css("dialog .alert"))
+  tab.click("Upgrade incident")
+  if is_done {
+    expect warnings.is_empty()
+  } else {
+    expect warnings == ["Gas leak has Gas company at once, but this incident keeps its own timing."]
+    expect steps_of(tab, 4).has("Gas company at 5 min in 4:00")
+  }
 }
