@@ -86,6 +86,8 @@ pub fn Incident.add_if_lacking(edit self, step: Step, now: Int, origin: Origin) 
 
 // The procedure's steps that repeat more often than the incident's own, which an upgrade keeps.
 pub fn Incident.stricter_steps(self, procedure: Procedure) -> List<Step> {
+  claim result == procedure.steps.filter(step => @is_laxer_than(step))
+
   procedure.steps.filter(step => {
     own = @duties.get(step.key()) else return false
     own.step.timing.stricter(step.timing).repeat != own.step.timing.repeat

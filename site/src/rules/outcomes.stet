@@ -25,6 +25,14 @@ pub spec fn Incident.is_upgraded(self, before: Incident, procedure: Procedure, n
     })
 }
 
+// Whether it has this step, but repeats it less often, or starts it later and has yet to finish it.
+spec fn Incident.is_laxer_than(self, step: Step) -> Bool {
+  duty = @duties.get(step.key()) else return false
+  own = duty.step.timing
+  (duty.due is not none and step.timing.first < own.first)
+    or (step.timing.repeat is some(wanted) and (if own.repeat is some(kept) { wanted < kept }))
+}
+
 pub spec fn Incident.can_complete(self, key: StepKey, now: Int) -> Bool {
   @duties.get(key) is some(duty)
     and duty.due is some(due)
