@@ -84,13 +84,15 @@ pub fn Incident.add_if_lacking(edit self, step: Step, now: Int, origin: Origin) 
   if not @duties.has(step.key()) { @duties[step.key()] = Duty(step, @start, now, origin) }
 }
 
-// The procedure's steps that repeat more often than the incident's own, which an upgrade keeps.
+// The procedure's steps that repeat more often than the incident's own, or that start sooner than
+// one that isn't done. An upgrade keeps the incident's timing, so its preview warns of these.
 pub fn Incident.stricter_steps(self, procedure: Procedure) -> List<Step> {
   claim result == procedure.steps.filter(step => @is_laxer_than(step))
 
   procedure.steps.filter(step => {
     own = @duties.get(step.key()) else return false
-    own.step.timing.stricter(step.timing).repeat != own.step.timing.repeat
+    starts_sooner = own.due is not none and step.timing.first < own.step.timing.first
+    starts_sooner or own.step.timing.stricter(step.timing).repeat != own.step.timing.repeat
   })
 }
 

@@ -94,6 +94,14 @@ test "an upgrade adds only the steps that are lacking" {
   expect deadline(fire, marshal) == minutes(7)
 }
 
+test "a step that starts sooner and repeats too is warned of once, even when it's done" {
+  var fire = started([gas()])
+  often = step("Gas company", :utility, 0, repeat: 5)
+  expect fire.stricter_steps(procedure([often])) == [often]
+  fire.complete(gas().key(), minutes(5))
+  expect fire.stricter_steps(procedure([often])) == [often]
+}
+
 test "an incident that's entered late is timed from when it began" {
   var fire = Incident(report(), procedure([notice(), roll_call()]), minutes(13))
   expect deadline(fire, roll_call()) == minutes(20)
