@@ -57,3 +57,16 @@ test "an imported step's channel is the one that's in use here, however the file
   tab.click("Upgrade incident")
   expect tab.texts(css(".action h3")).filter(line => line != "Phone") == ["TAC 1", "TAC 1"]
 }
+
+test "a file that says repeats for repeat is refused, and is imported once that's mended" {
+  file = `{"procedures":[{"name":"Barn fire","steps":[{"title":"Roll call","kind":"roll_call",`
+    + `"route":"incident_channel","timing":{"first":10,"repeats":10}}]}]}`
+  tab = open_tab("/")
+  tab.click("Procedures")
+  import_text(tab, file)
+  expect not tab.screen().contains("Barn fire")
+  expect tab.has_text(css(".toasts"), `"repeats"`)
+  import_text(tab, file.replace("repeats", "repeat"))
+  tab.click(css(".choice", text: "Barn fire"))
+  expect tab.is_visible("Roll call on the incident's channel, every 10 min")
+}
