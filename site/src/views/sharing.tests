@@ -70,3 +70,40 @@ test "a file that says repeats for repeat is refused, and is imported once that'
   tab.click(css(".choice", text: "Barn fire"))
   expect tab.is_visible("Roll call on the incident's channel, every 10 min")
 }
+
+// It has every key that a file can have, and its step isn't in the first procedure.
+const full_file = `{"procedures":[{"name":"Flood","steps":[]},{"name":"Barn fire","steps":[`
+  + `{"title":"Roll call","kind":"roll_call","route":{"other_channel":"MAIN"},`
+  + `"timing":{"first":10,"repeat":10},"script":"Stand by."}]}]}`
+
+// Returns that file with each key misspelled, and with a key added at each end of each object. The
+// last has a key that's only known at another depth. Each comes with the key that's at fault.
+fn slips() -> List<(Text, Text)> {
+  var found = List<(Text, Text)>()
+  for at in 0..full_file.size {
+    (before, after) = (full_file[..at], full_file[at..])
+    if before.ends_with(`{`) { found.push((before + `"note":null,` + after, "note")) }
+    if after.starts_with(`}`) { found.push((before + `,"my note":{}` + after, "my note")) }
+    if after.starts_with(`":`) {
+      key = before.cut_last('"').1 else panic("a key is in quotes")
+      found.push(("{before}x{after}", "{key}x"))
+    }
+  }
+
+  found.push((full_file.replace(`"script"`, `"repeat":5,"script"`), "repeat"))
+  found
+}
+
+test "a key that the page doesn't know is named wherever it is, and nothing is imported" {
+  set_time_limit(120s)
+  tab = open_tab("/")
+  for (text, key) in slips() {
+    tab.reload()
+    tab.click("Procedures")
+    import_text(tab, text)
+    expect tab.is_disabled("Undo") and tab.has_text(css(".toasts"), "\"{key}\"")
+  }
+
+  import_text(tab, full_file)
+  expect tab.has_text(css(".toasts"), "Imported 2 procedures")
+}
