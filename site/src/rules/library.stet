@@ -150,6 +150,33 @@ ProcedureFile is Json { is_saved = true }
 
 pub fn to_file(procedures: [Procedure]) -> Text { json.encode(ProcedureFile { procedures }) }
 
+pub data UnknownKey { name: Text }
+
+// Returns none if it isn't a file of procedures. It fails at a key that would otherwise be skipped,
+// since that may be a slip for one that matters.
 pub fn from_file(text: Str) -> List<Procedure>? {
+  file = json.parse_with(text, json.Options { allow_duplicates: true }) catch _ { return none }
+  check_keys(file.root(), "")
   (try json.try_decode<ProcedureFile>(text)).procedures
+}
+
+// json.decode_strict won't do here, since it doesn't name a stray key that follows a route's own.
+fn check_keys(node: json.Node, parent: Str) fails UnknownKey {
+  match node.value() {
+    :list(items) => for item in items { check_keys(item, parent) }
+    :object(members) => for member in members {
+      if not is_known(parent, member.name) { fail UnknownKey { name: member.name } }
+      check_keys(member.value, member.name)
+    }
+    else => {}
+  }
+}
+
+table is_known(parent: Str, name: Str) -> Bool {
+  ""           | "procedures"        => true
+  "procedures" | "name" or "steps"   => true
+  "steps"      | "title" or "kind" or "route" or "timing" or "script" => true
+  "route"      | "other_channel"     => true
+  "timing"     | "first" or "repeat" => true
+  _            | _                   => false
 }

@@ -59,3 +59,7 @@ test "an exported file is read as it was written" {
   on_main = Step { ..roll_call(), route: :other_channel("MAIN"), script: "Stand by." }
   expect from_file(file) == some([procedure([gas(), on_main])])
 }
+
+test "whatever is exported reads back" (procedures: List<Procedure>) {
+  expect from_file(to_file(procedures)) == procedures
+}

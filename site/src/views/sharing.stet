@@ -30,7 +30,15 @@ action open(file: File) {
   queue if running
 
   text = await Files.read_text(file)
-  procedures = library.from_file(text else "") else {
+  found = library.from_file(text else "") catch unknown {
+    toasts.show(
+      "Nothing was imported. This page doesn't know the key \"{unknown.name}\".",
+      kind: :error,
+    )
+    return
+  }
+
+  procedures = found else {
     toasts.show("That isn't a file of procedures from this page.", kind: :error)
     return
   }

@@ -67,7 +67,7 @@ test "a file that says repeats for repeat is refused, and is imported once that'
   expect not tab.screen().contains("Barn fire")
   expect tab.has_text(css(".toasts"), `"repeats"`)
   import_text(tab, file.replace("repeats", "repeat"))
-  tab.click(css(".choice", text: "Barn fire"))
+  tab.click(css(".choice", text: "Barn fire 1 step"))
   expect tab.is_visible("Roll call on the incident's channel, every 10 min")
 }
 
