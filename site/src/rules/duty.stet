@@ -42,6 +42,8 @@ pub fn Duty.is_roll_call(self) -> Bool { @step.kind == :roll_call }
 
 // When it would be due if Call now hadn't been used.
 pub fn Duty.own_due(self) -> Int? {
+  claim if @asked is none { result == @due }
+
   if @asked is some(asked) { asked.own_due } else { @due }
 }
 
@@ -198,10 +200,11 @@ pub fn Duty.carried(self, start: Int, other_start: Int, now: Int) -> Duty {
   claim result.carries(self, start, other_start, now)
 
   if start <= other_start or @step.kind.rank != :safety { return self }
+  deadline = @due else return self
   first_time = other_start + @step.timing.first * minute
   Duty {
     ..copy self,
-    due: @due.map(due => min(due, max(first_time, now))),
+    due: min(deadline, max(first_time, now)),
     asked: @asked.map(asked => Asked { own_due: asked.own_due.map(due => min(due, first_time)) }),
   }
 }

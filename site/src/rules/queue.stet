@@ -73,6 +73,24 @@ spec fn begins_with_move(queue: [Action], mode: Mode) -> Bool {
     and queue[first].calls[0].to_move is not none
 }
 
+// The first action of its mode is no later than its own, so that one's lead is at least as
+// pressing.
+proof fn move_comes_first(queue: [Action], move: Prompt) {
+  require calls_of(queue).has(move) and move.to_move is not none
+  require every later in 0..queue.size {
+    every earlier in 0..=later { leads(queue[earlier].calls[0], queue[later].calls) }
+  }
+
+  claim begins_with_move(queue, move.mode)
+
+  prove queue.any(action => action.calls.has(move))
+
+  own = queue.find_where(action => action.calls.has(move)) else return
+  prove queue[own].calls[0].mode == move.mode
+  first = queue.find_where(action => action.calls[0].mode == move.mode) else return
+  prove first <= own and presses(queue[first].calls[0], move)
+}
+
 pub fn actions(prompts: [Prompt]) -> List<Action> {
   // Every call that's due is there once, and nothing else is.
   claim is_permutation(calls_of(result), prompts.filter(it => it.wait <= 0))
@@ -132,6 +150,12 @@ pub fn actions(prompts: [Prompt]) -> List<Action> {
     (action, rest) = split_first_action(waiting)
     queue.push(action)
     waiting = rest
+  }
+
+  prove every prompt in prompts {
+    if prompt.wait <= 0 and prompt.to_move is not none { begins_with_move(queue, prompt.mode) }
+  } by {
+    if prompt.wait <= 0 and prompt.to_move is not none { move_comes_first(queue, prompt) }
   }
 
   queue
