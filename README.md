@@ -25,28 +25,30 @@ The first visit opens on a paused practice shift, with a roll call under way.
 Undo takes back a slip, and `?` lists the keys. Sound is off after each reload until you turn it on.
 The page can only prompt while it's open, and a browser may slow a hidden tab's chime by a minute.
 
-## Questions that the brief leaves open
+## Rules that the owner has settled
 
-1. **Does a practice safety check outrank a live courtesy call?** Here it doesn't. Live calls all go
-   first, so that a drill never delays a real fire, and the ranks apply within each mode.
-2. **Should an upgrade tighten a step that the incident already has?** Here it doesn't, since the
-   brief says that it only adds. The preview warns if the new procedure repeats a step more often,
-   but not if it only starts it sooner, as Gas leak does the call to the gas company.
-3. **What if a call is so late that the next one has come round?** One call stands for both, and the
-   one after stays on its mark. A roll call only stands for the marks before its first answer.
-4. **What if one report has made a call, and the other hasn't?** After a join it's still owed, since
-   it may have been about the wrong address. Likewise a unit that has answered one report's roll
-   call has to answer again if the other's is waiting for it.
-5. **Does *Call now* use up a step that happens only once?** Here it does, even a roll call or a
-   safety check, so it isn't prompted again at its own time. A step that repeats keeps its marks.
-6. **Should *Move crew* go ahead of other safety calls?** Here it waits its turn, so after a join the
-   next action can be a roll call on a channel that half the crew isn't on yet. Its script names the
-   crew as it was at the join, and editing an incident's channel adds no such call.
-7. **Should a join bring a deadline forward to suit the earlier start?** Here it only keeps the sooner
-   of the two. If just the later report has an air check at 25 minutes, it stays on that report's
-   time, though the first crew may have been inside for longer.
-8. **Can an incident end while a roll call is answered but not closed?** Here it can, even if the next
-   one's time has passed. The question says how many calls are still due.
+1. **Live calls all go before practice,** so that a drill never delays a real fire. The ranks apply
+   within each mode, and a live courtesy call goes ahead of a practice safety check.
+2. **An upgrade only adds, and never tightens a step that the incident has.** Its preview warns, once
+   for each step, if the new procedure repeats it more often, or starts it sooner and it isn't done.
+3. **A call that's so late that the next has come round stands for both,** and the one after stays on
+   its mark. A roll call only stands for the marks before its first answer.
+4. **A call that one report has made and the other hasn't is still owed after a join,** since it may
+   have been about the wrong address. Likewise a unit that has answered one report's roll call has to
+   answer again if the other's is waiting for it.
+5. **A roll call or a safety check that's made early is prompted again at its own time.** A roll call
+   counts as made at its first answer, and everyone answers afresh. One that happens only once is
+   done when it's made at or after that time. *Call now* uses up a once-only notice, utility call or
+   courtesy call. A step that repeats keeps its marks.
+6. **The *Move crew* call that a join adds outranks every other call of its mode,** and the most
+   overdue of them goes first. It names those of that crew who are assigned now. If none is, it says
+   that nobody is left to move, and stays until it's Done. Editing a channel adds no such call.
+7. **A join brings forward a roll call or a safety check that only the later report has,** unless
+   it's done. It gets the sooner of its own deadline and its first time counted from the earlier
+   start, or now if that has passed. That holds whichever report is kept, and for a repeating step
+   that the later report has made before.
+8. **An incident can end while a roll call is answered but not closed,** even if the next one's time
+   has passed. The confirmation says how many calls are still due.
 
 ## The rules, and what's proved
 
@@ -62,15 +64,21 @@ carries out, the prompts that follow from them, and the queue that's made of tho
   stops the wait for a unit until it's heard or released, or practice is cleared.
 - **A late call never pushes back the later ones.** The next deadline is the step's first mark after
   the call, or after a roll call's first answer, counted from the incident's start.
+- **An early roll call or safety check never cancels the one at its own time.** It's due again then,
+  or at its next mark if it repeats and that's sooner. No order in between puts that time off.
 - **No call is dropped or put off** until it's made, its incident is ended, or practice is cleared.
 - **A join keeps the earlier start, both crews and the sooner of each deadline.** It adds no answer,
   and keeps all but those of a unit that the other report's roll call is waiting for. A step that
   both have takes the sooner first time, the shorter interval, and the kept report's wording and
-  line. A crew on another channel gets a safety check on that channel, unless a step of that very
-  title and kind is there already.
+  line. One that only one has is unchanged, except as rule 7 says. A crew on another channel gets a
+  *Move crew* call on that channel, unless a safety check of that very title is there already.
 - **An upgrade adds just the steps that are lacking,** and leaves the rest exactly as they were.
+  The steps that it finds to warn of are just those of rule 2.
 - **Every deadline has one prompt, and no prompt is made up.** Each has the right wait, line and
   mode, and a roll call's lists the crew that's now assigned, with just those ticked who've answered.
+  A *Move crew* call's lists just those of its crew who are now assigned.
+- **While a *Move crew* call is due, the first action of its mode begins with one.** A procedure's
+  step isn't taken for one, whatever its title.
 - **The queue has each due prompt once. Safety outranks routine, which outranks courtesy,** and live
   calls outrank practice. Each action is led by the most overdue call of the highest rank that's
   left, and grouping never puts a call ahead of one that outranks it.
@@ -91,16 +99,19 @@ Three more are proved of every control on the page, by Stet's experimental model
   they put back hasn't heard. Otherwise they ask nothing, even to take back an incident's start.
 
 These are only tested: telling which steps, units and channels are the same from their names; the
-words of a script, including the channel that a crew is told to move to; how fast the practice clock
+words of a script, including who is told to move and to which channel; how fast the practice clock
 runs; that each button and key sends the right order, with the right start for a new incident; that
 each order is saved, and logged under the right mode; that a press on a call that has just moved
-isn't counted; all that's drawn; and that editing, exporting and importing procedures do what was
-asked. Undo puts back an earlier state without an order. Which state that is, and that it never
-erases another tab's work, are only tested too. The tests count the chimes, but nothing checks how
-they sound.
+isn't counted; all that's drawn; that editing, exporting and importing procedures do what was asked;
+and that a file with an unknown key is refused. Undo puts back an earlier state without an order.
+Which state that is, and that it never erases another tab's work, are only tested too. The tests
+count the chimes, but nothing checks how they sound.
 
 Saved incidents are checked at run time, as they're read. If one contradicts itself, as by having an
-answer from a unit that isn't on its crew, the page starts over and says so.
+answer from a unit that isn't on its crew, the page starts over and says so. Earlier versions of the
+page didn't mark a *Move crew* call, or keep the deadline that *Call now* replaced. In what they
+saved, the first is known by its words, and the second is taken to be the step's first time. Reading
+those is only tested.
 
 ## Smaller rules
 
@@ -112,14 +123,17 @@ answer from a unit that isn't on its crew, the page starts over and says so.
 - A step is timed from its incident's start. One that's added after its time is due at once.
 - A joined step takes the sooner first time and the shorter interval, counted from the earlier
   start, and keeps the wording and the line of the report that's kept. If the other crew was on
-  another channel, a safety check is added to tell it to move, to whichever channel the incident is
-  on when that call is made. Practice can't be joined to live.
+  another channel, *Move crew* sends it to whichever channel the incident is on when that call is
+  made. Practice can't be joined to live.
+- A step's own time is the deadline that it would have had without *Call now*. After a join, that
+  needn't be one of its marks.
 - Releasing a unit that hasn't answered an open roll call takes a confirmation.
 - When a call comes due and pushes others down, a press on any of them doesn't count for half a
   second, and the page says so. The keys wait as long whenever the top call changes.
 - If two tabs edit the same step, or the same incident's name and channel, the last to save wins.
 - Editing a procedure doesn't change an open incident. Importing replaces those of the same name,
-  and spells their channels as this console does.
+  and spells their channels as this console does. A file that has a key the page doesn't know, at
+  any depth, is refused whole, and the first such key is named.
 - The log keeps 1,000 entries, and drops practice first. Clearing practice removes its entries, and
   drops its roll calls unanswered.
 - Undo goes back 50 changes, until a reload or a change in another tab. It doesn't wind back a clock.
