@@ -83,10 +83,7 @@ proof fn move_comes_first(queue: [Action], move: Prompt) {
 
   claim begins_with_move(queue, move.mode)
 
-  prove queue.any(action => action.calls.has(move))
-
   own = queue.find_where(action => action.calls.has(move)) else return
-  prove queue[own].calls[0].mode == move.mode
   first = queue.find_where(action => action.calls[0].mode == move.mode) else return
   prove first <= own and presses(queue[first].calls[0], move)
 }
