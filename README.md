@@ -63,7 +63,8 @@ carries out, the prompts that follow from them, and the queue that's made of tho
   arrives or comes back has to answer, and one unit's answer never counts for another. No order
   stops the wait for a unit until it's heard or released, or practice is cleared.
 - **A late call never pushes back the later ones.** The next deadline is the step's first mark after
-  the call, or after a roll call's first answer, counted from the incident's start.
+  the call, or after a roll call's first answer, counted from the incident's start. Only an early
+  check can be followed sooner.
 - **An early roll call or safety check never cancels the one at its own time.** It's due again then,
   or at its next mark if it repeats and that's sooner. No order in between puts that time off.
 - **No call is dropped or put off** until it's made, its incident is ended, or practice is cleared.
