@@ -40,15 +40,52 @@ The page can only prompt while it's open, and a browser may slow a hidden tab's 
    counts as made at its first answer, and everyone answers afresh. One that happens only once is
    done when it's made at or after that time. *Call now* uses up a once-only notice, utility call or
    courtesy call. A step that repeats keeps its marks.
-6. **The *Move crew* call that a join adds outranks every other call of its mode,** and the most
-   overdue of them goes first. It names those of that crew who are assigned now. If none is, it says
-   that nobody is left to move, and stays until it's Done. Editing a channel adds no such call.
+6. **The *Move crew* call that a join adds outranks every other call of its mode but Emergency
+   traffic,** and the most overdue of them goes first. It names those of that crew who are assigned
+   now. If none is, it says that nobody is left to move, and stays until it's Done. Editing a channel
+   adds no such call.
 7. **A join brings forward a roll call or a safety check that only the later report has,** unless
    it's done. It gets the sooner of its own deadline and its first time counted from the earlier
    start, or now if that has passed. That holds whichever report is kept, and for a repeating step
-   that the later report has made before.
+   that the later report has made before. A mayday's calls are left alone.
 8. **An incident can end while a roll call is answered but not closed,** even if the next one's time
-   has passed. The confirmation says how many calls are still due.
+   has passed, unless it has a mayday. The confirmation says how many calls are still due.
+
+## Maydays
+
+- **Declaring.** Press *Mayday* on the incident's card, and pick the unit in trouble, or *Unknown*.
+  Until it's cleared, a banner on every screen shows the incident, its mode, the units in trouble and
+  the mayday's own clock. Declaring takes back every answer to the incident's open roll calls.
+- **Its calls** go on the incident's channel, by its mode's clock. *Emergency traffic* names the units
+  in the order declared, and is due at once. So is the *Mayday roll call*, of every assigned unit.
+  *Mayday time* is every 5 minutes from the declaration, however late the last was. A procedure's
+  step with one of these titles is a separate, ordinary call.
+- **A tick on the Mayday roll call,** or taking one back, does the same on the incident's other open
+  roll calls, but not the other way round.
+- **Declaring again** adds that unit, takes back the answers again, and makes the first two calls due
+  if they aren't. The clock and its marks stay.
+- **Order.** Within a mode, Emergency traffic is first, then Move crew, then the other two mayday
+  calls, then the rest.
+- **Holding.** Every notice, utility call and courtesy call on the mayday's channel is held, at every
+  incident of its mode. Phone calls never are. One that's due is listed under *Held* with its
+  lateness, and can't be finished, doesn't chime and isn't in the Board's number. It returns as soon
+  as no mayday holds its channel, even if that's because a channel was edited.
+- **While it lasts,** the incident can't be ended or joined into another, and a unit in trouble can't
+  be released. Another report can be joined into it, which leaves the mayday's clock alone.
+- **Clearing.** *Clear mayday*, in the banner, is refused until the Mayday roll call is closed, and
+  then takes a confirmation. The mayday's remaining calls go, and a later one starts afresh. Clearing
+  practice removes practice maydays. Undo and Redo ask first if they'd remove a live mayday or one of
+  its units in trouble.
+- **The log** has each declaration with its unit, the mayday's calls, and the clearing with how long
+  it lasted. A mayday survives a reload.
+
+These must always hold:
+
+1. Undo, Redo and clearing practice aside, a mayday ends only by being cleared, after its roll call
+   has closed on answers given since the latest declaration.
+2. While a mayday lasts, the queue has no notice, utility call or courtesy call of its mode on its
+   channel.
+3. Holding never drops a call or moves its deadline.
 
 ## The rules, and what's proved
 
