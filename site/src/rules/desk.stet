@@ -18,6 +18,7 @@ pub type Order =
   | amend(number: Int, name: Text, channel: Text)
   | upgrade(number: Int, procedure: Procedure)
   | join(kept: Int, other: Int)
+  | declare_mayday(number: Int, unit: Text?)
   | end(number: Int)
   | clear_practice
 
@@ -89,6 +90,9 @@ pub fn Desk.carry_out(edit self, order: Order, clocks: Clocks) {
     :amend(number, name, channel) => @change(number, clocks, (it, _) => it.amend(name, channel))
     :upgrade(number, procedure) => @change(number, clocks, (it, now) => it.upgrade(procedure, now))
     :join(kept, other) => @join(kept, other, clocks)
+    :declare_mayday(number, unit) => {
+      @change(number, clocks, (it, now) => it.declare_mayday(unit, now))
+    }
     :end(number) => @end(number, clocks)
     :clear_practice => @clear_practice()
   }

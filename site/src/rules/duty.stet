@@ -3,7 +3,7 @@ import ./procedure { Procedure, Step, is_mark, is_safety, least, minute }
 
 // A join adds a Move crew call, for the other report's crew as it was then. Earlier versions of the
 // page saved no origin.
-pub type Origin = procedure | join(crew: List<Text>) | unrecorded
+pub type Origin = procedure | join(crew: List<Text>) | mayday | unrecorded
 
 // The deadline that Call now took the place of, which is none if the step was done. It's kept since
 // after a join it can't be worked out from the step's timing.
@@ -47,13 +47,20 @@ pub fn Duty.own_due(self) -> Int? {
   if @asked is some(asked) { asked.own_due } else { @due }
 }
 
+// Makes it due at once, if it isn't already, and remembers its own time.
+pub fn Duty.call_now(edit self, now: Int) {
+  if @is_due(now) { return }
+  @asked = Asked { own_due: @own_due() }
+  @due = now
+}
+
 // The crew that this is for, if it's a Move crew call.
 pub fn Duty.crew_to_move(self) -> List<Text>? {
-  claim if @origin is :procedure { result is none }
+  claim if @origin is :procedure | :mayday { result is none }
   claim if @origin is :join(crew) { result == crew }
 
   match @origin {
-    :procedure => none
+    :procedure | :mayday => none
     :join(crew) => crew
     :unrecorded => crew_named_by(@step)
   }

@@ -1,11 +1,13 @@
 // An incident: its clock, its crew and the duties that its procedures have put on the dispatcher.
 import json { Json }
 import unicode
-import ./duty { Asked, Duty, Origin }
+import ./duty { Duty, Origin }
+import ./mayday { Mayday, MaydayCall }
 import ./procedure { Procedure, Step, StepKey, is_mark, is_safety }
 
 part joining
 part outcomes
+part rescue
 
 pub type Mode = live | practice
 
@@ -32,6 +34,7 @@ pub type Incident {
   pub readonly procedures: List<Text> = [],
   pub readonly crew: Set<Text>,
   pub readonly duties: Map<StepKey, Duty> = Map(),
+  pub readonly mayday: Mayday? = none,
 }
   // No step is listed twice.
   claim every key, duty in @duties {
@@ -47,10 +50,16 @@ pub type Incident {
   claim every _, duty in @duties {
     every _, heard in duty.answers { duty.due is some(due) and due <= heard }
   }
+  // It has a mayday's three calls just while it has a mayday.
+  claim every key, _ in @duties {
+    if key.mayday is some(call) { @mayday is not none and key == call.key() }
+  }
+  claim @mayday is none or MaydayCall.all.all(call => @duties.has(call.key()))
   // These hold of any method that's added later, too.
   claim every method { @mode == old @mode }
   claim every method except [amend] { @name == old @name and @channel == old @channel }
   claim every method except [absorb] { @start == old @start }
+  claim every method except [declare_mayday] { @mayday == old @mayday }
   claim every method except [complete] { keeps_deadlines(self, old self) }
   claim every method except [release] { @crew.has_all(old @crew) }
   claim every method except [set_answer, absorb] { adds_no_answers(self, old self) }
@@ -132,11 +141,11 @@ pub fn Incident.complete(edit self, key: StepKey, now: Int) {
       and duty.answers.is_empty()
       and match duty.due {
         none => duty.step.timing.repeat is none
-        some(next) => (is_mark(duty.step.timing, next - @start)
+        some(next) => (is_mark(duty.step.timing, next - @start_of(key))
             or (is_safety(duty.step) and next == (old @duties)[key].own_due()))
           and (duty.step.timing.repeat is none
             or (every mark: Int {
-              if mark > now and is_mark(duty.step.timing, mark - @start) { next <= mark }
+              if mark > now and is_mark(duty.step.timing, mark - @start_of(key)) { next <= mark }
             }))
       }
   }
@@ -144,7 +153,7 @@ pub fn Incident.complete(edit self, key: StepKey, now: Int) {
   duty = @duties.get(key) else fail Refusal.no_such_step
   if not duty.is_due(now) { fail Refusal.not_due }
   if not @unanswered(duty).is_empty() { fail Refusal.unanswered }
-  @duties[key] = duty.made(@start, now)
+  @duties[key] = duty.made(@start_of(key), now)
 }
 
 // Makes a step due at once, as when Command asks for a roll call. Its marks stay where they are.
@@ -153,9 +162,7 @@ pub fn Incident.call_now(edit self, key: StepKey, now: Int) {
   claim if fails { identical(self, old self) } else { @is_called(old self, key, now) }
 
   edit duty = @duties.get(key) else fail Refusal.no_such_step
-  if duty.is_due(now) { return }
-  duty.asked = Asked { own_due: duty.own_due() }
-  duty.due = now
+  duty.call_now(now)
 }
 
 // Whether everything that `before` was waiting for is still owed, and no later than it was.

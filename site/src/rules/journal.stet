@@ -52,6 +52,7 @@ fn subject(order: Order, before: Desk) -> Int? {
     :complete(id) | :call_now(id) | :answer(id, _, _) => id.incident
     :assign(number, _) | :release(number, _) | :amend(number, _, _) => number
     :upgrade(number, _) | :join(_, number) | :end(number) => number
+    :declare_mayday(number, _) => number
     :clear_practice => none
   }
 }
@@ -79,6 +80,7 @@ fn describe(order: Order, incident: Incident, before: Desk, after: Desk) -> Text
       "Upgraded to {procedure.name}, adding {added.with_noun("step", "steps")}"
     }
     :join(kept, _) => "Joined into #{kept} {before.incidents[kept].name}"
+    :declare_mayday(_, unit) => "Mayday declared for {unit else "an unknown unit"}"
     :end(_) => "Ended"
     :clear_practice => "Cleared practice"
   }

@@ -15,6 +15,7 @@ pub spec fn Desk.allows(self, order: Order, clocks: Clocks) -> Bool {
       and @incidents.get(kept) is some(one)
       and @incidents.get(other) is some(two)
       and one.mode == two.mode
+    :declare_mayday(number, unit) => @incidents.get(number) is some(it) and it.can_declare(unit)
     :end(number) =>
       @incidents.get(number) is some(it) and not it.awaits_answers(time_at(it.mode, clocks))
   }
@@ -53,6 +54,7 @@ spec fn changes(order: Order, number: Int) -> Bool {
     :complete(id) | :call_now(id) | :answer(id, _, _) => id.incident == number
     :assign(changed, _) | :release(changed, _) | :amend(changed, _, _) => changed == number
     :upgrade(changed, _) | :join(changed, _) => changed == number
+    :declare_mayday(changed, _) => changed == number
     :start(_, _) | :end(_) | :clear_practice => false
   }
 }
@@ -68,6 +70,7 @@ spec fn is_changed(it: Incident, was: Incident, order: Order, before: Desk, now:
     :upgrade(_, procedure) => it.is_upgraded(was, procedure, now)
     :join(_, other) => before.incidents.get(other) is some(absorbed)
       and it.is_joined(was, absorbed, channel_change(other, absorbed, was.channel), now)
+    :declare_mayday(_, unit) => it.is_declared(was, unit, now)
     :start(_, _) | :end(_) | :clear_practice => false
   }
 }

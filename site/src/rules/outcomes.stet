@@ -8,6 +8,7 @@ pub spec fn Incident.is_started(self, report: Report, procedure: Procedure, now:
     and @channel == report.channel
     and @mode == report.mode
     and @start == report.start
+    and @mayday is none
     and (every unit: Text { @crew.has(unit) == report.crew.has(unit) })
     and (every step in procedure.steps { @duties.has(step.key()) })
     and (every _, duty in @duties { duty.is_from(procedure) and duty.is_new(@start, now) })
@@ -46,7 +47,7 @@ pub spec fn Incident.is_completed(self, before: Incident, key: StepKey, now: Int
     and @duties.get(key) is some(duty)
     and duty.answers.is_empty()
     and duty.asked is none
-    and was.is_followed_by(duty.due, @start, now)
+    and was.is_followed_by(duty.due, @start_of(key), now)
 }
 
 pub spec fn Incident.is_called(self, before: Incident, key: StepKey, now: Int) -> Bool {
@@ -99,6 +100,7 @@ pub spec fn Incident.is_amended(self, before: Incident, name: Str, channel: Str)
     and @start == before.start
     and @crew == before.crew
     and @duties == before.duties
+    and @mayday == before.mayday
 }
 
 pub spec fn Incident.is_assigned(self, before: Incident, unit: Str) -> Bool {
@@ -133,6 +135,7 @@ spec fn Incident.has_header_of(self, before: Incident) -> Bool {
     and @channel == before.channel
     and @mode == before.mode
     and @start == before.start
+    and @mayday == before.mayday
 }
 
 // Whether all is as it was, apart from this one duty's deadline and answers.

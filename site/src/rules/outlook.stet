@@ -16,7 +16,7 @@ pub fn Pin.position(self) -> Int { max(0, @wait) }
 pub fn pins(incident: Incident, now: Int) -> List<Pin> {
   var found = List<Pin>()
   for key, duty in incident.duties {
-    for due in deadlines(duty, incident.start, now) {
+    for due in deadlines(duty, incident.start_of(key), now) {
       found.push(Pin { id: (key, due), step: duty.step, wait: due - now })
     }
   }

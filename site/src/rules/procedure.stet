@@ -1,5 +1,6 @@
 // A center's procedures: what is owed at an incident, to whom, and when.
 import unicode
+import ./mayday { MaydayCall }
 
 // Every clock here counts whole seconds.
 pub const minute = 60
@@ -29,7 +30,8 @@ pub data Step { title: Text, kind: Kind, route: Route, timing: Timing, script: T
 
 // Two procedures have the same step if they give it the same kind and, case aside, the same title.
 // The kind counts so that a courtesy call can never stand in for a roll call of the same name.
-pub data StepKey { kind: Kind, title: Text }
+// Nor can any step stand in for one of a mayday's calls, which its key names.
+pub data StepKey { kind: Kind, title: Text, mayday: MaydayCall? = none }
 
 pub fn Step.key(self) -> StepKey { StepKey { kind: @kind, title: unicode.name_key(@title) } }
 

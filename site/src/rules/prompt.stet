@@ -1,6 +1,7 @@
 // A prompt is a duty as the dispatcher sees it: what to say, on which line, and how soon.
 import ./duty { Duty }
 import ./incident { Incident, Mode }
+import ./mayday { emergency_script }
 import ./procedure { Step, StepKey, minute }
 
 pub type Line = radio(channel: Text) | phone
@@ -19,12 +20,14 @@ pub data Prompt {
   line: Line,
   // The seconds until it's due, which go below zero as it gets late.
   wait: Int,
-  // The seconds since its incident began.
+  // The seconds since its incident began, or since the declaration if it's a mayday's call.
   elapsed: Int,
   // This is empty unless it's a roll call.
   roll: List<Answer>,
   // The units to name, if it's a Move crew call.
   to_move: List<Text>? = none,
+  // Its incident's units in trouble, for Emergency traffic to name.
+  in_trouble: List<Text> = [],
 }
 
 // Returns a prompt for each of the incident's duties that isn't finished.
@@ -48,9 +51,10 @@ pub fn prompts_for(number: Int, incident: Incident, now: Int) -> List<Prompt> {
       step: duty.step,
       line: line_for(duty.step, incident),
       wait: (try duty.due) - now,
-      elapsed: now - incident.start,
+      elapsed: now - incident.start_of(key),
       roll: roll_for(duty, incident),
       to_move: left_to_move(duty, incident),
+      in_trouble: incident.in_trouble(),
     }
   })
 }
@@ -67,7 +71,8 @@ pub spec fn Prompt.shows(self, incident: Incident, now: Int) -> Bool {
     and @place == incident.name
     and @channel == incident.channel
     and @mode == incident.mode
-    and @elapsed == now - incident.start
+    and @elapsed == now - incident.start_of(@id.step)
+    and @in_trouble == incident.in_trouble()
     and match @step.route {
       :incident_channel => @line == :radio(incident.channel)
       :other_channel(channel) => @line == :radio(channel)
@@ -127,11 +132,15 @@ pub fn Prompt.unanswered(self) -> List<Text> {
 // The step's script, with its blanks filled in. The place goes in last, so that a name with
 // brackets in it is read as it's written.
 pub fn Prompt.words(self) -> Text {
-  script = if @to_move is some(units) { move_script(units) } else { @step.script }
-  script
+  @script()
     .replace("[elapsed]", (@elapsed / minute).with_noun("minute", "minutes"))
     .replace("[channel]", @channel)
     .replace("[incident]", @place)
+}
+
+fn Prompt.script(self) -> Text {
+  if @id.step.mayday == :emergency_traffic { return emergency_script(@in_trouble) }
+  if @to_move is some(units) { move_script(units) } else { @step.script }
 }
 
 // The channel to move to is left as a blank, since it may change before the call is made.

@@ -1,0 +1,84 @@
+// Running an incident's mayday.
+part of incident
+
+// Declares a mayday, or adds to the one that's under way. `unit` is none if it's unknown.
+pub fn Incident.declare_mayday(edit self, unit: Text?, now: Int) {
+  claim succeeds == (old self).can_declare(unit)
+  claim if fails { identical(self, old self) } else { @is_declared(old self, unit, now) }
+
+  if unit is some(named) and not @crew.has(named) { fail Refusal.not_assigned }
+  for key, edit duty in @duties {
+    duty.answers.clear()
+    if key.mayday is some(:emergency_traffic | :roll_call) { duty.call_now(now) }
+  }
+
+  if @mayday is none {
+    for call in MaydayCall.all { @duties[call.key()] = Duty(call.step(), now, now, :mayday) }
+  }
+
+  var mayday = @mayday else Mayday { declared: now }
+  if unit is some(named) and not mayday.units.has(named) { mayday.units.push(named) }
+  @mayday = mayday
+}
+
+// The units in trouble, in the order declared.
+pub fn Incident.in_trouble(self) -> List<Text> {
+  claim result == (@mayday?.units else [])
+
+  if @mayday is some(mayday) { mayday.units } else { [] }
+}
+
+// The time that a duty's marks are counted from.
+pub fn Incident.start_of(self, key: StepKey) -> Int {
+  claim if key.mayday is none { result == @start }
+  claim if key.mayday is not none and @mayday is some(mayday) { result == mayday.declared }
+
+  if key.mayday is not none and @mayday is some(mayday) { mayday.declared } else { @start }
+}
+
+pub spec fn Incident.can_declare(self, unit: Text?) -> Bool {
+  if unit is some(named) { @crew.has(named) }
+}
+
+// Every answer is taken back, and the first two calls are due. A mayday that was under way keeps
+// its clock, its marks and the units that it had.
+pub spec fn Incident.is_declared(self, before: Incident, unit: Text?, now: Int) -> Bool {
+  had = before.in_trouble()
+  @name == before.name
+    and @channel == before.channel
+    and @mode == before.mode
+    and @start == before.start
+    and @crew == before.crew
+    and @mayday is some(mayday)
+    and mayday.declared == (before.mayday?.declared else now)
+    and (if unit is some(named) and not had.has(named) {
+      mayday.units == had + [named]
+    } else {
+      mayday.units == had
+    })
+    and (every key, was in before.duties {
+      @duties.get(key) is some(duty)
+        and duty.step == was.step
+        and duty.origin == was.origin
+        and duty.answers.is_empty()
+        and if key.mayday is some(:emergency_traffic | :roll_call) {
+          duty.due == min(was.due else now, now) and duty.own_due() == was.own_due()
+        } else {
+          duty.due == was.due and duty.asked == was.asked
+        }
+    })
+    and (every key, duty in @duties {
+      before.duties.has(key) or (key.mayday is some(call) and is_first_call(duty, call, now))
+    })
+}
+
+// Claims say this and don't read the calls' steps, so that a slip there isn't in them too.
+spec fn is_first_call(duty: Duty, call: MaydayCall, now: Int) -> Bool {
+  duty.origin == :mayday
+    and duty.is_new(now, now)
+    and duty.step.route == :incident_channel
+    and is_safety(duty.step)
+    and (duty.step.kind == :roll_call) == (call == :roll_call)
+    and duty.step.timing.first == (if call == :time { 5 } else { 0 })
+    and (if call == :time { duty.step.timing.repeat == 5 } else { duty.step.timing.repeat is none })
+}

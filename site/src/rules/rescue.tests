@@ -1,0 +1,79 @@
+import ./fixtures { deadline, minutes, notice, procedure, roll_call, started, step }
+import ./outlook
+import ./prompt { prompts_for }
+
+const traffic = MaydayCall.emergency_traffic
+const roll = MaydayCall.roll_call
+const time = MaydayCall.time
+
+// The mayday's calls that are still owed, with their waits in minutes.
+fn owed(fire: Incident, at: Int) -> List<(Text, Int)> {
+  prompts_for(1, fire, minutes(at))
+    .filter(it => it.id.step.mayday is not none)
+    .map(it => (it.step.title, it.wait / 60))
+}
+
+fn words(fire: Incident, call: MaydayCall, at: Int) -> Text? {
+  prompts_for(1, fire, minutes(at)).first_where(it => it.id.step == call.key())?.words()
+}
+
+fn close_roll(edit fire: Incident, at: Int) {
+  for unit in fire.crew.keys() { fire.set_answer(roll.key(), unit, true, minutes(at)) }
+  fire.complete(roll.key(), minutes(at))
+}
+
+test "a mayday has two calls at once, and a third that keeps its marks however late it is" {
+  var fire = started([])
+  fire.declare_mayday("E1", minutes(7))
+  expect owed(fire, 7) == [("Emergency traffic", 0), ("Mayday roll call", 0), ("Mayday time", 5)]
+  expect words(fire, traffic, 7) == "Mayday at Oak Street: E1. Emergency traffic only on TAC 2."
+  expect words(fire, time, 14) == "Oak Street Command, the mayday is 7 minutes old."
+  fire.complete(traffic.key(), minutes(14))
+  close_roll(edit fire, 14)
+  fire.complete(time.key(), minutes(14))
+  expect owed(fire, 14) == [("Mayday time", 3)]
+  expect outlook.pins(fire, minutes(14)).map(pin => pin.wait / 60) == [3, 8, 13, 18, 23, 28]
+}
+
+test "a mayday is declared only for one of the crew, or for no unit" {
+  var fire = started([])
+  expect fire.declare_mayday("E9", 0) fails :not_assigned
+  fire.declare_mayday(none, 0)
+  expect words(fire, traffic, 0)
+    == "Mayday at Oak Street: unit unknown. Emergency traffic only on TAC 2."
+}
+
+test "declaring again names each unit once, keeps the clock, and asks everyone afresh" {
+  var fire = started([])
+  fire.declare_mayday("L1", 0)
+  close_roll(edit fire, 1)
+  for unit in [some("E1"), none, some("L1")] { fire.declare_mayday(unit.map(it => it), minutes(2)) }
+  expect fire.in_trouble() == ["L1", "E1"]
+  expect owed(fire, 2) == [("Emergency traffic", -2), ("Mayday roll call", 0), ("Mayday time", 3)]
+  expect fire.missing(roll.key(), minutes(2)) == ["E1", "L1"]
+  close_roll(edit fire, 3)
+  expect owed(fire, 3) == [("Emergency traffic", -3), ("Mayday time", 2)]
+}
+
+test "each declaration takes back every answer, even if the computer's clock was set back" {
+  var fire = started([roll_call()])
+  for at in [21, 22, 19] {
+    fire.set_answer(roll_call().key(), "E1", true, minutes(22))
+    if fire.mayday is not none { fire.set_answer(roll.key(), "L1", true, minutes(22)) }
+    fire.declare_mayday("E1", minutes(at))
+    expect fire.duties.all((_, duty) => duty.answers.is_empty())
+    expect fire.missing(roll.key(), minutes(at)) == ["E1", "L1"]
+    expect deadline(fire, roll_call()) == minutes(20)
+  }
+}
+
+test "a procedure's step that's just like a mayday's call is a separate one, whichever came first" {
+  twins = procedure(MaydayCall.all.map(call => call.step()))
+  var fire = started(each(twins.steps, []))
+  fire.declare_mayday("E1", minutes(2))
+  fire.upgrade(twins, minutes(2))
+  expect fire.duties.size == 6
+  fire.complete(traffic.step().key(), minutes(2))
+  expect owed(fire, 2) == [("Emergency traffic", 0), ("Mayday roll call", 0), ("Mayday time", 5)]
+  expect deadline(fire, time.step()) == minutes(5)
+}
