@@ -1,5 +1,6 @@
 import ./incident { Mode }
 import ./fixtures { deadline, gas, minutes, notice, procedure, report, roll_call }
+import ./mayday { MaydayCall }
 import ./prompt { Line }
 import ./queue
 
@@ -106,6 +107,8 @@ type Move =
   | assign(Few, Few)
   | release(Few, Few)
   | join(Few, Few)
+  | declare(Few)
+  | answer_mayday(Few, Few)
 
 // The model knows only what a listener would: who is on each crew, and who has been heard.
 data Heard { crew: Set<Text>, answered: Set<Text> = Set() }
@@ -128,6 +131,14 @@ test "whatever is done at the desk, a roll call closes just when its whole crew 
       :assign(number, unit) => Order.assign(number, "U{unit}")
       :release(number, unit) => Order.release(number, "U{unit}")
       :join(kept, other) => Order.join(kept, other)
+      :declare(number) => Order.declare_mayday(number, none)
+      :answer_mayday(number, unit) => {
+        Order.answer(
+          PromptId { incident: number, step: MaydayCall.roll_call.key() },
+          "U{unit}",
+          true,
+        )
+      }
     }
 
     calls = desk.prompts(at(now)).filter(it => it.id == roll_call_at(it.id.incident))
@@ -153,7 +164,10 @@ fn roll_call_at(number: Int) -> PromptId { PromptId { incident: number, step: ro
 // `calling` has the incidents whose roll calls were open.
 fn follow(edit model: Map<Int, Heard>, order: Order, calling: [Int]) {
   match order {
-    :answer(id, unit, _) => model[id.incident].answered.add(unit)
+    :answer(id, unit, _) if id.step.mayday is none or calling.has(id.incident) => {
+      model[id.incident].answered.add(unit)
+    }
+    :declare_mayday(number, _) => model[number].answered.clear()
     :assign(number, unit) => model[number].crew.add(unit)
     :release(number, unit) => {
       model[number].crew.swap_remove(unit)

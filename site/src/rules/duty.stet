@@ -40,6 +40,8 @@ pub fn Duty.is_due(self, now: Int) -> Bool { @due is some(due) and due <= now }
 
 pub fn Duty.is_roll_call(self) -> Bool { @step.kind == :roll_call }
 
+pub fn Duty.is_open_roll_call(self, now: Int) -> Bool { @is_roll_call() and @is_due(now) }
+
 // When it would be due if Call now hadn't been used.
 pub fn Duty.own_due(self) -> Int? {
   claim if @asked is none { result == @due }
@@ -52,6 +54,22 @@ pub fn Duty.call_now(edit self, now: Int) {
   if @is_due(now) { return }
   @asked = Asked { own_due: @own_due() }
   @due = now
+}
+
+// A unit that answers twice counts from its first answer.
+pub fn Duty.set_answer(edit self, unit: Str, has_answered: Bool, now: Int) {
+  claim @is_answered(old self, unit, has_answered, now)
+
+  if has_answered { _ = @answers.get_or_insert(unit, now) } else { @answers.swap_remove(unit) }
+}
+
+pub spec fn Duty.is_answered(self, was: Duty, unit: Str, has_answered: Bool, now: Int) -> Bool {
+  identical(self, Duty { ..was, answers: @answers })
+    and @answers.get(unit)
+      == (if has_answered { some(was.answers.get(unit) else now) } else { none })
+    and (every other: Text {
+      other == unit or @answers.get(other) == was.answers.get(other)
+    })
 }
 
 // The crew that this is for, if it's a Move crew call.

@@ -182,26 +182,28 @@ spec fn adds_no_answers(after: Incident, before: Incident) -> Bool {
   }
 }
 
-// Records a unit's answer to a roll call that's open, or takes back one that was a slip.
+// Records a unit's answer to a roll call that's open, or takes back one that was a slip. On the
+// Mayday roll call, that does the same on every other that's open.
 pub fn Incident.set_answer(edit self, key: StepKey, unit: Str, has_answered: Bool, now: Int) {
   claim succeeds == (old self).can_answer(key, unit, now)
   claim if fails { identical(self, old self) }
   claim if succeeds { @is_answered(old self, key, unit, has_answered, now) }
 
-  // It answers for no other unit, and for no other roll call.
+  // It answers for no other unit, and only the Mayday roll call answers for another roll call.
   claim every other_key, duty in @duties {
     every other, _ in duty.answers {
-      (other_key == key and other == unit) or (old @duties)[other_key].answers.has(other)
+      (other == unit and (other_key == key or key.mayday == :roll_call))
+        or (old @duties)[other_key].answers.has(other)
     }
   }
 
   if not @crew.has(unit) { fail Refusal.not_assigned }
-  edit duty = @duties.get(key) else fail Refusal.no_such_step
-  if not (duty.is_roll_call() and duty.is_due(now)) { fail Refusal.not_due }
-  if has_answered {
-    _ = duty.answers.get_or_insert(unit, now)
-  } else {
-    duty.answers.swap_remove(unit)
+  asked = @duties.get(key) else fail Refusal.no_such_step
+  if not asked.is_open_roll_call(now) { fail Refusal.not_due }
+  for other, edit duty in @duties {
+    if other == key or (key.mayday == :roll_call and duty.is_open_roll_call(now)) {
+      duty.set_answer(unit, has_answered, now)
+    }
   }
 }
 

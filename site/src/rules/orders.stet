@@ -88,9 +88,16 @@ pub proof fn no_order_forgets_a_unit(
   require before.allows(order, clocks) and after.follows(before, order, clocks)
   require before.waits_for(id.incident, id.step, unit, clocks)
   claim after.waits_for(heir(order, id.incident), id.step, unit, clocks)
-    or order == :answer(id, unit, true)
+    or is_heard(order, id, unit)
     or order == :release(id.incident, unit)
     or before.clears(order, id.incident)
+}
+
+// Whether the order ticks the unit on this roll call, or on its incident's Mayday roll call.
+spec fn is_heard(order: Order, id: PromptId, unit: Text) -> Bool {
+  order is :answer(ticked, who, true)
+    and who == unit
+    and (ticked == id or (ticked.incident == id.incident and ticked.step.mayday == :roll_call))
 }
 
 // A call that's owed is still owed, and no later, until it's made or its incident is ended.

@@ -72,7 +72,7 @@ pub spec fn Incident.waits_for(self, key: StepKey, unit: Str, now: Int) -> Bool 
   @can_answer(key, unit, now) and @duties.get(key) is some(duty) and not duty.answers.has(unit)
 }
 
-// A unit that answers twice counts from its first answer.
+// It counts on this roll call, and if that's the mayday's, on each other that's open.
 pub spec fn Incident.is_answered(
   self,
   before: Incident,
@@ -81,15 +81,16 @@ pub spec fn Incident.is_answered(
   has_answered: Bool,
   now: Int,
 ) -> Bool {
-  @differs_only_in(key, before)
-    and before.duties.get(key) is some(was)
-    and @duties.get(key) is some(duty)
-    and duty.due == was.due
-    and duty.asked == was.asked
-    and duty.answers.get(unit)
-      == (if has_answered { some(was.answers.get(unit) else now) } else { none })
-    and (every other: Text {
-      other == unit or duty.answers.get(other) == was.answers.get(other)
+  @has_header_of(before)
+    and @crew == before.crew
+    and (every other, _ in @duties { before.duties.has(other) })
+    and (every other, was in before.duties {
+      @duties.get(other) is some(duty)
+        and if other == key or (key.mayday == :roll_call and before.can_answer(other, unit, now)) {
+          duty.is_answered(was, unit, has_answered, now)
+        } else {
+          identical(duty, was)
+        }
     })
 }
 

@@ -77,3 +77,23 @@ test "a procedure's step that's just like a mayday's call is a separate one, whi
   expect owed(fire, 2) == [("Emergency traffic", 0), ("Mayday roll call", 0), ("Mayday time", 5)]
   expect deadline(fire, time.step()) == minutes(5)
 }
+
+test "a tick on the Mayday roll call counts on the others that are open, and not the other way" {
+  (also_open, later) = (step("Sector roll", :roll_call, 5), step("Late roll", :roll_call, 25))
+  var fire = started([roll_call(), also_open, later, notice()])
+  fire.declare_mayday(none, minutes(20))
+  keys = [roll.key(), roll_call().key(), also_open.key(), later.key()]
+  for (key, unit, has_answered, heard) in [
+    (roll.key(), "E1", true, ["E1", "E1", "E1", ""]),
+    (roll_call().key(), "L1", true, ["E1", "E1 L1", "E1", ""]),
+    (also_open.key(), "E1", false, ["E1", "E1 L1", "", ""]),
+    (roll.key(), "L1", true, ["E1 L1", "E1 L1", "L1", ""]),
+    (roll.key(), "L1", false, ["E1", "E1", "", ""]),
+  ] {
+    fire.set_answer(key, unit, has_answered, minutes(21))
+    expect keys.map(it => fire.duties[it].answers.keys().join(" ")) == heard.map(it => Text(it))
+  }
+
+  // One that opens afterwards hasn't heard anyone.
+  expect fire.missing(later.key(), minutes(25)) == ["E1", "L1"]
+}
