@@ -17,12 +17,17 @@ fn shares_channel(one: Prompt, other: Prompt) -> Bool {
   one.line != :phone and one.line == other.line and one.mode == other.mode
 }
 
-// Real incidents come before practice. Among either, moving a crew is first, since until then it
-// can't hear the rest. Then it's safety, then routine, then courtesy.
+// Real incidents come before practice. Among either, Emergency traffic is first. Moving a crew is
+// next, since until then it can't hear the rest. Then it's the mayday's other calls, then safety,
+// then routine, then courtesy.
 spec fn outranks(one: Prompt, other: Prompt) -> Bool {
   if one.mode != other.mode { return one.mode == :live }
+  if other.id.step.mayday == :emergency_traffic { return false }
+  if one.id.step.mayday == :emergency_traffic { return true }
   if other.to_move is not none { return false }
   if one.to_move is not none { return true }
+  if other.id.step.mayday is not none { return false }
+  if one.id.step.mayday is not none { return true }
   match one.step.kind {
     :roll_call | :safety_check => other.step.kind is :notice | :utility | :courtesy
     :notice | :utility => other.step.kind is :courtesy
@@ -37,8 +42,12 @@ spec fn is_in_order(calls: [Prompt]) -> Bool {
 }
 
 // The lower its tier, the more urgent a call is.
-fn tier(call: Prompt) -> Int {
-  4 * Int(call.mode) + (if call.to_move is none { 1 + Int(call.step.kind.rank) } else { 0 })
+fn tier(call: Prompt) -> Int { 6 * Int(call.mode) + tier_within_mode(call) }
+
+fn tier_within_mode(call: Prompt) -> Int {
+  if call.id.step.mayday == :emergency_traffic { return 0 }
+  if call.to_move is not none { return 1 }
+  if call.id.step.mayday is not none { 2 } else { 3 + Int(call.step.kind.rank) }
 }
 
 pub proof fn tiers_follow_rank(one: Prompt, other: Prompt) {
@@ -68,24 +77,31 @@ spec fn splits_fairly(lead: Prompt, next: Prompt, left: [Prompt]) -> Bool {
 
 spec fn calls_of(queue: [Action]) -> [Prompt] { queue.flat_map(action => action.calls) }
 
-spec fn begins_with_move(queue: [Action], mode: Mode) -> Bool {
-  queue.find_where(action => action.calls[0].mode == mode) is some(first)
-    and queue[first].calls[0].to_move is not none
+spec fn is_emergency(call: Prompt) -> Bool { call.id.step.mayday == :emergency_traffic }
+
+spec fn is_urgent(call: Prompt) -> Bool { is_emergency(call) or call.to_move is not none }
+
+// Whether the first action of the call's mode begins with Emergency traffic, or else with Move crew
+// if that's all that the call is.
+spec fn begins_as_urgently(queue: [Action], call: Prompt) -> Bool {
+  first = queue.find_where(action => action.calls[0].mode == call.mode) else return false
+  lead = queue[first].calls[0]
+  if is_emergency(call) { is_emergency(lead) } else { is_urgent(lead) }
 }
 
 // The first action of its mode is no later than its own, so that one's lead is at least as
 // pressing.
-proof fn move_comes_first(queue: [Action], move: Prompt) {
-  require calls_of(queue).has(move) and move.to_move is not none
+proof fn urgent_comes_first(queue: [Action], call: Prompt) {
+  require calls_of(queue).has(call) and is_urgent(call)
   require every later in 0..queue.size {
     every earlier in 0..=later { leads(queue[earlier].calls[0], queue[later].calls) }
   }
 
-  claim begins_with_move(queue, move.mode)
+  claim begins_as_urgently(queue, call)
 
-  own = queue.find_where(action => action.calls.has(move)) else return
-  first = queue.find_where(action => action.calls[0].mode == move.mode) else return
-  prove first <= own and presses(queue[first].calls[0], move)
+  own = queue.find_where(action => action.calls.has(call)) else return
+  first = queue.find_where(action => action.calls[0].mode == call.mode) else return
+  prove first <= own and presses(queue[first].calls[0], call)
 }
 
 pub fn actions(prompts: [Prompt]) -> List<Action> {
@@ -100,9 +116,10 @@ pub fn actions(prompts: [Prompt]) -> List<Action> {
     every earlier in 0..=later { leads(result[earlier].calls[0], result[later].calls) }
   }
 
-  // While a Move crew call is due, the first action of its mode begins with such a call.
+  // A mode's first action begins with Emergency traffic if that's due, or else Move crew if that
+  // is.
   claim every prompt in prompts {
-    if prompt.wait <= 0 and prompt.to_move is not none { begins_with_move(result, prompt.mode) }
+    if prompt.wait <= 0 and is_urgent(prompt) { begins_as_urgently(result, prompt) }
   }
 
   // A channel's calls are split only if the action that comes next is more urgent, on another line.
@@ -150,9 +167,9 @@ pub fn actions(prompts: [Prompt]) -> List<Action> {
   }
 
   prove every prompt in prompts {
-    if prompt.wait <= 0 and prompt.to_move is not none { begins_with_move(queue, prompt.mode) }
+    if prompt.wait <= 0 and is_urgent(prompt) { begins_as_urgently(queue, prompt) }
   } by {
-    if prompt.wait <= 0 and prompt.to_move is not none { move_comes_first(queue, prompt) }
+    if prompt.wait <= 0 and is_urgent(prompt) { urgent_comes_first(queue, prompt) }
   }
 
   queue

@@ -1,4 +1,5 @@
 import ./fixtures
+import ./mayday { MaydayCall }
 import ./procedure { Kind }
 import ./prompt { Line, PromptId }
 
@@ -74,6 +75,41 @@ test "crews are moved first, the most overdue ahead, but a practice one waits fo
   ]
 
   expect titles(prompts) == ["older", "newer + roll", "thanks", "drill"]
+}
+
+fn of_mayday(which: MaydayCall, line: Line, late: Int = 0, mode: Mode = :live) -> Prompt {
+  Prompt {
+    ..call(which.step().title, which.step().kind, line, late: late, mode: mode),
+    id: PromptId { incident: 1, step: which.key() },
+  }
+}
+
+test "Emergency traffic goes first, then Move crew, then the mayday's other calls by lateness" {
+  prompts = [
+    of_mayday(:emergency_traffic, tac(1), late: 999, mode: :practice),
+    call("thanks", :courtesy, :phone),
+    call("roll", :roll_call, tac(3), late: 900),
+    of_mayday(:roll_call, tac(1), late: 10),
+    of_mayday(:time, tac(1), late: 20),
+    move("move", tac(2), late: 5),
+    of_mayday(:emergency_traffic, tac(1)),
+  ]
+
+  expect titles(prompts) == [
+    "Emergency traffic",
+    "move",
+    "Mayday time + Mayday roll call",
+    "roll",
+    "thanks",
+    "Emergency traffic",
+  ]
+}
+
+test "a procedure's step that's titled Emergency traffic has only its own rank" {
+  expect titles([
+    call("Emergency traffic", :safety_check, tac(2), late: 60),
+    of_mayday(:time, tac(1)),
+  ]) == ["Mayday time", "Emergency traffic"]
 }
 
 type Few = Int where 0 <= it <= 2
