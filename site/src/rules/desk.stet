@@ -162,10 +162,11 @@ pub fn channel_change(number: Int, absorbed: Incident, channel: Str) -> Step? {
   }
 }
 
-// Ending an incident is no way round a roll call.
+// Ending an incident is no way round a roll call or a mayday.
 fn Desk.end(edit self, number: Int, clocks: Clocks) {
   claim succeeds
     == ((old @incidents).get(number) is some(ended)
+      and ended.mayday is none
       and not ended.awaits_answers(clocks.now(ended.mode)))
   claim if fails { identical(self, old self) } else { not @incidents.has(number) }
   claim every other, incident in old @incidents {
@@ -173,6 +174,7 @@ fn Desk.end(edit self, number: Int, clocks: Clocks) {
   }
 
   incident = @incidents.get(number) else fail Refusal.no_such_incident
+  if incident.mayday is not none { fail Refusal.mayday_ended }
   if incident.awaits_answers(clocks.now(incident.mode)) { fail Refusal.unanswered }
   @incidents.retain((other, _) => other != number)
 }

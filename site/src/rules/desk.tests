@@ -45,6 +45,13 @@ test "an incident can't end while its roll call waits for a unit" {
   expect desk.carry_out(:assign(1, "E2"), at(20)) fails Refusal.no_such_incident
 }
 
+test "an incident with a mayday can't be ended or joined away, even once everyone has answered" {
+  var desk = desk_with([report(crew: []), report(crew: [])])
+  for number in [1, 2] { desk.carry_out(:declare_mayday(number, none), at(1)) }
+  expect desk.carry_out(:end(1), at(1)) fails Refusal.mayday_ended
+  expect desk.carry_out(:join(2, 1), at(1)) fails Refusal.mayday_joined
+}
+
 test "a join tells a crew on another channel to move, on the channel that it's listening to" {
   var desk = desk_with([report(), Report { ..report(crew: ["E7", "M3"]), channel: "TAC 4" }])
   desk.carry_out(:join(1, 2), at(3))

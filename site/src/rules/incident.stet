@@ -23,6 +23,9 @@ pub table Refusal  | message: Str {
   not_assigned     | "That unit isn't assigned to this incident."
   mixed_modes      | "Practice can't be joined to a live incident."
   same_incident    | "An incident can't be joined to itself."
+  mayday_ended     | "An incident can't end until its mayday is cleared."
+  mayday_joined    | "A mayday can't be joined into another incident, as a trapped crew mustn't change channel."
+  in_trouble       | "A unit in trouble can't be released until the mayday is cleared."
 }
 
 // Only the functions here can change an incident, so their claims cover every change.
@@ -55,6 +58,10 @@ pub type Incident {
     if key.mayday is some(call) { @mayday is not none and key == call.key() }
   }
   claim @mayday is none or MaydayCall.all.all(call => @duties.has(call.key()))
+  // A unit in trouble is still assigned, so its mayday's roll call can't close without it.
+  claim if @mayday is some(mayday) {
+    every unit in mayday.units { @crew.has(unit) }
+  }
   // These hold of any method that's added later, too.
   claim every method { @mode == old @mode }
   claim every method except [amend] { @name == old @name and @channel == old @channel }
@@ -224,8 +231,10 @@ pub fn Incident.assign(edit self, unit: Str) {
 }
 
 pub fn Incident.release(edit self, unit: Str) {
-  claim @is_released(old self, unit)
+  claim fails == (old self).in_trouble().has(unit)
+  claim if fails { identical(self, old self) } else { @is_released(old self, unit) }
 
+  if @in_trouble().has(unit) { fail Refusal.in_trouble }
   for _, edit duty in @duties { duty.answers.swap_remove(unit) }
   @crew.retain(other => other != unit)
 }

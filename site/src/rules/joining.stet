@@ -1,9 +1,10 @@
 // Joining two reports of the same fire.
 part of incident
 
-// Takes over the other report's crew, clock and duties, and keeps this one's name and channel.
+// Takes over the other report's crew, clock and duties, and keeps this one's name, channel and
+// mayday.
 pub fn Incident.absorb(edit self, other: Incident, now: Int) {
-  claim fails == (old @mode != other.mode)
+  claim fails == (old @mode != other.mode or other.mayday is not none)
   claim if fails { identical(self, old self) }
   claim @mode == old @mode and @name == old @name and @channel == old @channel
 
@@ -13,6 +14,11 @@ pub fn Incident.absorb(edit self, other: Incident, now: Int) {
     every unit: Text {
       @crew.has(unit) == ((old @crew).has(unit) or other.crew.has(unit))
     }
+  }
+
+  // A mayday's calls are just as they were.
+  claim every key, duty in old @duties {
+    if key.mayday is not none { identical(@duties.get(key), some(duty)) }
   }
 
   // Nothing that either was waiting for is dropped or put off.
@@ -51,6 +57,7 @@ pub fn Incident.absorb(edit self, other: Incident, now: Int) {
   }
 
   if @mode != other.mode { fail Refusal.mixed_modes }
+  if other.mayday is not none { fail Refusal.mayday_joined }
   @duties = combined_duties(self, other, now)
   @start = min(@start, other.start)
   @crew.add_all(other.crew)
@@ -71,6 +78,7 @@ pub spec fn Incident.is_joined(
   @name == kept.name
     and @channel == kept.channel
     and @mode == kept.mode
+    and @mayday == kept.mayday
     and @start == min(kept.start, other.start)
     and (every unit: Text {
       @crew.has(unit) == (kept.crew.has(unit) or other.crew.has(unit))
@@ -95,7 +103,10 @@ pub spec fn Incident.is_joined(
 spec fn checks_first_crew(after: Incident, first: Incident, second: Incident, now: Int) -> Bool {
   first.start >= second.start
     or (every key, duty in second.duties {
-      if is_safety(duty.step) and duty.due is not none and not first.duties.has(key) {
+      if key.mayday is none
+          and is_safety(duty.step)
+          and duty.due is not none
+          and not first.duties.has(key) {
         after.duties.get(key) is some(kept)
           and kept.due is some(due)
           and (due <= now or due - first.start <= duty.step.timing.first * 60)
@@ -118,7 +129,10 @@ fn combined_duties(own: Incident, theirs: Incident, now: Int) -> Map<StepKey, Du
   claim every key: StepKey { is_combined(result.get(key), key, own, theirs, now) }
 
   var duties = copy own.duties
-  for _, edit duty in duties { duty = duty.carried(own.start, theirs.start, now) }
+  for key, edit duty in duties {
+    if key.mayday is none { duty = duty.carried(own.start, theirs.start, now) }
+  }
+
   for key, duty in theirs.duties {
     missing = own.missing(key, now) + theirs.missing(key, now)
     duties[key] = if own.duties.get(key) is some(kept) {
@@ -150,6 +164,7 @@ spec fn is_combined(
           duty.pools(unit, one, other)
         }
       })
+    (some(only), none) if key.mayday is not none => identical(joined, some(only))
     (some(only), none) => joined is some(duty) and duty.carries(only, own.start, theirs.start, now)
     (none, some(only)) => joined is some(duty) and duty.carries(only, theirs.start, own.start, now)
     (none, none) => joined is none

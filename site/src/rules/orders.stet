@@ -9,15 +9,18 @@ pub spec fn Desk.allows(self, order: Order, clocks: Clocks) -> Bool {
     :call_now(id) => @incidents.get(id.incident) is some(it) and it.duties.has(id.step)
     :answer(id, unit, _) => @incidents.get(id.incident) is some(it)
       and it.can_answer(id.step, unit, time_at(it.mode, clocks))
-    :assign(number, _) | :release(number, _) => @incidents.has(number)
+    :assign(number, _) => @incidents.has(number)
+    :release(number, unit) => @incidents.get(number) is some(it) and not it.in_trouble().has(unit)
     :amend(number, _, _) | :upgrade(number, _) => @incidents.has(number)
     :join(kept, other) => kept != other
       and @incidents.get(kept) is some(one)
       and @incidents.get(other) is some(two)
       and one.mode == two.mode
+      and two.mayday is none
     :declare_mayday(number, unit) => @incidents.get(number) is some(it) and it.can_declare(unit)
-    :end(number) =>
-      @incidents.get(number) is some(it) and not it.awaits_answers(time_at(it.mode, clocks))
+    :end(number) => @incidents.get(number) is some(it)
+      and it.mayday is none
+      and not it.awaits_answers(time_at(it.mode, clocks))
   }
 }
 

@@ -97,3 +97,27 @@ test "a tick on the Mayday roll call counts on the others that are open, and not
   // One that opens afterwards hasn't heard anyone.
   expect fire.missing(later.key(), minutes(25)) == ["E1", "L1"]
 }
+
+test "a unit in trouble can't be released, even after it answers, though another can" {
+  var fire = started([])
+  fire.declare_mayday("E1", 0)
+  expect fire.release("E1") fails :in_trouble
+  fire.assign("M3")
+  fire.release("L1")
+  expect fire.missing(roll.key(), 0) == ["E1", "M3"]
+  close_roll(edit fire, 1)
+  expect fire.release("E1") fails :in_trouble
+}
+
+test "an earlier report that's joined in leaves the mayday's calls alone, and owes its roll call" {
+  var fire = started([], start: minutes(10))
+  var earlier = started([], crew: ["E7"])
+  fire.declare_mayday("E1", minutes(11))
+  fire.set_answer(roll.key(), "L1", true, minutes(11))
+  expect earlier.absorb(fire, minutes(12)) fails :mayday_joined
+  fire.absorb(earlier, minutes(12))
+  expect owed(fire, 12) == [("Emergency traffic", -1), ("Mayday roll call", -1), ("Mayday time", 4)]
+  expect fire.missing(roll.key(), minutes(12)) == ["E1", "E7"]
+  fire.complete(time.key(), minutes(17))
+  expect fire.start == 0 and fire.duties[time.key()].due == minutes(21)
+}
