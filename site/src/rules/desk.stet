@@ -2,6 +2,8 @@
 import json { Json }
 import ./clock { Clocks, time_at }
 import ./incident { Incident, Refusal, Report, keeps_deadlines }
+import ./duty { Duty }
+import ./mayday { MaydayCall }
 import ./procedure { Procedure, Step, StepKey, Timing, is_safety }
 import ./prompt { Prompt, PromptId, move_script, prompts_for }
 
@@ -19,6 +21,7 @@ pub type Order =
   | upgrade(number: Int, procedure: Procedure)
   | join(kept: Int, other: Int)
   | declare_mayday(number: Int, unit: Text?)
+  | clear_mayday(number: Int)
   | end(number: Int)
   | clear_practice
 
@@ -93,6 +96,7 @@ pub fn Desk.carry_out(edit self, order: Order, clocks: Clocks) {
     :declare_mayday(number, unit) => {
       @change(number, clocks, (it, now) => it.declare_mayday(unit, now))
     }
+    :clear_mayday(number) => @change(number, clocks, (it, _) => it.clear_mayday())
     :end(number) => @end(number, clocks)
     :clear_practice => @clear_practice()
   }

@@ -1,6 +1,5 @@
 import ./incident { Mode }
 import ./fixtures { deadline, gas, minutes, notice, procedure, report, roll_call }
-import ./mayday { MaydayCall }
 import ./prompt { Line }
 import ./queue
 

@@ -26,6 +26,8 @@ pub table Refusal  | message: Str {
   mayday_ended     | "An incident can't end until its mayday is cleared."
   mayday_joined    | "A mayday can't be joined into another incident, as a trapped crew mustn't change channel."
   in_trouble       | "A unit in trouble can't be released until the mayday is cleared."
+  no_mayday        | "That incident has no mayday."
+  mayday_roll_open | "A mayday can't be cleared until the Mayday roll call is closed."
 }
 
 // Only the functions here can change an incident, so their claims cover every change.
@@ -66,8 +68,8 @@ pub type Incident {
   claim every method { @mode == old @mode }
   claim every method except [amend] { @name == old @name and @channel == old @channel }
   claim every method except [absorb] { @start == old @start }
-  claim every method except [declare_mayday] { @mayday == old @mayday }
-  claim every method except [complete] { keeps_deadlines(self, old self) }
+  claim every method except [declare_mayday, clear_mayday] { @mayday == old @mayday }
+  claim every method except [complete, clear_mayday] { keeps_deadlines(self, old self) }
   claim every method except [release] { @crew.has_all(old @crew) }
   claim every method except [set_answer, absorb] { adds_no_answers(self, old self) }
 

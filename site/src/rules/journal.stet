@@ -3,6 +3,7 @@ import ./clock { Clocks, time_at }
 import ./desk { Desk, Order }
 import ./incident { Incident, Mode }
 import ./procedure { minute }
+import ./wording
 
 // The browser's storage is small, so only this many entries are kept.
 pub const capacity = 1000
@@ -37,7 +38,7 @@ pub fn entry_for(order: Order, before: Desk, after: Desk, clocks: Clocks) -> Ent
     incident: "#{number} {incident.name}",
     mode: incident.mode,
     elapsed: now - incident.start,
-    text: describe(order, incident, before, after),
+    text: describe(order, incident, before, after, now),
     delay: if order is :complete(id) {
       incident.duties[id.step].due.map(due => now - due)
     } else {
@@ -52,12 +53,12 @@ fn subject(order: Order, before: Desk) -> Int? {
     :complete(id) | :call_now(id) | :answer(id, _, _) => id.incident
     :assign(number, _) | :release(number, _) | :amend(number, _, _) => number
     :upgrade(number, _) | :join(_, number) | :end(number) => number
-    :declare_mayday(number, _) => number
+    :declare_mayday(number, _) | :clear_mayday(number) => number
     :clear_practice => none
   }
 }
 
-fn describe(order: Order, incident: Incident, before: Desk, after: Desk) -> Text {
+fn describe(order: Order, incident: Incident, before: Desk, after: Desk, now: Int) -> Text {
   match order {
     :start(report, procedure) =>
       "Started {procedure.name} on {report.channel}, with {crew_of(incident)}"
@@ -81,6 +82,10 @@ fn describe(order: Order, incident: Incident, before: Desk, after: Desk) -> Text
     }
     :join(kept, _) => "Joined into #{kept} {before.incidents[kept].name}"
     :declare_mayday(_, unit) => "Mayday declared for {unit else "an unknown unit"}"
+    :clear_mayday(_) => {
+      mayday = incident.mayday else panic("only a mayday that's under way is cleared")
+      "Mayday cleared, after it lasted {wording.stopwatch(now - mayday.declared)}"
+    }
     :end(_) => "Ended"
     :clear_practice => "Cleared practice"
   }

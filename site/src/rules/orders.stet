@@ -18,6 +18,7 @@ pub spec fn Desk.allows(self, order: Order, clocks: Clocks) -> Bool {
       and one.mode == two.mode
       and two.mayday is none
     :declare_mayday(number, unit) => @incidents.get(number) is some(it) and it.can_declare(unit)
+    :clear_mayday(number) => @incidents.get(number) is some(it) and it.can_clear()
     :end(number) => @incidents.get(number) is some(it)
       and it.mayday is none
       and not it.awaits_answers(time_at(it.mode, clocks))
@@ -57,7 +58,7 @@ spec fn changes(order: Order, number: Int) -> Bool {
     :complete(id) | :call_now(id) | :answer(id, _, _) => id.incident == number
     :assign(changed, _) | :release(changed, _) | :amend(changed, _, _) => changed == number
     :upgrade(changed, _) | :join(changed, _) => changed == number
-    :declare_mayday(changed, _) => changed == number
+    :declare_mayday(changed, _) | :clear_mayday(changed) => changed == number
     :start(_, _) | :end(_) | :clear_practice => false
   }
 }
@@ -74,6 +75,7 @@ spec fn is_changed(it: Incident, was: Incident, order: Order, before: Desk, now:
     :join(_, other) => before.incidents.get(other) is some(absorbed)
       and it.is_joined(was, absorbed, channel_change(other, absorbed, was.channel), now)
     :declare_mayday(_, unit) => it.is_declared(was, unit, now)
+    :clear_mayday(_) => it.is_cleared(was)
     :start(_, _) | :end(_) | :clear_practice => false
   }
 }
@@ -103,7 +105,8 @@ spec fn is_heard(order: Order, id: PromptId, unit: Text) -> Bool {
     and (ticked == id or (ticked.incident == id.incident and ticked.step.mayday == :roll_call))
 }
 
-// A call that's owed is still owed, and no later, until it's made or its incident is ended.
+// A call that's owed is still owed, and no later, until it's made or its incident is ended. A
+// mayday's own calls also go when it's cleared.
 pub proof fn no_order_drops_a_call(
   before: Desk,
   order: Order,
@@ -116,6 +119,7 @@ pub proof fn no_order_drops_a_call(
   require before.owes_by(id.incident, id.step, time)
   claim after.owes_by(heir(order, id.incident), id.step, time)
     or order == :complete(id)
+    or drops_with_mayday(order, id)
     or order == :end(id.incident)
     or before.clears(order, id.incident)
 }
@@ -134,9 +138,67 @@ pub proof fn no_early_call_cancels_a_check(
   require before.checks_by(id.incident, id.step, time)
   require order != :complete(id) or before.is_early(id, clocks)
   claim after.checks_by(heir(order, id.incident), id.step, time)
+    or drops_with_mayday(order, id)
     or order == :end(id.incident)
     or before.clears(order, id.incident)
   claim if order == :complete(id) { after.owes_by(id.incident, id.step, time) }
+}
+
+// A mayday goes on, with its clock and its units, until it's cleared with its roll call closed.
+pub proof fn only_clearing_ends_a_mayday(
+  before: Desk,
+  order: Order,
+  clocks: Clocks,
+  after: Desk,
+  number: Int,
+) {
+  require before.allows(order, clocks) and after.follows(before, order, clocks)
+  claim if before.incidents.get(number)?.mayday is some(was) {
+    (after.incidents.get(number)?.mayday is some(kept)
+        and kept.declared == was.declared
+        and (every unit in was.units { kept.units.has(unit) }))
+      or (order == :clear_mayday(number)
+        and before.mayday_roll(number) is some(roll)
+        and roll.due is none)
+      or before.clears(order, number)
+  }
+}
+
+// Each declaration leaves the Mayday roll call open, with no answers. It then gains one only by a
+// tick of its own, and closes only on an answer from every unit, including those in trouble.
+pub proof fn mayday_roll_closes_on_fresh_answers(
+  before: Desk,
+  order: Order,
+  clocks: Clocks,
+  after: Desk,
+  number: Int,
+) {
+  require before.allows(order, clocks) and after.follows(before, order, clocks)
+
+  spec id = PromptId { incident: number, step: MaydayCall.roll_call.key() }
+  claim if after.mayday_roll(number) is some(roll) {
+    if order is :declare_mayday(declared, _) and declared == number {
+      roll.due is not none and roll.answers.is_empty()
+    } else {
+      before.mayday_roll(number) is some(was)
+        and (every unit, _ in roll.answers {
+          was.answers.has(unit) or order == :answer(id, unit, true)
+        })
+        and (if roll.due is none and was.due is not none {
+          order == :complete(id)
+            and (every unit in before.incidents[number].crew { was.answers.has(unit) })
+            and (every unit in before.incidents[number].in_trouble() { was.answers.has(unit) })
+        })
+    }
+  }
+}
+
+spec fn Desk.mayday_roll(self, number: Int) -> Duty? {
+  (try @incidents.get(number)).duties.get(MaydayCall.roll_call.key())
+}
+
+spec fn drops_with_mayday(order: Order, id: PromptId) -> Bool {
+  order == :clear_mayday(id.incident) and id.step.mayday is not none
 }
 
 spec fn Desk.checks_by(self, number: Int, key: StepKey, time: Int) -> Bool {

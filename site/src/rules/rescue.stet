@@ -21,6 +21,20 @@ pub fn Incident.declare_mayday(edit self, unit: Text?, now: Int) {
   @mayday = mayday
 }
 
+pub fn Incident.clear_mayday(edit self) {
+  claim succeeds == (old self).can_clear()
+  claim if fails { identical(self, old self) } else { @is_cleared(old self) }
+
+  if @mayday is none { fail Refusal.no_mayday }
+  if @has_open_mayday_roll() { fail Refusal.mayday_roll_open }
+  @duties.retain((key, _) => key.mayday is none)
+  @mayday = none
+}
+
+pub fn Incident.has_open_mayday_roll(self) -> Bool {
+  @duties.get(MaydayCall.roll_call.key()) is some(roll) and roll.due is not none
+}
+
 // The units in trouble, in the order declared.
 pub fn Incident.in_trouble(self) -> List<Text> {
   claim result == (@mayday?.units else [])
@@ -44,11 +58,7 @@ pub spec fn Incident.can_declare(self, unit: Text?) -> Bool {
 // its clock, its marks and the units that it had.
 pub spec fn Incident.is_declared(self, before: Incident, unit: Text?, now: Int) -> Bool {
   had = before.in_trouble()
-  @name == before.name
-    and @channel == before.channel
-    and @mode == before.mode
-    and @start == before.start
-    and @crew == before.crew
+  @differs_only_in_calls(before)
     and @mayday is some(mayday)
     and mayday.declared == (before.mayday?.declared else now)
     and (if unit is some(named) and not had.has(named) {
@@ -81,4 +91,28 @@ spec fn is_first_call(duty: Duty, call: MaydayCall, now: Int) -> Bool {
     and (duty.step.kind == :roll_call) == (call == :roll_call)
     and duty.step.timing.first == (if call == :time { 5 } else { 0 })
     and (if call == :time { duty.step.timing.repeat == 5 } else { duty.step.timing.repeat is none })
+}
+
+pub spec fn Incident.can_clear(self) -> Bool {
+  @mayday is not none
+    and (every key, duty in @duties {
+      if key.mayday == :roll_call { duty.due is none }
+    })
+}
+
+// The mayday's calls go, and every other is just as it was.
+pub spec fn Incident.is_cleared(self, before: Incident) -> Bool {
+  @differs_only_in_calls(before)
+    and @mayday is none
+    and (every key: StepKey {
+      if key.mayday is none {
+        @duties.get(key) == before.duties.get(key)
+      } else {
+        not @duties.has(key)
+      }
+    })
+}
+
+spec fn Incident.differs_only_in_calls(self, before: Incident) -> Bool {
+  identical(self, Incident { ..before, duties: @duties, mayday: @mayday })
 }

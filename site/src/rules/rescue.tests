@@ -121,3 +121,29 @@ test "an earlier report that's joined in leaves the mayday's calls alone, and ow
   fire.complete(time.key(), minutes(17))
   expect fire.start == 0 and fire.duties[time.key()].due == minutes(21)
 }
+
+test "a mayday is cleared only once its roll call is closed, and the next starts afresh" {
+  quiet = started([notice()])
+  var fire = copy quiet
+  expect fire.clear_mayday() fails :no_mayday
+  fire.declare_mayday("E1", minutes(1))
+  for unit in ["E1", "L1"] { fire.set_answer(roll.key(), unit, true, minutes(2)) }
+  expect fire.clear_mayday() fails :mayday_roll_open
+  fire.complete(roll.key(), minutes(2))
+  fire.clear_mayday()
+  expect fire == quiet
+
+  fire.declare_mayday("L1", minutes(3))
+  expect fire.in_trouble() == ["L1"]
+  expect owed(fire, 3) == [("Emergency traffic", 0), ("Mayday roll call", 0), ("Mayday time", 5)]
+}
+
+test "a Mayday roll call that's asked for again has to close again before the clearing" {
+  var fire = started([])
+  fire.declare_mayday("E1", 0)
+  close_roll(edit fire, 1)
+  fire.call_now(roll.key(), minutes(2))
+  expect fire.clear_mayday() fails :mayday_roll_open
+  close_roll(edit fire, 3)
+  fire.clear_mayday()
+}
