@@ -1,12 +1,14 @@
 // The desk holds every open incident, and an Order is anything that the dispatcher does to them.
 import json { Json }
 import ./clock { Clocks, time_at }
-import ./incident { Incident, Refusal, Report, keeps_deadlines }
+import ./incident { Incident, Mode, Refusal, Report, keeps_deadlines }
 import ./duty { Duty }
 import ./mayday { MaydayCall }
 import ./procedure { Procedure, Step, StepKey, Timing, is_safety }
-import ./prompt { Prompt, PromptId, move_script, prompts_for }
+import ./prompt { Hold, Line, Prompt, PromptId, is_held, line_for, move_script, prompts_for }
+import ./queue
 
+part holding
 part orders
 part restoring
 
@@ -66,9 +68,13 @@ pub fn Desk.prompts(self, clocks: Clocks) -> List<Prompt> {
 
   claim result.all_distinct(prompt => prompt.id)
 
+  // A call is marked as held just if a mayday is holding it.
+  claim every call in result { call.is_held == @withholds(call.id) }
+
+  holds = @holds()
   var prompts = List<Prompt>()
   for number, incident in @incidents {
-    prompts.append(prompts_for(number, incident, clocks.now(incident.mode)))
+    prompts.append(prompts_for(number, incident, clocks.now(incident.mode), holds: holds))
   }
 
   prompts
@@ -83,7 +89,10 @@ pub fn Desk.carry_out(edit self, order: Order, clocks: Clocks) {
       @incidents[@next_number] = Incident(report, procedure, clocks.now(report.mode))
       @next_number += 1
     }
-    :complete(id) => @change(id.incident, clocks, (it, now) => it.complete(id.step, now))
+    :complete(id) => {
+      if @is_holding(id) { fail Refusal.held }
+      @change(id.incident, clocks, (it, now) => it.complete(id.step, now))
+    }
     :call_now(id) => @change(id.incident, clocks, (it, now) => it.call_now(id.step, now))
     :answer(id, unit, has_answered) => {
       @change(id.incident, clocks, (it, now) => it.set_answer(id.step, unit, has_answered, now))

@@ -1,7 +1,4 @@
-import ./incident { Mode }
-import ./fixtures { deadline, gas, minutes, notice, procedure, report, roll_call }
-import ./prompt { Line }
-import ./queue
+import ./fixtures { deadline, gas, minutes, notice, procedure, report, roll_call, step }
 
 fn at(count: Int) -> Clocks { Clocks { wall: minutes(count), practice: 0 } }
 
@@ -49,6 +46,35 @@ test "an incident with a mayday can't be ended or joined away, even once everyon
   for number in [1, 2] { desk.carry_out(:declare_mayday(number, none), at(1)) }
   expect desk.carry_out(:end(1), at(1)) fails Refusal.mayday_ended
   expect desk.carry_out(:join(2, 1), at(1)) fails Refusal.mayday_joined
+}
+
+test "a mayday holds just the routine calls of its mode that go out on its channel" {
+  var desk = Desk()
+  steps = [
+    step("Roll", :roll_call, 1),
+    step("Air", :safety_check, 1),
+    step("Time", :notice, 1),
+    step("Water board", :utility, 2, route: :other_channel("TAC 2")),
+    step("Cover", :courtesy, 1, route: :other_channel("TAC 3")),
+    step("Chief", :courtesy, 1, route: :phone),
+  ]
+
+  for it in [report(), Report { ..report(), channel: "TAC 3" }, report(mode: :practice)] {
+    desk.carry_out(:start(it, procedure(steps)), at(0))
+  }
+
+  now = Clocks { wall: minutes(3), practice: minutes(3) }
+  desk.carry_out(:declare_mayday(1, "E1"), now)
+  expect held_at(desk, now) == ["Time #1", "Water board #1", "Water board #2"]
+  time = PromptId { incident: 1, step: steps[2].key() }
+  expect desk.carry_out(:complete(time), now) fails Refusal.held
+
+  desk.carry_out(:amend(1, "Oak Street", "TAC 3"), now)
+  expect held_at(desk, now) == ["Time #1", "Cover #1", "Time #2", "Cover #2"]
+}
+
+fn held_at(desk: Desk, now: Clocks) -> List<Text> {
+  queue.held(desk.prompts(now)).map(call => "{call.step.title} #{call.id.incident}")
 }
 
 test "a join tells a crew on another channel to move, on the channel that it's listening to" {

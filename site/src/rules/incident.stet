@@ -28,6 +28,7 @@ pub table Refusal  | message: Str {
   in_trouble       | "A unit in trouble can't be released until the mayday is cleared."
   no_mayday        | "That incident has no mayday."
   mayday_roll_open | "A mayday can't be cleared until the Mayday roll call is closed."
+  held             | "That call is held while a mayday has its channel."
 }
 
 // Only the functions here can change an incident, so their claims cover every change.

@@ -4,8 +4,9 @@ part of desk
 pub spec fn Desk.allows(self, order: Order, clocks: Clocks) -> Bool {
   match order {
     :start(_, _) | :clear_practice => true
-    :complete(id) =>
-      @incidents.get(id.incident) is some(it) and it.can_complete(id.step, time_at(it.mode, clocks))
+    :complete(id) => @incidents.get(id.incident) is some(it)
+      and it.can_complete(id.step, time_at(it.mode, clocks))
+      and not @withholds(id)
     :call_now(id) => @incidents.get(id.incident) is some(it) and it.duties.has(id.step)
     :answer(id, unit, _) => @incidents.get(id.incident) is some(it)
       and it.can_answer(id.step, unit, time_at(it.mode, clocks))

@@ -10,6 +10,9 @@ pub data PromptId { incident: Int, step: StepKey }
 
 pub data Answer { key unit: Text, has_answered: Bool }
 
+// A line that a mayday is keeping clear, at every incident of its mode.
+pub data Hold { mode: Mode, line: Line }
+
 pub data Prompt {
   key id: PromptId,
   place: Text,
@@ -28,10 +31,11 @@ pub data Prompt {
   to_move: List<Text>? = none,
   // Its incident's units in trouble, for Emergency traffic to name.
   in_trouble: List<Text> = [],
+  is_held: Bool = false,
 }
 
 // Returns a prompt for each of the incident's duties that isn't finished.
-pub fn prompts_for(number: Int, incident: Incident, now: Int) -> List<Prompt> {
+pub fn prompts_for(number: Int, incident: Incident, now: Int, holds: [Hold] = []) -> List<Prompt> {
   claim every key, duty in incident.duties {
     if duty.due is some(due) {
       any prompt in result { prompt.is_for(number, key, duty.step, due - now) }
@@ -41,6 +45,7 @@ pub fn prompts_for(number: Int, incident: Incident, now: Int) -> List<Prompt> {
   // None is made up, and none is there twice.
   claim every prompt in result { prompt.id.incident == number and prompt.shows(incident, now) }
   claim result.all_distinct(prompt => prompt.id)
+  claim every prompt in result { prompt.is_held == is_held(prompt.step, incident, holds) }
 
   incident.duties.filter_map((key, duty) => {
     Prompt {
@@ -55,6 +60,7 @@ pub fn prompts_for(number: Int, incident: Incident, now: Int) -> List<Prompt> {
       roll: roll_for(duty, incident),
       to_move: left_to_move(duty, incident),
       in_trouble: incident.in_trouble(),
+      is_held: is_held(duty.step, incident, holds),
     }
   })
 }
@@ -106,6 +112,11 @@ pub fn line_for(step: Step, incident: Incident) -> Line {
   }
 }
 
+pub fn is_held(step: Step, incident: Incident, holds: [Hold]) -> Bool {
+  step.kind.rank != :safety
+    and holds.has(Hold { mode: incident.mode, line: line_for(step, incident) })
+}
+
 fn roll_for(duty: Duty, incident: Incident) -> List<Answer> {
   claim is_roll(result, duty, incident)
 
@@ -120,6 +131,9 @@ fn left_to_move(duty: Duty, incident: Incident) -> List<Text>? {
 }
 
 pub fn Prompt.is_due(self) -> Bool { @wait <= 0 }
+
+// Whether she should be making this call now.
+pub fn Prompt.is_ready(self) -> Bool { @is_due() and not @is_held }
 
 pub fn Prompt.unanswered(self) -> List<Text> {
   claim every unit: Text {

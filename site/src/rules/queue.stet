@@ -75,7 +75,9 @@ spec fn splits_fairly(lead: Prompt, next: Prompt, left: [Prompt]) -> Bool {
   }
 }
 
-spec fn calls_of(queue: [Action]) -> [Prompt] { queue.flat_map(action => action.calls) }
+spec fn is_queued(call: Prompt) -> Bool { call.wait <= 0 and not call.is_held }
+
+pub spec fn calls_of(queue: [Action]) -> [Prompt] { queue.flat_map(action => action.calls) }
 
 spec fn is_emergency(call: Prompt) -> Bool { call.id.step.mayday == :emergency_traffic }
 
@@ -105,8 +107,8 @@ proof fn urgent_comes_first(queue: [Action], call: Prompt) {
 }
 
 pub fn actions(prompts: [Prompt]) -> List<Action> {
-  // Every call that's due is there once, and nothing else is.
-  claim is_permutation(calls_of(result), prompts.filter(it => it.wait <= 0))
+  // Every call that's due and isn't held is there once, and nothing else is.
+  claim is_permutation(calls_of(result), prompts.filter(it => is_queued(it)))
 
   // Grouping never puts a call ahead of one that outranks it.
   claim is_in_order(calls_of(result))
@@ -119,7 +121,7 @@ pub fn actions(prompts: [Prompt]) -> List<Action> {
   // A mode's first action begins with Emergency traffic if that's due, or else Move crew if that
   // is.
   claim every prompt in prompts {
-    if prompt.wait <= 0 and is_urgent(prompt) { begins_as_urgently(result, prompt) }
+    if is_queued(prompt) and is_urgent(prompt) { begins_as_urgently(result, prompt) }
   }
 
   // A channel's calls are split only if the action that comes next is more urgent, on another line.
@@ -129,11 +131,11 @@ pub fn actions(prompts: [Prompt]) -> List<Action> {
     }
   }
 
-  var waiting = prompts.filter(it => it.is_due())
+  var waiting = prompts.filter(it => it.is_ready())
   waiting.sort_by(call => (tier(call), call.wait))
   var queue = List<Action>()
   while not waiting.is_empty() {
-    invariant is_permutation(calls_of(queue) + waiting, prompts.filter(it => it.wait <= 0))
+    invariant is_permutation(calls_of(queue) + waiting, prompts.filter(it => is_queued(it)))
 
     // Both lists are in order, and nothing that's queued is less urgent than what's still waiting.
     invariant is_in_order(calls_of(queue)) and is_in_order(waiting)
@@ -167,9 +169,9 @@ pub fn actions(prompts: [Prompt]) -> List<Action> {
   }
 
   prove every prompt in prompts {
-    if prompt.wait <= 0 and is_urgent(prompt) { begins_as_urgently(queue, prompt) }
+    if is_queued(prompt) and is_urgent(prompt) { begins_as_urgently(queue, prompt) }
   } by {
-    if prompt.wait <= 0 and is_urgent(prompt) { urgent_comes_first(queue, prompt) }
+    if is_queued(prompt) and is_urgent(prompt) { urgent_comes_first(queue, prompt) }
   }
 
   queue
@@ -211,6 +213,13 @@ pub fn has_displaced(id: PromptId, shown: [PromptId], seen: [PromptId]) -> Bool 
   position = shown.find(id) else return false
   depth = min(position + 1, seen.size)
   shown[..depth] != seen[..depth]
+}
+
+// The calls that are due but held, with the live ones first and then the most overdue.
+pub fn held(prompts: [Prompt]) -> List<Prompt> {
+  claim is_permutation(result, prompts.filter(it => it.wait <= 0 and it.is_held))
+
+  prompts.filter(it => it.is_due() and it.is_held).sorted_by(it => (Int(it.mode), it.wait))
 }
 
 // The calls that aren't due yet, soonest first. The practice clock may be paused, so its calls go
