@@ -16,6 +16,8 @@ body { min-height: 100dvh; background: color-mix(in oklab, var(--sidebar) 95%, #
 .rank-routine { --rank: var(--primary-text) }
 .rank-courtesy { --rank: var(--muted-foreground) }
 
+.masthead { position: sticky; top: 0; z-index: 5 }
+
 main > [role="tabpanel"] { padding: 0 }
 main > .alert { margin: 0 0 1rem }
 main { max-width: calc(1360px + 2.5rem); margin-inline: auto; padding: 1rem 1.25rem 3rem }
@@ -108,6 +110,11 @@ td.outcome { background: var(--selected); font-weight: 600 }
 @media (max-width: 900px) {
   .board { grid-template-columns: minmax(0, 1fr) }
   main { padding-inline: 0.75rem }
+}
+
+/* On a phone the top bar scrolls away, and only a mayday's banner stays. */
+@media (max-width: 760px) {
+  .masthead { display: contents }
 }
 
 @media (prefers-reduced-motion: reduce) {

@@ -16,6 +16,7 @@ import ./views/crew
 import ./views/help { HelpDialog }
 import ./views/join_dialog
 import ./views/log_screen { LogScreen }
+import ./views/mayday_banner { MaydayBanners }
 import ./views/procedures_screen { ProceduresScreen }
 import ./views/start_dialog { StartDialog }
 import ./views/top_bar { TopBar }
@@ -31,10 +32,11 @@ claim never uses Desk.carry_out except [
   join_dialog.joined,
 ]
 
-// Ending an incident takes a yes, and so does releasing a unit that a roll call is waiting for.
+// Ending an incident or a mayday takes a yes, and so does releasing a unit that a roll call is
+// waiting for.
 claim before dispatch.send(order) {
   match order {
-    :end(_) => dialog.confirm returned true
+    :end(_) | :clear_mayday(_) => dialog.confirm returned true
     :release(number, unit) =>
       crew.is_missing(number, unit) returned false or dialog.confirm returned true
     else => true
@@ -55,7 +57,7 @@ claim before dispatch.restore(version, known) {
 view Page() {
   <div on.keydown={keys.press(event)}>
     <Announcement/>
-    <TopBar/>
+    <div class="masthead"><TopBar/><MaydayBanners/></div>
     <main>
       if dispatch.is_unreadable {
         <p class="alert danger" role="alert">

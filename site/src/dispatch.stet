@@ -6,6 +6,7 @@ import widgets/toasts
 import ./clocks
 import ./rules/center { Center }
 import ./rules/desk { Order }
+import ./rules/incident { Refusal }
 import ./rules/library { Objection, Revision }
 import ./rules/queue
 import ./rules/samples
@@ -75,12 +76,14 @@ pub fn send(order: Order) {
   (before, change) = @store.change(
     center => (copy center, center.carry_out(order, now))
   ) catch refusal {
-    toasts.show(refusal.message, kind: :warning)
+    refuse(refusal)
     return
   }
 
   remember(before, change)
 }
+
+pub fn refuse(refusal: Refusal) { toasts.show(refusal.message, kind: :warning) }
 
 // Returns the objection, if there is one, for the form to show.
 pub fn revise(revision: Revision) -> Objection? {

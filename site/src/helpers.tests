@@ -1,5 +1,5 @@
 // What the page tests do and read most often.
-import test_tabs { BrowserTab, css, open_tab }
+import test_tabs { BrowserTab, css, open_tab, role }
 
 // Each call of the next action, as in "Roll call #1 Alder Street 0:20 late".
 pub fn next_calls(tab: BrowserTab) -> List<Text> { tab.texts(css("#next .what")) }
@@ -54,6 +54,13 @@ pub fn start_incident(
   tab.click("Start the clock")
 }
 
+// Starts Oak, which is #4, alone.
+pub fn open_oak() -> BrowserTab {
+  tab = open_quiet_desk()
+  start_incident(tab, "Oak")
+  tab
+}
+
 // Starts Oak, which is #4, and then Elm, which is #5 and has another crew on another channel.
 pub fn open_oak_and_elm(oak_minutes_ago: Str = "") -> BrowserTab {
   tab = open_quiet_desk()
@@ -66,4 +73,23 @@ pub fn open_oak_and_elm(oak_minutes_ago: Str = "") -> BrowserTab {
 pub fn join(tab: BrowserTab, number: Int) {
   tab.click("Join #{number}")
   tab.click("Join incidents")
+}
+
+pub fn declare(tab: BrowserTab, number: Int, unit: Str) {
+  tab.click("Mayday #{number}")
+  tab.click(role(:menuitem, unit))
+}
+
+// Each mayday's banner, as in "Mayday E1 #4 Oak Live 0:05".
+pub fn banners(tab: BrowserTab) -> List<Text> {
+  tab.texts(css(".mayday")).map(banner => banner.replace(" Clear mayday", ""))
+}
+
+pub fn answer_mayday(tab: BrowserTab, number: Int, units: [Text]) {
+  for unit in units { tab.click("{unit} answered the mayday, #{number}") }
+}
+
+pub fn close_mayday_roll(tab: BrowserTab, number: Int, units: [Text]) {
+  answer_mayday(tab, number, units)
+  tab.click("Close: Mayday roll call, #{number}")
 }

@@ -55,12 +55,13 @@ view Call(call: Prompt, is_first: Bool) {
 
 view Roll(call: Prompt, has_keys: Bool) {
   live missing = call.unanswered()
+  live answered = if call.id.step.mayday is none { "answered" } else { "answered the mayday" }
 
   <div class="roll">
     for position, answer in call.roll {
       <button
         class="unit"
-        aria-label="{answer.unit} answered, #{call.id.incident}"
+        aria-label="{answer.unit} {@answered}, #{call.id.incident}"
         aria-pressed={answer.has_answered}
         on.click={
           // A double click would take the answer straight back.

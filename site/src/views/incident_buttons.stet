@@ -1,6 +1,7 @@
 // What can be done to an incident as a whole.
 import icons { Icon }
 import widgets/dialog
+import widgets/menus
 import widgets/toasts
 import ../clocks
 import ../dispatch
@@ -15,6 +16,17 @@ pub view IncidentButtons(number: Int, incident: Incident) {
   var open: Task? = none
 
   <div class="buttons">
+    <menus.Menu class="small danger" aria-label="Mayday #{number}" popup_label="Unit in trouble">
+      view label() { <Icon name={icons.siren}/>"Mayday" }
+      for unit in incident.crew.keys() {
+        <menus.MenuItem on.click={dispatch.send(:declare_mayday(number, unit))}>
+          {unit}
+        </menus.MenuItem>
+      }
+      <menus.MenuItem on.click={dispatch.send(:declare_mayday(number, none))}>
+        "Unknown"
+      </menus.MenuItem>
+    </menus.Menu>
     <button class="small" aria-label="Upgrade #{number}" on.click={@open = :upgrade}>
       <Icon name={icons.chevrons_up}/>"Upgrade"
     </button>

@@ -1,5 +1,5 @@
 import test_tabs { css, open_tab, wait }
-import ../helpers { answer, later_calls, next_calls, open_quiet_desk, start_incident }
+import ../helpers { answer, banners, later_calls, next_calls, open_quiet_desk, start_incident }
 
 with test_tabs
 
@@ -52,4 +52,16 @@ test "an incident that's moved to another's channel joins its calls, however tha
   tab.type("Radio channel", "ops-5")
   tab.click("Save")
   expect tab.texts(css(".action header")) == ["OPS 5 2 calls on this channel Live"]
+}
+
+test "typing a unit's name in the Mayday menu picks it, and sets off none of the page's keys" {
+  tab = open_quiet_desk()
+  start_incident(tab, "Oak", procedure: "Second alarm", units: "E1, L1, L2, DC1")
+  wait(1s)
+  unit = each("L2", "DC1")
+  tab.click("Mayday #4")
+  for key in unit.lower_ascii().chars { tab.press("{key}") }
+  tab.press("enter")
+  expect banners(tab) == ["Mayday {unit} #4 Oak Live 0:00"]
+  expect next_calls(tab)[2] == "Rescue team #4 Oak 0:01 late"
 }

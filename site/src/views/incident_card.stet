@@ -49,10 +49,11 @@ pub view IncidentCard(number: Int, incident: Incident) {
 }
 
 view Steps(number: Int, incident: Incident, now: Int) {
-  live duties = incident.duties.values().sorted_by(duty => duty.due else Int.max_value())
+  live duties = incident.duties.entry_list().sorted_by(it => it.value.due else Int.max_value())
 
   <ul class="steps">
-    for duty in @duties key duty.step.key() {
+    for entry in @duties key entry.key {
+      duty = entry.value
       <li class.finished={duty.due is none}>
         <KindMark kind={duty.step.kind}/>
         <span class="title">
@@ -64,7 +65,7 @@ view Steps(number: Int, incident: Incident, now: Int) {
           class="small ghost"
           aria-label="Call now: {duty.step.title}, #{number}"
           disabled={duty.is_due(now)}
-          on.click={dispatch.send(:call_now(PromptId { incident: number, step: duty.step.key() }))}
+          on.click={dispatch.send(:call_now(PromptId { incident: number, step: entry.key }))}
         >
           "Call now"
         </button>

@@ -70,7 +70,9 @@ fn compare(kept: Incident, other: Incident, after: Incident, now: Int) -> List<R
 
   for key, duty in after.duties {
     cells = sides.map(it => standing_at(it, key, now))
-    rows.push(row("{key.kind.name} {key.title}", duty.step.title, cells))
+    rows.push(
+      row("{key.mayday?.name else "step"} {key.kind.name} {key.title}", duty.step.title, cells)
+    )
   }
 
   rows

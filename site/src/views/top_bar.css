@@ -1,7 +1,4 @@
 .top {
-  position: sticky;
-  top: 0;
-  z-index: 5;
   display: flex;
   flex-wrap: wrap;
   align-items: center;
@@ -40,7 +37,7 @@ h1 :global(svg) { color: var(--ember); fill: color-mix(in oklab, var(--ember) 35
 }
 
 @media (max-width: 760px) {
-  .top { position: static; justify-content: space-between; gap: 0.25rem 0.5rem; padding: 0.55rem 0.75rem 0.2rem }
+  .top { justify-content: space-between; gap: 0.25rem 0.5rem; padding: 0.55rem 0.75rem 0.2rem }
   .tools { flex: 1 0 50%; justify-content: end }
   .top :global([role="tablist"]) { order: 1; gap: 0.8rem }
   .new-incident { order: 2; padding-inline: 0.6rem }

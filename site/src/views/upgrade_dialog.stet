@@ -4,7 +4,7 @@ import ../clocks
 import ../dispatch
 import ../rules/duty { Duty }
 import ../rules/incident { Incident }
-import ../rules/procedure { Procedure }
+import ../rules/procedure { Procedure, StepKey }
 import ../rules/wording
 import ./marks { KindMark }
 
@@ -47,7 +47,7 @@ fn first_choice(incident: Incident) -> Text {
 view Preview(incident: Incident, procedure: Procedure) {
   live now = clocks.now.now(incident.mode)
   live after = upgraded(incident, procedure, @now)
-  live added = @after.duties.values().filter(duty => not incident.duties.has(duty.step.key()))
+  live added = @after.duties.filter((key, _) => not incident.duties.has(key))
 
   for step in incident.stricter_steps(procedure) key step.key() {
     <p class="alert warning">
@@ -63,7 +63,7 @@ view Preview(incident: Incident, procedure: Procedure) {
   </section>
   <section class="kept">
     <h3 class="eyebrow">"Leaves {incident.duties.size.with_noun("step", "steps")} untouched"</h3>
-    <Duties duties={incident.duties.values()} now={@now}/>
+    <Duties duties={incident.duties} now={@now}/>
   </section>
 }
 
@@ -72,9 +72,9 @@ fn upgraded(take incident: Incident, procedure: Procedure, now: Int) -> Incident
   incident
 }
 
-view Duties(duties: [Duty], now: Int) {
+view Duties(duties: Map<StepKey, Duty>, now: Int) {
   <ul>
-    for duty in duties key duty.step.key() {
+    for id, duty in duties {
       <li>
         <KindMark kind={duty.step.kind}/>
         <span class="title">
