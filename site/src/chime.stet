@@ -1,4 +1,5 @@
-// A chime for each call that comes due, and a reminder while a live one is kept waiting.
+// A chime for each call that comes due, and a reminder while a live one is kept waiting. A held
+// call gets neither until it returns.
 import browser
 import ./dispatch
 import ./rules/procedure { Rank }
@@ -14,7 +15,7 @@ pub var times_rung = 0
 var audio: AudioContext? = none
 var announced: List<PromptId> = []
 
-live due = dispatch.prompts.filter(call => call.is_due())
+live due = dispatch.prompts.filter(call => call.is_ready())
 live due_ids = @due.map(call => copy call.id)
 
 pub fn toggle() {

@@ -1,5 +1,5 @@
 import test_tabs { BrowserTab, css, open_tab, wait }
-import ./helpers { open_quiet_desk, start_incident }
+import ./helpers { close_mayday_roll, declare, held_calls, open_quiet_desk, start_incident }
 
 with test_tabs
 
@@ -39,5 +39,21 @@ test "it doesn't ring again for the calls that are left when one is made" {
   tab.click("Done: Duty chief, #3")
   expect times(tab) == "1"
   tab.click("Skip to next call")
+  expect times(tab) == "2"
+}
+
+test "a held call neither rings nor nags until it returns" {
+  set_time_limit(120s)
+  tab = open_quiet_desk()
+  start_incident(tab, "Quarry Road", procedure: "Brush fire", minutes_ago: "14")
+  tab.click("Done: Wind check, #4")
+  declare(tab, 4, "E1")
+  tab.click("Done: Emergency traffic, #4")
+  close_mayday_roll(tab, 4, ["E1", "L1"])
+  tab.click("Sound off")
+  wait(130s)
+  expect held_calls(tab).size == 1 and times(tab) == "1"
+  tab.click("Clear mayday #4")
+  tab.click("Clear the mayday")
   expect times(tab) == "2"
 }

@@ -49,8 +49,9 @@ pub live has_live = @desk.incidents.any((_, incident) => incident.mode == :live)
 pub live has_practice = @desk.incidents.any((_, incident) => incident.mode == :practice)
 
 pub live prompts = @desk.prompts(clocks.now)
-pub live due_count = @prompts.count(it => it.is_due())
+pub live due_count = @prompts.count(it => it.is_ready())
 pub live actions = queue.actions(@prompts)
+pub live held = queue.held(@prompts)
 pub live upcoming = queue.upcoming(@prompts)
 
 live shown = @actions.flat_map(action => action.calls.map(call => copy call.id))

@@ -6,6 +6,8 @@ pub fn next_calls(tab: BrowserTab) -> List<Text> { tab.texts(css("#next .what"))
 
 pub fn later_calls(tab: BrowserTab) -> List<Text> { tab.texts(css("#then .what")) }
 
+pub fn held_calls(tab: BrowserTab) -> List<Text> { tab.texts(css("#held li")) }
+
 pub fn answer(tab: BrowserTab, number: Int, units: [Text]) {
   for unit in units { tab.click("{unit} answered, #{number}") }
 }

@@ -32,6 +32,8 @@ li + li { border-top: 1px solid var(--border) }
 li :global(.line-name) { color: var(--muted-foreground); font-size: 0.8rem; font-weight: 400 }
 .what { flex: 1; min-width: 0 }
 .when { min-width: 4.6rem; text-align: end; white-space: nowrap }
+#held ol { border-style: dashed; background: none }
+#held .when { color: var(--warning) }
 .more { margin: 0; font-size: 0.85rem }
 
 @media (max-width: 560px) {

@@ -1,6 +1,7 @@
-// The next action, what waits behind it, and what's still to come.
+// The next action, what waits behind it, what's held, and what's still to come.
 import icons { Icon }
 import ../dispatch
+import ../rules/prompt { Prompt }
 import ../rules/wording
 import ./action_card { ActionCard }
 import ./marks { KindMark, LineName, ModeBadge }
@@ -25,6 +26,7 @@ pub view QueueColumn() {
         }
       </section>
     }
+    if not dispatch.held.is_empty() { <Held/> }
     if not dispatch.upcoming.is_empty() { <Upcoming/> }
   </div>
 }
@@ -41,26 +43,38 @@ view AllClear() {
   </div>
 }
 
+view Held() {
+  <section id="held" aria-label="Held">
+    <h2 class="eyebrow">"Held"</h2>
+    <ol>
+      for call in dispatch.held {
+        <Listed call={call} place="#{call.id.incident} {call.place}"/>
+      }
+    </ol>
+    <p class="more muted">"Each returns as soon as no mayday holds its channel."</p>
+  </section>
+}
+
 view Upcoming() {
   live shown = dispatch.upcoming[..min(upcoming_shown, dispatch.upcoming.size)]
 
   <section id="upcoming" aria-label="Coming up">
     <h2 class="eyebrow">"Coming up"</h2>
     <ol>
-      for call in @shown {
-        <li>
-          <KindMark kind={call.step.kind}/>
-          <span class="what">
-            <b>{call.step.title}</b>" "<span class="muted">{call.place}</span>
-          </span>
-          if dispatch.has_live and call.mode == :practice { <ModeBadge mode={:practice}/> }
-          <LineName line={call.line}/>
-          <span class="when digits">{wording.countdown(call.wait)}</span>
-        </li>
-      }
+      for call in @shown { <Listed call={call} place={call.place}/> }
     </ol>
     if dispatch.upcoming.size > @shown.size {
       <p class="more muted">"and {dispatch.upcoming.size - @shown.size} more after these"</p>
     }
   </section>
+}
+
+view Listed(call: Prompt, place: Str) {
+  <li>
+    <KindMark kind={call.step.kind}/>
+    <span class="what"><b>{call.step.title}</b>" "<span class="muted">{place}</span></span>
+    if dispatch.has_live and call.mode == :practice { <ModeBadge mode={:practice}/> }
+    <LineName line={call.line}/>
+    <span class="when digits">{wording.countdown(call.wait)}</span>
+  </li>
 }

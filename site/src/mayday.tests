@@ -1,0 +1,77 @@
+// The cases of the ticket that added maydays, through the page.
+import test_tabs { BrowserTab, css, open_tab, wait }
+import ./helpers {
+  answer, answer_mayday, banners, close_mayday_roll, declare, held_calls, later_calls, next_calls,
+  open_oak, start_incident,
+}
+
+with test_tabs
+
+fn tallies(tab: BrowserTab) -> List<Text> { tab.texts(css(".tally")) }
+
+fn scripts(tab: BrowserTab) -> List<Text> { tab.texts(css("#next .script")) }
+
+fn coming(tab: BrowserTab) -> List<Text> { tab.texts(css("#upcoming li")) }
+
+test "1 and 2: a mayday takes over its channel, until another incident leaves it" {
+  tab = open_tab("/")
+  expect held_calls(tab) == [] and not tab.is_visible("Held")
+  declare(tab, 1, "L2")
+  expect tallies(tab) == ["Waiting for E1, E4, L2, BC1", "Waiting for E1, E4, L2, BC1"]
+  answer_mayday(tab, 1, ["E4"])
+  answer(tab, 1, ["E1"])
+  for _ in 0..2 {
+    expect tab.texts(css(".action h3")) == ["TAC 2", "Phone"]
+    expect next_calls(tab) == [
+      "Emergency traffic #1 Alder Street due now",
+      "Mayday roll call #1 Alder Street due now",
+      "Roll call #1 Alder Street 0:20 late",
+    ]
+    expect later_calls(tab) == ["Duty chief #3 5th and Alder 1:50 late"]
+    expect tallies(tab) == ["Waiting for E1, L2, BC1", "Waiting for L2, BC1"]
+    expect held_calls(tab) == [
+      "Elapsed time #1 Alder Street TAC 2 0:20 late",
+      "Elapsed time #2 Quarry Road TAC 2 0:10 late",
+    ]
+    expect tab.is_visible("Held") and tab.count(css("#held button")) == 0
+    expect tab.texts(css(".due-count")) == ["4 due"]
+    expect tab.title() == "(4) Emergency traffic, Alder Street, TAC 2 (practice)"
+    tab.reload()
+  }
+
+  tab.click("Edit #2")
+  tab.type("Radio channel", "TAC 4")
+  tab.click("Save")
+  expect tab.texts(css(".action h3")) == ["TAC 2", "TAC 4", "Phone"]
+  expect later_calls(tab)[0] == "Elapsed time #2 Quarry Road 0:10 late"
+  expect held_calls(tab) == ["Elapsed time #1 Alder Street TAC 2 0:20 late"]
+}
+
+test "5: declaring again adds to the mayday, and opens its roll call again" {
+  tab = open_oak()
+  declare(tab, 4, "Unknown")
+  expect scripts(tab)[0] == "Mayday at Oak: unit unknown. Emergency traffic only on TAC 1."
+  tab.click("Done: Emergency traffic, #4")
+  close_mayday_roll(tab, 4, ["E1", "L1"])
+  wait(2m)
+  for unit in ["L1", "E1"] { declare(tab, 4, unit) }
+  expect next_calls(tab) == ["Emergency traffic #4 Oak due now", "Mayday roll call #4 Oak due now"]
+  expect scripts(tab)[0] == "Mayday at Oak: L1, E1. Emergency traffic only on TAC 1."
+  expect later_calls(tab) == [] and tallies(tab) == ["Waiting for E1, L1"]
+  expect coming(tab).has("Mayday time Oak TAC 1 in 3:00")
+  tab.click("Clear mayday #4")
+  expect tab.is_visible("A mayday can't be cleared until the Mayday roll call is closed.")
+  expect banners(tab) == ["Mayday L1, E1 #4 Oak Live 2:00"]
+}
+
+test "7: a practice mayday holds no live call, and waits for them all" {
+  tab = open_tab("/")
+  declare(tab, 1, "L2")
+  start_incident(tab, "Oak", channel: "TAC 2", minutes_ago: "10")
+  expect next_calls(tab) == ["Water supply #4 Oak due now", "Elapsed time #4 Oak due now"]
+  expect later_calls(tab)[..3] == [
+    "Gas company #4 Oak due now",
+    "Power company #4 Oak due now",
+    "Emergency traffic #1 Alder Street due now",
+  ]
+}
