@@ -2,10 +2,12 @@
 import test_tabs { BrowserTab, css, open_tab, wait }
 import ./helpers {
   answer, answer_mayday, banners, close_mayday_roll, declare, held_calls, later_calls, next_calls,
-  open_oak, start_incident,
+  join, open_oak, open_quiet_desk, start_incident,
 }
 
 with test_tabs
+
+const roll_call_is_open = "A mayday can't be cleared until the Mayday roll call is closed."
 
 fn tallies(tab: BrowserTab) -> List<Text> { tab.texts(css(".tally")) }
 
@@ -47,6 +49,57 @@ test "1 and 2: a mayday takes over its channel, until another incident leaves it
   expect held_calls(tab) == ["Elapsed time #1 Alder Street TAC 2 0:20 late"]
 }
 
+test "3 and 4: a mayday runs on its own clock until it's cleared, and then held calls return" {
+  set_time_limit(180s)
+  tab = open_quiet_desk()
+  start_incident(tab, "Oak", minutes_ago: "7")
+  for call in ["Water supply", "Gas company"] { tab.click("Done: {call}, #4") }
+  declare(tab, 4, "E1")
+  expect scripts(tab)[0] == "Mayday at Oak: E1. Emergency traffic only on TAC 1."
+  tab.click("Done: Emergency traffic, #4")
+  wait(3m)
+  expect later_calls(tab) == ["Power company #4 Oak 2:00 late"]
+  expect held_calls(tab) == ["Elapsed time #4 Oak TAC 1 due now"]
+  wait(4m)
+  expect next_calls(tab) == ["Mayday roll call #4 Oak 7:00 late", "Mayday time #4 Oak 2:00 late"]
+  expect scripts(tab)[1] == "Oak Command, the mayday is 7 minutes old."
+  tab.click("Done: Mayday time, #4")
+  expect coming(tab)[0] == "Mayday time Oak TAC 1 in 3:00"
+
+  for units in [List<Text>(), ["E1", "L1"]] {
+    answer_mayday(tab, 4, units)
+    tab.click("Clear mayday #4")
+    expect tab.is_visible(roll_call_is_open) and tab.count(css("dialog")) == 0
+  }
+
+  tab.click("Close: Mayday roll call, #4")
+  tab.click("Remove: E1")
+  expect tab.is_visible("A unit in trouble can't be released until the mayday is cleared.")
+  expect tab.texts(css(".chip")) == ["E1 ×", "L1 ×"]
+  tab.click("End #4")
+  expect tab.is_visible("An incident can't end until its mayday is cleared.")
+
+  wait(2m)
+  expect banners(tab) == ["Mayday E1 #4 Oak Live 9:00"]
+  tab.click("Clear mayday #4")
+  tab.click("Clear the mayday")
+  expect banners(tab) == [] and held_calls(tab) == [] and not tab.screen().contains("Mayday time")
+  expect later_calls(tab)[0] == "Elapsed time #4 Oak 6:00 late"
+  tab.click("Done: Elapsed time, #4")
+  expect coming(tab).has("Elapsed time Oak TAC 1 in 4:00")
+
+  tab.click("Log")
+  expect tab.texts(css("tbody td:nth-child(5)"))[1..8] == [
+    "Mayday cleared, after it lasted 9:00",
+    "Mayday roll call closed, with E1, L1",
+    "L1 answered",
+    "E1 answered",
+    "Mayday time done",
+    "Emergency traffic done",
+    "Mayday declared for E1",
+  ]
+}
+
 test "5: declaring again adds to the mayday, and opens its roll call again" {
   tab = open_oak()
   declare(tab, 4, "Unknown")
@@ -60,8 +113,39 @@ test "5: declaring again adds to the mayday, and opens its roll call again" {
   expect later_calls(tab) == [] and tallies(tab) == ["Waiting for E1, L1"]
   expect coming(tab).has("Mayday time Oak TAC 1 in 3:00")
   tab.click("Clear mayday #4")
-  expect tab.is_visible("A mayday can't be cleared until the Mayday roll call is closed.")
+  expect tab.is_visible(roll_call_is_open)
   expect banners(tab) == ["Mayday L1, E1 #4 Oak Live 2:00"]
+}
+
+test "6: a report can be joined into a mayday, but not the other way round" {
+  tab = open_oak()
+  start_incident(
+    tab,
+    "Elm",
+    procedure: "Second alarm",
+    channel: "TAC 2",
+    units: "E7, M3",
+    minutes_ago: "3",
+  )
+  declare(tab, 4, "E1")
+  tab.click("Join #4")
+  expect tab.is_visible(
+    "This incident has a mayday, so its crew can't be moved. Join the other into it."
+  )
+  expect tab.is_disabled("Join incidents")
+  tab.click("Cancel")
+
+  join(tab, 5)
+  expect tab.texts(css(".action h3")) == ["TAC 1", "TAC 2", "TAC 1"]
+  expect next_calls(tab) == ["Emergency traffic #4 Oak due now"]
+  expect later_calls(tab) == [
+    "Move crew of #5 #4 Oak due now",
+    "Mayday roll call #4 Oak due now",
+    "Rescue team #4 Oak due now",
+  ]
+  expect tallies(tab) == ["Waiting for E1, L1, E7, M3"]
+  expect tab.texts(css(".elapsed")) == ["3:00"] and banners(tab) == ["Mayday E1 #4 Oak Live 0:00"]
+  expect coming(tab).has("Mayday time Oak TAC 1 in 5:00")
 }
 
 test "7: a practice mayday holds no live call, and waits for them all" {

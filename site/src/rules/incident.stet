@@ -24,7 +24,7 @@ pub table Refusal  | message: Str {
   mixed_modes      | "Practice can't be joined to a live incident."
   same_incident    | "An incident can't be joined to itself."
   mayday_ended     | "An incident can't end until its mayday is cleared."
-  mayday_joined    | "A mayday can't be joined into another incident, as a trapped crew mustn't change channel."
+  mayday_joined    | "This incident has a mayday, so its crew can't be moved. Join the other into it."
   in_trouble       | "A unit in trouble can't be released until the mayday is cleared."
   no_mayday        | "That incident has no mayday."
   mayday_roll_open | "A mayday can't be cleared until the Mayday roll call is closed."

@@ -24,6 +24,11 @@ pub view Crew(number: Int, incident: Incident) {
 action release(number: Int, unit: Text) {
   queue if running
 
+  if dispatch.desk.incidents.get(number) is some(it) and it.in_trouble().has(unit) {
+    dispatch.refuse(:in_trouble)
+    return
+  }
+
   if is_missing(number, unit) {
     is_sure = await dialog.confirm(
       "{unit} hasn't answered the roll call",

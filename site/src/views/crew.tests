@@ -1,5 +1,5 @@
 import test_tabs { BrowserTab, css, open_tab }
-import ../helpers { answer, open_quiet_desk, start_incident }
+import ../helpers { answer, declare, open_quiet_desk, start_incident }
 
 with test_tabs
 
@@ -69,4 +69,14 @@ test "units whose numbers are split differently are each on the roll call" {
   tab = open_quiet_desk()
   start_incident(tab, "Oak Street", units: "E1-12, E11-2, E112", minutes_ago: "20")
   expect tab.texts(css(".tally")) == ["Waiting for E1-12, E11-2, E112"]
+}
+
+test "during a Mayday roll call, a unit in trouble is kept with no question, and another takes a yes" {
+  tab = open_tab("/")
+  declare(tab, 2, "B6")
+  tab.click("Remove: B6")
+  expect tab.is_visible("A unit in trouble can't be released until the mayday is cleared.")
+  tab.click("Remove: T9")
+  tab.click("Release T9")
+  expect tab.is_visible("Waiting for B6") and tab.texts(css("#incident-2 .chip")) == ["B6 ×"]
 }

@@ -59,6 +59,11 @@ action end(number: Int) {
 
   now = clocks.read_now()
   incident = copy (dispatch.desk.incidents.get(number) else return)
+  if incident.mayday is not none {
+    dispatch.refuse(:mayday_ended)
+    return
+  }
+
   if incident.awaits_answers(now.now(incident.mode)) {
     toasts.show("#{number} can't end until every unit has answered its roll call.", kind: :warning)
     return

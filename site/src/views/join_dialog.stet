@@ -6,9 +6,10 @@ import ../clocks
 import ../dispatch
 import ../rules/clock { Clocks }
 import ../rules/desk { Desk }
-import ../rules/incident { Incident }
+import ../rules/incident { Incident, Refusal }
 import ../rules/procedure { StepKey }
 import ../rules/wording
+import ./form_parts { Problem }
 
 pub view JoinDialog(number: Int, incident: Incident, on.close) {
   var kept = dispatch.desk.partners(number).first() else number
@@ -25,6 +26,7 @@ pub view JoinDialog(number: Int, incident: Incident, on.close) {
           }
         </select>
       </label>
+      if incident.mayday is not none { <Problem text={Refusal.mayday_joined.message}/> }
       if @outcome is some(after) {
         <Comparison kept={@kept} other={number} after={after}/>
       }

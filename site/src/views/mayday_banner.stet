@@ -3,7 +3,7 @@ import icons { Icon }
 import widgets/dialog
 import ../clocks
 import ../dispatch
-import ../rules/incident { Incident, Refusal }
+import ../rules/incident { Incident }
 import ../rules/mayday { Mayday, unit_names }
 import ../rules/wording
 import ./marks { ModeBadge }
@@ -42,7 +42,7 @@ action clear(number: Int) {
 
   fire = copy (dispatch.desk.incidents.get(number) else return)
   if fire.has_open_mayday_roll() {
-    dispatch.refuse(Refusal.mayday_roll_open)
+    dispatch.refuse(:mayday_roll_open)
     return
   }
 
