@@ -54,6 +54,14 @@ claim before dispatch.restore(version, known) {
     })
 }
 
+// And so does one that would remove a live mayday, or one of its units in trouble.
+claim before dispatch.restore(version, known) {
+  dialog.confirm returned true
+    or (any Desk.maydays_lost_by(desk, next) returned numbers {
+      numbers.is_empty() and desk == known.desk and next == version.center.desk
+    })
+}
+
 view Page() {
   <div on.keydown={keys.press(event)}>
     <Announcement/>

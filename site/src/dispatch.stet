@@ -5,7 +5,7 @@ import widgets/dialog
 import widgets/toasts
 import ./clocks
 import ./rules/center { Center }
-import ./rules/desk { Order }
+import ./rules/desk { Desk, Order }
 import ./rules/incident { Refusal }
 import ./rules/library { Objection, Revision }
 import ./rules/queue
@@ -133,10 +133,12 @@ action travel(direction: Direction) {
 
   if not has_moved { return }
   forgotten = current.center.desk.forgotten_by(version.center.desk, clocks.read_now())
-  if not forgotten.is_empty() {
+  maydays = current.center.desk.maydays_lost_by(version.center.desk)
+  if not forgotten.is_empty() or not maydays.is_empty() {
+    (at_stake, loss) = warning(forgotten.keys(), maydays.first(), version.center.desk)
     is_sure = await dialog.confirm(
-      "A roll call is waiting for {forgotten.keys().join(", ")}",
-      detail: "It will stop waiting if this is {direction.outcome.lower_ascii()}: {change}.",
+      at_stake,
+      detail: "{loss} if this is {direction.outcome.lower_ascii()}: {change}.",
       accept: "{direction.verb} anyway",
       is_destructive: true,
     )
@@ -151,6 +153,18 @@ action travel(direction: Direction) {
     @history.clear()
     toasts.show("Another tab has made a change since, so nothing was put back.", kind: :warning)
   }
+}
+
+// She's asked only once, so a mayday is named in place of any roll call.
+fn warning(forgotten: [Text], mayday_at: Int?, next: Desk) -> (Text, Text) {
+  number = mayday_at
+    else return ("A roll call is waiting for {forgotten.join(", ")}", "It will stop waiting")
+
+  goes_on = next.incidents.get(number)?.mayday is not none
+  (
+    "A mayday is under way at #{number}",
+    if goes_on { "It will lose a unit in trouble" } else { "It will be removed" },
+  )
 }
 
 // A tab that was frozen isn't told what another saved, so this checks that `known` is the latest.

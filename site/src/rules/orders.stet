@@ -155,9 +155,7 @@ pub proof fn only_clearing_ends_a_mayday(
 ) {
   require before.allows(order, clocks) and after.follows(before, order, clocks)
   claim if before.incidents.get(number)?.mayday is some(was) {
-    (after.incidents.get(number)?.mayday is some(kept)
-        and kept.declared == was.declared
-        and (every unit in was.units { kept.units.has(unit) }))
+    after.goes_on_with(number, was)
       or (order == :clear_mayday(number)
         and before.mayday_roll(number) is some(roll)
         and roll.due is none)
@@ -192,6 +190,12 @@ pub proof fn mayday_roll_closes_on_fresh_answers(
         })
     }
   }
+}
+
+spec fn Desk.goes_on_with(self, number: Int, was: Mayday) -> Bool {
+  @incidents.get(number)?.mayday is some(kept)
+    and kept.declared == was.declared
+    and (every unit in was.units { kept.units.has(unit) })
 }
 
 spec fn Desk.mayday_roll(self, number: Int) -> Duty? {

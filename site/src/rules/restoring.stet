@@ -51,3 +51,22 @@ fn Desk.accounts_for(self, number: Int, key: StepKey, unit: Str, clocks: Clocks)
   duty = incident.duties.get(key) else return false
   duty.answers.has(unit) or incident.missing(key, clocks.now(incident.mode)).has(unit)
 }
+
+// The live incidents whose mayday, or one of its units in trouble, isn't there at `next`.
+pub fn Desk.maydays_lost_by(self, next: Desk) -> List<Int> {
+  claim every number: Int {
+    result.has(number)
+      == (@incidents.get(number) is some(it)
+        and it.mode == :live
+        and it.mayday is some(was)
+        and not next.goes_on_with(number, was))
+  }
+
+  @incidents.keys().filter(number => {
+    incident = @incidents[number]
+    was = incident.mayday else return false
+    kept = next.incidents.get(number)?.mayday else return incident.mode == :live
+    incident.mode == :live
+      and (kept.declared != was.declared or was.units.any(unit => not kept.units.has(unit)))
+  })
+}
