@@ -203,3 +203,10 @@ test "Undo removes a practice mayday with no question" {
   tab.click("Undo")
   expect banners(tab) == [] and tallies(tab) == ["Waiting for E4, L2, BC1"]
 }
+
+test "the help explains a mayday from its declaration to its clearing" {
+  tab = open_tab("/")
+  tab.click("How it works")
+  expect tab.texts(css("dialog li b"))
+    == ["Declaring.", "Its calls.", "Declaring again", "Holding.", "While it lasts,", "Clearing."]
+}

@@ -44,7 +44,7 @@ pub view HelpDialog() {
           <h3 class="eyebrow">"The rules"</h3>
           <ul class="rules">
             <li>
-              "Moving a crew after a join comes first, then safety, then routine calls, then courtesy. Live incidents go ahead of practice."
+              "Emergency traffic comes first, then moving a crew after a join, then a mayday's other calls, then safety, routine calls and courtesy. Live incidents go ahead of practice."
             </li>
             <li>"A roll call closes only when every unit assigned has answered."</li>
             <li>"A late notice never pushes back the next one."</li>
@@ -66,10 +66,43 @@ pub view HelpDialog() {
           <p class="muted">"When the first call is a roll call, 1 to 9 tick off its units."</p>
         </section>
       </div>
+      <MaydayHelp/>
       <p class="muted">
         "Everything stays in this browser. The procedures that come with the page are only examples, and it's no replacement for your center's own system."
       </p>
       <footer><button on.click={@is_open = false}>"Close"</button></footer>
     </dialog.Dialog>
   }
+}
+
+view MaydayHelp() {
+  <section>
+    <h3 class="eyebrow">"Maydays"</h3>
+    <ul class="rules">
+      <li>
+        <b>"Declaring. "</b>
+        "Press Mayday on the incident, and pick the unit or Unknown. That takes back the answers to its open roll calls. A banner shows the mayday until it's cleared, even after a reload."
+      </li>
+      <li>
+        <b>"Its calls. "</b>
+        "Emergency traffic and the Mayday roll call are due at once, and Mayday time every 5 minutes. A tick on the Mayday roll call, or taking one back, counts on the incident's other open roll calls, but not the other way round."
+      </li>
+      <li>
+        <b>"Declaring again "</b>
+        "adds that unit, takes back the answers and brings back the first two calls. The mayday's clock runs on."
+      </li>
+      <li>
+        <b>"Holding. "</b>
+        "Notices, utility calls and courtesy calls on its channel wait under Held, for every incident of its mode. They keep their deadlines, and return when no mayday holds that channel. Phone calls are never held."
+      </li>
+      <li>
+        <b>"While it lasts, "</b>
+        "the incident can't be ended or joined into another, and a unit in trouble can't be released. Another report can be joined into it."
+      </li>
+      <li>
+        <b>"Clearing. "</b>
+        "Close the Mayday roll call, and then press Clear mayday in the banner. The log has each declaration, the calls and how long it lasted. Undo and Redo ask before they remove a live mayday or a unit in trouble."
+      </li>
+    </ul>
+  </section>
 }
