@@ -44,7 +44,10 @@ pub type Incident {
 }
   // No step is listed twice.
   claim every key, duty in @duties {
-    key.kind == duty.step.kind and key.title == unicode.name_key(duty.step.title)
+    key.kind == duty.step.kind and match key.mayday {
+      none => key.title == unicode.name_key(duty.step.title)
+      some(call) => key == call.key()
+    }
   }
   // An answer belongs to a roll call, and goes when its unit is released.
   claim every _, duty in @duties {
@@ -57,10 +60,7 @@ pub type Incident {
     every _, heard in duty.answers { duty.due is some(due) and due <= heard }
   }
   // It has a mayday's three calls just while it has a mayday.
-  claim every key, _ in @duties {
-    if key.mayday is some(call) { @mayday is not none and key == call.key() }
-  }
-  claim @mayday is none or MaydayCall.all.all(call => @duties.has(call.key()))
+  claim every call in MaydayCall.all { @duties.has(call.key()) == (@mayday is not none) }
   // A unit in trouble is still assigned, so its mayday's roll call can't close without it.
   claim if @mayday is some(mayday) {
     every unit in mayday.units { @crew.has(unit) }
@@ -213,6 +213,25 @@ pub fn Incident.set_answer(edit self, key: StepKey, unit: Str, has_answered: Boo
   for other, edit duty in @duties {
     if other == key or (key.mayday == :roll_call and duty.is_open_roll_call(now)) {
       duty.set_answer(unit, has_answered, now)
+    }
+  }
+
+  prove @has_header_of(old self) and @crew == old @crew
+  prove every other, _ in @duties { (old @duties).has(other) }
+  prove every other, _ in old @duties { @duties.has(other) }
+  prove every other, was in old @duties {
+    (old self).can_answer(other, unit, now) == was.is_open_roll_call(now)
+  }
+
+  prove every other, was in old @duties {
+    if other == key or (key.mayday == :roll_call and was.is_open_roll_call(now)) {
+      @duties[other].is_answered(was, unit, has_answered, now)
+    }
+  }
+
+  prove every other, was in old @duties {
+    if not (other == key or (key.mayday == :roll_call and was.is_open_roll_call(now))) {
+      identical(@duties[other], was)
     }
   }
 }

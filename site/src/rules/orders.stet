@@ -97,6 +97,20 @@ pub proof fn no_order_forgets_a_unit(
     or is_heard(order, id, unit)
     or order == :release(id.incident, unit)
     or before.clears(order, id.incident)
+
+  spec it = before.incidents[id.incident]
+  prove it.duties.has(id.step) and id.step.kind == :roll_call
+  prove id.step.mayday is none or id.step.mayday == :roll_call
+  prove if order == :clear_mayday(id.incident) { id.step.mayday is none }
+  if order is :call_now(called) and called.incident == id.incident {
+    proof calling_keeps_answers(
+      after.incidents[id.incident],
+      it,
+      called.step,
+      time_at(it.mode, clocks),
+      id.step,
+    )
+  }
 }
 
 // Whether the order ticks the unit on this roll call, or on its incident's Mayday roll call.
@@ -189,6 +203,38 @@ pub proof fn mayday_roll_closes_on_fresh_answers(
             and (every unit in before.incidents[number].in_trouble() { was.answers.has(unit) })
         })
     }
+  }
+
+  was = before.incidents.get(number) else return
+  it = after.incidents.get(number) else return
+  prove every key, _ in was.duties {
+    if key.mayday == :roll_call { key == id.step }
+  }
+
+  prove was.duties.has(id.step) == (was.mayday is not none)
+  prove it.duties.has(id.step) == (it.mayday is not none)
+  prove if order is :join(_, other) { not before.incidents[other].duties.has(id.step) }
+  prove if was.duties.get(id.step) is some(roll) { roll.step.kind == :roll_call }
+  one = was.duties.get(id.step) else return
+  two = it.duties.get(id.step) else return
+  prove if order is :complete(_) { two.answers.is_empty() or two.answers == one.answers }
+  prove if order is :call_now(_) { two.answers == one.answers }
+  prove if order is :assign(_, _) | :amend(_, _, _) { two.answers == one.answers }
+  prove if two.answers == one.answers {
+    every unit, _ in two.answers { one.answers.has(unit) }
+  }
+}
+
+proof fn calling_keeps_answers(
+  it: Incident,
+  was: Incident,
+  called: StepKey,
+  now: Int,
+  key: StepKey,
+) {
+  require it.is_called(was, called, now)
+  claim every unit: Text {
+    it.waits_for(key, unit, now) or not was.waits_for(key, unit, now)
   }
 }
 

@@ -7,18 +7,35 @@ pub fn Incident.declare_mayday(edit self, unit: Text?, now: Int) {
   claim if fails { identical(self, old self) } else { @is_declared(old self, unit, now) }
 
   if unit is some(named) and not @crew.has(named) { fail Refusal.not_assigned }
-  for key, edit duty in @duties {
-    duty.answers.clear()
-    if key.mayday is some(:emergency_traffic | :roll_call) { duty.call_now(now) }
+  for key, edit duty in @duties { ask_afresh(edit duty, key, now) }
+
+  prove every key, was in old @duties {
+    @duties.get(key) is some(duty) and is_asked_afresh(duty, was, key, now)
   }
 
+  prove every key, _ in @duties { (old @duties).has(key) }
   if @mayday is none {
     for call in MaydayCall.all { @duties[call.key()] = Duty(call.step(), now, now, :mayday) }
+  }
+
+  prove every key, was in old @duties {
+    @duties.get(key) is some(duty) and is_asked_afresh(duty, was, key, now)
+  }
+
+  prove every key, duty in @duties {
+    (old @duties).has(key) or (key.mayday is some(call) and is_first_call(duty, call, now))
   }
 
   var mayday = @mayday else Mayday { declared: now }
   if unit is some(named) and not mayday.units.has(named) { mayday.units.push(named) }
   @mayday = mayday
+}
+
+fn ask_afresh(edit duty: Duty, key: StepKey, now: Int) {
+  claim is_asked_afresh(duty, old duty, key, now)
+
+  duty.answers.clear()
+  if key.mayday is some(:emergency_traffic | :roll_call) { duty.call_now(now) }
 }
 
 pub fn Incident.clear_mayday(edit self) {
@@ -67,19 +84,22 @@ pub spec fn Incident.is_declared(self, before: Incident, unit: Text?, now: Int) 
       mayday.units == had
     })
     and (every key, was in before.duties {
-      @duties.get(key) is some(duty)
-        and duty.step == was.step
-        and duty.origin == was.origin
-        and duty.answers.is_empty()
-        and if key.mayday is some(:emergency_traffic | :roll_call) {
-          duty.due == min(was.due else now, now) and duty.own_due() == was.own_due()
-        } else {
-          duty.due == was.due and duty.asked == was.asked
-        }
+      @duties.get(key) is some(duty) and is_asked_afresh(duty, was, key, now)
     })
     and (every key, duty in @duties {
       before.duties.has(key) or (key.mayday is some(call) and is_first_call(duty, call, now))
     })
+}
+
+spec fn is_asked_afresh(duty: Duty, was: Duty, key: StepKey, now: Int) -> Bool {
+  duty.step == was.step
+    and duty.origin == was.origin
+    and duty.answers.is_empty()
+    and if key.mayday is some(:emergency_traffic | :roll_call) {
+      duty.due == min(was.due else now, now) and duty.own_due() == was.own_due()
+    } else {
+      duty.due == was.due and duty.asked == was.asked
+    }
 }
 
 // Claims say this and don't read the calls' steps, so that a slip there isn't in them too.

@@ -74,7 +74,7 @@ fn upgraded(take incident: Incident, procedure: Procedure, now: Int) -> Incident
 
 view Duties(duties: Map<StepKey, Duty>, now: Int) {
   <ul>
-    for id, duty in duties {
+    for _, duty in duties {
       <li>
         <KindMark kind={duty.step.kind}/>
         <span class="title">
