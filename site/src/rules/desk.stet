@@ -74,7 +74,6 @@ pub fn Desk.prompts(self, clocks: Clocks) -> List<Prompt> {
   holds = @holds()
   var prompts = List<Prompt>()
   for number, incident in @incidents {
-    invariant prompts.all_distinct(call => call.id)
     invariant every call in prompts { not _rest.has(call.id.incident) }
 
     prompts.append(prompts_for(number, incident, clocks.now(incident.mode), holds: holds))

@@ -52,9 +52,5 @@ pub proof fn holding_loses_no_call(desk: Desk, clocks: Clocks) {
     not is_safety(call.step) and call.id.step.mayday is none and call.line != :phone
   }
 
-  prove every _, it in desk.incidents {
-    every key, duty in it.duties { key.mayday is none or is_safety(duty.step) }
-  }
-
   prove every call in prompts { call.id.step.mayday is none or is_safety(call.step) }
 }

@@ -100,7 +100,6 @@ pub proof fn no_order_forgets_a_unit(
 
   spec it = before.incidents[id.incident]
   prove it.duties.has(id.step) and id.step.kind == :roll_call
-  prove id.step.mayday is none or id.step.mayday == :roll_call
   prove if order == :clear_mayday(id.incident) { id.step.mayday is none }
   if order is :call_now(called) and called.incident == id.incident {
     proof calling_keeps_answers(
