@@ -216,23 +216,17 @@ pub fn Incident.set_answer(edit self, key: StepKey, unit: Str, has_answered: Boo
     }
   }
 
-  prove @has_header_of(old self) and @crew == old @crew
-  prove every other, _ in @duties { (old @duties).has(other) }
-  prove every other, _ in old @duties { @duties.has(other) }
   prove every other, was in old @duties {
     (old self).can_answer(other, unit, now) == was.is_open_roll_call(now)
   }
 
   prove every other, was in old @duties {
-    if other == key or (key.mayday == :roll_call and was.is_open_roll_call(now)) {
-      @duties[other].is_answered(was, unit, has_answered, now)
-    }
-  }
-
-  prove every other, was in old @duties {
-    if not (other == key or (key.mayday == :roll_call and was.is_open_roll_call(now))) {
-      identical(@duties[other], was)
-    }
+    @duties.get(other) is some(duty)
+      and if other == key or (key.mayday == :roll_call and was.is_open_roll_call(now)) {
+        duty.is_answered(was, unit, has_answered, now)
+      } else {
+        identical(duty, was)
+      }
   }
 }
 

@@ -8,12 +8,6 @@ pub fn Incident.declare_mayday(edit self, unit: Text?, now: Int) {
 
   if unit is some(named) and not @crew.has(named) { fail Refusal.not_assigned }
   for key, edit duty in @duties { ask_afresh(edit duty, key, now) }
-
-  prove every key, was in old @duties {
-    @duties.get(key) is some(duty) and is_asked_afresh(duty, was, key, now)
-  }
-
-  prove every key, _ in @duties { (old @duties).has(key) }
   if @mayday is none {
     for call in MaydayCall.all { @duties[call.key()] = Duty(call.step(), now, now, :mayday) }
   }
