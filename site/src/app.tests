@@ -1,5 +1,7 @@
 import test_tabs { BrowserTab, css, open_tab, wait }
-import ./helpers { answer, catch_up, later_calls, next_calls, open_quiet_desk, start_incident }
+import ./helpers {
+  answer, catch_up, declare, held_calls, later_calls, next_calls, open_quiet_desk, start_incident,
+}
 
 with test_tabs
 
@@ -268,4 +270,29 @@ test "a Move crew call that the first version saved leaves out a unit that's rel
   tab = open_first_version()
   tab.click("Remove: E7")
   expect tab.texts(css("#next .script")) == ["M3: you are now part of Oak. Switch to TAC 1."]
+}
+
+test "an incident that was saved before there were maydays opens, and can have one" {
+  saved = `{"procedures":[],"desk":{"incidents":[[4,{"name":"Oak","channel":"TAC 1",`
+    + `"mode":"practice","start":-60,"procedures":["Own"],"crew":["E1","L1"],`
+    + `"duties":[[{"kind":"roll_call","title":"mayday roll call"},{"step":{`
+    + `"title":"Mayday roll call","kind":"roll_call","route":"incident_channel",`
+    + `"timing":{"first":4}},"due":-10,"answers":{"E1":-5},"origin":"procedure",`
+    + `"asked":{"own_due":180}}],`
+    + `[{"kind":"notice","title":"time"},{"step":{"title":"Time","kind":"notice",`
+    + `"route":"incident_channel","timing":{"first":1}},"due":0,"answers":{},`
+    + `"origin":"procedure"}]]}]],"next_number":5},"log":[]}`
+  tab = open_tab("/")
+  tab.store(:unsent, "center", saved)
+  tab.reload()
+  expect tab.texts(css(".tally")) == ["Waiting for L1"] and held_calls(tab) == []
+  declare(tab, 4, "E1")
+  tab.reload()
+  expect next_calls(tab) == [
+    "Emergency traffic #4 Oak due now",
+    "Mayday roll call #4 Oak due now",
+    "Mayday roll call #4 Oak 0:10 late",
+  ]
+  expect tab.texts(css(".tally")) == ["Waiting for E1, L1", "Waiting for E1, L1"]
+  expect held_calls(tab) == ["Time #4 Oak TAC 1 due now"]
 }

@@ -210,3 +210,17 @@ test "the help explains a mayday from its declaration to its clearing" {
   expect tab.texts(css("dialog li b"))
     == ["Declaring.", "Its calls.", "Declaring again", "Holding.", "While it lasts,", "Clearing."]
 }
+
+test "a call that two maydays hold returns only when both are cleared" {
+  tab = open_tab("/")
+  for (number, unit) in [(1, "L2"), (2, "Unknown")] { declare(tab, number, unit) }
+  for (number, units, left) in [(1, "E1 E4 L2 BC1", 2), (2, "B6 T9", 0)] {
+    close_mayday_roll(tab, number, units.words().list().map(it => Text(it)))
+    tab.click("Clear mayday #{number}")
+    tab.click("Clear the mayday")
+    expect held_calls(tab).size == left
+  }
+
+  tab.click("Log")
+  expect tab.is_visible("Mayday declared for an unknown unit")
+}

@@ -14,6 +14,8 @@ test "whatever she types, what's saved reads back the same" (
   _ = center.carry_out(:start(report(), center.procedures[0]), clocks)
   _ = center.carry_out(:start(Report { ..report(crew: crew), name, channel }, typed), clocks)
   _ = center.carry_out(:join(4, 5), clocks)
+  _ = center.carry_out(:declare_mayday(1, none), clocks)
+  for unit in crew { _ = center.carry_out(:declare_mayday(4, unit), clocks) }
   roll_call = PromptId { incident: 4, step: fixtures.roll_call().key() }
   for unit in crew { _ = center.carry_out(:answer(roll_call, unit, true), clocks) }
   for key in center.desk.incidents[3].duties.keys() {

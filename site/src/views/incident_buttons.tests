@@ -54,6 +54,15 @@ test "an incident that's moved to another's channel joins its calls, however tha
   expect tab.texts(css(".action header")) == ["OPS 5 2 calls on this channel Live"]
 }
 
+test "a key that names no unit in the Mayday menu neither ticks nor finishes a call" {
+  tab = open_tab("/")
+  answer(tab, 1, ["E4", "L2", "BC1"])
+  wait(1s)
+  tab.click("Mayday #2")
+  tab.press(each("1", "d"))
+  expect tab.is_visible("Every unit has answered.")
+}
+
 test "typing a unit's name in the Mayday menu picks it, and sets off none of the page's keys" {
   tab = open_quiet_desk()
   start_incident(tab, "Oak", procedure: "Second alarm", units: "E1, L1, L2, DC1")
