@@ -224,3 +224,10 @@ test "a call that two maydays hold returns only when both are cleared" {
   tab.click("Log")
   expect tab.is_visible("Mayday declared for an unknown unit")
 }
+
+test "the help opens at its top in a short window" {
+  tab = open_tab("/")
+  tab.resize(1280, 600)
+  tab.click("How it works")
+  expect tab.bounding_box(css("dialog h2")).y > 0.0
+}

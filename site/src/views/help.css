@@ -9,3 +9,5 @@ section p { margin: 0 }
 .rules { margin: 0 0 0.5rem; padding-inline-start: 1.1rem }
 .legend { --mark-size: 1.4rem; display: grid; gap: 0.3rem; margin: 0; padding: 0; list-style: none }
 .legend li { display: flex; align-items: center; gap: 0.5rem; margin: 0 }
+
+h2 { outline: none }

@@ -38,7 +38,8 @@ pub view Welcome() {
 pub view HelpDialog() {
   if @is_open {
     <dialog.Dialog class="roomy" aria-label="How it works" on.close={@is_open = false}>
-      <h2>"How it works"</h2>
+      // With the focus on Close, a short window would open scrolled to the end.
+      <h2 autofocus tabindex="-1">"How it works"</h2>
       <div class="halves">
         <section>
           <h3 class="eyebrow">"The rules"</h3>
