@@ -10,13 +10,20 @@ made-up examples, and it's no replacement for a center's own dispatch system.
     stet run --watch    # serves the page, and needs Node 22.15 or later
     stet release        # writes the site to site/dist
 
+## A question for the owner
+
+**Should *Move crew* name a unit in trouble?** It does now, by rule 6 below. That happens if the unit
+calls a mayday before its crew has been moved, or is also on the crew of a report that's joined in.
+The call then tells a trapped crew to change channel, so leave that unit out as you read it.
+
 ## Using it
 
 The first visit opens on a paused practice shift, with a roll call under way.
 
 - **Board.** Make the calls under *Next action*, and press Done, or tick off each unit and close the
   roll call. Each incident's card shows its next half hour and its crew, and can upgrade, join, edit
-  or end it. *Call now*, in its list of steps, is for when Command asks early.
+  or end it. *Call now*, in its list of steps, is for when Command asks early. *Mayday* has
+  its own section below.
 - **New incident** starts a live or practice incident from a procedure. Practice has its own clock,
   to pause, speed up or skip ahead. Live incidents follow the computer's, even with the page closed.
 - **Procedures** is where you enter your center's steps, and export them for another console.
@@ -98,13 +105,15 @@ carries out, the prompts that follow from them, and the queue that's made of tho
   passed. Only a join moves its start, and nothing changes its mode.
 - **A roll call closes just when it's due and every unit now assigned has answered.** A unit that
   arrives or comes back has to answer, and one unit's answer never counts for another. No order
-  stops the wait for a unit until it's heard or released, or practice is cleared.
+  stops the wait for a unit until it's heard or released, or practice is cleared. Only a tick on the
+  Mayday roll call counts on other roll calls, and just on its incident's open ones.
 - **A late call never pushes back the later ones.** The next deadline is the step's first mark after
-  the call, or after a roll call's first answer, counted from the incident's start. Only an early
-  check can be followed sooner.
+  the call, or after a roll call's first answer, counted from the incident's start, or for Mayday
+  time from the declaration. Only an early check can be followed sooner.
 - **An early roll call or safety check never cancels the one at its own time.** It's due again then,
   or at its next mark if it repeats and that's sooner. No order in between puts that time off.
 - **No call is dropped or put off** until it's made, its incident is ended, or practice is cleared.
+  A mayday's own calls also go when it's cleared.
 - **A join keeps the earlier start, both crews and the sooner of each deadline.** It adds no answer,
   and keeps all but those of a unit that the other report's roll call is waiting for. A step that
   both have takes the sooner first time, the shorter interval, and the kept report's wording and
@@ -115,11 +124,21 @@ carries out, the prompts that follow from them, and the queue that's made of tho
 - **Every deadline has one prompt, and no prompt is made up.** Each has the right wait, line and
   mode, and a roll call's lists the crew that's now assigned, with just those ticked who've answered.
   A *Move crew* call's lists just those of its crew who are now assigned.
-- **While a *Move crew* call is due, the first action of its mode begins with one.** A procedure's
-  step isn't taken for one, whatever its title.
-- **The queue has each due prompt once. Safety outranks routine, which outranks courtesy,** and live
-  calls outrank practice. Each action is led by the most overdue call of the highest rank that's
-  left, and grouping never puts a call ahead of one that outranks it.
+- **A mode's first action begins with Emergency traffic if that's due, or else with *Move crew* if
+  that is.** A procedure's step isn't taken for either, whatever its title.
+- **The queue has each due prompt once, unless it's held. Safety outranks routine, which outranks
+  courtesy.** A mayday's calls outrank those, and live calls outrank practice. Each action is led by
+  the most overdue call of the highest rank that's left, and grouping never puts a call ahead of one
+  that outranks it.
+- **A declaration takes back every answer at its incident, and leaves the first two calls due.** It
+  adds its unit once, after the others. A later one keeps the mayday's clock and its marks, and so
+  does a join.
+- **A mayday ends only by being cleared with its roll call closed,** or by clearing practice. Each
+  declaration leaves that roll call open with no answers. It gains one only by a tick of its own,
+  and closes only on an answer from every unit. A unit in trouble stays assigned until the end.
+- **The queue has no notice, utility call or courtesy call on a channel that a mayday of its mode
+  has.** Just those are held, and can't be finished. Each keeps its deadline, and is in the list of
+  held calls when it's due.
 - **An action's calls share one radio channel and one mode.** A channel's calls are split only for
   a more urgent one on another line. Calls that aren't due are listed soonest first, live ones ahead.
 - **Clearing practice leaves live incidents and their log entries alone.** A full log drops a live
@@ -130,18 +149,20 @@ Three more are proved of every control on the page, by Stet's experimental model
 
 - **An order is timed by a fresh reading of the clock,** and not by the last tick. That leaves out
   the practice shift, which is back-dated. No test checks it, since a test's ticks are never late.
-- **An order to end an incident takes a yes.** So does one to release a unit, unless the page has
-  just found that no roll call is waiting for it. Finding that, and which question is asked, are
-  only tested.
+- **An order to end an incident or clear a mayday takes a yes.** So does one to release a unit,
+  unless the page has just found that no roll call is waiting for it. Finding that, and which
+  question is asked, are only tested.
 - **Undo and Redo take a yes if a live roll call would stop waiting for a unit** that the state
-  they put back hasn't heard. Otherwise they ask nothing, even to take back an incident's start.
+  they put back hasn't heard, or if that state lacks a live mayday or one of its units in trouble.
+  That they ask nothing otherwise, even to take back an incident's start, is only tested.
 
 These are only tested: telling which steps, units and channels are the same from their names; the
 words of a script, including who is told to move and to which channel; how fast the practice clock
 runs; that each button and key sends the right order, with the right start for a new incident; that
 each order is saved, and logged under the right mode; that a press on a call that has just moved
 isn't counted; all that's drawn; that editing, exporting and importing procedures do what was asked;
-and that a file with an unknown key is refused. Undo puts back an earlier state without an order.
+that a file with an unknown key is refused; the log's words for a mayday; and that a held call is
+left out of the Board's number and the chime. Undo puts back an earlier state without an order.
 Which state that is, and that it never erases another tab's work, are only tested too. The tests
 count the chimes, but nothing checks how they sound.
 
@@ -165,6 +186,13 @@ those is only tested.
   made. Practice can't be joined to live.
 - A step's own time is the deadline that it would have had without *Call now*. After a join, that
   needn't be one of its marks.
+- A mayday's calls are among its incident's steps, on its timeline and in its previews. *Call now*
+  works on them, and a Mayday roll call that it opens again has to close again before the clearing.
+- A unit that's assigned or joined in after the Mayday roll call has closed doesn't open it again. A
+  unit in trouble can still be released from another incident that lists it.
+- Holding goes by a call's own line, so it covers a step that names the mayday's channel. A held call
+  stays under *Coming up* until it's due, chimes when it returns, and is counted by the confirmation
+  to end its incident.
 - Releasing a unit that hasn't answered an open roll call takes a confirmation.
 - When a call comes due and pushes others down, a press on any of them doesn't count for half a
   second, and the page says so. The keys wait as long whenever the top call changes.
@@ -180,13 +208,14 @@ those is only tested.
 
 site/src/rules has the rules, with no state or views: start at procedure.stet, then incident.stet,
 queue.stet and desk.stet. What each change has to do is stated in outcomes.stet and orders.stet,
-and what an Undo would lose in restoring.stet.
+and what an Undo would lose in restoring.stet. Maydays are in mayday.stet, rescue.stet and
+holding.stet.
 site/src/dispatch.stet holds the saved state, and site/src/views draws it. Tests are beside the
 files that they test.
 
     stet prove --thorough && stet test --thorough --scripts
 
-The page uses Stet's look, icons, dialogs, toasts, tabs, tooltips, shortcuts, comboboxes, data table,
-uploads and undo. It leaves out extra/sortable, since steps are ordered by their times and the queue
-by its rules, and widgets/menus, since an incident's four buttons are quicker in plain sight. A
-procedure's steps are a list and not a data table, since each is a sentence beside a drawing.
+The page uses Stet's look, icons, dialogs, toasts, tabs, tooltips, shortcuts, comboboxes, menus,
+data table, uploads and undo. It leaves out extra/sortable, since steps are ordered by their times
+and the queue by its rules. A procedure's steps are a list and not a data table, since each is a
+sentence beside a drawing, and held calls are a list like the rest of the queue.
