@@ -12,9 +12,9 @@ made-up examples, and it's no replacement for a center's own dispatch system.
 
 ## A question for the owner
 
-**Should *Move crew* name a unit in trouble?** It does now, by rule 6 below. That happens if the unit
-calls a mayday before its crew has been moved, or is also on the crew of a report that's joined in.
-The call then tells a trapped crew to change channel, so leave that unit out as you read it.
+**Should *No answer* always wait the full 3 minutes?** It doesn't if the step repeats and its next
+mark is sooner, since SPEC.md says that a late notice never pushes back the ones after it. So *No
+answer* at 19:00, on a notice that's due every 10 minutes, brings it back at 20:00 and not at 22:00.
 
 ## Using it
 
@@ -22,8 +22,8 @@ The first visit opens on a paused practice shift, with a roll call under way.
 
 - **Board.** Make the calls under *Next action*, and press Done, or tick off each unit and close the
   roll call. Each incident's card shows its next half hour and its crew, and can upgrade, join, edit
-  or end it. *Call now*, in its list of steps, is for when Command asks early. *Mayday* has
-  its own section below.
+  or end it. *Call now*, in its list of steps, is for when Command asks early. *No answer* and
+  *Mayday* have their own sections below.
 - **New incident** starts a live or practice incident from a procedure. Practice has its own clock,
   to pause, speed up or skip ahead. Live incidents follow the computer's, even with the page closed.
 - **Procedures** is where you enter your center's steps, and export them for another console.
@@ -49,14 +49,35 @@ The page can only prompt while it's open, and a browser may slow a hidden tab's 
    courtesy call. A step that repeats keeps its marks.
 6. **The *Move crew* call that a join adds outranks every other call of its mode but Emergency
    traffic,** and the most overdue of them goes first. It names those of that crew who are assigned
-   now. If none is, it says that nobody is left to move, and stays until it's Done. Editing a channel
-   adds no such call.
+   now, except as rule 9 says. If that's nobody, it says that nobody is left to move, and stays until
+   it's Done. Editing a channel adds no such call.
 7. **A join brings forward a roll call or a safety check that only the later report has,** unless
    it's done. It gets the sooner of its own deadline and its first time counted from the earlier
    start, or now if that has passed. That holds whichever report is kept, and for a repeating step
    that the later report has made before. A mayday's calls are left alone.
 8. **An incident can end while a roll call is answered but not closed,** even if the next one's time
    has passed, unless it has a mayday. The confirmation says how many calls are still due.
+9. ***Move crew* leaves out a unit that's in trouble at its incident,** as it does a released one. If
+   the call is still open when the mayday is cleared, it names that unit again. **Once it's Done it
+   doesn't come back,** so nothing prompts you to move a unit that it left out.
+
+## No answer
+
+- **The button** is beside Done on every notice, utility call and courtesy call in the queue. Roll
+  calls, safety checks, *Move crew*, a mayday's calls and held calls don't have one.
+- **Pressing it** takes the call out of the queue, and makes it due again 3 minutes later by its
+  mode's clock, or at its next mark if it repeats and that's sooner. Meanwhile it's under *Coming
+  up*, and *Call now* works on it. It chimes when it returns, and its lateness counts from then.
+  There's no limit on how often it's pressed.
+- **The count.** In the queue the call shows "Tried once", then "Tried 2 times" and so on. Done resets
+  the count, and a join keeps the higher one.
+- **The log** has each press, as "Gas company: no answer", and doesn't count it as a call made. Undo
+  takes one back. The new deadline, the count and the log survive a reload.
+
+These must always hold:
+
+1. No answer never finishes a call. The call is still owed, and is due again within 3 minutes.
+2. No answer can't be used on a roll call, a safety check, *Move crew* or a mayday's call.
 
 ## Maydays
 
@@ -93,6 +114,7 @@ These must always hold:
 2. While a mayday lasts, the queue has no notice, utility call or courtesy call of its mode on its
    channel.
 3. Holding never drops a call or moves its deadline.
+4. *Move crew* never tells a unit that's in trouble at its incident to change channel.
 
 ## The rules, and what's proved
 
