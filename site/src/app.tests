@@ -272,6 +272,12 @@ test "a Move crew call that the first version saved leaves out a unit that's rel
   expect tab.texts(css("#next .script")) == ["M3: you are now part of Oak. Switch to TAC 1."]
 }
 
+test "a Move crew call that the first version saved leaves out a unit in trouble" {
+  tab = open_first_version()
+  declare(tab, 4, "E7")
+  expect tab.texts(css("#then .script"))[0] == "M3: you are now part of Oak. Switch to TAC 1."
+}
+
 test "an incident that was saved before there were maydays opens, and can have one" {
   saved = `{"procedures":[],"desk":{"incidents":[[4,{"name":"Oak","channel":"TAC 1",`
     + `"mode":"practice","start":-60,"procedures":["Own"],"crew":["E1","L1"],`

@@ -2,7 +2,7 @@
 import test_tabs { BrowserTab, css, open_tab, wait }
 import ./helpers {
   answer, answer_mayday, banners, close_mayday_roll, declare, held_calls, later_calls, next_calls,
-  join, open_oak, open_quiet_desk, start_incident,
+  join, open_oak, open_oak_and_elm, open_quiet_desk, start_incident,
 }
 
 with test_tabs
@@ -202,6 +202,24 @@ test "Undo removes a practice mayday with no question" {
   declare(tab, 1, "L2")
   tab.click("Undo")
   expect banners(tab) == [] and tallies(tab) == ["Waiting for E4, L2, BC1"]
+}
+
+test "Move crew leaves out each unit in trouble, and names them again once the mayday is cleared" {
+  tab = open_oak_and_elm()
+  join(tab, 5)
+  for (unit, words) in [
+    ("E7", "M3: you are now part of Oak. Switch to TAC 1."),
+    ("M3", "Nobody is left to move."),
+  ] {
+    declare(tab, 4, unit)
+    expect later_calls(tab)[0] == "Move crew of #5 #4 Oak due now"
+    expect tab.texts(css("#then .script"))[0] == words
+  }
+
+  close_mayday_roll(tab, 4, ["E1", "L1", "E7", "M3"])
+  tab.click("Clear mayday #4")
+  tab.click("Clear the mayday")
+  expect scripts(tab) == ["E7, M3: you are now part of Oak. Switch to TAC 1."]
 }
 
 test "the help explains a mayday from its declaration to its clearing" {

@@ -108,6 +108,45 @@ test "a crew that has still to be moved is sent to the channel that the incident
   ]
 }
 
+fn moves(desk: Desk) -> List<Text> {
+  desk.prompts(at(1)).filter(it => it.to_move is not none).map(it => it.words())
+}
+
+test "Move crew leaves out a unit that's in trouble at its incident, and not at another" {
+  var desk = desk_with([
+    report(),
+    Report { ..report(crew: ["E1", "E7", "M3"]), channel: "TAC 4" },
+    report(crew: ["M3"]),
+  ])
+
+  for order in [Order.declare_mayday(1, "E1"), :declare_mayday(3, "M3"), :join(1, 2)] {
+    desk.carry_out(order, at(1))
+  }
+
+  expect moves(desk) == ["E7, M3: you are now part of Oak Street. Switch to TAC 2."]
+}
+
+test "a Move crew call that's done doesn't come back for the unit that it left out" {
+  var desk = desk_with([report(crew: []), Report { ..report(crew: ["E7"]), channel: "TAC 4" }])
+  for order in [Order.join(1, 2), :declare_mayday(1, "E7")] { desk.carry_out(order, at(1)) }
+  expect moves(desk) == ["Nobody is left to move."]
+
+  move = PromptId { incident: 1, step: step("Move crew of #2", :safety_check, 0).key() }
+  roll = PromptId { incident: 1, step: MaydayCall.roll_call.key() }
+  for order in [
+    Order.complete(move),
+    :answer(roll, "E7", true),
+    :complete(roll),
+    :clear_mayday(1),
+  ] {
+    desk.carry_out(order, at(1))
+  }
+
+  expect moves(desk) == []
+  desk.carry_out(:call_now(move), at(1))
+  expect moves(desk) == ["E7: you are now part of Oak Street. Switch to TAC 2."]
+}
+
 test "a report with no crew has nobody to move" {
   var desk = desk_with([report(), Report { ..report(crew: []), channel: "TAC 4" }])
   desk.carry_out(:join(1, 2), at(3))

@@ -88,12 +88,13 @@ pub spec fn Prompt.shows(self, incident: Incident, now: Int) -> Bool {
     and is_left_to_move(@to_move, duty, incident)
 }
 
-// A Move crew call names just those of its crew who are now assigned.
+// A Move crew call names just those of its crew who are now assigned, and aren't in trouble.
 spec fn is_left_to_move(named: List<Text>?, duty: Duty, incident: Incident) -> Bool {
   crew = duty.crew_to_move() else return named is none
   named is some(units)
     and (every unit: Text {
-      units.has(unit) == (crew.has(unit) and incident.crew.has(unit))
+      units.has(unit)
+        == (crew.has(unit) and incident.crew.has(unit) and not incident.in_trouble().has(unit))
     })
 }
 
@@ -127,7 +128,9 @@ fn roll_for(duty: Duty, incident: Incident) -> List<Answer> {
 fn left_to_move(duty: Duty, incident: Incident) -> List<Text>? {
   claim is_left_to_move(result, duty, incident)
 
-  (try duty.crew_to_move()).filter(unit => incident.crew.has(unit))
+  crew = try duty.crew_to_move()
+  in_trouble = incident.in_trouble()
+  crew.filter(unit => incident.crew.has(unit) and not in_trouble.has(unit))
 }
 
 pub fn Prompt.is_due(self) -> Bool { @wait <= 0 }

@@ -98,7 +98,7 @@ view MaydayHelp() {
       </li>
       <li>
         <b>"While it lasts, "</b>
-        "the incident can't be ended or joined into another, and a unit in trouble can't be released. Another report can be joined into it."
+        "the incident can't be ended or joined into another, and a unit in trouble can't be released. Another report can be joined into it. Move crew leaves out a unit in trouble until the mayday is cleared, and once it's Done it doesn't come back for that unit."
       </li>
       <li>
         <b>"Clearing. "</b>
