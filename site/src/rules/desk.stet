@@ -15,6 +15,7 @@ part restoring
 pub type Order =
   | start(report: Report, procedure: Procedure)
   | complete(id: PromptId)
+  | no_answer(id: PromptId)
   | call_now(id: PromptId)
   | answer(id: PromptId, unit: Text, has_answered: Bool)
   | assign(number: Int, unit: Text)
@@ -94,6 +95,10 @@ pub fn Desk.carry_out(edit self, order: Order, clocks: Clocks) {
     :complete(id) => {
       if @is_holding(id) { fail Refusal.held }
       @change(id.incident, clocks, (it, now) => it.complete(id.step, now))
+    }
+    :no_answer(id) => {
+      if @is_holding(id) { fail Refusal.held }
+      @change(id.incident, clocks, (it, now) => it.try_later(id.step, now))
     }
     :call_now(id) => @change(id.incident, clocks, (it, now) => it.call_now(id.step, now))
     :answer(id, unit, has_answered) => {

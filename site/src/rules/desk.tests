@@ -73,6 +73,32 @@ test "a mayday holds just the routine calls of its mode that go out on its chann
   expect held_at(desk, now) == ["Time #1", "Cover #1", "Time #2", "Cover #2"]
 }
 
+test "No answer is refused for a roll call, a safety check, Move crew, a mayday's call or a held one" {
+  var desk = desk_with([report(), Report { ..report(crew: ["E7"]), channel: "TAC 4" }])
+  steps = [step("Air", :safety_check, 1, route: :phone), gas()]
+  for order in [Order.upgrade(1, procedure(steps)), :join(1, 2), :declare_mayday(1, "E1")] {
+    desk.carry_out(order, at(1))
+  }
+
+  var refused = List<(Text, Refusal)>()
+  for call in desk.prompts(at(20)) {
+    desk.carry_out(:no_answer(call.id), at(20)) catch refusal {
+      refused.push((call.step.title, refusal))
+    }
+  }
+
+  expect refused == [
+    ("Time notice", :held),
+    ("Roll call", :cannot_wait),
+    ("Air", :cannot_wait),
+    ("Move crew of #2", :cannot_wait),
+    ("Emergency traffic", :cannot_wait),
+    ("Mayday roll call", :cannot_wait),
+    ("Mayday time", :cannot_wait),
+  ]
+  expect deadline(desk.incidents[1], gas()) == minutes(23)
+}
+
 fn held_at(desk: Desk, now: Clocks) -> List<Text> {
   queue.held(desk.prompts(now)).map(call => "{call.step.title} #{call.id.incident}")
 }

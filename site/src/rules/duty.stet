@@ -1,6 +1,8 @@
 // A duty is one step of a procedure, as it stands at one incident.
 import ./procedure { Procedure, Step, is_mark, is_safety, least, minute }
 
+const retry_wait = 3 * minute
+
 // A join adds a Move crew call, for the other report's crew as it was then. Earlier versions of the
 // page saved no origin.
 pub type Origin = procedure | join(crew: List<Text>) | mayday | unrecorded
@@ -54,6 +56,28 @@ pub fn Duty.call_now(edit self, now: Int) {
   if @is_due(now) { return }
   @asked = Asked { own_due: @own_due() }
   @due = now
+}
+
+// Puts off a call that nobody answered. One that repeats is back by its next mark, since a late
+// call never pushes back the later ones.
+pub fn Duty.try_later(edit self, start: Int, now: Int) {
+  claim @is_retry_of(old self, start, now)
+
+  next_mark = @step.timing.repeat_after(now - start).map(elapsed => start + elapsed)
+  @due = least(next_mark, now + retry_wait)
+  @asked = none
+}
+
+// It's due in 3 minutes, or at the first mark before then if it repeats.
+pub spec fn Duty.is_retry_of(self, was: Duty, start: Int, now: Int) -> Bool {
+  repeats = was.step.timing.repeat is not none
+  identical(self, Duty { ..was, due: @due, asked: none })
+    and @due is some(due)
+    and now < due <= now + 180
+    and (due == now + 180 or (repeats and is_mark(was.step.timing, due - start)))
+    and (every mark: Int {
+      if repeats and mark > now and is_mark(was.step.timing, mark - start) { due <= mark }
+    })
 }
 
 // A unit that answers twice counts from its first answer.

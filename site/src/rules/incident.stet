@@ -29,6 +29,7 @@ pub table Refusal  | message: Str {
   no_mayday        | "That incident has no mayday."
   mayday_roll_open | "A mayday can't be cleared until the Mayday roll call is closed."
   held             | "That call is held while a mayday has its channel."
+  cannot_wait      | "A roll call or a safety check can't be put off."
 }
 
 // Only the functions here can change an incident, so their claims cover every change.
@@ -70,7 +71,7 @@ pub type Incident {
   claim every method except [amend] { @name == old @name and @channel == old @channel }
   claim every method except [absorb] { @start == old @start }
   claim every method except [declare_mayday, clear_mayday] { @mayday == old @mayday }
-  claim every method except [complete, clear_mayday] { keeps_deadlines(self, old self) }
+  claim every method except [complete, try_later, clear_mayday] { keeps_deadlines(self, old self) }
   claim every method except [release] { @crew.has_all(old @crew) }
   claim every method except [set_answer, absorb] { adds_no_answers(self, old self) }
 
@@ -138,7 +139,7 @@ pub fn Incident.awaits_answers(self, now: Int) -> Bool {
   @duties.any((_, duty) => duty.is_due(now) and not @unanswered(duty).is_empty())
 }
 
-// Records that a call was made, or closes a roll call. Nothing else puts a deadline later.
+// Records that a call was made, or closes a roll call.
 pub fn Incident.complete(edit self, key: StepKey, now: Int) {
   claim succeeds == (old self).can_complete(key, now)
   claim if fails { identical(self, old self) } else { @is_completed(old self, key, now) }
@@ -164,6 +165,18 @@ pub fn Incident.complete(edit self, key: StepKey, now: Int) {
   if not duty.is_due(now) { fail Refusal.not_due }
   if not @unanswered(duty).is_empty() { fail Refusal.unanswered }
   @duties[key] = duty.made(@start_of(key), now)
+}
+
+// Records that nobody answered a call, which is still owed.
+pub fn Incident.try_later(edit self, key: StepKey, now: Int) {
+  claim succeeds == (old self).can_try_later(key, now)
+  claim if fails { identical(self, old self) } else { @is_put_off(old self, key, now) }
+
+  start = @start_of(key)
+  edit duty = @duties.get(key) else fail Refusal.no_such_step
+  if not duty.step.can_wait() { fail Refusal.cannot_wait }
+  if not duty.is_due(now) { fail Refusal.not_due }
+  duty.try_later(start, now)
 }
 
 // Makes a step due at once, as when Command asks for a roll call. Its marks stay where they are.

@@ -43,6 +43,36 @@ test "a utility call that happens once is finished by an early call" {
   expect deadline(fire, gas()) is none
 }
 
+test "a call that nobody answers is due again 3 minutes after each try" {
+  var fire = started([gas()])
+  expect fire.try_later(gas().key(), minutes(4)) fails :not_due
+  for at in [6, 9, 20] {
+    fire.try_later(gas().key(), minutes(at))
+    expect deadline(fire, gas()) == minutes(at + 3)
+  }
+
+  fire.complete(gas().key(), minutes(23))
+  expect fire.try_later(gas().key(), minutes(30)) fails :not_due
+}
+
+test "a notice that nobody answers never pushes back the next one" {
+  (tried, back, next) = each((11, 14, 20), (17, 20, 30), (19, 20, 30), (20, 23, 30), (9, 10, 20))
+  var fire = started([notice()], start: 45)
+  fire.call_now(notice().key(), 45 + minutes(tried))
+  fire.try_later(notice().key(), 45 + minutes(tried))
+  expect deadline(fire, notice()) == 45 + minutes(back)
+  fire.complete(notice().key(), 45 + minutes(back))
+  expect deadline(fire, notice()) == 45 + minutes(next)
+}
+
+test "a once-only call that's tried early is due 3 minutes later, whatever its own time" {
+  at = each(0, 4)
+  var fire = started([gas()])
+  fire.call_now(gas().key(), minutes(at))
+  fire.try_later(gas().key(), minutes(at))
+  expect deadline(fire, gas()) == minutes(at + 3)
+}
+
 test "a roll call waits for a unit that's assigned while it's open" {
   var fire = started([roll_call()])
   answer(edit fire, "E1", 20)

@@ -50,7 +50,7 @@ pub fn entry_for(order: Order, before: Desk, after: Desk, clocks: Clocks) -> Ent
 fn subject(order: Order, before: Desk) -> Int? {
   match order {
     :start(_, _) => before.next_number
-    :complete(id) | :call_now(id) | :answer(id, _, _) => id.incident
+    :complete(id) | :no_answer(id) | :call_now(id) | :answer(id, _, _) => id.incident
     :assign(number, _) | :release(number, _) | :amend(number, _, _) => number
     :upgrade(number, _) | :join(_, number) | :end(number) => number
     :declare_mayday(number, _) | :clear_mayday(number) => number
@@ -70,6 +70,7 @@ fn describe(order: Order, incident: Incident, before: Desk, after: Desk, now: In
         "{duty.step.title} done"
       }
     }
+    :no_answer(id) => "{incident.duties[id.step].step.title}: no answer"
     :call_now(id) => "{incident.duties[id.step].step.title} asked for"
     :answer(_, unit, true) => "{unit} answered"
     :answer(_, unit, false) => "Took back the answer of {unit}"

@@ -7,6 +7,9 @@ pub spec fn Desk.allows(self, order: Order, clocks: Clocks) -> Bool {
     :complete(id) => @incidents.get(id.incident) is some(it)
       and it.can_complete(id.step, time_at(it.mode, clocks))
       and not @withholds(id)
+    :no_answer(id) => @incidents.get(id.incident) is some(it)
+      and it.can_try_later(id.step, time_at(it.mode, clocks))
+      and not @withholds(id)
     :call_now(id) => @incidents.get(id.incident) is some(it) and it.duties.has(id.step)
     :answer(id, unit, _) => @incidents.get(id.incident) is some(it)
       and it.can_answer(id.step, unit, time_at(it.mode, clocks))
@@ -56,7 +59,7 @@ spec fn closes(order: Order, number: Int, incident: Incident) -> Bool {
 
 spec fn changes(order: Order, number: Int) -> Bool {
   match order {
-    :complete(id) | :call_now(id) | :answer(id, _, _) => id.incident == number
+    :complete(id) | :no_answer(id) | :call_now(id) | :answer(id, _, _) => id.incident == number
     :assign(changed, _) | :release(changed, _) | :amend(changed, _, _) => changed == number
     :upgrade(changed, _) | :join(changed, _) => changed == number
     :declare_mayday(changed, _) | :clear_mayday(changed) => changed == number
@@ -67,6 +70,7 @@ spec fn changes(order: Order, number: Int) -> Bool {
 spec fn is_changed(it: Incident, was: Incident, order: Order, before: Desk, now: Int) -> Bool {
   match order {
     :complete(id) => it.is_completed(was, id.step, now)
+    :no_answer(id) => it.is_put_off(was, id.step, now)
     :call_now(id) => it.is_called(was, id.step, now)
     :answer(id, unit, has_answered) => it.is_answered(was, id.step, unit, has_answered, now)
     :assign(_, unit) => it.is_assigned(was, unit)
@@ -120,7 +124,8 @@ spec fn is_heard(order: Order, id: PromptId, unit: Text) -> Bool {
 }
 
 // A call that's owed is still owed, and no later, until it's made or its incident is ended. A
-// mayday's own calls also go when it's cleared.
+// mayday's own calls also go when it's cleared. Only No answer puts one off, and by at most 3
+// minutes from the press.
 pub proof fn no_order_drops_a_call(
   before: Desk,
   order: Order,
@@ -133,6 +138,12 @@ pub proof fn no_order_drops_a_call(
   require before.owes_by(id.incident, id.step, time)
   claim after.owes_by(heir(order, id.incident), id.step, time)
     or order == :complete(id)
+    or (order == :no_answer(id)
+      and after.owes_by(
+        id.incident,
+        id.step,
+        time_at(before.incidents[id.incident].mode, clocks) + 180,
+      ))
     or drops_with_mayday(order, id)
     or order == :end(id.incident)
     or before.clears(order, id.incident)

@@ -50,6 +50,20 @@ pub spec fn Incident.is_completed(self, before: Incident, key: StepKey, now: Int
     and was.is_followed_by(duty.due, @start_of(key), now)
 }
 
+pub spec fn Incident.can_try_later(self, key: StepKey, now: Int) -> Bool {
+  @duties.get(key) is some(duty)
+    and duty.step.kind is :notice | :utility | :courtesy
+    and duty.due is some(due)
+    and due <= now
+}
+
+pub spec fn Incident.is_put_off(self, before: Incident, key: StepKey, now: Int) -> Bool {
+  @differs_only_in(key, before)
+    and before.duties.get(key) is some(was)
+    and @duties.get(key) is some(duty)
+    and duty.is_retry_of(was, @start_of(key), now)
+}
+
 pub spec fn Incident.is_called(self, before: Incident, key: StepKey, now: Int) -> Bool {
   @differs_only_in(key, before)
     and before.duties.get(key) is some(was)

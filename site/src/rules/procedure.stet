@@ -35,6 +35,13 @@ pub data StepKey { kind: Kind, title: Text, mayday: MaydayCall? = none }
 
 pub fn Step.key(self) -> StepKey { StepKey { kind: @kind, title: unicode.name_key(@title) } }
 
+// Whether No answer can put it off. Move crew and a mayday's calls are safety steps, which can't wait.
+pub fn Step.can_wait(self) -> Bool {
+  claim result == (@kind is :notice | :utility | :courtesy)
+
+  @kind.rank != :safety
+}
+
 // Claims say this and don't read the ranks, so that a slip in that table isn't in them too.
 pub spec fn is_safety(step: Step) -> Bool { step.kind is :roll_call | :safety_check }
 
