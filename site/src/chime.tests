@@ -57,3 +57,16 @@ test "a held call neither rings nor nags until it returns" {
   tab.click("Clear the mayday")
   expect times(tab) == "2"
 }
+
+test "a call that nobody answered is quiet until it returns, and then rings" {
+  set_time_limit(120s)
+  tab = open_quiet_desk()
+  start_incident(tab, "Quarry Road", procedure: "Brush fire", minutes_ago: "15")
+  tab.click("Done: Wind check, #4")
+  tab.click("Sound off")
+  tab.click("No answer: Elapsed time, #4")
+  wait(178s)
+  expect times(tab) == "1"
+  wait(3s)
+  expect times(tab) == "2"
+}

@@ -8,6 +8,8 @@ pub fn later_calls(tab: BrowserTab) -> List<Text> { tab.texts(css("#then .what")
 
 pub fn held_calls(tab: BrowserTab) -> List<Text> { tab.texts(css("#held li")) }
 
+pub fn coming(tab: BrowserTab) -> List<Text> { tab.texts(css("#upcoming li")) }
+
 pub fn answer(tab: BrowserTab, number: Int, units: [Text]) {
   for unit in units { tab.click("{unit} answered, #{number}") }
 }

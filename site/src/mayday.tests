@@ -1,8 +1,8 @@
 // The cases of the ticket that added maydays, through the page.
 import test_tabs { BrowserTab, css, open_tab, wait }
 import ./helpers {
-  answer, answer_mayday, banners, close_mayday_roll, declare, held_calls, later_calls, next_calls,
-  join, open_oak, open_oak_and_elm, open_quiet_desk, start_incident,
+  answer, answer_mayday, banners, close_mayday_roll, coming, declare, held_calls, later_calls,
+  next_calls, join, open_oak, open_oak_and_elm, open_quiet_desk, start_incident,
 }
 
 with test_tabs
@@ -12,8 +12,6 @@ const roll_call_is_open = "A mayday can't be cleared until the Mayday roll call 
 fn tallies(tab: BrowserTab) -> List<Text> { tab.texts(css(".tally")) }
 
 fn scripts(tab: BrowserTab) -> List<Text> { tab.texts(css("#next .script")) }
-
-fn coming(tab: BrowserTab) -> List<Text> { tab.texts(css("#upcoming li")) }
 
 test "1 and 2: a mayday takes over its channel, until another incident leaves it" {
   tab = open_tab("/")
@@ -207,6 +205,7 @@ test "Undo removes a practice mayday with no question" {
 test "Move crew leaves out each unit in trouble, and names them again once the mayday is cleared" {
   tab = open_oak_and_elm()
   join(tab, 5)
+  expect not tab.is_visible("No answer: Move crew of #5, #4")
   for (unit, words) in [
     ("E7", "M3: you are now part of Oak. Switch to TAC 1."),
     ("M3", "Nobody is left to move."),

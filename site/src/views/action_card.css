@@ -45,7 +45,8 @@ ol { margin: 0; padding: 0; list-style: none }
 .lateness { font-size: 0.85rem; color: var(--muted-foreground) }
 .lateness.late { color: var(--warning) }
 
-.finish { grid-area: 1 / 3 / span 2; align-self: start; min-width: 5.5rem }
+.outcomes { display: flex; grid-area: 1 / 3 / span 2; align-self: start; gap: 0.5rem }
+.finish { min-width: 5.5rem }
 .script { grid-column: 2 }
 .next .script { font-size: 1.05rem }
 .first .script { margin-top: 0.15rem; font-size: 1.3rem; line-height: 1.3 }
@@ -93,6 +94,7 @@ kbd {
 @media (max-width: 560px) {
   kbd { display: none }
   header .muted { order: 1; flex-basis: 100% }
-  .finish { grid-area: auto / 2 / auto / -1; order: 1; margin-top: 0.6rem }
+  .outcomes { grid-area: auto / 2 / auto / -1; order: 1; margin-top: 0.6rem }
+  .outcomes button { flex: 1 }
   .first .script { font-size: 1.15rem }
 }

@@ -37,17 +37,27 @@ view Call(call: Prompt, is_first: Bool) {
       <span class="place muted">"#{call.id.incident} {call.place}"</span>
       <span class="lateness digits" class.late={call.wait < 0}>{wording.countdown(call.wait)}</span>
     </p>
-    <button
-      class="finish"
-      class.primary={is_first}
-      aria-label="{@verb}: {call.step.title}, #{call.id.incident}"
-      disabled={not call.unanswered().is_empty()}
-      on.click={dispatch.send(:complete(call.id))}
-    >
-      <Icon name={icons.check}/>
-      {@verb}
-      if is_first { <kbd aria-hidden="true">"D"</kbd> }
-    </button>
+    <div class="outcomes">
+      if call.step.can_wait() {
+        <button
+          aria-label="No answer: {call.step.title}, #{call.id.incident}"
+          on.click={dispatch.send(:no_answer(call.id))}
+        >
+          "No answer"
+        </button>
+      }
+      <button
+        class="finish"
+        class.primary={is_first}
+        aria-label="{@verb}: {call.step.title}, #{call.id.incident}"
+        disabled={not call.unanswered().is_empty()}
+        on.click={dispatch.send(:complete(call.id))}
+      >
+        <Icon name={icons.check}/>
+        {@verb}
+        if is_first { <kbd aria-hidden="true">"D"</kbd> }
+      </button>
+    </div>
     if not call.step.script.is_empty() { <p class="script">{call.words()}</p> }
     if @is_roll_call { <Roll call={call} has_keys={is_first}/> }
   </li>

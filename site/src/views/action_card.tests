@@ -64,6 +64,15 @@ test "as a call comes due, each press counts unless another call was just in tha
   expect progress(tab) != untouched
 }
 
+test "No answer doesn't count on a call that has only just been pushed down" {
+  tab = open_quiet_desk()
+  start_incident(tab, "Mill Lane", procedure: "Gas leak", minutes_ago: "4")
+  expect becomes_true(61s, () => next_calls(tab)[0].starts_with("Meter readings"))
+  tab.click("No answer: Gas company, #4")
+  expect tab.is_visible("The calls had just moved, so that press wasn't counted.")
+  expect tab.texts(css(".due-count")) == ["2 due"]
+}
+
 test "a call that has moved can be pressed half a second later" {
   tab = open_quiet_desk()
   start_incident(tab, "Mill Lane", procedure: "Gas leak", minutes_ago: "4")

@@ -1,0 +1,121 @@
+// The cases of the ticket that added No answer, through the page. The last is in mayday.tests.
+import test_tabs { BrowserTab, css, open_tab, wait }
+import ./helpers {
+  coming, declare, held_calls, join, later_calls, next_calls, open_oak, show_board, start_incident,
+  steps_of,
+}
+
+with test_tabs
+
+fn queued(tab: BrowserTab) -> List<Text> { next_calls(tab) + later_calls(tab) }
+
+// The calls that have the button, from the top down.
+fn offered(tab: BrowserTab) -> List<Text> {
+  tab.texts(css(".call:has([aria-label^='No answer']) .what b"))
+}
+
+fn logged(tab: BrowserTab) -> List<Text> {
+  tab.click("Log")
+  entries = tab.texts(css("tbody td:nth-child(5)"))
+  show_board(tab)
+  entries
+}
+
+test "1 and 2: a call that nobody answers comes back, until it's done" {
+  set_time_limit(180s)
+  tab = open_oak()
+  wait(5m)
+  tab.click("Done: Water supply, #4")
+  tab.click("No answer: Gas company, #4")
+  expect tab.is_visible("Nothing is due") and coming(tab).has("Gas company Oak Phone in 3:00")
+  expect logged(tab)[0] == "Gas company: no answer"
+  wait(3m)
+  expect queued(tab) == ["Gas company #4 Oak due now", "Power company #4 Oak due now"]
+
+  wait(30s)
+  tab.click("No answer: Gas company, #4")
+  tab.reload()
+  expect coming(tab).has("Gas company Oak Phone in 3:00")
+  expect logged(tab)[..2] == ["Gas company: no answer", "Gas company: no answer"]
+  wait(30s)
+  expect steps_of(tab, 4).has("Gas company at 5 min in 2:30")
+  tab.click("Call now: Gas company, #4")
+  expect later_calls(tab) == ["Gas company #4 Oak due now"]
+  tab.click("Done: Gas company, #4")
+  wait(3m)
+  expect steps_of(tab, 4).has("Gas company at 5 min done")
+}
+
+test "3: a notice is late from when it returns, and the next stays on its mark" {
+  set_time_limit(180s)
+  tab = open_oak()
+  wait(11m)
+  expect queued(tab).has("Elapsed time #4 Oak 1:00 late")
+  tab.click("No answer: Elapsed time, #4")
+  wait(210s)
+  expect queued(tab).has("Elapsed time #4 Oak 0:30 late")
+  tab.click("Done: Elapsed time, #4")
+  expect coming(tab).has("Elapsed time Oak TAC 1 in 5:30")
+  wait(330s)
+  expect queued(tab).has("Elapsed time #4 Oak due now")
+
+  // Only Done counts as a call made, and it was late by 0:30.
+  tab.click("Log")
+  expect tab.texts(css(".stats dd")) == ["1", "1", "0:30"]
+}
+
+test "4: a practice call waits by the practice clock, and Undo takes the press back" {
+  set_time_limit(180s)
+  tab = open_tab("/")
+  expect offered(tab) == ["Elapsed time", "Elapsed time", "Duty chief"]
+  expect tab.texts(css(".due-count")) == ["4 due"]
+  tab.click("No answer: Duty chief, #3")
+  expect tab.texts(css(".due-count")) == ["3 due"]
+  wait(5m)
+  expect coming(tab)[0] == "Duty chief 5th and Alder Phone in 3:00"
+  tab.click("Undo")
+  expect later_calls(tab) == ["Duty chief #3 5th and Alder 1:50 late"]
+  expect not logged(tab).has("Duty chief: no answer")
+}
+
+test "5: a safety check, a held call and a mayday's calls have no such button" {
+  set_time_limit(180s)
+  tab = open_oak()
+
+  // Elapsed time pushes the phone calls down, so a press on it counts only after half a second.
+  wait(10m + 500ms)
+  expect tab.texts(css(".elapsed")) == ["10:00"]
+  tab.click("No answer: Elapsed time, #4")
+  expect next_calls(tab) == ["Water supply #4 Oak 6:00 late"]
+  expect offered(tab) == ["Gas company", "Power company"]
+  wait(1m)
+  declare(tab, 4, "E1")
+  wait(5m)
+  expect held_calls(tab) == ["Elapsed time #4 Oak TAC 1 3:00 late"]
+  expect tab.count(css("#held button")) == 0
+  expect tab.texts(css("#next .what b"))
+    == ["Emergency traffic", "Mayday roll call", "Mayday time", "Water supply"]
+  expect offered(tab) == ["Gas company", "Power company", "Duty chief"]
+}
+
+test "6: a join leaves one call to try again" {
+  set_time_limit(180s)
+  tab = open_oak()
+  start_incident(tab, "Elm", units: "E7")
+  wait(5m)
+  _ = steps_of(tab, 4)
+  for button in ["No answer", "Call now", "No answer"] { tab.click("{button}: Gas company, #4") }
+  tab.click("No answer: Gas company, #5")
+  join(tab, 4)
+  expect (queued(tab) + coming(tab)).filter(call => call.starts_with("Gas company"))
+    == ["Gas company Elm Phone in 3:00"]
+  wait(3m)
+  expect queued(tab).has("Gas company #5 Elm due now")
+}
+
+test "a double click puts off one call, and not the one that moves up too" {
+  tab = open_tab("/")
+  tab.double_click("No answer: Elapsed time, #1")
+  expect next_calls(tab)
+    == ["Roll call #1 Alder Street 0:20 late", "Elapsed time #2 Quarry Road 0:10 late"]
+}
