@@ -302,3 +302,20 @@ test "an incident that was saved before there were maydays opens, and can have o
   expect tab.texts(css(".tally")) == ["Waiting for E1, L1", "Waiting for E1, L1"]
   expect held_calls(tab) == ["Time #4 Oak TAC 1 due now"]
 }
+
+test "an incident that was saved before there was No answer opens, with no tries" {
+  saved = `{"procedures":[],"desk":{"incidents":[[4,{"name":"Oak","channel":"TAC 1",`
+    + `"mode":"practice","start":-60,"procedures":["Own"],"crew":["E1"],`
+    + `"duties":[[{"kind":"utility","title":"gas"},{"step":{"title":"Gas","kind":"utility",`
+    + `"route":"phone","timing":{"first":5}},"due":-10,"answers":{},"origin":"procedure",`
+    + `"asked":{"own_due":240}}]]}]],"next_number":5},"log":[]}`
+  tab = open_tab("/")
+  tab.store(:unsent, "center", saved)
+  tab.reload()
+  expect next_calls(tab) == ["Gas #4 Oak 0:10 late"]
+  tab.click("No answer: Gas, #4")
+  tab.reload()
+  tab.click("Skip to next call")
+  expect next_calls(tab) == ["Gas #4 Oak due now Tried once"]
+  expect tab.texts(css(".elapsed")) == ["4:00"]
+}

@@ -68,7 +68,8 @@ task settle {
 
 // If the order is refused, the dispatcher is told why.
 pub fn send(order: Order) {
-  if order is :complete(id) | :no_answer(id) | :answer(id, _, _) and queue.has_displaced(id, @shown, @seen) {
+  if order is :complete(id) | :no_answer(id) | :answer(id, _, _)
+      and queue.has_displaced(id, @shown, @seen) {
     toasts.show("The calls had just moved, so that press wasn't counted.", kind: :warning)
     return
   }

@@ -30,7 +30,7 @@ test "1 and 2: a call that nobody answers comes back, until it's done" {
   expect tab.is_visible("Nothing is due") and coming(tab).has("Gas company Oak Phone in 3:00")
   expect logged(tab)[0] == "Gas company: no answer"
   wait(3m)
-  expect queued(tab) == ["Gas company #4 Oak due now", "Power company #4 Oak due now"]
+  expect queued(tab) == ["Gas company #4 Oak due now Tried once", "Power company #4 Oak due now"]
 
   wait(30s)
   tab.click("No answer: Gas company, #4")
@@ -40,7 +40,7 @@ test "1 and 2: a call that nobody answers comes back, until it's done" {
   wait(30s)
   expect steps_of(tab, 4).has("Gas company at 5 min in 2:30")
   tab.click("Call now: Gas company, #4")
-  expect later_calls(tab) == ["Gas company #4 Oak due now"]
+  expect later_calls(tab) == ["Gas company #4 Oak due now Tried 2 times"]
   tab.click("Done: Gas company, #4")
   wait(3m)
   expect steps_of(tab, 4).has("Gas company at 5 min done")
@@ -53,7 +53,7 @@ test "3: a notice is late from when it returns, and the next stays on its mark" 
   expect queued(tab).has("Elapsed time #4 Oak 1:00 late")
   tab.click("No answer: Elapsed time, #4")
   wait(210s)
-  expect queued(tab).has("Elapsed time #4 Oak 0:30 late")
+  expect queued(tab).has("Elapsed time #4 Oak 0:30 late Tried once")
   tab.click("Done: Elapsed time, #4")
   expect coming(tab).has("Elapsed time Oak TAC 1 in 5:30")
   wait(330s)
@@ -98,7 +98,7 @@ test "5: a safety check, a held call and a mayday's calls have no such button" {
   expect offered(tab) == ["Gas company", "Power company", "Duty chief"]
 }
 
-test "6: a join leaves one call to try again" {
+test "6: a join leaves one call to try again, with the higher count" {
   set_time_limit(180s)
   tab = open_oak()
   start_incident(tab, "Elm", units: "E7")
@@ -110,7 +110,7 @@ test "6: a join leaves one call to try again" {
   expect (queued(tab) + coming(tab)).filter(call => call.starts_with("Gas company"))
     == ["Gas company Elm Phone in 3:00"]
   wait(3m)
-  expect queued(tab).has("Gas company #5 Elm due now")
+  expect queued(tab).has("Gas company #5 Elm due now Tried 2 times")
 }
 
 test "a double click puts off one call, and not the one that moves up too" {
@@ -118,4 +118,20 @@ test "a double click puts off one call, and not the one that moves up too" {
   tab.double_click("No answer: Elapsed time, #1")
   expect next_calls(tab)
     == ["Roll call #1 Alder Street 0:20 late", "Elapsed time #2 Quarry Road 0:10 late"]
+}
+
+test "two tabs that each press No answer count one try, if the second hadn't heard of the first" {
+  tab = open_tab("/")
+  tab.click("No answer: Elapsed time, #1")
+  untried = tab.stored(:unsent, "center") else panic("nothing was saved")
+  tab.click("No answer: Duty chief, #3")
+  tried = tab.stored(:unsent, "center") else panic("nothing was saved")
+  tab.store(:unsent, "center", untried)
+  tab.reload()
+
+  // Another tab saves the try on Duty chief while this one is frozen.
+  tab.store(:unsent, "center", tried, is_heard: false)
+  tab.click("No answer: Duty chief, #3")
+  expect tab.is_visible("That call isn't due, or has already been made.")
+  expect tab.stored(:unsent, "center") == tried
 }

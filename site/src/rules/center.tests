@@ -22,6 +22,7 @@ test "whatever she types, what's saved reads back the same" (
     _ = center.carry_out(:call_now(PromptId { incident: 3, step: key }), clocks)
   }
 
+  _ = center.carry_out(:no_answer(PromptId { incident: 3, step: fixtures.gas().key() }), clocks)
   center.procedures.push(typed)
   expect json.try_decode<Center>(json.encode(center)) == center
 }

@@ -20,6 +20,8 @@ pub data Duty {
   origin: Origin = :unrecorded,
   // This is set from Call now until that call is made.
   asked: Asked? = none,
+  // How often nobody has answered, since the call was last made.
+  tries: Int = 0,
 }
 
 // A step is timed from the start of its incident. If its first mark has passed, it's due at once.
@@ -30,7 +32,10 @@ pub fn Duty.new(step: Step, start: Int, now: Int, origin: Origin) -> Duty {
 }
 
 pub spec fn Duty.is_new(self, start: Int, now: Int) -> Bool {
-  @due == max(start + @step.timing.first * 60, now) and @answers.is_empty() and @asked is none
+  @due == max(start + @step.timing.first * 60, now)
+    and @answers.is_empty()
+    and @asked is none
+    and @tries == 0
 }
 
 // Whatever its title, a procedure's step is never a Move crew call.
@@ -66,12 +71,14 @@ pub fn Duty.try_later(edit self, start: Int, now: Int) {
   next_mark = @step.timing.repeat_after(now - start).map(elapsed => start + elapsed)
   @due = least(next_mark, now + retry_wait)
   @asked = none
+  @tries += 1
 }
 
 // It's due in 3 minutes, or at the first mark before then if it repeats.
 pub spec fn Duty.is_retry_of(self, was: Duty, start: Int, now: Int) -> Bool {
   repeats = was.step.timing.repeat is not none
-  identical(self, Duty { ..was, due: @due, asked: none })
+  identical(self, Duty { ..was, due: @due, asked: none, tries: @tries })
+    and @tries == was.tries + 1
     and @due is some(due)
     and now < due <= now + 180
     and (due == now + 180 or (repeats and is_mark(was.step.timing, due - start)))
@@ -117,7 +124,7 @@ fn crew_named_by(step: Step) -> List<Text>? {
 
 // The duty as it stands once its call is finished.
 pub fn Duty.made(self, start: Int, now: Int) -> Duty {
-  Duty { ..copy self, due: @deadline_after(start, now), answers: Map(), asked: none }
+  Duty { ..copy self, due: @deadline_after(start, now), answers: Map(), asked: none, tries: 0 }
 }
 
 // Returns the deadline that follows a call which is finished at `now`. That's the next of the
@@ -227,6 +234,7 @@ pub fn Duty.combined(self, other: Duty, missing: [Text]) -> Duty {
     } else {
       Asked { own_due: least(@own_due(), other.own_due()) }
     },
+    tries: max(@tries, other.tries),
   }
 }
 
@@ -241,6 +249,7 @@ pub spec fn Duty.combines(self, one: Duty, other: Duty) -> Bool {
     and is_sooner(@step.timing.repeat, one.step.timing.repeat, other.step.timing.repeat)
     and is_sooner(@due, one.due, other.due)
     and is_sooner(@own_due(), one.own_due(), other.own_due())
+    and @tries == max(one.tries, other.tries)
 }
 
 // Takes a duty that only the report which began at `start` has into a join. If the other began

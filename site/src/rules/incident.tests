@@ -73,6 +73,18 @@ test "a once-only call that's tried early is due 3 minutes later, whatever its o
   expect deadline(fire, gas()) == minutes(at + 3)
 }
 
+test "a join keeps the higher count and the sooner deadline, whichever report is kept" {
+  var often = started([gas(), notice()]), seldom = started([gas()])
+  seldom.try_later(gas().key(), minutes(9))
+  for at in [5, 8, 11] { often.try_later(gas().key(), minutes(at)) }
+  often.try_later(notice().key(), minutes(11))
+  (kept, other) = each((often, seldom), (seldom, often))
+  var joined = copy kept
+  joined.absorb(other, minutes(11))
+  expect [gas(), notice()].map(it => (deadline(joined, it), joined.duties[it.key()].tries))
+    == [(minutes(12), 3), (minutes(14), 1)]
+}
+
 test "a roll call waits for a unit that's assigned while it's open" {
   var fire = started([roll_call()])
   answer(edit fire, "E1", 20)

@@ -47,6 +47,7 @@ pub spec fn Incident.is_completed(self, before: Incident, key: StepKey, now: Int
     and @duties.get(key) is some(duty)
     and duty.answers.is_empty()
     and duty.asked is none
+    and duty.tries == 0
     and was.is_followed_by(duty.due, @start_of(key), now)
 }
 
@@ -69,6 +70,7 @@ pub spec fn Incident.is_called(self, before: Incident, key: StepKey, now: Int) -
     and before.duties.get(key) is some(was)
     and @duties.get(key) is some(duty)
     and duty.answers == was.answers
+    and duty.tries == was.tries
     and duty.due == min(was.due else now, now)
     and duty.own_due() == was.own_due()
 }
@@ -139,6 +141,7 @@ pub spec fn Incident.is_released(self, before: Incident, unit: Str) -> Bool {
         and duty.origin == was.origin
         and duty.due == was.due
         and duty.asked == was.asked
+        and duty.tries == was.tries
         and (every other: Text {
           duty.answers.get(other) == (if other == unit { none } else { was.answers.get(other) })
         })
@@ -153,7 +156,7 @@ spec fn Incident.has_header_of(self, before: Incident) -> Bool {
     and @mayday == before.mayday
 }
 
-// Whether all is as it was, apart from this one duty's deadline and answers.
+// Whether all is as it was, apart from this one duty's deadline, answers and tries.
 spec fn Incident.differs_only_in(self, key: StepKey, before: Incident) -> Bool {
   @has_header_of(before)
     and @crew == before.crew

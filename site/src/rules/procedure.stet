@@ -35,7 +35,8 @@ pub data StepKey { kind: Kind, title: Text, mayday: MaydayCall? = none }
 
 pub fn Step.key(self) -> StepKey { StepKey { kind: @kind, title: unicode.name_key(@title) } }
 
-// Whether No answer can put it off. Move crew and a mayday's calls are safety steps, which can't wait.
+// Whether No answer can put it off. Move crew and a mayday's calls are safety steps, which can't
+// wait.
 pub fn Step.can_wait(self) -> Bool {
   claim result == (@kind is :notice | :utility | :courtesy)
 

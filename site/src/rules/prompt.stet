@@ -32,6 +32,8 @@ pub data Prompt {
   // Its incident's units in trouble, for Emergency traffic to name.
   in_trouble: List<Text> = [],
   is_held: Bool = false,
+  // How often nobody has answered it.
+  tries: Int = 0,
 }
 
 // Returns a prompt for each of the incident's duties that isn't finished.
@@ -61,6 +63,7 @@ pub fn prompts_for(number: Int, incident: Incident, now: Int, holds: [Hold] = []
       to_move: left_to_move(duty, incident),
       in_trouble: incident.in_trouble(),
       is_held: is_held(duty.step, incident, holds),
+      tries: duty.tries,
     }
   })
 }
@@ -74,6 +77,7 @@ pub spec fn Prompt.shows(self, incident: Incident, now: Int) -> Bool {
   incident.duties.get(@id.step) is some(duty)
     and duty.due == now + @wait
     and @step == duty.step
+    and @tries == duty.tries
     and @place == incident.name
     and @channel == incident.channel
     and @mode == incident.mode

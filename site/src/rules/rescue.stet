@@ -88,6 +88,7 @@ pub spec fn Incident.is_declared(self, before: Incident, unit: Text?, now: Int) 
 spec fn is_asked_afresh(duty: Duty, was: Duty, key: StepKey, now: Int) -> Bool {
   duty.step == was.step
     and duty.origin == was.origin
+    and duty.tries == was.tries
     and duty.answers.is_empty()
     and if key.mayday is some(:emergency_traffic | :roll_call) {
       duty.due == min(was.due else now, now) and duty.own_due() == was.own_due()

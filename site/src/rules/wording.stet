@@ -20,6 +20,10 @@ pub fn standing(duty: Duty, now: Int) -> Text {
   if duty.due is some(due) { countdown(due - now) } else { "done" }
 }
 
+pub fn tries(count: Int) -> Text {
+  if count == 1 { "Tried once" } else { "Tried {count} times" }
+}
+
 pub fn timing(of_step: Timing) -> Text {
   first = if of_step.first == 0 { "at once" } else { "at {of_step.first} min" }
   repeat = of_step.repeat else return first

@@ -36,6 +36,7 @@ view Call(call: Prompt, is_first: Bool) {
       <b>{call.step.title}</b>
       <span class="place muted">"#{call.id.incident} {call.place}"</span>
       <span class="lateness digits" class.late={call.wait < 0}>{wording.countdown(call.wait)}</span>
+      if call.tries > 0 { <span class="badge">{wording.tries(call.tries)}</span> }
     </p>
     <div class="outcomes">
       if call.step.can_wait() {
