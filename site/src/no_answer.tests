@@ -135,3 +135,10 @@ test "two tabs that each press No answer count one try, if the second hadn't hea
   expect tab.is_visible("That call isn't due, or has already been made.")
   expect tab.stored(:unsent, "center") == tried
 }
+
+test "the help explains No answer, and whom Move crew leaves out" {
+  tab = open_tab("/")
+  tab.click("How it works")
+  expect tab.has_text(css("#no-answer-help"), "is due again in 3 minutes")
+  expect tab.has_text(css("dialog"), "Move crew leaves out a unit in trouble")
+}

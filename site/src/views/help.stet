@@ -67,6 +67,7 @@ pub view HelpDialog() {
           <p class="muted">"When the first call is a roll call, 1 to 9 tick off its units."</p>
         </section>
       </div>
+      <NoAnswerHelp/>
       <MaydayHelp/>
       <p class="muted">
         "Everything stays in this browser. The procedures that come with the page are only examples, and it's no replacement for your center's own system."
@@ -74,6 +75,23 @@ pub view HelpDialog() {
       <footer><button on.click={@is_open = false}>"Close"</button></footer>
     </dialog.Dialog>
   }
+}
+
+view NoAnswerHelp() {
+  <section id="no-answer-help">
+    <h3 class="eyebrow">"No answer"</h3>
+    <ul class="rules">
+      <li>
+        "If nobody answers a notice, a utility call or a courtesy call, press No answer. It waits under Coming up, and is due again in 3 minutes, or at its next regular time if it repeats and that's sooner. Call now brings it back at once."
+      </li>
+      <li>
+        "It chimes when it returns, is late only from then, and shows how often it has been tried. Done resets that count, and a join keeps the higher one. Each press is logged, and Undo takes one back."
+      </li>
+      <li>
+        "Roll calls, safety checks, Move crew, a mayday's calls and held calls have no such button."
+      </li>
+    </ul>
+  </section>
 }
 
 view MaydayHelp() {
