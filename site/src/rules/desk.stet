@@ -4,7 +4,7 @@ import ./clock { Clocks, time_at }
 import ./incident { Incident, Mode, Refusal, Report, keeps_deadlines }
 import ./duty { Duty }
 import ./mayday { Mayday, MaydayCall }
-import ./procedure { Procedure, Step, StepKey, Timing, is_safety }
+import ./procedure { Procedure, Step, StepKey, Timing, is_mark, is_safety }
 import ./prompt { Hold, Line, Prompt, PromptId, is_held, line_for, move_script, prompts_for }
 import ./queue
 

@@ -105,6 +105,7 @@ pub proof fn no_order_forgets_a_unit(
   spec it = before.incidents[id.incident]
   prove it.duties.has(id.step) and id.step.kind == :roll_call
   prove if order == :clear_mayday(id.incident) { id.step.mayday is none }
+  prove if order is :no_answer(_) { after.waits_for(id.incident, id.step, unit, clocks) }
   if order is :call_now(called) and called.incident == id.incident {
     proof calling_keeps_answers(
       after.incidents[id.incident],
@@ -147,6 +148,51 @@ pub proof fn no_order_drops_a_call(
     or drops_with_mayday(order, id)
     or order == :end(id.incident)
     or before.clears(order, id.incident)
+}
+
+// After No answer the call is still owed, within 3 minutes and by each later mark if it repeats.
+pub proof fn no_answer_never_finishes_a_call(
+  before: Desk,
+  id: PromptId,
+  clocks: Clocks,
+  after: Desk,
+) {
+  require before.allows(:no_answer(id), clocks) and after.follows(before, :no_answer(id), clocks)
+
+  spec it = before.incidents[id.incident]
+  spec now = time_at(it.mode, clocks)
+  spec timing = it.duties[id.step].step.timing
+  claim after.owes_by(id.incident, id.step, now + 180)
+  claim every mark: Int {
+    if timing.repeat is not none and mark > now and is_mark(timing, mark - it.start) {
+      after.owes_by(id.incident, id.step, mark)
+    }
+  }
+}
+
+// Nothing that a crew's safety rests on can be put off, including any Move crew call that a join
+// adds.
+pub proof fn no_answer_never_puts_off_safety(
+  desk: Desk,
+  id: PromptId,
+  clocks: Clocks,
+  number: Int,
+  absorbed: Incident,
+  channel: Text,
+) {
+  require desk.allows(:no_answer(id), clocks)
+  claim not is_safety(desk.incidents[id.incident].duties[id.step].step)
+  claim id.step.mayday is none
+  claim if channel_change(number, absorbed, channel) is some(move) { id.step != move.key() }
+}
+
+// A trapped crew is never told to change channel.
+pub proof fn move_crew_spares_units_in_trouble(desk: Desk, clocks: Clocks) {
+  claim every call in desk.prompts(clocks) {
+    if call.to_move is some(named) and desk.incidents[call.id.incident].mayday is some(mayday) {
+      every unit in mayday.units { not named.has(unit) }
+    }
+  }
 }
 
 // A roll call or a safety check keeps its own time, or gets a sooner one, through Call now, joins
