@@ -33,6 +33,9 @@ test "the page copes with thirty incidents that are long overdue, and a full log
   tab.click("Done: Rescue team, #4")
   tab.click("Log")
   expect tab.texts(css(".due-count")) == ["243 due"] and tab.is_visible("1–25 of 1,000")
+  show_board(tab)
+  tab.click("No answer: Gas company, #33")
+  expect tab.texts(css(".due-count")) == ["242 due"]
 }
 
 // Another tab starts a live incident while this one is frozen, and so isn't told.
