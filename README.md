@@ -135,7 +135,12 @@ carries out, the prompts that follow from them, and the queue that's made of tho
 - **An early roll call or safety check never cancels the one at its own time.** It's due again then,
   or at its next mark if it repeats and that's sooner. No order in between puts that time off.
 - **No call is dropped or put off** until it's made, its incident is ended, or practice is cleared.
-  A mayday's own calls also go when it's cleared.
+  A mayday's own calls also go when it's cleared, and *No answer* puts one off as follows.
+- **No answer never finishes a call.** It's due again in 3 minutes by its mode's clock, or at its next
+  mark if it repeats and that's sooner. It works on just the notices, utility calls and courtesy calls
+  that are due and aren't held, and so never on a roll call, a safety check, *Move crew* or a mayday's
+  call. Each press adds one try, Done resets the count, a join keeps the higher, and no other order
+  changes it.
 - **A join keeps the earlier start, both crews and the sooner of each deadline.** It adds no answer,
   and keeps all but those of a unit that the other report's roll call is waiting for. A step that
   both have takes the sooner first time, the shorter interval, and the kept report's wording and
@@ -143,9 +148,10 @@ carries out, the prompts that follow from them, and the queue that's made of tho
   *Move crew* call on that channel, unless a safety check of that very title is there already.
 - **An upgrade adds just the steps that are lacking,** and leaves the rest exactly as they were.
   The steps that it finds to warn of are just those of rule 2.
-- **Every deadline has one prompt, and no prompt is made up.** Each has the right wait, line and
-  mode, and a roll call's lists the crew that's now assigned, with just those ticked who've answered.
-  A *Move crew* call's lists just those of its crew who are now assigned.
+- **Every deadline has one prompt, and no prompt is made up.** Each has the right wait, line, mode and
+  tries, and a roll call's lists the crew that's now assigned, with just those ticked who've answered.
+  A *Move crew* call's lists just those of its crew who are now assigned, and aren't in trouble at its
+  incident. Putting that list into words is only tested.
 - **A mode's first action begins with Emergency traffic if that's due, or else with *Move crew* if
   that is.** A procedure's step isn't taken for either, whatever its title.
 - **The queue has each due prompt once, unless it's held. Safety outranks routine, which outranks
@@ -183,10 +189,11 @@ words of a script, including who is told to move and to which channel; how fast 
 runs; that each button and key sends the right order, with the right start for a new incident; that
 each order is saved, and logged under the right mode; that a press on a call that has just moved
 isn't counted; all that's drawn; that editing, exporting and importing procedures do what was asked;
-that a file with an unknown key is refused; the log's words for a mayday; and that a held call is
-left out of the Board's number and the chime. Undo puts back an earlier state without an order.
-Which state that is, and that it never erases another tab's work, are only tested too. The tests
-count the chimes, but nothing checks how they sound.
+that a file with an unknown key is refused; the log's words for a mayday or a No answer; which calls
+show that button, and that they chime when they return; and that a held call is left out of the
+Board's number and the chime. Undo puts back an earlier state without an order. Which state that is,
+and that it never erases another tab's work, are only tested too. The tests count the chimes, but
+nothing checks how they sound.
 
 Saved incidents are checked at run time, as they're read. If one contradicts itself, as by having an
 answer from a unit that isn't on its crew, the page starts over and says so. Earlier versions of the
@@ -211,13 +218,18 @@ those is only tested.
 - A mayday's calls are among its incident's steps, on its timeline and in its previews. *Call now*
   works on them, and a Mayday roll call that it opens again has to close again before the clearing.
 - A unit that's assigned or joined in after the Mayday roll call has closed doesn't open it again. A
-  unit in trouble can still be released from another incident that lists it.
+  unit in trouble can still be released from another incident that lists it, or named by that one's
+  *Move crew*.
+- *Call now* on a *Move crew* that's Done names all of its crew who are assigned and not in trouble.
+- A call that's waiting after *No answer* isn't due, so the confirmation to end its incident doesn't
+  count it. Its tries show only in the queue, and not under *Held* or *Coming up*.
 - Holding goes by a call's own line, so it covers a step that names the mayday's channel. A held call
   stays under *Coming up* until it's due, chimes when it returns, and is counted by the confirmation
   to end its incident.
 - Releasing a unit that hasn't answered an open roll call takes a confirmation.
 - When a call comes due and pushes others down, a press on any of them doesn't count for half a
-  second, and the page says so. The keys wait as long whenever the top call changes.
+  second, whether it's Done, No answer or a tick, and the page says so. The keys wait as long whenever
+  the top call changes.
 - If two tabs edit the same step, or the same incident's name and channel, the last to save wins.
 - Editing a procedure doesn't change an open incident. Importing replaces those of the same name,
   and spells their channels as this console does. A file that has a key the page doesn't know, at
