@@ -118,88 +118,112 @@ These must always hold:
 
 ## The rules, and what's proved
 
-`stet prove` proves these for every call that returns. They're about the orders that the page
-carries out, the prompts that follow from them, and the queue that's made of those.
+An *order* is a change that you make to the incidents, such as Done, a tick or a join. A step's
+*marks* are its regular times, such as 10:00, 20:00 and 30:00. `stet prove` proves the rules below,
+which share three limits:
+
+- **They compare names exactly.** Seeing that E-1 is E1, or that two spellings are one channel or
+  step, is only tested. REVIEWS.md has two cases where that fails, so that a call isn't held, or
+  *Move crew* names a unit in trouble.
+- **Undo and Redo aren't orders.** They put back an earlier state, so they can drop a call or a mayday.
+- **They cover what the page works out,** and not what it draws, says or saves, or that it never
+  crashes or hangs.
+
+### Orders and deadlines
 
 - **An order is refused just when the rules say so, and then changes nothing.** Otherwise it does
-  its own job and no other, leaves other incidents alone, and is timed by its incident's clock.
+  only its own job, leaves other incidents alone, and is timed by its incident's clock.
 - **A new incident owes just its procedure's steps,** each at its first time, or at once if that has
-  passed. Only a join moves its start, and nothing changes its mode.
-- **A roll call closes just when it's due and every unit now assigned has answered.** A unit that
-  arrives or comes back has to answer, and one unit's answer never counts for another. No order
-  stops the wait for a unit until it's heard or released, or practice is cleared. Only a tick on the
-  Mayday roll call counts on other roll calls, and just on its incident's open ones.
-- **A late call never pushes back the later ones.** The next deadline is the step's first mark after
-  the call, or after a roll call's first answer, counted from the incident's start, or for Mayday
-  time from the declaration. Only an early check can be followed sooner.
+  passed. Only a join moves its start, and nothing changes it between live and practice.
+- **A roll call can close just when it's due and every unit now assigned has answered.** A unit that
+  arrives or comes back has to answer, and one unit's answer never counts for another. The wait for a
+  unit goes on until it's heard or released, or practice is cleared. Only a tick on the Mayday roll
+  call counts on other roll calls, and just on its incident's open ones.
+- **A late call never pushes back the later ones.** The next is due at the step's first mark after
+  the call, or after a roll call's first answer. Marks count from the incident's start, or for Mayday
+  time from the declaration.
 - **An early roll call or safety check never cancels the one at its own time.** It's due again then,
   or at its next mark if it repeats and that's sooner. No order in between puts that time off.
-- **No call is dropped or put off** until it's made, its incident is ended, or practice is cleared.
-  A mayday's own calls also go when it's cleared, and *No answer* puts one off as follows.
-- **No answer never finishes a call.** It's due again in 3 minutes by its mode's clock, or at its next
-  mark if it repeats and that's sooner. It works on just the notices, utility calls and courtesy calls
-  that are due and aren't held, and so never on a roll call, a safety check, *Move crew* or a mayday's
-  call. Each press adds one try, Done resets the count, a join keeps the higher, and no other order
-  changes it.
-- **A join keeps the earlier start, both crews and the sooner of each deadline.** It adds no answer,
-  and keeps all but those of a unit that the other report's roll call is waiting for. A step that
-  both have takes the sooner first time, the shorter interval, and the kept report's wording and
-  line. One that only one has is unchanged, except as rule 7 says. A crew on another channel gets a
-  *Move crew* call on that channel, unless a safety check of that very title is there already.
-- **An upgrade adds just the steps that are lacking,** and leaves the rest exactly as they were.
-  The steps that it finds to warn of are just those of rule 2.
-- **Every deadline has one prompt, and no prompt is made up.** Each has the right wait, line, mode and
-  tries, and a roll call's lists the crew that's now assigned, with just those ticked who've answered.
-  A *Move crew* call's lists just those of its crew who are now assigned, and aren't in trouble at its
-  incident. Putting that list into words is only tested.
-- **A mode's first action begins with Emergency traffic if that's due, or else with *Move crew* if
-  that is.** A procedure's step isn't taken for either, whatever its title.
-- **The queue has each due prompt once, unless it's held. Safety outranks routine, which outranks
-  courtesy.** A mayday's calls outrank those, and live calls outrank practice. Each action is led by
-  the most overdue call of the highest rank that's left, and grouping never puts a call ahead of one
-  that outranks it.
-- **A declaration takes back every answer at its incident, and leaves the first two calls due.** It
-  adds its unit once, after the others. A later one keeps the mayday's clock and its marks, and so
-  does a join.
-- **A mayday ends only by being cleared with its roll call closed,** or by clearing practice. Each
-  declaration leaves that roll call open with no answers. It gains one only by a tick of its own,
-  and closes only on an answer from every unit. A unit in trouble stays assigned until the end.
-- **The queue has no notice, utility call or courtesy call on a channel that a mayday of its mode
-  has.** Just those are held, and can't be finished. Each keeps its deadline, and is in the list of
-  held calls when it's due.
-- **An action's calls share one radio channel and one mode.** A channel's calls are split only for
-  a more urgent one on another line. Calls that aren't due are listed soonest first, live ones ahead.
-- **Clearing practice leaves live incidents and their log entries alone.** A full log drops a live
-  entry only if it has no practice, and a call's entry has the right delay.
+- **No call is dropped** until it's made, its incident is ended, or practice is cleared. A mayday's
+  own calls also go when it's cleared. Only *No answer* puts a call off.
+- **No answer never finishes a call.** It's due again in 3 minutes, or at its next mark if it repeats
+  and that's sooner. It works on just the notices, utility calls and courtesy calls that are due and
+  aren't held, so never on a roll call, a safety check, *Move crew* or a mayday's call. It adds one
+  try. Done resets the count, a join keeps the higher, and no other order changes it.
+
+### Joins and upgrades
+
+- **A join keeps the earlier start, both crews and the sooner of each deadline.** A step that both
+  reports have takes the sooner first time, the shorter interval, and the kept report's wording and
+  channel or phone. Any other step is unchanged, except as settled rule 7 says.
+- **A join adds no answer to a roll call.** It keeps those given, unless the other report's roll call
+  is waiting for that unit.
+- **A joined crew on another channel gets a *Move crew* call there,** unless a safety check of that
+  very title exists already. The call is for just those of that crew who are now assigned, and aren't
+  named in its incident's mayday. A mayday for *Unknown* leaves nobody out.
+- **An upgrade adds just the steps that are lacking,** and leaves the rest exactly as they were. It
+  finds just the steps that settled rule 2 warns of.
+
+### The queue
+
+- **Every deadline has one prompt, and no prompt is made up.** Each has the right countdown, channel
+  or phone, mode and count of tries. A roll call's prompt lists the units now assigned, and ticks just
+  those that have answered.
+- **The queue has each due call once, unless it's held.** Live calls go before practice. Within each,
+  the order is Emergency traffic, *Move crew*, a mayday's other calls, safety, routine and courtesy.
+  A title alone never makes a procedure's step one of the first three.
+- **Each action is led by the most overdue call of the highest rank that's left.** Calls are grouped
+  only if they share a radio channel and a mode, and grouping never puts one ahead of a call that
+  outranks it. A channel's calls are split only for a more urgent call elsewhere.
+- **Calls that aren't due are listed soonest first,** with the live ones ahead of practice.
+
+### During a mayday
+
+- **A declaration takes back every answer at its incident,** and leaves Emergency traffic and the
+  Mayday roll call due. It adds its unit once, after the others. Declaring again keeps the mayday's
+  clock and its marks, and so does a join.
+- **A mayday ends only by being cleared with its roll call closed,** or by clearing practice. That
+  roll call closes only when every unit then assigned has been ticked on it since the latest
+  declaration. A unit in trouble stays assigned until the end.
+- **The queue has no notice, utility call or courtesy call on the channel of a mayday of its mode.**
+  Just those are held, and can't be finished. Each keeps its deadline, and is listed as held once due.
+
+### The log and the procedures
+
+- **Clearing practice leaves live incidents alone, and the log entries that are marked live.** Adding
+  to a full log drops a live entry only if none is practice. A finished call's entry has the right
+  mode and lateness. That each order reaches the log, and the mode of other entries, are only tested.
 - **No edit or import gives a procedure the same step twice,** and one that's refused changes nothing.
 
-Three more are proved of every control on the page, by Stet's experimental model of one:
+### The page's controls
 
-- **An order is timed by a fresh reading of the clock,** and not by the last tick. That leaves out
-  the practice shift, which is back-dated. No test checks it, since a test's ticks are never late.
-- **An order to end an incident or clear a mayday takes a yes.** So does one to release a unit,
-  unless the page has just found that no roll call is waiting for it. Finding that, and which
-  question is asked, are only tested.
-- **Undo and Redo take a yes if a live roll call would stop waiting for a unit** that the state
-  they put back hasn't heard, or if that state lacks a live mayday or one of its units in trouble.
-  That they ask nothing otherwise, even to take back an incident's start, is only tested.
+These are proved of every control, by Stet's experimental model of a page.
 
-These are only tested: telling which steps, units and channels are the same from their names; the
-words of a script, including who is told to move and to which channel; how fast the practice clock
-runs; that each button and key sends the right order, with the right start for a new incident; that
-each order is saved, and logged under the right mode; that a press on a call that has just moved
-isn't counted; all that's drawn; that editing, exporting and importing procedures do what was asked;
-that a file with an unknown key is refused; the log's words for a mayday or a No answer; which calls
-show that button, and that they chime when they return; and that a held call is left out of the
-Board's number and the chime. Undo puts back an earlier state without an order. Which state that is,
-and that it never erases another tab's work, are only tested too. The tests count the chimes, but
-nothing checks how they sound.
+- **An order is timed by a reading of the clock taken since the press,** and not by the time that was
+  last drawn. The practice shift is left out, since it's back-dated. No test checks this rule.
+- **Ending an incident or clearing a mayday takes a yes.** So does releasing a unit, unless the page
+  has just found that no roll call is waiting for it. Finding that, and which question is asked, are
+  only tested. Clearing practice asks nothing.
+- **Undo and Redo take a yes if they'd lose a live mayday or one of its units in trouble,** or stop a
+  live roll call from waiting for a unit that hasn't been heard. Otherwise they ask nothing, even to
+  take back an incident's start, which is only tested.
 
-Saved incidents are checked at run time, as they're read. If one contradicts itself, as by having an
-answer from a unit that isn't on its crew, the page starts over and says so. Earlier versions of the
-page didn't mark a *Move crew* call, or keep the deadline that *Call now* replaced. In what they
-saved, the first is known by its words, and the second is taken to be the step's first time. Reading
-those is only tested.
+### Only tested
+
+- All that's drawn, including which calls have a *No answer* button, and the Board's number.
+- The words of scripts and log entries, including whom *Move crew* names and to which channel.
+- That each button and key sends the right order, with the right start for a new incident, and that a
+  press on a call that has just moved isn't counted.
+- That each order is saved, which state Undo puts back, and that it never erases another tab's work.
+- How fast the practice clock runs.
+- When the chime rings, as for a call that returns and not for a held one. Nothing checks its sound.
+- That editing, exporting and importing procedures do what was asked, and refuse an unknown key.
+- Reading what earlier versions saved. There a *Move crew* call is known by its words, and the
+  deadline that *Call now* replaced is taken to be the step's first time.
+
+Saved incidents are checked each time that they're read. If one contradicts itself, as by having an
+answer from a unit that isn't on its crew, the page says so and starts over, without any of your
+incidents, procedures or log.
 
 ## Smaller rules
 
