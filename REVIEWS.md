@@ -76,3 +76,79 @@ All of it was on the built page, in Chromium.
 - Eight incidents of 40 steps and 12 units, each a day old. With 320 calls due, a tick took 0.6 s.
 
 Not tried: the chime, and other browsers.
+
+## 2027-01-09, a second review, of commit abe2092
+
+Three more bugs, of which only the first is likely to matter at a live fire. The code hasn't changed
+since the review above, so its two bugs are still open. In each case below practice is cleared first,
+and the incidents are live Structure fires on TAC 1 unless it says otherwise.
+
+### Bugs, worst first
+
+**1. After a join, a trapped unit is ticked on the roll call, which closes without hearing from it.**
+
+- *Input:* start Oak with E1 and L1. Start Elm with E1 and E7, 20 minutes since it began, and tick E1
+  on its Roll call. A minute later declare a mayday for E1 at Oak, and join Elm into Oak. Tick L1 and
+  E7 on the Mayday roll call.
+- *Right:* Roll call is still waiting for E1. By settled rule 4, a unit that has answered one report's
+  roll call has to answer again if the other's is waiting for it, and Oak's Mayday roll call is. E1's
+  only answer is from before its mayday.
+- *Seen:* Roll call shows E1 ticked, and says "Every unit has answered." It closes, and the log has
+  "Roll call closed, with E1, L1, E7" in the middle of E1's mayday. The Mayday roll call does go on
+  waiting for E1, so the two disagree on the same screen.
+- If the join comes before the declaration, or Oak's own Roll call is due too, both rightly wait for E1.
+
+**2. A crash of the browser winds back the practice clock, but not what was done by it.**
+
+- *Input:* start a practice incident with E1 and L1, press Pause, and wait ten seconds. Press *Skip to
+  next call* four times, which reaches 10:00. Press Done on Water supply, and declare a mayday for E1.
+  Kill the browser with SIGKILL within 20 seconds, and open the page again.
+- *Right:* the drill is at 10:00 with its four calls due, as it is after closing the browser normally.
+  Emergency traffic is due at once after a declaration.
+- *Seen:* the Done, the log and the mayday are all there, but the drill is back at its start, with no
+  warning. Under the mayday's banner nothing is due, and Emergency traffic and the Mayday roll call are
+  coming up in 10:00. A kill after 70 seconds lost nothing.
+
+**3. Two units are taken for one if their numbers aren't in ASCII digits.** Few centers will meet this.
+
+- *Input:* start Oak with `E１-１２`, in full-width digits, 20 minutes since it began. Add `E１１-２`.
+- *Right:* there are two units, as with E1-12 and E11-2. README.md says that a hyphen between two
+  numbers tells names apart.
+- *Seen:* the second unit vanishes with no message, and the roll call closes without it. Arabic-Indic
+  digits lose the second unit too.
+
+### For the owner to decide
+
+README.md rules out none of these. Each was tried, and could hurt someone.
+
+1. **One Backspace too many releases a unit.** At Oak, with E1 and L1, type E5 under its units, press
+   Backspace three times, type E6 and press Enter. The crew is now E1 and "L1E6". L1 is released with
+   no question, and later roll calls leave it out.
+2. **Correcting a unit's name takes it out of Move crew.** Join Elm (TAC 2, with E7) into Oak, and
+   correct E7 to E17. The call says "Nobody is left to move.", though that crew is still on TAC 2.
+3. **A mayday for *Unknown* doesn't show beside a named one.** Declare for E1 and for Unknown, and the
+   banner and Emergency traffic name only E1. In the other order, "unit unknown" disappears. Nothing
+   but the log says that a second crew may be in trouble.
+4. **A yes to End can end more than was asked about.** Leave "End #4 Oak?" open while another tab
+   joins Elm into Oak. The question doesn't change, and a yes ends Elm's fire too.
+5. **An import can change which procedure New incident offers first.** After importing a new Structure
+   fire, the form opens on Second alarm, which has no Water supply check.
+6. **Units that are separated only by spaces are one unit.** `E2 L2 BC2` takes one tick on a roll call.
+
+### What was tried, and held
+
+All of it was on the built page, in Chromium.
+
+- The chime, by the notes that it starts: as a call comes due, for a mayday in another tab, after a
+  frozen tab wakes, and after Back. Over nine minutes in a hidden tab, a due call rang up to 38 s late,
+  which README.md allows, and two reminders were once 2 minutes apart.
+- Saves and exports made by four earlier builds, which all opened unchanged. An old build that was left
+  open in a tab didn't overwrite a newer tab's mayday or tries.
+- The log at 1,000 entries: its figures, filter, sorting and CSV, and shrinking while it's on screen.
+- The step form with 14 odd intervals and with borrowed steps. 26 odd files, with a byte-order mark,
+  other encodings or wrong types. 150 procedures of 30 steps were imported in under a second, and came
+  back the same from an export.
+- Keys held down, keys behind a dialog, double clicks on lists that reorder, and a mayday on screens
+  as small as 320 by 568.
+
+Not tried: other browsers, a screen reader, and listening to the chime.
