@@ -1,7 +1,7 @@
 import test_tabs { css, open_tab, wait }
 import ../helpers {
-  answer, join, later_calls, next_calls, open_oak_and_elm, open_quiet_desk, start_incident,
-  steps_of,
+  answer, answer_mayday, declare, join, later_calls, next_calls, open_oak, open_oak_and_elm,
+  open_quiet_desk, start_incident, steps_of,
 }
 
 with test_tabs
@@ -134,4 +134,17 @@ test "the preview and the join both time that air check from the earlier start" 
   expect tab.texts(css("dialog tbody tr")).has("Air check – in 25:00 in 15:00")
   tab.click("Join incidents")
   expect steps_of(tab, 4).has("Air check at 25 min, then every 15 min in 15:00")
+}
+
+test "a unit that answered one report, and then called a mayday at the other, has to answer again" {
+  tab = open_oak()
+  start_incident(tab, "Elm", units: "E1, E7", minutes_ago: "20")
+  answer(tab, 5, ["E1", "E7"])
+  wait(1m)
+  declare(tab, 4, "E1")
+  join(tab, 5)
+  expect tab.texts(css(".tally")) == ["Waiting for E1, L1, E7", "Waiting for E1, L1"]
+  answer_mayday(tab, 4, ["L1", "E7"])
+  expect tab.texts(css(".tally")) == ["Waiting for E1", "Waiting for E1"]
+  expect tab.is_disabled("Close: Mayday roll call, #4") and tab.is_disabled("Close: Roll call, #4")
 }
