@@ -208,7 +208,23 @@ type Move =
   | answer_mayday(Few, Few)
 
 // The model knows only what a listener would: who is on each crew, and who has been heard.
-data Heard { crew: Set<Text>, answered: Set<Text> = Set() }
+data Heard {
+  crew: Set<Text>,
+  answered: Set<Text> = Set(),
+  // This is none until there's a mayday, whose roll call no move closes.
+  answered_mayday: Set<Text>? = none,
+}
+
+fn Heard.misses(self, unit: Str, is_calling: Bool) -> Bool {
+  @crew.has(unit)
+    and ((is_calling and not @answered.has(unit))
+      or (@answered_mayday is some(answered) and not answered.has(unit)))
+}
+
+fn Heard.forget(edit self, units: [Text]) {
+  @answered.retain(unit => not units.has(unit))
+  if edit @answered_mayday is some(answered) { answered.retain(unit => not units.has(unit)) }
+}
 
 test "whatever is done at the desk, a roll call closes just when its whole crew has been heard" (
   moves: List<Move>,
@@ -252,6 +268,8 @@ test "whatever is done at the desk, a roll call closes just when its whole crew 
     for number, incident in desk.incidents {
       expect incident.crew == model[number].crew
       expect Set.of(incident.duties[roll_call().key()].answers.keys()) == model[number].answered
+      expect incident.duties.get(MaydayCall.roll_call.key()).map(it => Set.of(it.answers.keys()))
+        == model[number].answered_mayday
     }
   }
 }
@@ -261,28 +279,33 @@ fn roll_call_at(number: Int) -> PromptId { PromptId { incident: number, step: ro
 // `calling` has the incidents whose roll calls were open.
 fn follow(edit model: Map<Int, Heard>, order: Order, calling: [Int]) {
   match order {
-    :answer(id, unit, _) if id.step.mayday is none or calling.has(id.incident) => {
-      model[id.incident].answered.add(unit)
+    :answer(id, unit, _) => {
+      edit heard = model[id.incident]
+      if calling.has(id.incident) { heard.answered.add(unit) }
+      if id.step.mayday is not none and edit heard.answered_mayday is some(answered) {
+        answered.add(unit)
+      }
     }
-    :declare_mayday(number, _) => model[number].answered.clear()
+    :declare_mayday(number, _) => {
+      model[number].answered.clear()
+      model[number].answered_mayday = Set<Text>()
+    }
     :assign(number, unit) => model[number].crew.add(unit)
     :release(number, unit) => {
       model[number].crew.swap_remove(unit)
-      model[number].answered.swap_remove(unit)
+      model[number].forget([unit])
     }
     :complete(id) => {
       expect model[id.incident].answered.has_all(model[id.incident].crew)
       model[id.incident].answered.clear()
     }
     :join(kept, other) => {
-      missing = [kept, other].filter(number => calling.has(number)).flat_map(number => {
-        model[number].crew.keys().filter(unit => not model[number].answered.has(unit))
-      })
-
+      (own, theirs) = (copy model[kept], copy model[other])
+      model[kept].forget(own.crew.keys().filter(unit => theirs.misses(unit, calling.has(other))))
+      model[other].forget(theirs.crew.keys().filter(unit => own.misses(unit, calling.has(kept))))
       absorbed = model.swap_remove(other) else panic("only an open incident is joined")
       model[kept].crew.add_all(absorbed.crew)
       model[kept].answered.add_all(absorbed.answered)
-      model[kept].answered.retain(unit => not missing.has(unit))
     }
     else => {}
   }

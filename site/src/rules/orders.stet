@@ -124,6 +124,36 @@ spec fn is_heard(order: Order, id: PromptId, unit: Text) -> Bool {
     and (ticked == id or (ticked.incident == id.incident and ticked.step.mayday == :roll_call))
 }
 
+// What a unit told one report may have been before it went missing at the other. So each answer
+// that a join leaves was given to one report, while no roll call of the other was waiting for that
+// unit.
+pub proof fn no_join_vouches_for_a_missing_unit(
+  before: Desk,
+  kept: Int,
+  other: Int,
+  clocks: Clocks,
+  after: Desk,
+  key: StepKey,
+  unit: Text,
+  heard: Int,
+) {
+  spec order = Order.join(kept, other)
+
+  require before.allows(order, clocks) and after.follows(before, order, clocks)
+  require after.answer_time(kept, key, unit) == heard
+
+  claim (before.answer_time(kept, key, unit) == heard and not before.misses(other, unit, clocks))
+    or (before.answer_time(other, key, unit) == heard and not before.misses(kept, unit, clocks))
+}
+
+spec fn Desk.answer_time(self, number: Int, key: StepKey, unit: Str) -> Int? {
+  (try (try @incidents.get(number)).duties.get(key)).answers.get(unit)
+}
+
+spec fn Desk.misses(self, number: Int, unit: Str, clocks: Clocks) -> Bool {
+  any key: StepKey { @waits_for(number, key, unit, clocks) }
+}
+
 // A call that's owed is still owed, and no later, until it's made or its incident is ended. A
 // mayday's own calls also go when it's cleared. Only No answer puts one off, and by at most 3
 // minutes from the press.
