@@ -41,8 +41,9 @@ The page can only prompt while it's open, and a browser may slow a hidden tab's 
 3. **A call that's so late that the next has come round stands for both,** and the one after stays on
    its mark. A roll call only stands for the marks before its first answer.
 4. **A call that one report has made and the other hasn't is still owed after a join,** since it may
-   have been about the wrong address. Likewise a unit that has answered one report's roll call has to
-   answer again if the other's is waiting for it.
+   have been about the wrong address. Likewise a unit loses its answers to one report if any open
+   roll call of the other is waiting for it, whatever its title. The Mayday roll call is no exception,
+   either way round. Other answers stay.
 5. **A roll call or a safety check that's made early is prompted again at its own time.** A roll call
    counts as made at its first answer, and everyone answers afresh. One that happens only once is
    done when it's made at or after that time. *Call now* uses up a once-only notice, utility call or
@@ -54,7 +55,7 @@ The page can only prompt while it's open, and a browser may slow a hidden tab's 
 7. **A join brings forward a roll call or a safety check that only the later report has,** unless
    it's done. It gets the sooner of its own deadline and its first time counted from the earlier
    start, or now if that has passed. That holds whichever report is kept, and for a repeating step
-   that the later report has made before. A mayday's calls are left alone.
+   that the later report has made before. A mayday's calls keep their deadlines.
 8. **An incident can end while a roll call is answered but not closed,** even if the next one's time
    has passed, unless it has a mayday. The confirmation says how many calls are still due.
 9. ***Move crew* leaves out a unit that's in trouble at its incident,** as it does a released one. If
@@ -156,8 +157,8 @@ which share three limits:
 - **A join keeps the earlier start, both crews and the sooner of each deadline.** A step that both
   reports have takes the sooner first time, the shorter interval, and the kept report's wording and
   channel or phone. Any other step is unchanged, except as settled rule 7 says.
-- **A join adds no answer to a roll call.** It keeps those given, unless the other report's roll call
-  is waiting for that unit.
+- **A join adds no answer to a roll call.** It keeps each answer to one report just if no open roll
+  call of the other was waiting for that unit.
 - **A joined crew on another channel gets a *Move crew* call there,** unless a safety check of that
   very title exists already. The call is for just those of that crew who are now assigned, and aren't
   named in its incident's mayday. A mayday for *Unknown* leaves nobody out.

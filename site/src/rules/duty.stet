@@ -103,6 +103,16 @@ pub spec fn Duty.is_answered(self, was: Duty, unit: Str, has_answered: Bool, now
     })
 }
 
+pub fn Duty.without_answers_of(take self, units: [Text]) -> Duty {
+  claim identical(result, Duty { ..old self, answers: result.answers })
+  claim every unit: Text {
+    result.answers.get(unit) == (if units.has(unit) { none } else { (old @answers).get(unit) })
+  }
+
+  @answers.retain((unit, _) => not units.has(unit))
+  self
+}
+
 // The crew that this is for, if it's a Move crew call.
 pub fn Duty.crew_to_move(self) -> List<Text>? {
   claim if @origin is :procedure | :mayday { result is none }
@@ -201,12 +211,11 @@ pub spec fn Duty.began_before(self, time: Int, now: Int) -> Bool {
 }
 
 // Combines what two reports of one fire owe for the same step. A call that's done at one and
-// waiting at the other is still waiting, since it may have been about the other address. The units
-// that are `missing` lose any answer that they had given.
-pub fn Duty.combined(self, other: Duty, missing: [Text]) -> Duty {
+// waiting at the other is still waiting, since it may have been about the other address.
+pub fn Duty.combined(self, other: Duty) -> Duty {
   claim result.combines(self, other)
   claim every unit: Text {
-    if missing.has(unit) { not result.answers.has(unit) } else { result.pools(unit, self, other) }
+    is_sooner(result.answers.get(unit), @answers.get(unit), other.answers.get(unit))
   }
 
   var answers = @answers
@@ -221,8 +230,6 @@ pub fn Duty.combined(self, other: Duty, missing: [Text]) -> Duty {
 
     answers[unit] = min(heard, answers.get(unit) else heard)
   }
-
-  answers.retain((unit, _) => not missing.has(unit))
 
   Duty {
     step: Step { ..@step, timing: @step.timing.stricter(other.step.timing) },
@@ -281,13 +288,8 @@ pub spec fn Duty.carries(self, only: Duty, start: Int, other_start: Int, now: In
     }
 }
 
-// Whether the unit counts as heard just if it was at either report, and from the earlier time.
-pub spec fn Duty.pools(self, unit: Str, one: Duty, other: Duty) -> Bool {
-  is_sooner(@answers.get(unit), one.answers.get(unit), other.answers.get(unit))
-}
-
 // Whether `time` is the sooner of the other two, where none means never.
-spec fn is_sooner(time: Int?, one: Int?, other: Int?) -> Bool {
+pub spec fn is_sooner(time: Int?, one: Int?, other: Int?) -> Bool {
   match (one, other) {
     (some(first), some(second)) => time == some(min(first, second))
     (some(only), none) | (none, some(only)) => time == some(only)

@@ -1,7 +1,7 @@
 // An incident: its clock, its crew and the duties that its procedures have put on the dispatcher.
 import json { Json }
 import unicode
-import ./duty { Duty, Origin }
+import ./duty { Duty, Origin, is_sooner }
 import ./mayday { Mayday, MaydayCall }
 import ./procedure { Procedure, Step, StepKey, is_mark, is_safety }
 
@@ -127,6 +127,15 @@ pub fn Incident.missing(self, key: StepKey, now: Int) -> List<Text> {
 
   duty = @duties.get(key) else return []
   if duty.is_due(now) { @unanswered(duty) } else { [] }
+}
+
+// The units that any open roll call is waiting for.
+fn Incident.all_missing(self, now: Int) -> List<Text> {
+  claim every unit: Text { result.has(unit) == @misses(unit, now) }
+
+  @crew.keys().filter(unit => {
+    @duties.any((_, duty) => duty.is_open_roll_call(now) and not duty.answers.has(unit))
+  })
 }
 
 pub fn Incident.awaits_answers(self, now: Int) -> Bool {

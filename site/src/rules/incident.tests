@@ -350,3 +350,19 @@ test "a deadline that a join left between marks outlasts two early checks" {
   fire.complete(check.key(), minutes(14))
   expect deadline(fire, check) == last
 }
+
+test "a join drops a unit's answers to one report if any roll call of the other is waiting for it" {
+  sector = step("Sector roll", :roll_call, 5)
+  crew: List<Text> = ["E1", "L1", "M3"]
+  var one = started([roll_call(), sector], crew: crew)
+  var two = started([step("Floor roll", :roll_call, 5), step("Late", :roll_call, 30)], crew: crew)
+  floor = two.duties.keys()[0]
+  for unit in crew { answer(edit one, unit, 20) }
+  for unit in ["L1", "M3"] { one.set_answer(sector.key(), unit, true, minutes(20)) }
+  for unit in ["E1", "M3"] { two.set_answer(floor, unit, true, minutes(20)) }
+
+  // E1 keeps its answer to Roll call, since only that report's own Sector roll is waiting for it.
+  joined = joined_at(21, one, two)
+  expect [roll_call().key(), sector.key(), floor].map(key => joined.missing(key, minutes(21)))
+    == [["L1"], ["E1", "L1"], ["E1", "L1"]]
+}

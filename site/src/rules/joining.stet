@@ -16,9 +16,11 @@ pub fn Incident.absorb(edit self, other: Incident, now: Int) {
     }
   }
 
-  // A mayday's calls are just as they were.
-  claim every key, duty in old @duties {
-    if key.mayday is not none { identical(@duties.get(key), some(duty)) }
+  // A mayday's calls are just as they were, apart from their answers.
+  claim every key, was in old @duties {
+    if key.mayday is not none {
+      @duties.get(key) is some(duty) and identical(duty, Duty { ..was, answers: duty.answers })
+    }
   }
 
   // Nothing that either was waiting for is dropped or put off.
@@ -58,7 +60,25 @@ pub fn Incident.absorb(edit self, other: Incident, now: Int) {
 
   if @mode != other.mode { fail Refusal.mixed_modes }
   if other.mayday is not none { fail Refusal.mayday_joined }
+  prove every key, duty in @duties {
+    every unit: Text {
+      if duty.answers.has(unit) { key.kind == :roll_call and @crew.has(unit) }
+    }
+  }
+
+  prove every key, duty in other.duties {
+    every unit: Text {
+      if duty.answers.has(unit) { key.kind == :roll_call and other.crew.has(unit) }
+    }
+  }
+
   @duties = combined_duties(self, other, now)
+  prove every key, duty in @duties {
+    every unit, _ in duty.answers {
+      key.kind == :roll_call and (@crew.has(unit) or other.crew.has(unit))
+    }
+  }
+
   @start = min(@start, other.start)
   @crew.add_all(other.crew)
   for name in other.procedures {
@@ -117,7 +137,7 @@ spec fn checks_first_crew(after: Incident, first: Incident, second: Incident, no
 spec fn keeps_answers(after: Incident, before: Incident, partner: Incident, now: Int) -> Bool {
   every key, duty in before.duties {
     every unit, heard in duty.answers {
-      partner.waits_for(key, unit, now)
+      partner.misses(unit, now)
         or (after.duties.get(key) is some(kept)
           and kept.answers.get(unit) is some(at)
           and at <= heard)
@@ -127,26 +147,45 @@ spec fn keeps_answers(after: Incident, before: Incident, partner: Incident, now:
 
 fn combined_duties(own: Incident, theirs: Incident, now: Int) -> Map<StepKey, Duty> {
   claim every key: StepKey { is_combined(result.get(key), key, own, theirs, now) }
+  claim every key, duty in result {
+    every unit, _ in duty.answers {
+      (own.duties.get(key) is some(one) and one.answers.has(unit))
+        or (theirs.duties.get(key) is some(other) and other.answers.has(unit))
+    }
+  }
 
+  (missing_here, missing_there) = (own.all_missing(now), theirs.all_missing(now))
   var duties = copy own.duties
   for key, edit duty in duties {
+    duty = duty.without_answers_of(missing_there)
     if key.mayday is none { duty = duty.carried(own.start, theirs.start, now) }
   }
 
+  prove every key, _ in own.duties {
+    theirs.duties.has(key) or is_combined(duties.get(key), key, own, theirs, now)
+  }
+
+  spec carried = duties
   for key, duty in theirs.duties {
-    missing = own.missing(key, now) + theirs.missing(key, now)
+    invariant every done: StepKey {
+      if theirs.duties.has(done) and not _rest.has(done) {
+        is_combined(duties.get(done), done, own, theirs, now)
+      } else {
+        identical(duties.get(done), carried.get(done))
+      }
+    }
+
+    added = duty.without_answers_of(missing_here)
     duties[key] = if own.duties.get(key) is some(kept) {
-      kept.combined(duty, missing)
+      kept.without_answers_of(missing_there).combined(added)
     } else {
-      duty.carried(theirs.start, own.start, now)
+      added.carried(theirs.start, own.start, now)
     }
   }
 
   duties
 }
 
-// A unit that either roll call is waiting for has still to answer, since what it told the other may
-// have been before it went missing.
 spec fn is_combined(
   joined: Duty?,
   key: StepKey,
@@ -154,19 +193,35 @@ spec fn is_combined(
   theirs: Incident,
   now: Int,
 ) -> Bool {
-  match (own.duties.get(key), theirs.duties.get(key)) {
-    (some(one), some(other)) => joined is some(duty)
-      and duty.combines(one, other)
-      and (every unit: Text {
-        if own.waits_for(key, unit, now) or theirs.waits_for(key, unit, now) {
-          not duty.answers.has(unit)
-        } else {
-          duty.pools(unit, one, other)
-        }
-      })
-    (some(only), none) if key.mayday is not none => identical(joined, some(only))
-    (some(only), none) => joined is some(duty) and duty.carries(only, own.start, theirs.start, now)
-    (none, some(only)) => joined is some(duty) and duty.carries(only, theirs.start, own.start, now)
-    (none, none) => joined is none
-  }
+  duty = joined else return not own.duties.has(key) and not theirs.duties.has(key)
+  (every unit: Text {
+    is_sooner(
+      duty.answers.get(unit),
+      standing_answer(own, theirs, key, unit, now),
+      standing_answer(theirs, own, key, unit, now),
+    )
+  })
+    and match (own.duties.get(key), theirs.duties.get(key)) {
+      (some(one), some(other)) => duty.combines(one, other)
+      (some(only), none) if key.mayday is not none =>
+        identical(duty, Duty { ..only, answers: duty.answers })
+      (some(only), none) =>
+        duty.carries(Duty { ..only, answers: duty.answers }, own.start, theirs.start, now)
+      (none, some(only)) =>
+        duty.carries(Duty { ..only, answers: duty.answers }, theirs.start, own.start, now)
+      (none, none) => false
+    }
+}
+
+// When the unit answered this roll call of `report`. That doesn't stand if any roll call of the
+// partner is waiting for it, since it may have answered before it went missing.
+spec fn standing_answer(
+  report: Incident,
+  partner: Incident,
+  key: StepKey,
+  unit: Str,
+  now: Int,
+) -> Int? {
+  if partner.misses(unit, now) { return none }
+  (try report.duties.get(key)).answers.get(unit)
 }

@@ -88,6 +88,10 @@ pub spec fn Incident.waits_for(self, key: StepKey, unit: Str, now: Int) -> Bool 
   @can_answer(key, unit, now) and @duties.get(key) is some(duty) and not duty.answers.has(unit)
 }
 
+spec fn Incident.misses(self, unit: Str, now: Int) -> Bool {
+  any key, _ in @duties { @waits_for(key, unit, now) }
+}
+
 // It counts on this roll call, and if that's the mayday's, on each other that's open.
 pub spec fn Incident.is_answered(
   self,
