@@ -97,3 +97,14 @@ pub fn close_mayday_roll(tab: BrowserTab, number: Int, units: [Text]) {
   answer_mayday(tab, number, units)
   tab.click("Close: Mayday roll call, #{number}")
 }
+
+// The page has to be showing the procedures.
+pub fn import_text(tab: BrowserTab, text: Str) {
+  tab.add_file("procedures.json", "application/json", text.bytes)
+  tab.type(css("input[type=file]"), "procedures.json")
+}
+
+// Each unit on an incident's card.
+pub fn crew_of(tab: BrowserTab, number: Int) -> List<Text> {
+  tab.texts(css("#incident-{number} .chip")).map(chip => chip.replace(" ×", ""))
+}

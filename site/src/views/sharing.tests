@@ -1,12 +1,7 @@
 import test_tabs { BrowserTab, css, open_tab }
-import ../helpers { open_quiet_desk, show_board, start_incident }
+import ../helpers { import_text, open_quiet_desk, show_board, start_incident }
 
 with test_tabs
-
-fn import_text(tab: BrowserTab, text: Str) {
-  tab.add_file("procedures.json", "application/json", text.bytes)
-  tab.type(css("input[type=file]"), "procedures.json")
-}
 
 fn exported() -> Text {
   tab = open_tab("/", browser: "first console")

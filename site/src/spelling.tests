@@ -1,0 +1,63 @@
+// One unit, channel or step that's written in two ways, through the page.
+import test_tabs { css, open_tab }
+import ./helpers {
+  crew_of, declare, held_calls, import_text, join, open_quiet_desk, show_board, start_incident,
+  steps_of,
+}
+
+with test_tabs
+
+test "a mayday holds the notice of an incident whose channel was pasted with a no-break space" {
+  tab = open_quiet_desk()
+  start_incident(tab, "Oak", units: "ENGINE 1, L1", minutes_ago: "10")
+  start_incident(tab, "Elm", channel: "TAC\u{A0}1", units: "E7", minutes_ago: "10")
+  declare(tab, 4, "ENGINE 1")
+  expect held_calls(tab)
+    == ["Elapsed time #4 Oak TAC 1 due now", "Elapsed time #5 Elm TAC 1 due now"]
+}
+
+test "an upgrade doesn't add a step again for a no-break space in its title" {
+  tab = open_quiet_desk()
+  start_incident(tab, "Oak")
+  tab.click("Procedures")
+  import_text(
+    tab,
+    `{"procedures":[{"name":"Pasted","steps":[{"title":"Gas\u00a0company","kind":"utility",`
+      + `"route":"phone","timing":{"first":5}}]}]}`,
+  )
+  show_board(tab)
+  tab.click("Upgrade #4")
+  tab.type("New procedure", "Pasted")
+  expect tab.is_visible("It already has every step of this procedure.")
+  tab.click("Upgrade incident")
+  expect tab.texts(css(".facts")) == ["Live TAC 1 Structure fire + Pasted"]
+  expect steps_of(tab, 4).count(step => step.starts_with("Gas")) == 1
+}
+
+test "a unit in trouble isn't told to move for being pasted with an odd space or dash" {
+  set_time_limit(120s)
+  pasted = each("ENGINE\u{A0}1", "ENGINE\u{2011}1", "ENGINE\u{2013}1", "ENGINE 1\u{200B}")
+  tab = open_quiet_desk()
+  start_incident(tab, "Oak", units: "ENGINE 1, L1")
+  start_incident(tab, "Elm", channel: "TAC 2", units: pasted)
+  declare(tab, 4, "ENGINE 1")
+  join(tab, 5)
+  expect tab.texts(css("#then .script"))[0] == "Nobody is left to move."
+  expect tab.texts(css(".tally")) == ["Waiting for ENGINE 1, L1"]
+}
+
+test "a unit takes the spelling that another tab gave it while New incident was open" {
+  (tab, second) = (open_quiet_desk(), open_tab("/"))
+  tab.click("New incident")
+  tab.type("Name", "Elm")
+  tab.type("Radio channel", "TAC 2")
+  tab.type("Units", "E-1,")
+  start_incident(second, "Oak")
+  tab.click("Start the clock")
+  expect crew_of(tab, 5) == ["E1"]
+  declare(tab, 4, "E1")
+  join(tab, 5)
+  expect crew_of(tab, 4) == ["E1", "L1"] and tab.is_visible("Nobody is left to move.")
+  tab.paste("Units of #4", "E5,")
+  expect crew_of(tab, 4) == ["E1", "L1", "E5"] and tab.count(css("dialog")) == 0
+}
