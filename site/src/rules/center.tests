@@ -1,4 +1,4 @@
-import ./fixtures { minutes, report }
+import ./fixtures { Hand, minutes, procedure, report, step }
 import ./incident { Report }
 import ./prompt { PromptId }
 
@@ -25,4 +25,57 @@ test "whatever she types, what's saved reads back the same" (
   _ = center.carry_out(:no_answer(PromptId { incident: 3, step: fixtures.gas().key() }), clocks)
   center.procedures.push(typed)
   expect json.try_decode<Center>(json.encode(center)) == center
+}
+
+table Sign | unit: Str | channel: Str {
+  closed   | "E1"      | "OPS5"
+  spaced   | "E 1"     | "OPS 5"
+  dashed   | "E-1"     | "OPS-5"
+}
+
+// Each way that a name reaches an incident, and one that it leaves by.
+type Change = start | assign | amend | upgrade | practice_shift | end
+
+test "however they're written, open incidents have one name for each unit, channel and step" (
+  changes: List<(Change, Sign, Hand)>,
+) {
+  var center = Center { procedures: [], desk: Desk() }
+  clocks = Clocks { wall: 0, practice: 0 }
+  for (change, sign, hand) in changes {
+    (unit, channel) = (hand.write(sign.unit), hand.write(sign.channel))
+    typed = procedure([
+      step(hand.write("Size-up"), :notice, 1, route: :other_channel(channel)),
+      step(hand.write("Roll call"), :roll_call, 20),
+    ])
+
+    numbers = center.desk.incidents.keys()
+    order: Order = match (change, numbers.last()) {
+      (:practice_shift, _) => {
+        if numbers.size < 4 { samples.add_practice_shift(edit center.desk, clocks) }
+        continue
+      }
+      (:start, _) | (_, none) => :start(Report { ..report(crew: [unit]), channel }, typed)
+      (:assign, some(number)) => :assign(number, unit)
+      (:amend, some(number)) => :amend(number, "Oak", channel)
+      (:upgrade, some(number)) => :upgrade(number, typed)
+      (:end, _) => :end(numbers[0])
+    }
+
+    _ = center.carry_out(order, clocks) catch :unanswered { continue }
+    expect has_one_of_each(center.desk)
+  }
+}
+
+// The practice shift has names of its own too.
+fn has_one_of_each(desk: Desk) -> Bool {
+  incidents = desk.incidents.values()
+  steps = incidents.flat_map(it => it.duties.map((_, duty) => duty.step))
+  units = incidents.flat_map(it => it.crew.keys())
+  channels = incidents.map(it => it.channel)
+    + steps.filter_map(it => if it.route is :other_channel(channel) { some(channel) } else { none })
+
+  Set.of(units.filter(unit => unit.contains("1") and unit != "BC1")).size <= 1
+    and Set.of(channels.filter(channel => channel.contains("5"))).size <= 1
+    and Set.of(steps.filter(it => it.timing.first == 1).map(it => it.key())).size <= 1
+    and Set.of(steps.filter(it => it.kind == :roll_call).map(it => it.key())).size <= 1
 }

@@ -1,4 +1,5 @@
 // Steps, procedures and incidents for the tests of the rules.
+import unicode
 import ./incident { Incident, Mode, Report }
 import ./procedure { Interval, Kind, Minutes, Procedure, Route, Step, Timing }
 
@@ -30,3 +31,37 @@ pub fn started(steps: [Step], start: Int = 0, crew: [Text] = ["E1", "L1"]) -> In
 }
 
 pub fn deadline(incident: Incident, step: Step) -> Int? { incident.duties[step.key()].due }
+
+fn characters(property: Str) -> List<Text> {
+  ranges = unicode.property_ranges(property) else panic("Unicode has no {property}")
+  var found = List<Text>()
+  for range in ranges.chunks(2) {
+    for code in range[0]..=range[1] { found.push("{Char(code)}") }
+  }
+
+  found
+}
+
+pub fn spaces() -> List<Text> { characters("White_Space") }
+
+// Unicode doesn't count the hyphen bullet as a dash.
+pub fn dashes() -> List<Text> { characters("Dash") + ["\u{2043}"] }
+
+// The zero-width space, joiners and no-break space, the soft hyphen and the marks of direction.
+pub const unseen: List<Text> =
+  ["\u{200B}", "\u{200C}", "\u{200D}", "\u{2060}", "\u{FEFF}", "\u{AD}", "\u{200E}", "\u{202C}"]
+
+// How one source happens to write names.
+pub data Hand { space: u8, dash: u8, unseen: u8?, is_lower_case: Bool }
+
+// `plain` is in ASCII.
+pub fn Hand.write(self, plain: Str) -> Text {
+  (space, dash) = (pick(spaces(), @space), pick(dashes(), @dash))
+  between = @unseen.map(choice => pick(unseen, choice)) else ""
+  cased = if @is_lower_case { plain.lower_ascii() } else { Text(plain) }
+  var written = copy between
+  for letter in cased.chars { written.add("{letter}{between}") }
+  written.replace(" ", space).replace("-", dash)
+}
+
+fn pick(choices: [Text], choice: u8) -> Text { choices[choice % choices.size] }

@@ -1,4 +1,4 @@
-import ./fixtures { gas, notice, procedure, roll_call }
+import ./fixtures { Hand, gas, notice, procedure, roll_call }
 
 test "a procedure needs a name of its own" {
   var all: List<Procedure> = [procedure([]), Procedure { name: "Flood", steps: [] }]
@@ -62,4 +62,16 @@ test "an exported file is read as it was written" {
 
 test "whatever is exported reads back" (procedures: List<Procedure>) {
   expect from_file(to_file(procedures)) == procedures
+}
+
+test "a procedure can't have one step in two spellings" (one: Hand, other: Hand) {
+  (first, second) = (
+    Step { ..gas(), title: one.write("Gas shut-off") },
+    Step { ..gas(), title: other.write("Gas shut-off") },
+  )
+
+  var all: List<Procedure> = [procedure([first])]
+  expect revise(edit all, :save_step("Fire", none, second)) fails :step_taken
+  expect revise(edit all, :take_in([procedure([first, second])])) fails :step_taken
+  expect steps_lacking([procedure([second])], all[0]) == []
 }

@@ -1,3 +1,5 @@
+import ./fixtures { dashes, spaces, unseen }
+
 table Gap | text: Str {
   space   | " "
   hyphen  | "-"
@@ -43,5 +45,14 @@ test "two names are one just when they have the same letters and the same number
       known = call_sign(first, [])
       expect (call_sign(second, [known]) == known) == (one == other)
     }
+  }
+}
+
+test "every space and dash is a gap, and what has no width is nothing" {
+  known: List<Text> = ["E112", "E1-12"]
+  for gap in spaces() + dashes() { expect call_sign("E{gap}1{gap}12", known) == "E1-12" }
+  for nothing in unseen {
+    expect call_sign("{nothing}E1{nothing}12{nothing}", known) == "E112"
+    expect call_signs([nothing, " {nothing} "], known) == []
   }
 }
