@@ -122,24 +122,25 @@ fn with_step(steps: [Step], replaces: StepKey?, typed: Step) -> List<Step> {
   claim if succeeds and are_distinct(steps) { are_distinct(result) }
 
   var step = Step { ..typed, title: names.tidy(typed.title), script: names.tidy(typed.script) }
-  if step.title.is_empty() { fail Objection.no_title }
+  if names.plain(step.title).is_empty() { fail Objection.no_title }
   if typed.route is :other_channel(channel) {
-    if names.tidy(channel).is_empty() { fail Objection.no_channel }
+    if names.plain(channel).is_empty() { fail Objection.no_channel }
     step.route = :other_channel(names.call_sign(channel, []))
   }
 
   var kept = steps.filter(other => other.key() != replaces)
-  if kept.any(other => other.key() == step.key()) { fail Objection.step_taken }
+  likeness = step.likeness()
+  if kept.any(other => other.likeness() == likeness) { fail Objection.step_taken }
   kept.push(step)
   kept.sorted_by(it => it.timing.first)
 }
 
 // One example of each step that other procedures have and this one doesn't.
 pub fn steps_lacking(procedures: [Procedure], own: Procedure) -> List<Step> {
-  var seen = Set.of(own.steps.map(step => step.key()))
+  var seen = Set.of(own.steps.map(step => step.likeness()))
   var found = List<Step>()
   for step in procedures.flat_map(it => it.steps) {
-    if seen.add(step.key()) { found.push(step) }
+    if seen.add(step.likeness()) { found.push(step) }
   }
 
   found

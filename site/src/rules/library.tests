@@ -25,10 +25,11 @@ test "steps stay in order of time, and none is listed twice" {
 }
 
 test "a step needs a title, and a channel if it isn't on the incident's" {
+  blank = each("", " ", "\u{200B}")
   var all: List<Procedure> = []
-  expect revise(edit all, :add(procedure([Step { ..gas(), title: " " }]))) fails :no_title
+  expect revise(edit all, :add(procedure([Step { ..gas(), title: blank }]))) fails :no_title
   expect revise(edit all, :add(procedure([
-    Step { ..gas(), route: :other_channel("") },
+    Step { ..gas(), route: :other_channel(blank) },
   ]))) fails :no_channel
   expect all.is_empty()
 }

@@ -3,10 +3,31 @@ import unicode
 
 pub fn tidy(typed: Str) -> Text { unicode.trim(typed).words().list().join(" ") }
 
-// Returns the name in capitals, or as it's already known if that's another way of writing it.
+// Pasted text has spaces and dashes that only look like the keyboard's, and characters that don't
+// show at all. This gives the name as she would have typed it.
+pub fn plain(pasted: Str) -> Text {
+  var typed = ""
+  for character in pasted.chars {
+    if unicode.is_default_ignorable(character) { continue }
+    typed.push_char(if is_dash(character) { '-' } else { character })
+  }
+
+  unicode.words(typed).join(" ")
+}
+
+// Unicode files the hyphen bullet, the swung dash and the minus signs under other categories.
+fn is_dash(character: Char) -> Bool {
+  unicode.category(character) == :dash_punctuation
+    or character is '\u{2043}' | '\u{2053}' | '\u{207B}' | '\u{208B}' | '\u{2212}'
+}
+
+// Returns the name in capitals, or as it's already known if that's another way of writing it. An
+// earlier version may have saved it in two ways, and then a plain one wins.
 pub fn call_sign(typed: Str, known: [Text]) -> Text {
-  sign = unicode.upper(tidy(typed))
-  known.first_where(other => squeezed(other) == squeezed(sign)) else sign
+  sign = unicode.upper(plain(typed))
+  key = squeezed(sign)
+  known.filter(other => squeezed(plain(other)) == key).min_by(other => other != plain(other))
+    else sign
 }
 
 // The same for several, with any blanks and repeats left out.
@@ -35,3 +56,5 @@ fn squeezed(sign: Str) -> Text {
 expect call_sign(" tac2 ", ["TAC 1", "TAC 2"]) == "TAC 2"
 expect call_sign("fire   ground", ["TAC 1"]) == "FIRE GROUND"
 expect call_signs(["e-1", "l 2", " ", "L2", "E11"], ["E1"]) == ["E1", "L 2", "E11"]
+expect call_sign("TAC 1", ["TAC\u{A0}1"]) == "TAC\u{A0}1"
+expect call_sign("tac1", ["TAC\u{A0}1", "TAC 1"]) == "TAC 1"

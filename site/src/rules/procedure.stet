@@ -1,6 +1,7 @@
 // A center's procedures: what is owed at an incident, to whom, and when.
 import unicode
 import ./mayday { MaydayCall }
+import ./names
 
 // Every clock here counts whole seconds.
 pub const minute = 60
@@ -34,6 +35,12 @@ pub data Step { title: Text, kind: Kind, route: Route, timing: Timing, script: T
 pub data StepKey { kind: Kind, title: Text, mayday: MaydayCall? = none }
 
 pub fn Step.key(self) -> StepKey { StepKey { kind: @kind, title: unicode.name_key(@title) } }
+
+// Steps are alike if their keys differ only in the kind of space or dash, or in what doesn't show.
+// A key can't overlook those itself, since saved incidents are checked against their keys.
+pub fn Step.likeness(self) -> StepKey {
+  StepKey { kind: @kind, title: unicode.name_key(names.plain(@key().title)) }
+}
 
 // Whether No answer can put it off. Move crew and a mayday's calls are safety steps, which can't
 // wait.

@@ -41,7 +41,7 @@ pub view UnitsField(id: HtmlName, label: Str, units: [Text], on.change: List<Tex
 
 pub fn naming_problem(name: Str, channel: Str) -> Text? {
   if names.tidy(name).is_empty() { return "Give the incident a name." }
-  if names.tidy(channel).is_empty() { return "Say which radio channel it's on." }
+  if names.plain(channel).is_empty() { return "Say which radio channel it's on." }
   none
 }
 

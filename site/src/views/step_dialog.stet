@@ -76,7 +76,8 @@ pub view StepDialog(procedure: Procedure, original: Step?, on.close) {
 // Offering the other procedures' steps keeps their titles alike, which upgrades and joins go by.
 view TitleField(procedure: Procedure, edit title: Text, on.pick: Step) {
   live borrowable = library.steps_lacking(dispatch.procedures, procedure)
-  live offered = @borrowable.filter(step => text_search.contains(step.title, @title))
+  live typed = names.plain(@title)
+  live offered = @borrowable.filter(step => text_search.contains(names.plain(step.title), @typed))
 
   <div class="field">
     <label for="step-title">"Title"</label>
