@@ -117,6 +117,26 @@ These must always hold:
 3. Holding never drops a call or moves its deadline.
 4. *Move crew* never tells a unit that's in trouble at its incident to change channel.
 
+## Names
+
+- **Steps** are the same if they have the same kind and title, case aside.
+- **Units and channels** are written in capitals. A space or a hyphen tells them apart only between
+  two numbers, so E-11 is E11, and E1-1 is another unit.
+- **In all three,** every kind of space counts as a plain space, every hyphen or dash as a plain
+  hyphen, and zero-width characters as nothing. The soft hyphen is one of those.
+- **A name takes the spelling that's known when the change is made,** even if it was typed before
+  another tab gave it one. So do the practice shift's. A procedure keeps its titles as they were
+  entered, and its steps take those of the open incidents when it's used.
+
+Matching has three limits:
+
+- **Look-alike letters** are different, such as a Latin E and a Cyrillic Е.
+- **Digits other than 0 to 9** aren't taken for numbers. In full-width digits E1 is another unit, and
+  E1-12 and E11-2 are taken for one.
+- **Names that were saved earlier** stay as they are, so two spellings that are both there remain
+  two. A procedure that has one step in two spellings still prompts both, but can't be copied or
+  imported until one is removed.
+
 ## The rules, and what's proved
 
 An *order* is a change that you make to the incidents, such as Done, a tick or a join. A step's
@@ -124,8 +144,7 @@ An *order* is a change that you make to the incidents, such as Done, a tick or a
 which share three limits:
 
 - **They compare names exactly.** Seeing that E-1 is E1, or that two spellings are one channel or
-  step, is only tested. REVIEWS.md has two cases where that fails, so that a call isn't held, or
-  *Move crew* names a unit in trouble.
+  step, is only tested. *Names*, above, says where that stops.
 - **Undo and Redo aren't orders.** They put back an earlier state, so they can drop a call or a mayday.
 - **They cover what the page works out,** and not what it draws, says or saves, or that it never
   crashes or hangs.
@@ -230,9 +249,6 @@ incidents, procedures or log.
 
 - Roll calls and safety checks are safety, and time notices and utility calls are routine. Among
   equals the most overdue goes first, with its channel's calls. Phone calls are never grouped.
-- Steps are the same if they have the same kind and title, case aside. Units and channels are
-  written in capitals. A space or a hyphen tells them apart only between two numbers, so E-11 is
-  E11, and E1-1 is another unit.
 - A step is timed from its incident's start. One that's added after its time is due at once.
 - A joined step takes the sooner first time and the shorter interval, counted from the earlier
   start, and keeps the wording and the line of the report that's kept. If the other crew was on
@@ -268,7 +284,7 @@ incidents, procedures or log.
 site/src/rules has the rules, with no state or views: start at procedure.stet, then incident.stet,
 queue.stet and desk.stet. What each change has to do is stated in outcomes.stet and orders.stet,
 and what an Undo would lose in restoring.stet. Maydays are in mayday.stet, rescue.stet and
-holding.stet.
+holding.stet. Names are matched in names.stet, and take their spellings in spellings.stet.
 site/src/dispatch.stet holds the saved state, and site/src/views draws it. Tests are beside the
 files that they test.
 

@@ -41,8 +41,7 @@ pub live can_undo = @history.can_undo()
 pub live can_redo = @history.can_redo()
 
 pub live procedures = @store.value.procedures
-pub live channels = @store.value.channels()
-pub live units = @store.value.units()
+pub live spellings = @store.value.spellings()
 pub live log = @store.value.log
 pub live desk = @store.value.desk
 pub live has_live = @desk.incidents.any((_, incident) => incident.mode == :live)
@@ -90,7 +89,7 @@ pub fn refuse(refusal: Refusal) { toasts.show(refusal.message, kind: :warning) }
 // Returns the objection, if there is one, for the form to show.
 pub fn revise(revision: Revision) -> Objection? {
   (before, change) = @store.change(center => {
-    known_channels = center.channels()
+    known_channels = center.spellings().channels
     (copy center, library.revise(edit center.procedures, revision, known_channels: known_channels))
   }) catch objection {
     return objection
@@ -105,7 +104,7 @@ pub fn add_practice_shift() {
   now = clocks.read_now()
   before = @store.change(center => {
     was = copy center
-    samples.add_practice_shift(edit center.desk, now)
+    samples.add_practice_shift(edit center.desk, now, was.spellings())
     was
   })
 

@@ -1,5 +1,5 @@
 // One unit, channel or step that's written in two ways, through the page.
-import test_tabs { css, open_tab }
+import test_tabs { BrowserTab, css, open_tab }
 import ./helpers {
   crew_of, declare, held_calls, import_text, join, open_quiet_desk, show_board, start_incident,
   steps_of,
@@ -60,4 +60,76 @@ test "a unit takes the spelling that another tab gave it while New incident was 
   expect crew_of(tab, 4) == ["E1", "L1"] and tab.is_visible("Nobody is left to move.")
   tab.paste("Units of #4", "E5,")
   expect crew_of(tab, 4) == ["E1", "L1", "E5"] and tab.count(css("dialog")) == 0
+}
+
+test "a name takes the spelling that another tab saved while this one was frozen" {
+  tab = open_quiet_desk()
+  quiet = tab.stored(:unsent, "center") else panic("nothing was saved")
+  start_incident(tab, "Oak", channel: "OPS 5")
+  with_oak = tab.stored(:unsent, "center") else panic("nothing was saved")
+  tab.store(:unsent, "center", quiet)
+  tab.reload()
+
+  tab.store(:unsent, "center", with_oak, is_heard: false)
+  start_incident(tab, "Elm", channel: "ops-5", units: "E-1,")
+  expect crew_of(tab, 5) == ["E1"]
+  expect tab.texts(css("#incident-5 .facts")) == ["Live OPS 5 Structure fire"]
+}
+
+test "a channel that's only a zero-width space is no channel" {
+  tab = open_quiet_desk()
+  start_incident(tab, "Oak", channel: "\u{200B}")
+  expect tab.is_visible("Say which radio channel it's on.")
+}
+
+// Opens the page on what an earlier version saved of names that were pasted with en dashes. Its
+// procedure has one step in two spellings.
+fn open_pasted_names() -> BrowserTab {
+  (dashed, typed) = (
+    `{"title":"Size–up","kind":"notice","route":"incident_channel","timing":{"first":1}}`,
+    `{"title":"Size-up","kind":"notice","route":"incident_channel","timing":{"first":9}}`,
+  )
+
+  saved = `{"procedures":[{"name":"Dashed","steps":[`
+    + dashed
+    + `]},`
+    + `{"name":"Typed","steps":[`
+    + typed
+    + `]},`
+    + `{"name":"Both","steps":[`
+    + dashed
+    + ","
+    + typed
+    + `]}],`
+    + `"desk":{"incidents":[[4,{"name":"Oak","channel":"OPS–5","mode":"practice","start":-60,`
+    + `"procedures":["Dashed"],"crew":["E–1"],"duties":[[{"kind":"notice","title":"size–up"},`
+    + `{"step":`
+    + dashed
+    + `,"due":0,"answers":{},"origin":"procedure"}]]}]],`
+    + `"next_number":5},"log":[]}`
+  tab = open_tab("/")
+  tab.store(:unsent, "center", saved)
+  tab.reload()
+  tab
+}
+
+test "names that an earlier version saved as they were pasted still open, and are still matched" {
+  tab = open_pasted_names()
+  for procedure in ["Dashed", "Typed"] {
+    tab.click("Upgrade #4")
+    tab.type("New procedure", procedure)
+    tab.click("Upgrade incident")
+  }
+
+  start_incident(tab, "Elm", procedure: "Typed", channel: "OPS 5", units: "E1,")
+  tab.reload()
+  expect steps_of(tab, 4) == ["Size–up at 1 min due now"]
+  expect steps_of(tab, 5) == ["Size–up at 9 min in 9:00"] and crew_of(tab, 5) == ["E–1"]
+  expect tab.texts(css("#incident-5 .facts")) == ["Live OPS–5 Typed"]
+}
+
+test "a procedure that was saved with one step in two spellings still prompts both" {
+  tab = open_pasted_names()
+  start_incident(tab, "Elm", procedure: "Both")
+  expect steps_of(tab, 5) == ["Size–up at 1 min in 1:00", "Size-up at 9 min in 9:00"]
 }

@@ -1,5 +1,4 @@
 import ./fixtures { Hand, minutes, procedure, report, step }
-import ./incident { Report }
 import ./prompt { PromptId }
 
 // A state that can't be read back would lose every open incident at the next reload.
@@ -15,9 +14,10 @@ test "whatever she types, what's saved reads back the same" (
   _ = center.carry_out(:start(Report { ..report(crew: crew), name, channel }, typed), clocks)
   _ = center.carry_out(:join(4, 5), clocks)
   _ = center.carry_out(:declare_mayday(1, none), clocks)
-  for unit in crew { _ = center.carry_out(:declare_mayday(4, unit), clocks) }
+  assigned = center.desk.incidents[4].crew.keys()
+  for unit in assigned { _ = center.carry_out(:declare_mayday(4, unit), clocks) }
   roll_call = PromptId { incident: 4, step: fixtures.roll_call().key() }
-  for unit in crew { _ = center.carry_out(:answer(roll_call, unit, true), clocks) }
+  for unit in assigned { _ = center.carry_out(:answer(roll_call, unit, true), clocks) }
   for key in center.desk.incidents[3].duties.keys() {
     _ = center.carry_out(:call_now(PromptId { incident: 3, step: key }), clocks)
   }
@@ -51,7 +51,8 @@ test "however they're written, open incidents have one name for each unit, chann
     numbers = center.desk.incidents.keys()
     order: Order = match (change, numbers.last()) {
       (:practice_shift, _) => {
-        if numbers.size < 4 { samples.add_practice_shift(edit center.desk, clocks) }
+        known = center.spellings()
+        if numbers.size < 4 { samples.add_practice_shift(edit center.desk, clocks, known) }
         continue
       }
       (:start, _) | (_, none) => :start(Report { ..report(crew: [unit]), channel }, typed)

@@ -48,7 +48,7 @@ pub fn revise(
     :delete(name) => "Deleted {procedures.remove(position_of(procedures, name)).name}"
     :save_step(name, replaces, step) => {
       at = position_of(procedures, name)
-      procedures[at].steps = with_step(procedures[at].steps, replaces, step)
+      procedures[at].steps = with_step(procedures[at].steps, replaces, on_known_channel(step, known_channels))
       "Saved {step.title} in {name}"
     }
     :remove_step(name, step) => {
@@ -96,6 +96,11 @@ fn respelled(take incoming: List<Procedure>, take known_channels: List<Text>) ->
   }
 
   incoming
+}
+
+fn on_known_channel(step: Step, known_channels: [Text]) -> Step {
+  :other_channel(typed) = step.route else return step
+  Step { ..step, route: :other_channel(names.call_sign(typed, known_channels)) }
 }
 
 fn is_same_name(one: Str, other: Str) -> Bool {

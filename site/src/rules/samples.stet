@@ -4,6 +4,7 @@ import ./desk { Desk }
 import ./incident { Report }
 import ./procedure { Interval, Kind, Minutes, Procedure, Step, Timing, minute }
 import ./prompt { PromptId }
+import ./spellings { Spellings }
 
 fn radio(title: Str, kind: Kind, first: Minutes, repeat: Interval?, script: Str) -> Step {
   Step { title, kind, route: :incident_channel, timing: Timing { first, repeat }, script }
@@ -91,28 +92,30 @@ pub fn procedures() -> List<Procedure> {
 pub const shift_length = 20 * minute + 20
 
 // Adds three practice incidents, two of which are the same fire, as they stand at `clocks`.
-pub fn add_practice_shift(edit desk: Desk, clocks: Clocks) {
+pub fn add_practice_shift(edit desk: Desk, clocks: Clocks, known: Spellings) {
   began = clocks.practice - shift_length
+  (structure, brush) = (known.procedure(structure_fire()), known.procedure(brush_fire()))
   alder = add_worked(
     edit desk,
-    drill("Alder Street", "TAC 2", began, ["E1", "E4", "L2", "BC1"]),
-    structure_fire(),
+    known.report(drill("Alder Street", "TAC 2", began, ["E1", "E4", "L2", "BC1"])),
+    structure,
     15,
   )
   _ = add_worked(
     edit desk,
-    drill("Quarry Road", "TAC 2", began + 310, ["B6", "T9"]),
-    brush_fire(),
+    known.report(drill("Quarry Road", "TAC 2", began + 310, ["B6", "T9"])),
+    brush,
     10,
   )
   _ = add_worked(
     edit desk,
-    drill("5th and Alder", "TAC 3", began + 390, ["E7", "M3"]),
-    structure_fire(),
+    known.report(drill("5th and Alder", "TAC 3", began + 390, ["E7", "M3"])),
+    structure,
     11,
   )
+  roll = structure.steps.first_where(it => it.kind == :roll_call) else panic("it has a roll call")
   desk.carry_out(
-    :answer(PromptId { incident: alder, step: roll_call(20).key() }, "E1", true),
+    :answer(PromptId { incident: alder, step: roll.key() }, known.unit("E1"), true),
     clocks,
   )
 }
@@ -136,7 +139,7 @@ fn add_worked(edit desk: Desk, report: Report, procedure: Procedure, worked: Int
 test "the practice shift opens with four calls due, at three incidents" {
   var desk = Desk()
   clocks = Clocks { wall: 0, practice: 5000 }
-  add_practice_shift(edit desk, clocks)
+  add_practice_shift(edit desk, clocks, Spellings {})
   expect desk.prompts(clocks)
       .filter(it => it.is_due())
       .map(it => (it.place, it.step.title, it.wait))

@@ -14,7 +14,7 @@ pub view AmendDialog(number: Int, incident: Incident, on.close) {
   fn save() {
     @has_tried = true
     if @problem is not none { return }
-    dispatch.send(:amend(number, names.tidy(@name), names.call_sign(@channel, dispatch.channels)))
+    dispatch.send(:amend(number, names.tidy(@name), @channel))
     on.close()
   }
 

@@ -5,7 +5,7 @@ import ../rules/names
 
 pub view ChannelField(edit channel: Text) {
   live typed = names.call_sign(@channel, [])
-  live offered = dispatch.channels.filter(known => known.contains(@typed) and known != @typed)
+  live offered = dispatch.spellings.channels.filter(known => known.contains(@typed) and known != @typed)
 
   <div class="field">
     <label for="channel">"Radio channel"</label>
@@ -34,7 +34,7 @@ pub view UnitsField(id: HtmlName, label: Str, units: [Text], on.change: List<Tex
     no_options=""
     chosen={units.map(unit => combobox.Option { value: unit, label: unit })}
     on.change={on.change(
-      names.call_signs(value.map(option => option.value), units + dispatch.units)
+      names.call_signs(value.map(option => option.value), units + dispatch.spellings.units)
     )}
   />
 }

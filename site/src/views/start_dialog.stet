@@ -46,7 +46,7 @@ view StartForm() {
     report = Report {
       name: names.tidy(@name),
       mode: @mode,
-      channel: names.call_sign(@channel, dispatch.channels),
+      channel: @channel,
       start: clocks.read_now().now(@mode) - (@minutes_ago else 0) * minute,
       crew: @crew,
     }

@@ -37,10 +37,10 @@ fn form_for(step: Step) -> Form {
   Form { title: step.title, kind: step.kind, via, channel, first, repeat, script: step.script }
 }
 
-fn Form.step(self, known_channels: [Text]) -> Step? {
+fn Form.step(self) -> Step? {
   route: Route = match @via {
     :incident_channel => :incident_channel
-    :other_channel => :other_channel(names.call_sign(@channel, known_channels))
+    :other_channel => :other_channel(@channel)
     :phone => :phone
   }
 
@@ -54,7 +54,7 @@ pub view StepDialog(procedure: Procedure, original: Step?, on.close) {
   live heading = if original is none { "New step" } else { "Edit step" }
 
   fn save() {
-    step = @form.step(dispatch.channels) else return
+    step = @form.step() else return
     @objection = dispatch.revise(:save_step(procedure.name, original.map(it => it.key()), step))
     if @objection is none { on.close() }
   }

@@ -28,7 +28,9 @@ pub view UpgradeDialog(number: Int, incident: Incident, on.close) {
           }
         </select>
       </label>
-      if @chosen is some(procedure) { <Preview incident={incident} procedure={procedure}/> }
+      if @chosen is some(procedure) {
+        <Preview incident={incident} procedure={dispatch.spellings.procedure(procedure)}/>
+      }
       <footer>
         <button type="button" on.click={on.close()}>"Cancel"</button>
         <button class="primary" disabled={@chosen is none}>"Upgrade incident"</button>
