@@ -1,5 +1,5 @@
 import test_tabs { BrowserTab, css, open_tab }
-import ../helpers { answer, declare, open_quiet_desk, start_incident }
+import ../helpers { answer, crew_of, declare, open_oak, open_quiet_desk, start_incident }
 
 with test_tabs
 
@@ -79,4 +79,17 @@ test "during a Mayday roll call, a unit in trouble is kept with no question, and
   tab.click("Remove: T9")
   tab.click("Release T9")
   expect tab.is_visible("Waiting for B6") and tab.texts(css("#incident-2 .chip")) == ["B6 ×"]
+}
+
+test "one Backspace too many releases nobody, and a unit's own × does" {
+  tab = open_oak()
+  tab.type("Units of #4", "E5")
+  for _ in 0..each(3, 5) { tab.press("backspace") }
+  for key in ["E", "6", "enter"] { tab.press(key) }
+  expect crew_of(tab, 4) == ["E1", "L1", "E6"]
+  tab.paste("Units of #4", "E8, M3")
+  tab.press("enter")
+  expect crew_of(tab, 4) == ["E1", "L1", "E6", "E8", "M3"]
+  tab.click("Remove: L1")
+  expect crew_of(tab, 4) == ["E1", "E6", "E8", "M3"]
 }
