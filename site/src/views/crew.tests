@@ -93,3 +93,30 @@ test "one Backspace too many releases nobody, and a unit's own × does" {
   tab.click("Remove: L1")
   expect crew_of(tab, 4) == ["E1", "E6", "E8", "M3"]
 }
+
+table Key    | name: Str {
+  letter     | "e"
+  digit      | "1"
+  comma      | ","
+  space      | "space"
+  enter      | "enter"
+  backspace  | "backspace"
+  delete     | "delete"
+  left       | "left"
+  home       | "home"
+  escape     | "escape"
+  select_all | "ctrl+a"
+  undo       | "ctrl+z"
+}
+
+test "no keys that are pressed in a crew's field release a unit" (keys: [Key; 8]) {
+  set_time_limit(120s)
+  tab = open_tab("/")
+  tab.focus("Units of #2")
+  var crew = crew_of(tab, 2)
+  for key in keys {
+    tab.press(key.name)
+    expect crew_of(tab, 2).starts_with(crew) and tab.count(css("dialog")) == 0
+    crew = crew_of(tab, 2)
+  }
+}
