@@ -24,6 +24,8 @@ The first visit opens on a paused practice shift, with a roll call under way.
   roll call. Each incident's card shows its next half hour and its crew, and can upgrade, join, edit
   or end it. *Call now*, in its list of steps, is for when Command asks early. *No answer* and
   *Mayday* have their own sections below.
+- **A card's units field only adds units.** Only a unit's own × releases it, which Tab reaches too. To
+  correct a name, add the right one and release the wrong one.
 - **New incident** starts a live or practice incident from a procedure. Practice has its own clock,
   to pause, speed up or skip ahead. Live incidents follow the computer's, even with the page closed.
 - **Procedures** is where you enter your center's steps, and export them for another console.
@@ -224,6 +226,7 @@ These are proved of every control, by Stet's experimental model of a page.
 - **Ending an incident or clearing a mayday takes a yes.** So does releasing a unit, unless the page
   has just found that no roll call is waiting for it. Finding that, and which question is asked, are
   only tested. Clearing practice asks nothing.
+- **Only a unit's own × sends the order to release it,** so typing in a card's units field never does.
 - **Undo and Redo take a yes if they'd lose a live mayday or one of its units in trouble,** or stop a
   live roll call from waiting for a unit that hasn't been heard. Otherwise they ask nothing, even to
   take back an incident's start, which is only tested.
@@ -293,4 +296,5 @@ files that they test.
 The page uses Stet's look, icons, dialogs, toasts, tabs, tooltips, shortcuts, comboboxes, menus,
 data table, uploads and undo. It leaves out extra/sortable, since steps are ordered by their times
 and the queue by its rules. A procedure's steps are a list and not a data table, since each is a
-sentence beside a drawing, and held calls are a list like the rest of the queue.
+sentence beside a drawing, and held calls are a list like the rest of the queue. A card draws its own
+chips beside an empty MultiSelect, since that widget's keys edit and remove the chips that it's given.

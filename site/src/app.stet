@@ -37,13 +37,16 @@ claim never uses Desk.carry_out except [
 claim before dispatch.send(order) {
   match order {
     :end(_) | :clear_mayday(_) => dialog.confirm returned true
-    :release(number, unit) =>
-      crew.is_missing(number, unit) returned false or dialog.confirm returned true
+    :release(number, unit) => crew.is_missing(number, unit) returned false
+      or (crew.is_missing(number, unit) returned true and dialog.confirm returned true)
     else => true
   }
 }
 
-// So does an Undo or a Redo that would stop a live roll call from waiting for a unit.
+// Only a unit's own × makes that check, so nothing that's typed can release a unit.
+claim never uses crew.is_missing except [crew.Chip]
+
+// An Undo or a Redo takes a yes if it would stop a live roll call from waiting for a unit.
 claim before dispatch.restore(version, known) {
   dialog.confirm returned true
     or (any Desk.forgotten_by(desk, next, now) returned units {

@@ -3,21 +3,46 @@ import widgets/dialog
 import ../clocks
 import ../dispatch
 import ../rules/incident { Incident }
+import ../rules/names
 import ./form_parts { UnitsField }
 
+// The field is never given the crew, since its keys would edit and remove them.
 pub view Crew(number: Int, incident: Incident) {
-  fn change_to(crew: [Text]) {
-    before = incident.crew.keys()
-    for unit in crew.filter(it => not before.has(it)) { dispatch.send(:assign(number, unit)) }
-    for unit in before.filter(it => not crew.has(it)) { release(number, unit) }
+  var pressed: Text? = none
+
+  fn assign(typed: [Text]) {
+    crew = incident.crew.keys()
+    for unit in names.call_signs(typed, crew) {
+      if not crew.has(unit) { dispatch.send(:assign(number, unit)) }
+    }
   }
 
-  <UnitsField
-    id="crew-{number}"
-    label="Units of #{number}"
-    units={incident.crew.keys()}
-    on.change={change_to(value)}
-  />
+  <div class="multi-select">
+    for unit in incident.crew.keys() {
+      <Chip number={number} unit={unit} on.press={@pressed = unit}/>
+    }
+    <UnitsField id="crew-{number}" label="Units of #{number}" units={[]} on.change={assign(value)}/>
+    <span class="sr-only" aria-live="polite">
+      if @pressed is some(unit) and not incident.crew.has(unit) { "Removed: {unit}" }
+    </span>
+  </div>
+}
+
+view Chip(number: Int, unit: Str, on.press) {
+  <span class="chip">
+    <span>{unit}</span>
+    <button
+      class="chip-remove"
+      aria-label="Remove: {unit}"
+      on.click={
+        on.press()
+        Window.focus("crew-{number}")
+        release(number, unit)
+      }
+    >
+      "×"
+    </button>
+  </span>
 }
 
 // Releasing a unit that hasn't answered lets a roll call close without it, so that's asked twice.

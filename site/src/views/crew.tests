@@ -1,3 +1,4 @@
+import random
 import test_tabs { BrowserTab, css, open_tab }
 import ../helpers { answer, crew_of, declare, open_oak, open_quiet_desk, start_incident }
 
@@ -94,29 +95,45 @@ test "one Backspace too many releases nobody, and a unit's own × does" {
   expect crew_of(tab, 4) == ["E1", "E6", "E8", "M3"]
 }
 
-table Key    | name: Str {
-  letter     | "e"
-  digit      | "1"
-  comma      | ","
-  space      | "space"
-  enter      | "enter"
-  backspace  | "backspace"
-  delete     | "delete"
-  left       | "left"
-  home       | "home"
-  escape     | "escape"
-  select_all | "ctrl+a"
-  undo       | "ctrl+z"
-}
+const keys: List<Text> = [
+  "e", "1", ",", "space", "enter", "backspace", "delete", "left", "home", "escape", "ctrl+a",
+  "ctrl+z",
+]
 
-test "no keys that are pressed in a crew's field release a unit" (keys: [Key; 8]) {
+// Opening Chromium is the slow part, so this draws a few long runs.
+test "no keys that are pressed in a crew's field release a unit" {
   set_time_limit(120s)
+  var rng = random.new(each(1, 2, 3))
   tab = open_tab("/")
   tab.focus("Units of #2")
   var crew = crew_of(tab, 2)
-  for key in keys {
-    tab.press(key.name)
+  for _ in 0..100 {
+    tab.press(keys[rng.below(keys.size)])
     expect crew_of(tab, 2).starts_with(crew) and tab.count(css("dialog")) == 0
     crew = crew_of(tab, 2)
   }
+}
+
+test "a unit's × works by keyboard, and a second press doesn't release the next" {
+  key = each("enter", "space")
+  tab = open_tab("/")
+  tab.focus("Units of #2")
+  for pressed in ["shift+tab", "backspace", "delete"] { tab.press(pressed) }
+  expect tab.is_focused("Remove: T9") and crew_of(tab, 2) == ["B6", "T9"]
+  for _ in 0..2 { tab.press(key) }
+  expect crew_of(tab, 2) == ["B6"] and tab.is_focused("Units of #2")
+  expect tab.texts(css("#incident-2 [aria-live]")).has("Removed: T9")
+}
+
+test "a double click on a × releases one unit" {
+  tab = open_tab("/")
+  tab.double_click("Remove: B6")
+  expect crew_of(tab, 2) == ["T9"]
+}
+
+test "a unit that's typed and left in the field is assigned" {
+  tab = open_tab("/")
+  tab.type("Units of #2", "t1")
+  tab.press("tab")
+  expect crew_of(tab, 2) == ["B6", "T9", "T1"] and tab.value("Units of #2") == ""
 }

@@ -1,0 +1,2 @@
+/* The field shares the chips' frame. */
+.multi-select :global(.multi-select) { display: contents }
