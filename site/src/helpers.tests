@@ -48,8 +48,10 @@ pub fn start_incident(
   channel: Str = "TAC 1",
   units: Str = "E1, L1",
   minutes_ago: Str = "",
+  mode: Str = "Live",
 ) {
   tab.click("New incident")
+  if mode != "Live" { tab.click("{mode} incident") }
   tab.type("Name", name)
   tab.type("Procedure", procedure)
   tab.type("Radio channel", channel)

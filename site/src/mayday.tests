@@ -13,6 +13,10 @@ fn tallies(tab: BrowserTab) -> List<Text> { tab.texts(css(".tally")) }
 
 fn scripts(tab: BrowserTab) -> List<Text> { tab.texts(css("#next .script")) }
 
+fn moves(tab: BrowserTab) -> List<Text> {
+  tab.texts(css(".call:has([aria-label^='Done: Move crew']) .script"))
+}
+
 test "1 and 2: a mayday takes over its channel, until another incident leaves it" {
   tab = open_tab("/")
   expect held_calls(tab) == [] and not tab.is_visible("Held")
@@ -219,6 +223,37 @@ test "Move crew leaves out each unit in trouble, and names them again once the m
   tab.click("Clear mayday #4")
   tab.click("Clear the mayday")
   expect scripts(tab) == ["E7, M3: you are now part of Oak. Switch to TAC 1."]
+}
+
+test "Move crew leaves out a unit that's in trouble at another incident, if that's of its mode" {
+  mode = each("Live", "Practice")
+  tab = open_quiet_desk()
+  start_incident(tab, "Oak", mode: mode)
+  start_incident(tab, "Elm", channel: "TAC 2", units: "E1, E7")
+  start_incident(tab, "Pine", channel: "TAC 3", units: "E9")
+  declare(tab, 4, "E1")
+  tab.click("Join #5")
+  tab.type("It's the same fire as", "#6 Pine")
+  tab.click("Join incidents")
+  named = if mode == "Live" { "E7" } else { "E1, E7" }
+  expect moves(tab) == ["{named}: you are now part of Pine. Switch to TAC 3."]
+
+  close_mayday_roll(tab, 4, ["E1", "L1"])
+  tab.click("Clear mayday #4")
+  tab.click("Clear the mayday")
+  expect moves(tab) == ["E1, E7: you are now part of Pine. Switch to TAC 3."]
+}
+
+test "Move crew tells any unit in trouble to stay, until its mayday names one" {
+  tab = open_oak()
+  start_incident(tab, "Elm", channel: "TAC 2", units: "E7, M3")
+  join(tab, 5)
+  declare(tab, 4, "Unknown")
+  expect moves(tab) == [
+    "E7, M3: you are now part of Oak. Switch to TAC 1. Any unit in trouble: stay on this channel.",
+  ]
+  declare(tab, 4, "E7")
+  expect moves(tab) == ["M3: you are now part of Oak. Switch to TAC 1."]
 }
 
 test "the help explains a mayday from its declaration to its clearing" {
