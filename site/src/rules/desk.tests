@@ -152,6 +152,39 @@ test "Move crew leaves out a unit that's in trouble at its incident, and not at 
   expect moves(desk) == ["E7, M3: you are now part of Oak Street. Switch to TAC 2."]
 }
 
+// Incident 1 has taken in a crew from another channel. 3 and 4 list it too, and 4 is practice.
+test "whatever maydays there are, Move crew says just what's safe to" (
+  declared: List<(Few, Few?)>,
+) {
+  crew: List<Text> = ["U1", "U2", "U3"]
+  var desk = desk_with([
+    report(crew: []),
+    Report { ..report(crew: crew), channel: "TAC 4" },
+    report(crew: crew),
+    report(crew: crew, mode: :practice),
+  ])
+
+  desk.carry_out(:join(1, 2), at(1))
+  var free = copy crew, has_mayday = false, has_name = false
+  for (place, who) in declared {
+    (number, unit) = ([1, 3, 4][place - 1], who.map(it => "U{it}"))
+    desk.carry_out(:declare_mayday(number, unit), at(1))
+    if number != 4 { free.retain(other => other != unit) }
+    if number == 1 { has_mayday = true }
+    if number == 1 and unit is not none { has_name = true }
+
+    switch = "{free.join(", ")}: you are now part of Oak Street. Switch to TAC 2."
+    expect moves(desk)
+      == if free.is_empty() {
+        ["Nobody is left to move."]
+      } else if has_mayday and not has_name {
+        ["{switch} Any unit in trouble: stay on this channel."]
+      } else {
+        [switch]
+      }
+  }
+}
+
 test "a Move crew call that's done doesn't come back for the unit that it left out" {
   var desk = desk_with([report(crew: []), Report { ..report(crew: ["E7"]), channel: "TAC 4" }])
   for order in [Order.join(1, 2), :declare_mayday(1, "E7")] { desk.carry_out(order, at(1)) }

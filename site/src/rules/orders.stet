@@ -216,11 +216,13 @@ pub proof fn no_answer_never_puts_off_safety(
   claim if channel_change(number, absorbed, channel) is some(move) { id.step != move.key() }
 }
 
-// A trapped crew is never told to change channel.
+// A trapped crew is never told to change channel, whichever incident its mayday is at.
 pub proof fn move_crew_spares_units_in_trouble(desk: Desk, clocks: Clocks) {
   claim every call in desk.prompts(clocks) {
-    if call.to_move is some(named) and desk.incidents[call.id.incident].mayday is some(mayday) {
-      every unit in mayday.units { not named.has(unit) }
+    every _, it in desk.incidents {
+      if call.to_move is some(named) and it.mode == call.mode and it.mayday is some(mayday) {
+        every unit in mayday.units { not named.has(unit) }
+      }
     }
   }
 }
