@@ -60,9 +60,11 @@ The page can only prompt while it's open, and a browser may slow a hidden tab's 
    that the later report has made before. A mayday's calls keep their deadlines.
 8. **An incident can end while a roll call is answered but not closed,** even if the next one's time
    has passed, unless it has a mayday. The confirmation says how many calls are still due.
-9. ***Move crew* leaves out a unit that's in trouble at its incident,** as it does a released one. If
-   the call is still open when the mayday is cleared, it names that unit again. **Once it's Done it
-   doesn't come back,** so nothing prompts you to move a unit that it left out.
+9. ***Move crew* leaves out a unit that's in trouble at any incident of its mode,** as it does a
+   released one. If the call is still open when the mayday is cleared, it names that unit again.
+   **Once it's Done it doesn't come back,** so nothing prompts you to move a unit that it left out.
+   While its own incident's mayday names no unit, it ends "Any unit in trouble: stay on this
+   channel.", unless nobody is left to move.
 
 ## No answer
 
@@ -117,7 +119,7 @@ These must always hold:
 2. While a mayday lasts, the queue has no notice, utility call or courtesy call of its mode on its
    channel.
 3. Holding never drops a call or moves its deadline.
-4. *Move crew* never tells a unit that's in trouble at its incident to change channel.
+4. *Move crew* never names a unit that's in trouble at any incident of its mode.
 
 ## Names
 
@@ -182,7 +184,7 @@ which share three limits:
   call of the other was waiting for that unit.
 - **A joined crew on another channel gets a *Move crew* call there,** unless a safety check of that
   very title exists already. The call is for just those of that crew who are now assigned, and aren't
-  named in its incident's mayday. A mayday for *Unknown* leaves nobody out.
+  named in a mayday at any incident of its mode. A mayday for *Unknown* leaves nobody out.
 - **An upgrade adds just the steps that are lacking,** and leaves the rest exactly as they were. It
   finds just the steps that settled rule 2 warns of.
 
@@ -234,7 +236,8 @@ These are proved of every control, by Stet's experimental model of a page.
 ### Only tested
 
 - All that's drawn, including which calls have a *No answer* button, and the Board's number.
-- The words of scripts and log entries, including whom *Move crew* names and to which channel.
+- The words of scripts and log entries, including whom *Move crew* names, to which channel, and
+  when it tells any unit in trouble to stay.
 - That each button and key sends the right order, with the right start for a new incident, and that a
   press on a call that has just moved isn't counted.
 - That each order is saved, which state Undo puts back, and that it never erases another tab's work.
@@ -262,8 +265,7 @@ incidents, procedures or log.
 - A mayday's calls are among its incident's steps, on its timeline and in its previews. *Call now*
   works on them, and a Mayday roll call that it opens again has to close again before the clearing.
 - A unit that's assigned or joined in after the Mayday roll call has closed doesn't open it again. A
-  unit in trouble can still be released from another incident that lists it, or named by that one's
-  *Move crew*.
+  unit in trouble can still be released from another incident that lists it.
 - *Call now* on a *Move crew* that's Done names all of its crew who are assigned and not in trouble.
 - A call that's waiting after *No answer* isn't due, so the confirmation to end its incident doesn't
   count it. Its tries show only in the queue, and not under *Held* or *Coming up*.

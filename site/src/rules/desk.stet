@@ -72,15 +72,41 @@ pub fn Desk.prompts(self, clocks: Clocks) -> List<Prompt> {
   // A call is marked as held just if a mayday is holding it.
   claim every call in result { call.is_held == @withholds(call.id) }
 
+  // A Move crew call names just those of its crew who are now assigned, and aren't in trouble.
+  claim every call in result {
+    every unit: Text {
+      call.moves(unit)
+        == (call.is_for_crew(unit, @incidents[call.id.incident])
+          and not @is_trapped(unit, call.mode))
+    }
+  }
+
   holds = @holds()
   var prompts = List<Prompt>()
   for number, incident in @incidents {
     invariant every call in prompts { not _rest.has(call.id.incident) }
 
-    prompts.append(prompts_for(number, incident, clocks.now(incident.mode), holds: holds))
+    (now, trapped) = (clocks.now(incident.mode), @trapped(incident.mode))
+    prompts.append(prompts_for(number, incident, now, holds: holds, trapped: trapped))
   }
 
   prompts
+}
+
+// The units that are in trouble at any incident of this mode.
+fn Desk.trapped(self, mode: Mode) -> List<Text> {
+  claim every unit: Text { result.has(unit) == @is_trapped(unit, mode) }
+
+  var units = List<Text>()
+  for _, incident in @incidents {
+    if incident.mode == mode { units.append(incident.in_trouble()) }
+  }
+
+  units
+}
+
+spec fn Desk.is_trapped(self, unit: Text, mode: Mode) -> Bool {
+  any _, it in @incidents { it.mode == mode and it.in_trouble().has(unit) }
 }
 
 pub fn Desk.carry_out(edit self, order: Order, clocks: Clocks) {

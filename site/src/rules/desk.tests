@@ -138,7 +138,7 @@ fn moves(desk: Desk) -> List<Text> {
   desk.prompts(at(1)).filter(it => it.to_move is not none).map(it => it.words())
 }
 
-test "Move crew leaves out a unit that's in trouble at its incident, and not at another" {
+test "Move crew leaves out a unit that's in trouble at its incident, or at another" {
   var desk = desk_with([
     report(),
     Report { ..report(crew: ["E1", "E7", "M3"]), channel: "TAC 4" },
@@ -149,7 +149,7 @@ test "Move crew leaves out a unit that's in trouble at its incident, and not at 
     desk.carry_out(order, at(1))
   }
 
-  expect moves(desk) == ["E7, M3: you are now part of Oak Street. Switch to TAC 2."]
+  expect moves(desk) == ["E7: you are now part of Oak Street. Switch to TAC 2."]
 }
 
 // Incident 1 has taken in a crew from another channel. 3 and 4 list it too, and 4 is practice.

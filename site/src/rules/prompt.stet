@@ -31,13 +31,16 @@ pub data Prompt {
   to_move: List<Text>? = none,
   // Its incident's units in trouble, for Emergency traffic to name.
   in_trouble: List<Text> = [],
+  // Whether its incident has a mayday that names no unit.
+  has_unnamed_mayday: Bool = false,
   is_held: Bool = false,
   // How often nobody has answered it.
   tries: Int = 0,
 }
 
-// Returns a prompt for each of the incident's duties that isn't finished.
-pub fn prompts_for(number: Int, incident: Incident, now: Int, holds: [Hold] = []) -> List<Prompt> {
+// Returns a prompt for each of the incident's duties that isn't finished. `trapped` has the units in
+// trouble at every incident of its mode.
+pub fn prompts_for(number: Int, incident: Incident, now: Int, holds: [Hold] = [], trapped: [Text] = []) -> List<Prompt> {
   claim every key, duty in incident.duties {
     if duty.due is some(due) {
       any prompt in result { prompt.is_for(number, key, duty.step, due - now) }
@@ -48,6 +51,11 @@ pub fn prompts_for(number: Int, incident: Incident, now: Int, holds: [Hold] = []
   claim every prompt in result { prompt.id.incident == number and prompt.shows(incident, now) }
   claim result.all_distinct(prompt => prompt.id)
   claim every prompt in result { prompt.is_held == is_held(prompt.step, incident, holds) }
+  claim every prompt in result {
+    every unit: Text {
+      prompt.moves(unit) == (prompt.is_for_crew(unit, incident) and not trapped.has(unit))
+    }
+  }
 
   incident.duties.filter_map((key, duty) => {
     Prompt {
@@ -60,8 +68,9 @@ pub fn prompts_for(number: Int, incident: Incident, now: Int, holds: [Hold] = []
       wait: (try duty.due) - now,
       elapsed: now - incident.start_of(key),
       roll: roll_for(duty, incident),
-      to_move: left_to_move(duty, incident),
+      to_move: left_to_move(duty, incident, trapped),
       in_trouble: incident.in_trouble(),
+      has_unnamed_mayday: incident.mayday is some(mayday) and mayday.units.is_empty(),
       is_held: is_held(duty.step, incident, holds),
       tries: duty.tries,
     }
@@ -83,23 +92,25 @@ pub spec fn Prompt.shows(self, incident: Incident, now: Int) -> Bool {
     and @mode == incident.mode
     and @elapsed == now - incident.start_of(@id.step)
     and @in_trouble == incident.in_trouble()
+    and @has_unnamed_mayday == (incident.mayday is not none and incident.in_trouble().is_empty())
     and match @step.route {
       :incident_channel => @line == :radio(incident.channel)
       :other_channel(channel) => @line == :radio(channel)
       :phone => @line == :phone
     }
     and is_roll(@roll, duty, incident)
-    and is_left_to_move(@to_move, duty, incident)
+    and (@to_move is none) == (duty.crew_to_move() is none)
 }
 
-// A Move crew call names just those of its crew who are now assigned, and aren't in trouble.
-spec fn is_left_to_move(named: List<Text>?, duty: Duty, incident: Incident) -> Bool {
-  crew = duty.crew_to_move() else return named is none
-  named is some(units)
-    and (every unit: Text {
-      units.has(unit)
-        == (crew.has(unit) and incident.crew.has(unit) and not incident.in_trouble().has(unit))
-    })
+// Whether it tells the unit to change channel.
+pub spec fn Prompt.moves(self, unit: Text) -> Bool { @to_move is some(units) and units.has(unit) }
+
+// Whether it's a Move crew call, and the unit is one of its crew who are now assigned.
+pub spec fn Prompt.is_for_crew(self, unit: Text, incident: Incident) -> Bool {
+  incident.duties.get(@id.step) is some(duty)
+    and duty.crew_to_move() is some(crew)
+    and crew.has(unit)
+    and incident.crew.has(unit)
 }
 
 // A roll lists each unit that's now assigned, once, and ticks off just those that have answered.
@@ -129,12 +140,9 @@ fn roll_for(duty: Duty, incident: Incident) -> List<Answer> {
   incident.crew.map(unit => Answer { unit, has_answered: duty.answers.has(unit) })
 }
 
-fn left_to_move(duty: Duty, incident: Incident) -> List<Text>? {
-  claim is_left_to_move(result, duty, incident)
-
+fn left_to_move(duty: Duty, incident: Incident, trapped: [Text]) -> List<Text>? {
   crew = try duty.crew_to_move()
-  in_trouble = incident.in_trouble()
-  crew.filter(unit => incident.crew.has(unit) and not in_trouble.has(unit))
+  crew.filter(unit => incident.crew.has(unit) and not trapped.has(unit))
 }
 
 pub fn Prompt.is_due(self) -> Bool { @wait <= 0 }
@@ -161,7 +169,9 @@ pub fn Prompt.words(self) -> Text {
 
 fn Prompt.script(self) -> Text {
   if @id.step.mayday == :emergency_traffic { return emergency_script(@in_trouble) }
-  if @to_move is some(units) { move_script(units) } else { @step.script }
+  units = @to_move else return @step.script
+  if units.is_empty() or not @has_unnamed_mayday { return move_script(units) }
+  "{move_script(units)} Any unit in trouble: stay on this channel."
 }
 
 // The channel to move to is left as a blank, since it may change before the call is made.

@@ -116,7 +116,7 @@ view MaydayHelp() {
       </li>
       <li>
         <b>"While it lasts, "</b>
-        "the incident can't be ended or joined into another, and a unit in trouble can't be released. Another report can be joined into it. Move crew leaves out a unit in trouble until the mayday is cleared, and once it's Done it doesn't come back for that unit."
+        "the incident can't be ended or joined into another, and a unit in trouble can't be released. Another report can be joined into it. Move crew leaves out a unit in trouble at any incident of its mode until the mayday is cleared, and once it's Done it doesn't come back for that unit. While its own mayday names no unit, it tells any unit in trouble to stay."
       </li>
       <li>
         <b>"Clearing. "</b>
