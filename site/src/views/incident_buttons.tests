@@ -1,5 +1,7 @@
-import test_tabs { css, open_tab, wait }
-import ../helpers { answer, banners, later_calls, next_calls, open_quiet_desk, start_incident }
+import test_tabs { BrowserTab, css, open_tab, wait }
+import ../helpers {
+  answer, banners, later_calls, next_calls, open_oak, open_quiet_desk, start_incident,
+}
 
 with test_tabs
 
@@ -73,4 +75,30 @@ test "typing a unit's name in the Mayday menu picks it, and sets off none of the
   tab.press("enter")
   expect banners(tab) == ["Mayday {unit} #4 Oak Live 0:00"]
   expect next_calls(tab)[2] == "Rescue team #4 Oak 0:01 late"
+}
+
+// Presses End, reads its warning and says no.
+fn end_warning(tab: BrowserTab, number: Int) -> Text {
+  tab.click("End #{number}")
+  warning = tab.texts(css("dialog p")).join(" ")
+  tab.click("Cancel")
+  warning
+}
+
+test "End warns of the calls that are waiting after No answer, and still takes a yes" {
+  set_time_limit(180s)
+  tab = open_oak()
+  wait(5m)
+  tab.click("No answer: Gas company, #4")
+  expect end_warning(tab, 4)
+    == "It still has 1 call due. 1 call is waiting after No answer. Its prompts will stop."
+  tab.click("Done: Water supply, #4")
+  expect end_warning(tab, 4) == "1 call is waiting after No answer. Its prompts will stop."
+  wait(3m)
+  expect end_warning(tab, 4) == "It still has 2 calls due. Its prompts will stop."
+  for call in ["Gas company", "Power company"] { tab.click("No answer: {call}, #4") }
+  expect end_warning(tab, 4) == "2 calls are waiting after No answer. Its prompts will stop."
+  tab.click("End #4")
+  tab.click("End incident")
+  expect tab.count(css(".incident")) == 0
 }
