@@ -1,6 +1,6 @@
 import test_tabs { BrowserTab, css, open_tab, wait }
 import ../helpers {
-  answer, banners, later_calls, next_calls, open_oak, open_quiet_desk, start_incident,
+  answer, banners, later_calls, next_calls, open_oak, open_quiet_desk, start_incident, steps_of,
 }
 
 with test_tabs
@@ -101,4 +101,37 @@ test "End warns of the calls that are waiting after No answer, and still takes a
   tab.click("End #4")
   tab.click("End incident")
   expect tab.count(css(".incident")) == 0
+}
+
+// What has become of a call that came due.
+type Fate = untouched | done | tried | tried_and_back | tried_and_done
+
+fn meet(tab: BrowserTab, call: Str, fate: Fate) {
+  buttons: List<Text> = match fate {
+    :untouched => []
+    :done => ["Done"]
+    :tried => ["No answer"]
+    :tried_and_back => ["No answer", "Call now"]
+    :tried_and_done => ["No answer", "Call now", "Done"]
+  }
+
+  for button in buttons { tab.click("{button}: {call}, #4") }
+}
+
+test "End counts each of its own calls that came due and wasn't made, once" {
+  set_time_limit(180s)
+  fates = [each(Fate.all), each(Fate.all)]
+  tab = open_tab("/")
+  tab.click("No answer: Duty chief, #3")
+  start_incident(tab, "Oak", minutes_ago: "10")
+  _ = steps_of(tab, 4)
+  for call in ["Water supply", "Power company"] { meet(tab, call, :done) }
+  for i, call in ["Gas company", "Elapsed time"] { meet(tab, call, fates[i]) }
+
+  due = ["", "It still has 1 call due. ", "It still has 2 calls due. "]
+  waiting = ["", "1 call is waiting after No answer. ", "2 calls are waiting after No answer. "]
+  expect end_warning(tab, 4)
+    == due[fates.count(it => it is :untouched | :tried_and_back)]
+      + waiting[fates.count(it => it == :tried)]
+      + "Its prompts will stop."
 }
