@@ -59,7 +59,8 @@ The page can only prompt while it's open, and a browser may slow a hidden tab's 
    start, or now if that has passed. That holds whichever report is kept, and for a repeating step
    that the later report has made before. A mayday's calls keep their deadlines.
 8. **An incident can end while a roll call is answered but not closed,** even if the next one's time
-   has passed, unless it has a mayday. The confirmation says how many calls are still due.
+   has passed, unless it has a mayday. The confirmation says how many calls are still due, and then
+   how many more are waiting after *No answer*.
 9. ***Move crew* leaves out a unit that's in trouble at any incident of its mode,** as it does a
    released one. If the call is still open when the mayday is cleared, it names that unit again.
    **Once it's Done it doesn't come back,** so nothing prompts you to move a unit that it left out.
@@ -235,7 +236,8 @@ These are proved of every control, by Stet's experimental model of a page.
 
 ### Only tested
 
-- All that's drawn, including which calls have a *No answer* button, and the Board's number.
+- All that's drawn, including which calls have a *No answer* button, the Board's number, and the
+  counts in the confirmation to end an incident.
 - The words of scripts and log entries, including whom *Move crew* names, to which channel, and
   when it tells any unit in trouble to stay.
 - That each button and key sends the right order, with the right start for a new incident, and that a
@@ -267,8 +269,7 @@ incidents, procedures or log.
 - A unit that's assigned or joined in after the Mayday roll call has closed doesn't open it again. A
   unit in trouble can still be released from another incident that lists it.
 - *Call now* on a *Move crew* that's Done names all of its crew who are assigned and not in trouble.
-- A call that's waiting after *No answer* isn't due, so the confirmation to end its incident doesn't
-  count it. Its tries show only in the queue, and not under *Held* or *Coming up*.
+- A call's tries show only in the queue, and not under *Held* or *Coming up*.
 - Holding goes by a call's own line, so it covers a step that names the mayday's channel. A held call
   stays under *Coming up* until it's due, chimes when it returns, and is counted by the confirmation
   to end its incident.

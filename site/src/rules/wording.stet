@@ -24,6 +24,16 @@ pub fn tries(count: Int) -> Text {
   if count == 1 { "Tried once" } else { "Tried {count} times" }
 }
 
+// What ending an incident would leave undone, given its prompts.
+pub fn ending(calls: [Prompt]) -> Text {
+  due = calls.count(call => call.is_due())
+  tried = calls.count(call => call.tries > 0 and not call.is_due())
+  var warning = ""
+  if due > 0 { warning.add("It still has {due.with_noun("call", "calls")} due. ") }
+  if tried > 0 { warning.add("{tried.with_noun("call is", "calls are")} waiting after No answer. ") }
+  "{warning}Its prompts will stop."
+}
+
 pub fn timing(of_step: Timing) -> Text {
   first = if of_step.first == 0 { "at once" } else { "at {of_step.first} min" }
   repeat = of_step.repeat else return first

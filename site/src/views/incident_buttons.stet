@@ -6,6 +6,7 @@ import widgets/toasts
 import ../clocks
 import ../dispatch
 import ../rules/incident { Incident }
+import ../rules/wording
 import ./amend_dialog { AmendDialog }
 import ./join_dialog { JoinDialog }
 import ./upgrade_dialog { UpgradeDialog }
@@ -69,11 +70,9 @@ action end(number: Int) {
     return
   }
 
-  due = dispatch.prompts.count(call => call.id.incident == number and call.is_due())
-  still_due = if due == 0 { "" } else { "It still has {due.with_noun("call", "calls")} due. " }
   is_sure = await dialog.confirm(
     "End #{number} {incident.name}?",
-    detail: "{still_due}Its prompts will stop.",
+    detail: wording.ending(dispatch.prompts.filter(call => call.id.incident == number)),
     accept: "End incident",
     is_destructive: true,
   )
