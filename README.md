@@ -10,12 +10,6 @@ made-up examples, and it's no replacement for a center's own dispatch system.
     stet run --watch    # serves the page, and needs Node 22.15 or later
     stet release        # writes the site to site/dist
 
-## A question for the owner
-
-**Should *No answer* always wait the full 3 minutes?** It doesn't if the step repeats and its next
-mark is sooner, since SPEC.md says that a late notice never pushes back the ones after it. So *No
-answer* at 19:00, on a notice that's due every 10 minutes, brings it back at 20:00 and not at 22:00.
-
 ## Using it
 
 The first visit opens on a paused practice shift, with a roll call under way.
@@ -66,6 +60,9 @@ The page can only prompt while it's open, and a browser may slow a hidden tab's 
    **Once it's Done it doesn't come back,** so nothing prompts you to move a unit that it left out.
    While its own incident's mayday names no unit, it ends "Any unit in trouble: stay on this
    channel.", unless nobody is left to move.
+10. **After *No answer*, a call that repeats returns at its next mark if that's sooner than 3
+    minutes,** since a late notice never pushes back the ones after it. So *No answer* at 19:00, on a
+    notice that's due every 10 minutes, brings it back at 20:00 and not at 22:00.
 
 ## No answer
 
