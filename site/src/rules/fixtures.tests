@@ -48,8 +48,16 @@ pub fn spaces() -> List<Text> { characters("White_Space") }
 pub fn dashes() -> List<Text> { characters("Dash") + ["\u{2043}"] }
 
 // The zero-width space, joiners and no-break space, the soft hyphen and the marks of direction.
-pub const unseen: List<Text> =
-  ["\u{200B}", "\u{200C}", "\u{200D}", "\u{2060}", "\u{FEFF}", "\u{AD}", "\u{200E}", "\u{202C}"]
+pub const unseen: List<Text> = [
+  "\u{200B}",
+  "\u{200C}",
+  "\u{200D}",
+  "\u{2060}",
+  "\u{FEFF}",
+  "\u{AD}",
+  "\u{200E}",
+  "\u{202C}",
+]
 
 // How one source happens to write names.
 pub data Hand { space: u8, dash: u8, unseen: u8?, is_lower_case: Bool }

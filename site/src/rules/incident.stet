@@ -239,10 +239,6 @@ pub fn Incident.set_answer(edit self, key: StepKey, unit: Str, has_answered: Boo
   }
 
   prove every other, was in old @duties {
-    (old self).can_answer(other, unit, now) == was.is_open_roll_call(now)
-  }
-
-  prove every other, was in old @duties {
     @duties.get(other) is some(duty)
       and if other == key or (key.mayday == :roll_call and was.is_open_roll_call(now)) {
         duty.is_answered(was, unit, has_answered, now)

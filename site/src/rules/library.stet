@@ -48,7 +48,8 @@ pub fn revise(
     :delete(name) => "Deleted {procedures.remove(position_of(procedures, name)).name}"
     :save_step(name, replaces, step) => {
       at = position_of(procedures, name)
-      procedures[at].steps = with_step(procedures[at].steps, replaces, on_known_channel(step, known_channels))
+      procedures[at].steps =
+        with_step(procedures[at].steps, replaces, on_known_channel(step, known_channels))
       "Saved {step.title} in {name}"
     }
     :remove_step(name, step) => {

@@ -107,6 +107,8 @@ pub proof fn no_order_forgets_a_unit(
   prove if order == :clear_mayday(id.incident) { id.step.mayday is none }
   prove if order is :no_answer(_) { after.waits_for(id.incident, id.step, unit, clocks) }
   if order is :call_now(called) and called.incident == id.incident {
+    // Without this, finding the incident takes a long search.
+    prove not closes(order, id.incident, it) and after.incidents.has(id.incident)
     proof calling_keeps_answers(
       after.incidents[id.incident],
       it,

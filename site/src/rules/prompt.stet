@@ -38,9 +38,15 @@ pub data Prompt {
   tries: Int = 0,
 }
 
-// Returns a prompt for each of the incident's duties that isn't finished. `trapped` has the units in
-// trouble at every incident of its mode.
-pub fn prompts_for(number: Int, incident: Incident, now: Int, holds: [Hold] = [], trapped: [Text] = []) -> List<Prompt> {
+// Returns a prompt for each of the incident's duties that isn't finished. `trapped` has the units
+// in trouble at every incident of its mode.
+pub fn prompts_for(
+  number: Int,
+  incident: Incident,
+  now: Int,
+  holds: [Hold] = [],
+  trapped: [Text] = [],
+) -> List<Prompt> {
   claim every key, duty in incident.duties {
     if duty.due is some(due) {
       any prompt in result { prompt.is_for(number, key, duty.step, due - now) }

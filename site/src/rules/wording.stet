@@ -29,8 +29,14 @@ pub fn ending(calls: [Prompt]) -> Text {
   due = calls.count(call => call.is_due())
   tried = calls.count(call => call.tries > 0 and not call.is_due())
   var warning = ""
-  if due > 0 { warning.add("It still has {due.with_noun("call", "calls")} due. ") }
-  if tried > 0 { warning.add("{tried.with_noun("call is", "calls are")} waiting after No answer. ") }
+  if due > 0 {
+    warning.add("It still has {due.with_noun("call", "calls")} due. ")
+  }
+
+  if tried > 0 {
+    warning.add("{tried.with_noun("call is", "calls are")} waiting after No answer. ")
+  }
+
   "{warning}Its prompts will stop."
 }
 

@@ -5,7 +5,8 @@ import ../rules/names
 
 pub view ChannelField(edit channel: Text) {
   live typed = names.call_sign(@channel, [])
-  live offered = dispatch.spellings.channels.filter(known => known.contains(@typed) and known != @typed)
+  live offered =
+    dispatch.spellings.channels.filter(known => known.contains(@typed) and known != @typed)
 
   <div class="field">
     <label for="channel">"Radio channel"</label>
