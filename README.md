@@ -136,8 +136,8 @@ Matching has three limits:
 - **Digits other than 0 to 9** aren't taken for numbers. In full-width digits E1 is another unit, and
   E1-12 and E11-2 are taken for one.
 - **Names that were saved earlier** stay as they are, so two spellings that are both there remain
-  two. A procedure that has one step in two spellings still prompts both, but can't be copied or
-  imported until one is removed.
+  two. A procedure that has one step in two spellings still prompts both. Until one is removed,
+  neither can be edited, and the procedure can't be copied or imported.
 
 ## The rules, and what's proved
 
@@ -146,7 +146,7 @@ An *order* is a change that you make to the incidents, such as Done, a tick or a
 which share three limits:
 
 - **They compare names exactly.** Seeing that E-1 is E1, or that two spellings are one channel or
-  step, is only tested. *Names*, above, says where that stops.
+  step, and giving it one spelling, are only tested. *Names*, above, says where that stops.
 - **Undo and Redo aren't orders.** They put back an earlier state, so they can drop a call or a mayday.
 - **They cover what the page works out,** and not what it draws, says or saves, or that it never
   crashes or hangs.
@@ -177,7 +177,7 @@ which share three limits:
 
 - **A join keeps the earlier start, both crews and the sooner of each deadline.** A step that both
   reports have takes the sooner first time, the shorter interval, and the kept report's wording and
-  channel or phone. Any other step is unchanged, except as settled rule 7 says.
+  channel or phone. Any other step is unchanged, except as settled rules 4 and 7 say.
 - **A join adds no answer to a roll call.** It keeps each answer to one report just if no open roll
   call of the other was waiting for that unit.
 - **A joined crew on another channel gets a *Move crew* call there,** unless a safety check of that
