@@ -106,6 +106,11 @@ pub proof fn no_order_forgets_a_unit(
   prove it.duties.has(id.step) and id.step.kind == :roll_call
   prove if order == :clear_mayday(id.incident) { id.step.mayday is none }
   prove if order is :no_answer(_) { after.waits_for(id.incident, id.step, unit, clocks) }
+  prove it.misses(unit, time_at(it.mode, clocks))
+  prove if order is :join(_, _) {
+    after.waits_for(heir(order, id.incident), id.step, unit, clocks)
+  }
+
   if order is :call_now(called) and called.incident == id.incident {
     // Without this, finding the incident takes a long search.
     prove not closes(order, id.incident, it) and after.incidents.has(id.incident)

@@ -88,7 +88,7 @@ pub spec fn Incident.waits_for(self, key: StepKey, unit: Str, now: Int) -> Bool 
   @can_answer(key, unit, now) and @duties.get(key) is some(duty) and not duty.answers.has(unit)
 }
 
-spec fn Incident.misses(self, unit: Str, now: Int) -> Bool {
+pub spec fn Incident.misses(self, unit: Str, now: Int) -> Bool {
   any key, _ in @duties { @waits_for(key, unit, now) }
 }
 
