@@ -1,6 +1,7 @@
 import test_tabs { BrowserTab, css, open_tab, wait }
 import ./helpers {
-  answer, catch_up, declare, held_calls, later_calls, next_calls, open_quiet_desk, start_incident,
+  answer, catch_up, coming, declare, held_calls, later_calls, later_scripts, next_calls,
+  next_scripts, open_quiet_desk, open_saved, plant, saved_text, start_incident, tallies,
 }
 
 with test_tabs
@@ -14,7 +15,7 @@ test "the first visit groups one channel's calls, ahead of a courtesy call that'
     "Elapsed time #2 Quarry Road 0:10 late",
   ]
   expect later_calls(tab) == ["Duty chief #3 5th and Alder 1:50 late"]
-  expect tab.texts(css("#next .script"))[1..] == [
+  expect next_scripts(tab)[1..] == [
     "Alder Street Command, you are 20 minutes in.",
     "Quarry Road Command, you are 15 minutes in.",
   ]
@@ -35,7 +36,7 @@ test "with every call made, the page counts down to the next, and the late ones 
   catch_up(tab)
   expect tab.texts(css(".all-clear p"))
     == ["Nothing is due", "6:10", "until Roll call for 5th and Alder"]
-  expect tab.texts(css("#upcoming li")) == [
+  expect coming(tab) == [
     "Roll call 5th and Alder TAC 3 in 6:10",
     "Elapsed time 5th and Alder TAC 3 in 6:10",
     "State forestry Quarry Road Phone in 6:50",
@@ -116,10 +117,10 @@ test "Undo can't erase what another tab has done" {
 test "saved text that breaks a rule is refused, and the page says so" {
   tab = open_tab("/")
   answer(tab, 1, ["E4"])
-  saved = tab.stored(:unsent, "center") else panic("nothing was saved")
+  saved = saved_text(tab)
 
   // This leaves an answer from a unit that isn't on the crew.
-  tab.store(:unsent, "center", saved.replace(`"crew":["E1","E4",`, `"crew":["E1",`))
+  plant(tab, saved.replace(`"crew":["E1","E4",`, `"crew":["E1",`))
   tab.reload()
   expect tab.has_text(css(".alert"), "can't be read")
 }
@@ -160,7 +161,7 @@ test "a paused practice call never hides the countdown to a live one" {
   catch_up(tab)
   start_incident(tab, "Ridge Trail", procedure: "Brush fire")
   expect tab.texts(css(".all-clear p"))[1..] == ["8:00", "until Wind check for Ridge Trail"]
-  expect tab.texts(css("#upcoming li"))[3..5]
+  expect coming(tab)[3..5]
     == ["Roll call Ridge Trail TAC 1 in 30:00", "Roll call 5th and Alder Practice TAC 3 in 6:10"]
 }
 
@@ -213,10 +214,10 @@ test "Undo doesn't take a unit off a roll call that's waiting for it, without a 
   tab.paste("Units of #4", "M9,")
   wait(1m)
   tab.click("Undo")
-  expect tab.texts(css(".tally")) == ["Waiting for E1, L1, M9"]
+  expect tallies(tab) == ["Waiting for E1, L1, M9"]
   expect tab.is_visible("A roll call is waiting for M9")
   tab.click("Undo anyway")
-  expect tab.texts(css(".tally")) == ["Waiting for E1, L1"]
+  expect tallies(tab) == ["Waiting for E1, L1"]
 }
 
 test "a yes to Undo can't erase what another tab did while the question was open" {
@@ -251,10 +252,7 @@ fn open_first_version() -> BrowserTab {
     + `"kind":"safety_check","route":{"other_channel":"TAC 2"},"timing":{"first":0},`
     + `"script":"E7, M3: you are now part of [incident]. Switch to [channel]."},`
     + `"due":0,"answers":{}}]]}]],"next_number":6},"log":[]}`
-  tab = open_tab("/")
-  tab.store(:unsent, "center", saved)
-  tab.reload()
-  tab
+  open_saved(saved)
 }
 
 test "an incident that the first version saved still opens, and can be saved again" {
@@ -263,19 +261,19 @@ test "an incident that the first version saved still opens, and can be saved aga
   tab.click("Done: Water supply, #4")
   tab.reload()
   expect next_calls(tab) == ["Move crew of #5 #4 Oak due now"]
-  expect tab.texts(css("#upcoming li")) == ["Water supply Oak TAC 1 in 3:00"]
+  expect coming(tab) == ["Water supply Oak TAC 1 in 3:00"]
 }
 
 test "a Move crew call that the first version saved leaves out a unit that's released" {
   tab = open_first_version()
   tab.click("Remove: E7")
-  expect tab.texts(css("#next .script")) == ["M3: you are now part of Oak. Switch to TAC 1."]
+  expect next_scripts(tab) == ["M3: you are now part of Oak. Switch to TAC 1."]
 }
 
 test "a Move crew call that the first version saved leaves out a unit in trouble" {
   tab = open_first_version()
   declare(tab, 4, "E7")
-  expect tab.texts(css("#then .script"))[0] == "M3: you are now part of Oak. Switch to TAC 1."
+  expect later_scripts(tab)[0] == "M3: you are now part of Oak. Switch to TAC 1."
 }
 
 test "an incident that was saved before there were maydays opens, and can have one" {
@@ -288,10 +286,8 @@ test "an incident that was saved before there were maydays opens, and can have o
     + `[{"kind":"notice","title":"time"},{"step":{"title":"Time","kind":"notice",`
     + `"route":"incident_channel","timing":{"first":1}},"due":0,"answers":{},`
     + `"origin":"procedure"}]]}]],"next_number":5},"log":[]}`
-  tab = open_tab("/")
-  tab.store(:unsent, "center", saved)
-  tab.reload()
-  expect tab.texts(css(".tally")) == ["Waiting for L1"] and held_calls(tab) == []
+  tab = open_saved(saved)
+  expect tallies(tab) == ["Waiting for L1"] and held_calls(tab) == []
   declare(tab, 4, "E1")
   tab.reload()
   expect next_calls(tab) == [
@@ -299,7 +295,7 @@ test "an incident that was saved before there were maydays opens, and can have o
     "Mayday roll call #4 Oak due now",
     "Mayday roll call #4 Oak 0:10 late",
   ]
-  expect tab.texts(css(".tally")) == ["Waiting for E1, L1", "Waiting for E1, L1"]
+  expect tallies(tab) == ["Waiting for E1, L1", "Waiting for E1, L1"]
   expect held_calls(tab) == ["Time #4 Oak TAC 1 due now"]
 }
 
@@ -309,9 +305,7 @@ test "an incident that was saved before there was No answer opens, with no tries
     + `"duties":[[{"kind":"utility","title":"gas"},{"step":{"title":"Gas","kind":"utility",`
     + `"route":"phone","timing":{"first":5}},"due":-10,"answers":{},"origin":"procedure",`
     + `"asked":{"own_due":240}}]]}]],"next_number":5},"log":[]}`
-  tab = open_tab("/")
-  tab.store(:unsent, "center", saved)
-  tab.reload()
+  tab = open_saved(saved)
   expect next_calls(tab) == ["Gas #4 Oak 0:10 late"]
   tab.click("No answer: Gas, #4")
   tab.reload()

@@ -1,5 +1,7 @@
 import test_tabs { BrowserTab, css, open_tab, wait }
-import ./helpers { close_mayday_roll, declare, held_calls, open_quiet_desk, start_incident }
+import ./helpers {
+  clear_mayday, close_mayday_roll, declare, held_calls, open_quiet_desk, start_incident,
+}
 
 with test_tabs
 
@@ -53,8 +55,7 @@ test "a held call neither rings nor nags until it returns" {
   tab.click("Sound off")
   wait(130s)
   expect held_calls(tab).size == 1 and times(tab) == "1"
-  tab.click("Clear mayday #4")
-  tab.click("Clear the mayday")
+  clear_mayday(tab, 4)
   expect times(tab) == "2"
 }
 

@@ -1,6 +1,6 @@
 import json
 import test_tabs { BrowserTab, css, open_tab, wait }
-import ./helpers { answer, open_quiet_desk, show_board, start_incident }
+import ./helpers { answer, open_quiet_desk, plant, saved_text, show_board, start_incident }
 import ./rules/clock { Clocks }
 import ./rules/incident { Report }
 import ./rules/journal
@@ -24,7 +24,7 @@ fn busiest_night() -> Center {
 test "the page copes with thirty incidents that are long overdue, and a full log" {
   set_time_limit(120s)
   tab = open_tab("/")
-  tab.store(:unsent, "center", json.encode(busiest_night()))
+  plant(tab, json.encode(busiest_night()))
   wait(2s)
   expect tab.texts(css(".due-count")) == ["244 due"]
 
@@ -40,10 +40,10 @@ test "the page copes with thirty incidents that are long overdue, and a full log
 
 // Another tab starts a live incident while this one is frozen, and so isn't told.
 fn start_unheard(tab: BrowserTab) {
-  var center = json.decode<Center>(tab.stored(:unsent, "center") else panic("nothing was saved"))
+  var center = json.decode<Center>(saved_text(tab))
   report = Report { name: "Oak Street", mode: :live, channel: "TAC 1", start: 0, crew: [] }
   _ = center.carry_out(:start(report, center.procedures[0]), Clocks { wall: 0, practice: 0 })
-  tab.store(:unsent, "center", json.encode(center), is_heard: false)
+  plant(tab, json.encode(center), is_heard: false)
 }
 
 test "Undo doesn't erase an incident that this tab hadn't heard of" {

@@ -6,9 +6,23 @@ pub fn next_calls(tab: BrowserTab) -> List<Text> { tab.texts(css("#next .what"))
 
 pub fn later_calls(tab: BrowserTab) -> List<Text> { tab.texts(css("#then .what")) }
 
+pub fn queued(tab: BrowserTab) -> List<Text> { next_calls(tab) + later_calls(tab) }
+
 pub fn held_calls(tab: BrowserTab) -> List<Text> { tab.texts(css("#held li")) }
 
 pub fn coming(tab: BrowserTab) -> List<Text> { tab.texts(css("#upcoming li")) }
+
+pub fn next_scripts(tab: BrowserTab) -> List<Text> { tab.texts(css("#next .script")) }
+
+pub fn later_scripts(tab: BrowserTab) -> List<Text> { tab.texts(css("#then .script")) }
+
+// What each Move crew call says, wherever it is in the queue.
+pub fn moves(tab: BrowserTab) -> List<Text> {
+  tab.texts(css(".call:has([aria-label^='Done: Move crew']) .script"))
+}
+
+// How each open roll call stands, as in "Waiting for E1, L1".
+pub fn tallies(tab: BrowserTab) -> List<Text> { tab.texts(css(".tally")) }
 
 pub fn answer(tab: BrowserTab, number: Int, units: [Text]) {
   for unit in units { tab.click("{unit} answered, #{number}") }
@@ -33,6 +47,35 @@ pub fn steps_of(tab: BrowserTab, number: Int) -> List<Text> {
 }
 
 pub fn show_board(tab: BrowserTab) { tab.click(css("[role=tab]:first-child")) }
+
+// The page has to be showing the log. Its columns count from 1.
+pub fn log_column(tab: BrowserTab, position: Int) -> List<Text> {
+  tab.texts(css("tbody td:nth-child({position})"))
+}
+
+// Reads what happened from the log, newest first, and goes back to the board.
+pub fn logged(tab: BrowserTab) -> List<Text> {
+  tab.click("Log")
+  entries = log_column(tab, 5)
+  show_board(tab)
+  entries
+}
+
+pub fn saved_text(tab: BrowserTab) -> Text {
+  tab.stored(:unsent, "center") else panic("nothing was saved")
+}
+
+// Saves this as another tab would. A tab that's frozen doesn't hear of it.
+pub fn plant(tab: BrowserTab, text: Str, is_heard: Bool = true) {
+  tab.store(:unsent, "center", text, is_heard: is_heard)
+}
+
+pub fn open_saved(text: Str) -> BrowserTab {
+  tab = open_tab("/")
+  plant(tab, text)
+  tab.reload()
+  tab
+}
 
 // Opens the page with the practice shift cleared away. The next incident is #4.
 pub fn open_quiet_desk() -> BrowserTab {
@@ -75,9 +118,10 @@ pub fn open_oak_and_elm(oak_minutes_ago: Str = "") -> BrowserTab {
   tab
 }
 
-// Joins this incident into the first that it could be the same fire as.
-pub fn join(tab: BrowserTab, number: Int) {
+// Joins this incident into another, such as "#6 Pine", or else the first that's offered.
+pub fn join(tab: BrowserTab, number: Int, into: Str? = none) {
   tab.click("Join #{number}")
+  if into is some(kept) { tab.type("It's the same fire as", kept) }
   tab.click("Join incidents")
 }
 
@@ -98,6 +142,11 @@ pub fn answer_mayday(tab: BrowserTab, number: Int, units: [Text]) {
 pub fn close_mayday_roll(tab: BrowserTab, number: Int, units: [Text]) {
   answer_mayday(tab, number, units)
   tab.click("Close: Mayday roll call, #{number}")
+}
+
+pub fn clear_mayday(tab: BrowserTab, number: Int) {
+  tab.click("Clear mayday #{number}")
+  tab.click("Clear the mayday")
 }
 
 // The page has to be showing the procedures.

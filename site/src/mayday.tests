@@ -1,21 +1,14 @@
 // The cases of the ticket that added maydays, through the page.
-import test_tabs { BrowserTab, css, open_tab, wait }
+import test_tabs { css, open_tab, wait }
 import ./helpers {
-  answer, answer_mayday, banners, close_mayday_roll, coming, declare, held_calls, later_calls,
-  next_calls, join, open_oak, open_oak_and_elm, open_quiet_desk, start_incident,
+  answer, answer_mayday, banners, clear_mayday, close_mayday_roll, coming, declare, held_calls,
+  join, later_calls, later_scripts, logged, moves, next_calls, next_scripts, open_oak,
+  open_oak_and_elm, open_quiet_desk, start_incident, tallies,
 }
 
 with test_tabs
 
 const roll_call_is_open = "A mayday can't be cleared until the Mayday roll call is closed."
-
-fn tallies(tab: BrowserTab) -> List<Text> { tab.texts(css(".tally")) }
-
-fn scripts(tab: BrowserTab) -> List<Text> { tab.texts(css("#next .script")) }
-
-fn moves(tab: BrowserTab) -> List<Text> {
-  tab.texts(css(".call:has([aria-label^='Done: Move crew']) .script"))
-}
 
 test "1 and 2: a mayday takes over its channel, until another incident leaves it" {
   tab = open_tab("/")
@@ -57,14 +50,14 @@ test "3 and 4: a mayday runs on its own clock until it's cleared, and then held 
   start_incident(tab, "Oak", minutes_ago: "7")
   for call in ["Water supply", "Gas company"] { tab.click("Done: {call}, #4") }
   declare(tab, 4, "E1")
-  expect scripts(tab)[0] == "Mayday at Oak: E1. Emergency traffic only on TAC 1."
+  expect next_scripts(tab)[0] == "Mayday at Oak: E1. Emergency traffic only on TAC 1."
   tab.click("Done: Emergency traffic, #4")
   wait(3m)
   expect later_calls(tab) == ["Power company #4 Oak 2:00 late"]
   expect held_calls(tab) == ["Elapsed time #4 Oak TAC 1 due now"]
   wait(4m)
   expect next_calls(tab) == ["Mayday roll call #4 Oak 7:00 late", "Mayday time #4 Oak 2:00 late"]
-  expect scripts(tab)[1] == "Oak Command, the mayday is 7 minutes old."
+  expect next_scripts(tab)[1] == "Oak Command, the mayday is 7 minutes old."
   tab.click("Done: Mayday time, #4")
   expect coming(tab)[0] == "Mayday time Oak TAC 1 in 3:00"
 
@@ -83,15 +76,13 @@ test "3 and 4: a mayday runs on its own clock until it's cleared, and then held 
 
   wait(2m)
   expect banners(tab) == ["Mayday E1 #4 Oak Live 9:00"]
-  tab.click("Clear mayday #4")
-  tab.click("Clear the mayday")
+  clear_mayday(tab, 4)
   expect banners(tab) == [] and held_calls(tab) == [] and not tab.screen().contains("Mayday time")
   expect later_calls(tab)[0] == "Elapsed time #4 Oak 6:00 late"
   tab.click("Done: Elapsed time, #4")
   expect coming(tab).has("Elapsed time Oak TAC 1 in 4:00")
 
-  tab.click("Log")
-  expect tab.texts(css("tbody td:nth-child(5)"))[1..8] == [
+  expect logged(tab)[1..8] == [
     "Mayday cleared, after it lasted 9:00",
     "Mayday roll call closed, with E1, L1",
     "L1 answered",
@@ -105,13 +96,13 @@ test "3 and 4: a mayday runs on its own clock until it's cleared, and then held 
 test "5: declaring again adds to the mayday, and opens its roll call again" {
   tab = open_oak()
   declare(tab, 4, "Unknown")
-  expect scripts(tab)[0] == "Mayday at Oak: unit unknown. Emergency traffic only on TAC 1."
+  expect next_scripts(tab)[0] == "Mayday at Oak: unit unknown. Emergency traffic only on TAC 1."
   tab.click("Done: Emergency traffic, #4")
   close_mayday_roll(tab, 4, ["E1", "L1"])
   wait(2m)
   for unit in ["L1", "E1"] { declare(tab, 4, unit) }
   expect next_calls(tab) == ["Emergency traffic #4 Oak due now", "Mayday roll call #4 Oak due now"]
-  expect scripts(tab)[0] == "Mayday at Oak: L1, E1. Emergency traffic only on TAC 1."
+  expect next_scripts(tab)[0] == "Mayday at Oak: L1, E1. Emergency traffic only on TAC 1."
   expect later_calls(tab) == [] and tallies(tab) == ["Waiting for E1, L1"]
   expect coming(tab).has("Mayday time Oak TAC 1 in 3:00")
   tab.click("Clear mayday #4")
@@ -190,8 +181,7 @@ test "Undo brings back a cleared mayday with no question, and Redo asks before c
   tab = open_oak()
   declare(tab, 4, "Unknown")
   close_mayday_roll(tab, 4, ["E1", "L1"])
-  tab.click("Clear mayday #4")
-  tab.click("Clear the mayday")
+  clear_mayday(tab, 4)
   tab.click("Undo")
   tab.click("Redo")
   expect banners(tab) == ["Mayday unit unknown #4 Oak Live 0:00"]
@@ -216,13 +206,12 @@ test "Move crew leaves out each unit in trouble, and names them again once the m
   ] {
     declare(tab, 4, unit)
     expect later_calls(tab)[0] == "Move crew of #5 #4 Oak due now"
-    expect tab.texts(css("#then .script"))[0] == words
+    expect later_scripts(tab)[0] == words
   }
 
   close_mayday_roll(tab, 4, ["E1", "L1", "E7", "M3"])
-  tab.click("Clear mayday #4")
-  tab.click("Clear the mayday")
-  expect scripts(tab) == ["E7, M3: you are now part of Oak. Switch to TAC 1."]
+  clear_mayday(tab, 4)
+  expect next_scripts(tab) == ["E7, M3: you are now part of Oak. Switch to TAC 1."]
 }
 
 test "Move crew leaves out a unit that's in trouble at another incident, if that's of its mode" {
@@ -232,15 +221,12 @@ test "Move crew leaves out a unit that's in trouble at another incident, if that
   start_incident(tab, "Elm", channel: "TAC 2", units: "E1, E7")
   start_incident(tab, "Pine", channel: "TAC 3", units: "E9")
   declare(tab, 4, "E1")
-  tab.click("Join #5")
-  tab.type("It's the same fire as", "#6 Pine")
-  tab.click("Join incidents")
+  join(tab, 5, into: "#6 Pine")
   named = if mode == "Live" { "E7" } else { "E1, E7" }
   expect moves(tab) == ["{named}: you are now part of Pine. Switch to TAC 3."]
 
   close_mayday_roll(tab, 4, ["E1", "L1"])
-  tab.click("Clear mayday #4")
-  tab.click("Clear the mayday")
+  clear_mayday(tab, 4)
   expect moves(tab) == ["E1, E7: you are now part of Pine. Switch to TAC 3."]
 }
 
@@ -268,8 +254,7 @@ test "a call that two maydays hold returns only when both are cleared" {
   for (number, unit) in [(1, "L2"), (2, "Unknown")] { declare(tab, number, unit) }
   for (number, units, left) in [(1, "E1 E4 L2 BC1", 2), (2, "B6 T9", 0)] {
     close_mayday_roll(tab, number, units.words().list().map(it => Text(it)))
-    tab.click("Clear mayday #{number}")
-    tab.click("Clear the mayday")
+    clear_mayday(tab, number)
     expect held_calls(tab).size == left
   }
 

@@ -1,24 +1,15 @@
 // The cases of the ticket that added No answer, through the page. The last is in mayday.tests.
 import test_tabs { BrowserTab, css, open_tab, wait }
 import ./helpers {
-  coming, declare, held_calls, join, later_calls, next_calls, open_oak, show_board, start_incident,
-  steps_of,
+  coming, declare, held_calls, join, later_calls, logged, next_calls, open_oak, plant, queued,
+  saved_text, start_incident, steps_of,
 }
 
 with test_tabs
 
-fn queued(tab: BrowserTab) -> List<Text> { next_calls(tab) + later_calls(tab) }
-
 // The calls that have the button, from the top down.
 fn offered(tab: BrowserTab) -> List<Text> {
   tab.texts(css(".call:has([aria-label^='No answer']) .what b"))
-}
-
-fn logged(tab: BrowserTab) -> List<Text> {
-  tab.click("Log")
-  entries = tab.texts(css("tbody td:nth-child(5)"))
-  show_board(tab)
-  entries
 }
 
 test "1 and 2: a call that nobody answers comes back, until it's done" {
@@ -123,17 +114,17 @@ test "a double click puts off one call, and not the one that moves up too" {
 test "two tabs that each press No answer count one try, if the second hadn't heard of the first" {
   tab = open_tab("/")
   tab.click("No answer: Elapsed time, #1")
-  untried = tab.stored(:unsent, "center") else panic("nothing was saved")
+  untried = saved_text(tab)
   tab.click("No answer: Duty chief, #3")
-  tried = tab.stored(:unsent, "center") else panic("nothing was saved")
-  tab.store(:unsent, "center", untried)
+  tried = saved_text(tab)
+  plant(tab, untried)
   tab.reload()
 
   // Another tab saves the try on Duty chief while this one is frozen.
-  tab.store(:unsent, "center", tried, is_heard: false)
+  plant(tab, tried, is_heard: false)
   tab.click("No answer: Duty chief, #3")
   expect tab.is_visible("That call isn't due, or has already been made.")
-  expect tab.stored(:unsent, "center") == tried
+  expect saved_text(tab) == tried
 }
 
 test "the help explains No answer, and whom Move crew leaves out" {

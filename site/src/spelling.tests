@@ -1,8 +1,8 @@
 // One unit, channel or step that's written in two ways, through the page.
 import test_tabs { BrowserTab, css, open_tab }
 import ./helpers {
-  crew_of, declare, held_calls, import_text, join, open_quiet_desk, show_board, start_incident,
-  steps_of,
+  crew_of, declare, held_calls, import_text, join, later_scripts, open_quiet_desk, open_saved,
+  plant, saved_text, show_board, start_incident, steps_of, tallies,
 }
 
 with test_tabs
@@ -42,8 +42,8 @@ test "a unit in trouble isn't told to move for being pasted with an odd space or
   start_incident(tab, "Elm", channel: "TAC 2", units: pasted)
   declare(tab, 4, "ENGINE 1")
   join(tab, 5)
-  expect tab.texts(css("#then .script"))[0] == "Nobody is left to move."
-  expect tab.texts(css(".tally")) == ["Waiting for ENGINE 1, L1"]
+  expect later_scripts(tab)[0] == "Nobody is left to move."
+  expect tallies(tab) == ["Waiting for ENGINE 1, L1"]
 }
 
 test "a unit takes the spelling that another tab gave it while New incident was open" {
@@ -64,13 +64,13 @@ test "a unit takes the spelling that another tab gave it while New incident was 
 
 test "a name takes the spelling that another tab saved while this one was frozen" {
   tab = open_quiet_desk()
-  quiet = tab.stored(:unsent, "center") else panic("nothing was saved")
+  quiet = saved_text(tab)
   start_incident(tab, "Oak", channel: "OPS 5")
-  with_oak = tab.stored(:unsent, "center") else panic("nothing was saved")
-  tab.store(:unsent, "center", quiet)
+  with_oak = saved_text(tab)
+  plant(tab, quiet)
   tab.reload()
 
-  tab.store(:unsent, "center", with_oak, is_heard: false)
+  plant(tab, with_oak, is_heard: false)
   start_incident(tab, "Elm", channel: "ops-5", units: "E-1,")
   expect crew_of(tab, 5) == ["E1"]
   expect tab.texts(css("#incident-5 .facts")) == ["Live OPS 5 Structure fire"]
@@ -107,10 +107,7 @@ fn open_pasted_names() -> BrowserTab {
     + dashed
     + `,"due":0,"answers":{},"origin":"procedure"}]]}]],`
     + `"next_number":5},"log":[]}`
-  tab = open_tab("/")
-  tab.store(:unsent, "center", saved)
-  tab.reload()
-  tab
+  open_saved(saved)
 }
 
 test "names that an earlier version saved as they were pasted still open, and are still matched" {

@@ -1,6 +1,8 @@
 import random
 import test_tabs { BrowserTab, css, open_tab }
-import ../helpers { answer, crew_of, declare, open_oak, open_quiet_desk, start_incident }
+import ../helpers {
+  answer, crew_of, declare, join, open_oak, open_quiet_desk, start_incident, tallies,
+}
 
 with test_tabs
 
@@ -51,8 +53,7 @@ test "a unit that's missing from one roll call is released from another incident
 test "a unit that two reports spell differently answers once when they're joined" {
   tab = open_tab("/")
   tab.paste("Units of #3", "l-2,")
-  tab.click("Join #3")
-  tab.click("Join incidents")
+  join(tab, 3)
   expect tab.is_visible("Waiting for E4, L2, BC1, E7, M3")
 }
 
@@ -69,7 +70,7 @@ test "a roll call has a button for every unit, even past the ninth" {
 test "units whose numbers are split differently are each on the roll call" {
   tab = open_quiet_desk()
   start_incident(tab, "Oak Street", units: "E1-12, E11-2, E112", minutes_ago: "20")
-  expect tab.texts(css(".tally")) == ["Waiting for E1-12, E11-2, E112"]
+  expect tallies(tab) == ["Waiting for E1-12, E11-2, E112"]
 }
 
 test "during a Mayday roll call, a unit in trouble is kept with no question, and another takes a yes" {

@@ -1,7 +1,7 @@
 import test_tabs { css, open_tab, wait }
 import ../helpers {
-  answer, answer_mayday, declare, join, later_calls, next_calls, open_oak, open_oak_and_elm,
-  open_quiet_desk, start_incident, steps_of,
+  answer, answer_mayday, declare, join, later_calls, next_calls, next_scripts, open_oak,
+  open_oak_and_elm, open_quiet_desk, start_incident, steps_of, tallies,
 }
 
 with test_tabs
@@ -62,8 +62,7 @@ test "a channel keeps its spelling for as long as a crew has still to be moved f
   tab = open_quiet_desk()
   start_incident(tab, "Oak Street")
   start_incident(tab, "Elm Street", channel: "OPS 5", units: "E2")
-  tab.click("Join #5")
-  tab.click("Join incidents")
+  join(tab, 5)
   start_incident(tab, "Mill Lane", procedure: "Second alarm", channel: "ops5", units: "E3")
   expect tab.texts(css(".action h3")) == ["OPS 5"]
   expect next_calls(tab).size == 2
@@ -76,10 +75,10 @@ test "a unit that's missing from one report's roll call is still missing after a
   answer(tab, 4, ["E1", "L1"])
   start_incident(tab, "Elm Street", units: "E1", minutes_ago: "19")
   wait(1m)
-  expect tab.texts(css(".tally")) == ["Every unit has answered.", "Waiting for E1"]
+  expect tallies(tab) == ["Every unit has answered.", "Waiting for E1"]
   tab.click(each("Join #4", "Join #5"))
   tab.click("Join incidents")
-  expect tab.texts(css(".tally")) == ["Waiting for E1"]
+  expect tallies(tab) == ["Waiting for E1"]
 }
 
 test "a crew is moved before the roll call that it couldn't hear" {
@@ -100,10 +99,10 @@ test "Move crew doesn't name a unit that has been released, and stays when none 
   tab = open_oak_and_elm()
   join(tab, 5)
   tab.click("Remove: M3")
-  expect tab.texts(css("#next .script")) == ["E7: you are now part of Oak. Switch to TAC 1."]
+  expect next_scripts(tab) == ["E7: you are now part of Oak. Switch to TAC 1."]
   tab.click("Remove: E7")
   expect next_calls(tab) == ["Move crew of #5 #4 Oak due now"]
-  expect tab.texts(css("#next .script")) == ["Nobody is left to move."]
+  expect next_scripts(tab) == ["Nobody is left to move."]
   tab.click("Done: Move crew of #5, #4")
   expect next_calls(tab) == ["Rescue team #4 Oak due now"]
 }
@@ -113,7 +112,7 @@ test "Move crew names a unit that comes back, however it's spelled, but not one 
   join(tab, 5)
   tab.click("Remove: E7")
   tab.paste("Units of #4", "e-7, T9,")
-  expect tab.texts(css("#next .script")) == ["E7, M3: you are now part of Oak. Switch to TAC 1."]
+  expect next_scripts(tab) == ["E7, M3: you are now part of Oak. Switch to TAC 1."]
 }
 
 test "an air check that only the later report has is due at once if the fire is past its time" {
@@ -143,8 +142,8 @@ test "a unit that answered one report, and then called a mayday at the other, ha
   wait(1m)
   declare(tab, 4, "E1")
   join(tab, 5)
-  expect tab.texts(css(".tally")) == ["Waiting for E1, L1, E7", "Waiting for E1, L1"]
+  expect tallies(tab) == ["Waiting for E1, L1, E7", "Waiting for E1, L1"]
   answer_mayday(tab, 4, ["L1", "E7"])
-  expect tab.texts(css(".tally")) == ["Waiting for E1", "Waiting for E1"]
+  expect tallies(tab) == ["Waiting for E1", "Waiting for E1"]
   expect tab.is_disabled("Close: Mayday roll call, #4") and tab.is_disabled("Close: Roll call, #4")
 }

@@ -1,11 +1,7 @@
-import test_tabs { BrowserTab, css, open_tab, wait }
-import ../helpers { catch_up, show_board, start_incident, steps_of }
+import test_tabs { css, open_tab, wait }
+import ../helpers { catch_up, join, log_column, show_board, start_incident, steps_of }
 
 with test_tabs
-
-fn column(tab: BrowserTab, position: Int) -> List<Text> {
-  tab.texts(css("tbody td:nth-child({position})"))
-}
 
 test "the log lists each call with its clock and its delay, and adds them up" {
   tab = open_tab("/")
@@ -13,7 +9,7 @@ test "the log lists each call with its clock and its delay, and adds them up" {
   catch_up(tab)
   expect tab.count(css(".due-count")) == 0
   tab.click("Log")
-  expect column(tab, 5) == [
+  expect log_column(tab, 5) == [
     "Duty chief done",
     "Elapsed time done",
     "Elapsed time done",
@@ -22,9 +18,9 @@ test "the log lists each call with its clock and its delay, and adds them up" {
     "L2 answered",
     "E4 answered",
   ]
-  expect column(tab, 2)[..3] == ["#3 5th and Alder", "#2 Quarry Road", "#1 Alder Street"]
-  expect column(tab, 4)[..3] == ["13:50", "15:10", "20:20"]
-  expect column(tab, 6)[..5] == ["1:50", "0:10", "0:20", "0:20", ""]
+  expect log_column(tab, 2)[..3] == ["#3 5th and Alder", "#2 Quarry Road", "#1 Alder Street"]
+  expect log_column(tab, 4)[..3] == ["13:50", "15:10", "20:20"]
+  expect log_column(tab, 6)[..5] == ["1:50", "0:10", "0:20", "0:20", ""]
   expect tab.texts(css(".stats dd")) == ["4", "3", "1:50"]
 
   tab.type(css("input[type=search]"), "quarry")
@@ -39,14 +35,13 @@ test "the log follows incidents from start to end, and outlasts clearing practic
   start_incident(tab, "Elm Street", units: "E2")
   tab.click("Upgrade #4")
   tab.click("Upgrade incident")
-  tab.click("Join #5")
-  tab.click("Join incidents")
+  join(tab, 5)
   tab.click("Remove: L1")
   tab.click("End #4")
   tab.click("End incident")
   tab.click("Clear practice")
   tab.click("Log")
-  expect column(tab, 5) == [
+  expect log_column(tab, 5) == [
     "Ended",
     "Released L1",
     "Joined into #4 Oak Street",
@@ -80,15 +75,15 @@ test "the log says what each order was, and whether it was practice" {
   tab.click("Save")
   start_incident(tab, "Oak Street", units: "")
   tab.click("Log")
-  expect column(tab, 5) == [
+  expect log_column(tab, 5) == [
     "Started Structure fire on TAC 1, with no units",
     "Changed to Alder Court, on TAC 3",
     "Wind check asked for",
     "Assigned T1",
     "Took back the answer of E1",
   ]
-  expect column(tab, 3) == ["Live", "Practice", "Practice", "Practice", "Practice"]
+  expect log_column(tab, 3) == ["Live", "Practice", "Practice", "Practice", "Practice"]
 
   // Practice is stamped with the real time too.
-  expect column(tab, 1).all(time => time.starts_with("3/1/27, 9:00:0"))
+  expect log_column(tab, 1).all(time => time.starts_with("3/1/27, 9:00:0"))
 }

@@ -1,5 +1,7 @@
 import test_tabs { css, open_tab, wait }
-import ../helpers { banners, close_mayday_roll, declare, open_oak, start_incident, steps_of }
+import ../helpers {
+  banners, close_mayday_roll, declare, open_oak, show_board, start_incident, steps_of,
+}
 
 with test_tabs
 
@@ -60,7 +62,7 @@ test "a step with a mayday call's title is listed, previewed and asked for apart
   tab.click("Edit Water supply")
   tab.type("Title", "Mayday time")
   tab.click("Save step")
-  helpers.show_board(tab)
+  show_board(tab)
   for name in ["Oak", "Elm"] { start_incident(tab, name) }
   declare(tab, 4, "E1")
   expect steps_of(tab, 4).filter(row => row.starts_with("Mayday time"))

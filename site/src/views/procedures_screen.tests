@@ -1,5 +1,5 @@
 import test_tabs { BrowserTab, css, open_tab, wait }
-import ../helpers { open_quiet_desk, show_board, start_incident, steps_of }
+import ../helpers { next_scripts, open_quiet_desk, show_board, start_incident, steps_of }
 
 with test_tabs
 
@@ -29,7 +29,7 @@ test "a procedure that she writes prompts in her own words, on her own channel" 
   start_incident(tab, "Mill Pond", procedure: "Water rescue")
   wait(3m)
   expect tab.texts(css("#next h3")) == ["MARINE 16"]
-  expect tab.texts(css("#next .script")) == ["Mill Pond, divers have been down for 3 minutes."]
+  expect next_scripts(tab) == ["Mill Pond, divers have been down for 3 minutes."]
 }
 
 test "a step can be borrowed from another procedure, but not listed twice" {

@@ -1,4 +1,4 @@
-import test_tabs { BrowserTab, css, open_tab }
+import test_tabs { css, open_tab }
 import ../helpers { import_text, open_quiet_desk, show_board, start_incident }
 
 with test_tabs

@@ -38,6 +38,7 @@ test "a live call goes ahead of practice, and skipping practice doesn't move a l
 test "a half-filled form says what it lacks, and starts nothing" {
   tab = open_quiet_desk()
   tab.click("Start an incident")
+  expect tab.value("Procedure") == "Structure fire"
   tab.click("Start the clock")
   expect tab.is_visible("Give the incident a name.")
   tab.type("Name", "Oak Street")
@@ -51,11 +52,7 @@ test "a half-filled form says what it lacks, and starts nothing" {
 
 test "a practice incident that starts alone sets the practice clock going" {
   tab = open_quiet_desk()
-  tab.click("New incident")
-  tab.click("Practice incident")
-  tab.type("Name", "Tower drill")
-  tab.type("Radio channel", "TAC 4")
-  tab.click("Start the clock")
+  start_incident(tab, "Tower drill", channel: "TAC 4", units: "", mode: "Practice")
   wait(5s)
   expect tab.texts(css(".facts")) == ["Practice TAC 4 Structure fire"]
   expect tab.texts(css(".elapsed")) == ["0:05"]
@@ -63,11 +60,7 @@ test "a practice incident that starts alone sets the practice clock going" {
 
 test "a practice incident that's added to a paused shift leaves it paused" {
   tab = open_tab("/")
-  tab.click("New incident")
-  tab.click("Practice incident")
-  tab.type("Name", "Tower drill")
-  tab.type("Radio channel", "TAC 4")
-  tab.click("Start the clock")
+  start_incident(tab, "Tower drill", channel: "TAC 4", units: "", mode: "Practice")
   wait(5s)
   expect tab.texts(css(".elapsed")) == ["20:20", "15:10", "13:50", "0:00"]
 }
