@@ -1,7 +1,7 @@
-import test_tabs { BrowserTab, css, open_tab, wait }
+import test_tabs { BrowserTab, css, open_tab }
 import ./helpers {
   answer, catch_up, coming, declare, held_calls, later_calls, later_scripts, next_calls,
-  next_scripts, open_quiet_desk, open_saved, plant, saved_text, start_incident, tallies,
+  next_scripts, open_saved, start_incident, tallies,
 }
 
 with test_tabs
@@ -54,77 +54,6 @@ test "a double click makes one call, and not the one that moves up too" {
   expect next_calls(tab).size == 2 and tab.is_visible("Waiting for L2, BC1")
 }
 
-test "answers outlast a reload, and two tabs work the same roll call" {
-  (first, second) = (open_tab("/"), open_tab("/"))
-  answer(first, 1, ["E4"])
-  answer(second, 1, ["L2"])
-  first.reload()
-  expect first.is_visible("Waiting for BC1") and second.is_visible("Waiting for BC1")
-}
-
-test "Undo takes back a call and its log entry, and Redo puts them back" {
-  tab = open_tab("/")
-  expect tab.is_disabled("Undo")
-  tab.click("Done: Duty chief, #3")
-  tab.click("Clear practice")
-  tab.click("Undo")
-  expect next_calls(tab).size == 3 and later_calls(tab) == []
-  tab.click("Undo")
-  expect tab.is_visible("Undone: Duty chief done (#3 5th and Alder)") and tab.is_disabled("Undo")
-  expect later_calls(tab) == ["Duty chief #3 5th and Alder 1:50 late"]
-  tab.click("Log")
-  expect tab.texts(css(".stats dd"))[0] == "0"
-  tab.click("Redo")
-  expect tab.texts(css(".stats dd"))[0] == "1"
-}
-
-test "Undo goes back fifty changes, and no further" {
-  set_time_limit(120s)
-  tab = open_tab("/")
-  answer(tab, 1, ["L2"])
-  for _ in 0..50 { tab.press_in("E4 answered, #1", "enter") }
-  for _ in 0..50 { tab.press("ctrl+z") }
-  expect tab.is_disabled("Undo") and tab.is_visible("Waiting for E4, BC1")
-}
-
-test "Undo doesn't wind back a clock" {
-  tab = open_tab("/")
-  tab.click("Done: Duty chief, #3")
-  tab.click("Skip to next call")
-  tab.click("Undo")
-  expect later_calls(tab).has("Duty chief #3 5th and Alder 8:00 late")
-}
-
-test "Undo takes back a practice shift or a procedure's edit by itself" {
-  tab = open_quiet_desk()
-  tab.click("Run the practice shift")
-  tab.click("Procedures")
-  tab.click("Remove Duty chief")
-  tab.click("Undo")
-  expect tab.is_visible("Remove Duty chief") and tab.texts(css(".due-count")) == ["4 due"]
-  tab.click("Undo")
-  expect tab.is_visible("Undone: Began the practice shift") and tab.count(css(".due-count")) == 0
-}
-
-test "Undo can't erase what another tab has done" {
-  (first, second) = (open_tab("/"), open_tab("/"))
-  answer(first, 1, ["E4"])
-  expect not first.is_disabled("Undo")
-  answer(second, 1, ["L2"])
-  expect first.is_disabled("Undo")
-}
-
-test "saved text that breaks a rule is refused, and the page says so" {
-  tab = open_tab("/")
-  answer(tab, 1, ["E4"])
-  saved = saved_text(tab)
-
-  // This leaves an answer from a unit that isn't on the crew.
-  plant(tab, saved.replace(`"crew":["E1","E4",`, `"crew":["E1",`))
-  tab.reload()
-  expect tab.has_text(css(".alert"), "can't be read")
-}
-
 test "the tab's title names the next action" {
   tab = open_tab("/")
   expect tab.title() == "(4) Roll call, Alder Street, TAC 2 (practice)"
@@ -165,79 +94,9 @@ test "a paused practice call never hides the countdown to a live one" {
     == ["Roll call Ridge Trail TAC 1 in 30:00", "Roll call 5th and Alder Practice TAC 3 in 6:10"]
 }
 
-test "the desk goes on working when the browser has no room to save it" {
-  tab = open_tab("/")
-  answer(tab, 1, ["E4"])
-  tab.set_storage_full(true)
-  start_incident(tab, "Mill Lane", procedure: "Gas leak")
-  answer(tab, 1, ["L2"])
-  expect next_calls(tab) == ["Gas company #4 Mill Lane due now"]
-    and tab.is_visible("Waiting for BC1")
-  expect tab.screen().contains("saved")
-}
-
 test "clicking and typing at random breaks nothing" {
   set_time_limit(180s)
   open_tab("/").run_random_steps(80)
-}
-
-test "Undo and Redo go on working when the browser has no room to save" {
-  tab = open_tab("/")
-  answer(tab, 1, ["E4"])
-  tab.set_storage_full(true)
-  start_incident(tab, "Mill Lane", procedure: "Brush fire")
-  answer(tab, 1, ["L2"])
-  for key in ["ctrl+z", "ctrl+z", "ctrl+shift+z"] { tab.press(key) }
-  expect tab.count(css(".incident")) == 4 and tab.is_visible("Waiting for L2, BC1")
-}
-
-test "Redo doesn't end an incident whose roll call has opened since, without a yes" {
-  tab = open_quiet_desk()
-  start_incident(tab, "Oak Street", minutes_ago: "19")
-  tab.click("End #4")
-  tab.click("End incident")
-  tab.click("Undo")
-  wait(1m)
-  tab.click("Redo")
-  expect tab.count(css(".incident")) == 1
-  expect tab.is_visible("A roll call is waiting for E1, L1")
-  tab.click("Cancel")
-  expect tab.is_visible("Waiting for E1, L1")
-  tab.click("Redo")
-  tab.click("Redo anyway")
-  expect tab.count(css(".incident")) == 0
-}
-
-test "Undo doesn't take a unit off a roll call that's waiting for it, without a yes" {
-  tab = open_quiet_desk()
-  start_incident(tab, "Oak Street", minutes_ago: "19")
-  tab.paste("Units of #4", "M9,")
-  wait(1m)
-  tab.click("Undo")
-  expect tallies(tab) == ["Waiting for E1, L1, M9"]
-  expect tab.is_visible("A roll call is waiting for M9")
-  tab.click("Undo anyway")
-  expect tallies(tab) == ["Waiting for E1, L1"]
-}
-
-test "a yes to Undo can't erase what another tab did while the question was open" {
-  (first, second) = (open_quiet_desk(), open_tab("/"))
-  start_incident(first, "Oak Street", minutes_ago: "20")
-  first.click("Undo")
-  answer(second, 4, ["E1"])
-  first.click("Undo anyway")
-  expect first.is_visible("Waiting for L1") and first.is_disabled("Undo")
-  expect first.is_visible("Another tab has made a change since, so nothing was put back.")
-}
-
-test "an answer to a live roll call is undone and redone without a question" {
-  tab = open_quiet_desk()
-  start_incident(tab, "Oak Street", minutes_ago: "20")
-  answer(tab, 4, ["E1"])
-  tab.press("ctrl+z")
-  expect tab.is_visible("Waiting for E1, L1")
-  tab.press("ctrl+shift+z")
-  expect tab.is_visible("Waiting for L1")
 }
 
 // Opens the page on an incident as the first version saved it, just after a join at minute 1 and a

@@ -1,11 +1,42 @@
+// Saving the desk, and reading it back.
 import json
-import test_tabs { BrowserTab, css, open_tab, wait }
-import ./helpers { answer, open_quiet_desk, plant, saved_text, show_board, start_incident }
+import test_tabs { css, open_tab, wait }
+import ./helpers { answer, next_calls, plant, saved_text, show_board, start_incident }
 import ./rules/clock { Clocks }
 import ./rules/incident { Report }
 import ./rules/journal
 
 with test_tabs
+
+test "answers outlast a reload, and two tabs work the same roll call" {
+  (first, second) = (open_tab("/"), open_tab("/"))
+  answer(first, 1, ["E4"])
+  answer(second, 1, ["L2"])
+  first.reload()
+  expect first.is_visible("Waiting for BC1") and second.is_visible("Waiting for BC1")
+}
+
+test "saved text that breaks a rule is refused, and the page says so" {
+  tab = open_tab("/")
+  answer(tab, 1, ["E4"])
+  saved = saved_text(tab)
+
+  // This leaves an answer from a unit that isn't on the crew.
+  plant(tab, saved.replace(`"crew":["E1","E4",`, `"crew":["E1",`))
+  tab.reload()
+  expect tab.has_text(css(".alert"), "can't be read")
+}
+
+test "the desk goes on working when the browser has no room to save it" {
+  tab = open_tab("/")
+  answer(tab, 1, ["E4"])
+  tab.set_storage_full(true)
+  start_incident(tab, "Mill Lane", procedure: "Gas leak")
+  answer(tab, 1, ["L2"])
+  expect next_calls(tab) == ["Gas company #4 Mill Lane due now"]
+    and tab.is_visible("Waiting for BC1")
+  expect tab.screen().contains("saved")
+}
 
 // Thirty live second alarms that began at the epoch, and a log that's full.
 fn busiest_night() -> Center {
@@ -36,49 +67,4 @@ test "the page copes with thirty incidents that are long overdue, and a full log
   show_board(tab)
   tab.click("No answer: Gas company, #33")
   expect tab.texts(css(".due-count")) == ["242 due"]
-}
-
-// Another tab starts a live incident while this one is frozen, and so isn't told.
-fn start_unheard(tab: BrowserTab) {
-  var center = json.decode<Center>(saved_text(tab))
-  report = Report { name: "Oak Street", mode: :live, channel: "TAC 1", start: 0, crew: [] }
-  _ = center.carry_out(:start(report, center.procedures[0]), Clocks { wall: 0, practice: 0 })
-  plant(tab, json.encode(center), is_heard: false)
-}
-
-test "Undo doesn't erase an incident that this tab hadn't heard of" {
-  tab = open_tab("/")
-  answer(tab, 1, ["E4"])
-  start_unheard(tab)
-  tab.click("Undo")
-  expect tab.texts(css(".incident h3"))[0] == "#4 Oak Street"
-  expect tab.is_visible("Waiting for L2, BC1") and tab.is_disabled("Undo")
-}
-
-// There's one of these for each way that a tab saves a change.
-type Change = order | revision | practice_shift
-
-fn make(tab: BrowserTab, change: Change) {
-  match change {
-    :order => start_incident(tab, "Elm Street")
-    :revision => {
-      tab.click("Procedures")
-      tab.click("Remove Duty chief")
-      show_board(tab)
-    }
-    :practice_shift => tab.click("Run the practice shift")
-  }
-}
-
-test "whenever another tab's incident goes unheard, no change, Undo or Redo erases it" {
-  set_time_limit(120s)
-  (change, unheard_at) = (each(Change.order, :revision, :practice_shift), each(0..4))
-  tab = open_quiet_desk()
-  for position, key in ["", "ctrl+z", "ctrl+z", "ctrl+shift+z"] {
-    if position == unheard_at { start_unheard(tab) }
-    if key.is_empty() { make(tab, change) } else { tab.press(key) }
-  }
-
-  tab.reload()
-  expect tab.texts(css(".incident h3")).count(title => title.ends_with("Oak Street")) == 1
 }

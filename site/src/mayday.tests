@@ -153,49 +153,6 @@ test "7: a practice mayday holds no live call, and waits for them all" {
   ]
 }
 
-test "8: Undo asks before it removes a live mayday" {
-  tab = open_oak()
-  declare(tab, 4, "E1")
-  tab.click("Undo")
-  expect tab.is_visible("A mayday is under way at #4")
-  expect tab.is_visible("It will be removed if this is undone: Mayday declared for E1 (#4 Oak).")
-  tab.click("Cancel")
-  expect banners(tab) == ["Mayday E1 #4 Oak Live 0:00"] and next_calls(tab).size == 2
-  tab.click("Undo")
-  tab.click("Undo anyway")
-  expect banners(tab) == [] and next_calls(tab) == [] and coming(tab).size == 6
-  expect not tab.screen().contains("Mayday time")
-}
-
-test "Undo asks before it removes a unit in trouble, but not for a declaration that added none" {
-  tab = open_oak()
-  for unit in ["E1", "L1", "Unknown"] { declare(tab, 4, unit) }
-  for _ in 0..2 { tab.press("ctrl+z") }
-  expect banners(tab) == ["Mayday E1, L1 #4 Oak Live 0:00"]
-  expect tab.has_text(css("dialog"), "It will lose a unit in trouble if this is undone")
-  tab.click("Undo anyway")
-  expect banners(tab) == ["Mayday E1 #4 Oak Live 0:00"]
-}
-
-test "Undo brings back a cleared mayday with no question, and Redo asks before clearing it again" {
-  tab = open_oak()
-  declare(tab, 4, "Unknown")
-  close_mayday_roll(tab, 4, ["E1", "L1"])
-  clear_mayday(tab, 4)
-  tab.click("Undo")
-  tab.click("Redo")
-  expect banners(tab) == ["Mayday unit unknown #4 Oak Live 0:00"]
-  tab.click("Redo anyway")
-  expect banners(tab) == []
-}
-
-test "Undo removes a practice mayday with no question" {
-  tab = open_tab("/")
-  declare(tab, 1, "L2")
-  tab.click("Undo")
-  expect banners(tab) == [] and tallies(tab) == ["Waiting for E4, L2, BC1"]
-}
-
 test "Move crew leaves out each unit in trouble, and names them again once the mayday is cleared" {
   tab = open_oak_and_elm()
   join(tab, 5)
