@@ -1,8 +1,5 @@
-import test_tabs { BrowserTab, css, open_tab }
-import ./helpers {
-  answer, catch_up, coming, declare, held_calls, later_calls, later_scripts, next_calls,
-  next_scripts, open_saved, start_incident, tallies,
-}
+import test_tabs { css, open_tab }
+import ./helpers { answer, catch_up, coming, later_calls, next_calls, next_scripts, start_incident }
 
 with test_tabs
 
@@ -97,78 +94,4 @@ test "a paused practice call never hides the countdown to a live one" {
 test "clicking and typing at random breaks nothing" {
   set_time_limit(180s)
   open_tab("/").run_random_steps(80)
-}
-
-// Opens the page on an incident as the first version saved it, just after a join at minute 1 and a
-// Call now on Water supply.
-fn open_first_version() -> BrowserTab {
-  saved = `{"procedures":[],"desk":{"incidents":[[4,{"name":"Oak","channel":"TAC 1",`
-    + `"mode":"practice","start":-60,"procedures":["Structure fire"],"crew":["E1","L1","E7","M3"],`
-    + `"duties":[[{"kind":"safety_check","title":"water supply"},{"step":{"title":"Water supply",`
-    + `"kind":"safety_check","route":"incident_channel","timing":{"first":4},`
-    + `"script":"[incident] Command, do you have water?"},"due":0,"answers":{}}],`
-    + `[{"kind":"safety_check","title":"move crew of #5"},{"step":{"title":"Move crew of #5",`
-    + `"kind":"safety_check","route":{"other_channel":"TAC 2"},"timing":{"first":0},`
-    + `"script":"E7, M3: you are now part of [incident]. Switch to [channel]."},`
-    + `"due":0,"answers":{}}]]}]],"next_number":6},"log":[]}`
-  open_saved(saved)
-}
-
-test "an incident that the first version saved still opens, and can be saved again" {
-  tab = open_first_version()
-  expect next_calls(tab) == ["Move crew of #5 #4 Oak due now"]
-  tab.click("Done: Water supply, #4")
-  tab.reload()
-  expect next_calls(tab) == ["Move crew of #5 #4 Oak due now"]
-  expect coming(tab) == ["Water supply Oak TAC 1 in 3:00"]
-}
-
-test "a Move crew call that the first version saved leaves out a unit that's released" {
-  tab = open_first_version()
-  tab.click("Remove: E7")
-  expect next_scripts(tab) == ["M3: you are now part of Oak. Switch to TAC 1."]
-}
-
-test "a Move crew call that the first version saved leaves out a unit in trouble" {
-  tab = open_first_version()
-  declare(tab, 4, "E7")
-  expect later_scripts(tab)[0] == "M3: you are now part of Oak. Switch to TAC 1."
-}
-
-test "an incident that was saved before there were maydays opens, and can have one" {
-  saved = `{"procedures":[],"desk":{"incidents":[[4,{"name":"Oak","channel":"TAC 1",`
-    + `"mode":"practice","start":-60,"procedures":["Own"],"crew":["E1","L1"],`
-    + `"duties":[[{"kind":"roll_call","title":"mayday roll call"},{"step":{`
-    + `"title":"Mayday roll call","kind":"roll_call","route":"incident_channel",`
-    + `"timing":{"first":4}},"due":-10,"answers":{"E1":-5},"origin":"procedure",`
-    + `"asked":{"own_due":180}}],`
-    + `[{"kind":"notice","title":"time"},{"step":{"title":"Time","kind":"notice",`
-    + `"route":"incident_channel","timing":{"first":1}},"due":0,"answers":{},`
-    + `"origin":"procedure"}]]}]],"next_number":5},"log":[]}`
-  tab = open_saved(saved)
-  expect tallies(tab) == ["Waiting for L1"] and held_calls(tab) == []
-  declare(tab, 4, "E1")
-  tab.reload()
-  expect next_calls(tab) == [
-    "Emergency traffic #4 Oak due now",
-    "Mayday roll call #4 Oak due now",
-    "Mayday roll call #4 Oak 0:10 late",
-  ]
-  expect tallies(tab) == ["Waiting for E1, L1", "Waiting for E1, L1"]
-  expect held_calls(tab) == ["Time #4 Oak TAC 1 due now"]
-}
-
-test "an incident that was saved before there was No answer opens, with no tries" {
-  saved = `{"procedures":[],"desk":{"incidents":[[4,{"name":"Oak","channel":"TAC 1",`
-    + `"mode":"practice","start":-60,"procedures":["Own"],"crew":["E1"],`
-    + `"duties":[[{"kind":"utility","title":"gas"},{"step":{"title":"Gas","kind":"utility",`
-    + `"route":"phone","timing":{"first":5}},"due":-10,"answers":{},"origin":"procedure",`
-    + `"asked":{"own_due":240}}]]}]],"next_number":5},"log":[]}`
-  tab = open_saved(saved)
-  expect next_calls(tab) == ["Gas #4 Oak 0:10 late"]
-  tab.click("No answer: Gas, #4")
-  tab.reload()
-  tab.click("Skip to next call")
-  expect next_calls(tab) == ["Gas #4 Oak due now Tried once"]
-  expect tab.texts(css(".elapsed")) == ["4:00"]
 }

@@ -77,6 +77,21 @@ pub fn open_saved(text: Str) -> BrowserTab {
   tab
 }
 
+// Opens the page on an incident as the first version saved it, just after a join at minute 1 and a
+// Call now on Water supply.
+pub fn open_first_version() -> BrowserTab {
+  saved = `{"procedures":[],"desk":{"incidents":[[4,{"name":"Oak","channel":"TAC 1",`
+    + `"mode":"practice","start":-60,"procedures":["Structure fire"],"crew":["E1","L1","E7","M3"],`
+    + `"duties":[[{"kind":"safety_check","title":"water supply"},{"step":{"title":"Water supply",`
+    + `"kind":"safety_check","route":"incident_channel","timing":{"first":4},`
+    + `"script":"[incident] Command, do you have water?"},"due":0,"answers":{}}],`
+    + `[{"kind":"safety_check","title":"move crew of #5"},{"step":{"title":"Move crew of #5",`
+    + `"kind":"safety_check","route":{"other_channel":"TAC 2"},"timing":{"first":0},`
+    + `"script":"E7, M3: you are now part of [incident]. Switch to [channel]."},`
+    + `"due":0,"answers":{}}]]}]],"next_number":6},"log":[]}`
+  open_saved(saved)
+}
+
 // Opens the page with the practice shift cleared away. The next incident is #4.
 pub fn open_quiet_desk() -> BrowserTab {
   tab = open_tab("/")

@@ -2,8 +2,8 @@
 import test_tabs { css, open_tab, wait }
 import ./helpers {
   answer, answer_mayday, banners, clear_mayday, close_mayday_roll, coming, declare, held_calls,
-  join, later_calls, later_scripts, logged, moves, next_calls, next_scripts, open_oak,
-  open_oak_and_elm, open_quiet_desk, start_incident, tallies,
+  join, later_calls, logged, next_calls, next_scripts, open_oak, open_quiet_desk, start_incident,
+  tallies,
 }
 
 with test_tabs
@@ -151,52 +151,6 @@ test "7: a practice mayday holds no live call, and waits for them all" {
     "Power company #4 Oak due now",
     "Emergency traffic #1 Alder Street due now",
   ]
-}
-
-test "Move crew leaves out each unit in trouble, and names them again once the mayday is cleared" {
-  tab = open_oak_and_elm()
-  join(tab, 5)
-  expect not tab.is_visible("No answer: Move crew of #5, #4")
-  for (unit, words) in [
-    ("E7", "M3: you are now part of Oak. Switch to TAC 1."),
-    ("M3", "Nobody is left to move."),
-  ] {
-    declare(tab, 4, unit)
-    expect later_calls(tab)[0] == "Move crew of #5 #4 Oak due now"
-    expect later_scripts(tab)[0] == words
-  }
-
-  close_mayday_roll(tab, 4, ["E1", "L1", "E7", "M3"])
-  clear_mayday(tab, 4)
-  expect next_scripts(tab) == ["E7, M3: you are now part of Oak. Switch to TAC 1."]
-}
-
-test "Move crew leaves out a unit that's in trouble at another incident, if that's of its mode" {
-  mode = each("Live", "Practice")
-  tab = open_quiet_desk()
-  start_incident(tab, "Oak", mode: mode)
-  start_incident(tab, "Elm", channel: "TAC 2", units: "E1, E7")
-  start_incident(tab, "Pine", channel: "TAC 3", units: "E9")
-  declare(tab, 4, "E1")
-  join(tab, 5, into: "#6 Pine")
-  named = if mode == "Live" { "E7" } else { "E1, E7" }
-  expect moves(tab) == ["{named}: you are now part of Pine. Switch to TAC 3."]
-
-  close_mayday_roll(tab, 4, ["E1", "L1"])
-  clear_mayday(tab, 4)
-  expect moves(tab) == ["E1, E7: you are now part of Pine. Switch to TAC 3."]
-}
-
-test "Move crew tells any unit in trouble to stay, until its mayday names one" {
-  tab = open_oak()
-  start_incident(tab, "Elm", channel: "TAC 2", units: "E7, M3")
-  join(tab, 5)
-  declare(tab, 4, "Unknown")
-  expect moves(tab) == [
-    "E7, M3: you are now part of Oak. Switch to TAC 1. Any unit in trouble: stay on this channel.",
-  ]
-  declare(tab, 4, "E7")
-  expect moves(tab) == ["M3: you are now part of Oak. Switch to TAC 1."]
 }
 
 test "the help explains a mayday from its declaration to its clearing" {

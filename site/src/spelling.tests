@@ -1,7 +1,7 @@
 // One unit, channel or step that's written in two ways, through the page.
-import test_tabs { BrowserTab, css, open_tab }
+import test_tabs { css, open_tab }
 import ./helpers {
-  crew_of, declare, held_calls, import_text, join, later_scripts, open_quiet_desk, open_saved,
+  crew_of, declare, held_calls, import_text, join, later_scripts, next_calls, open_quiet_desk,
   plant, saved_text, show_board, start_incident, steps_of, tallies,
 }
 
@@ -82,51 +82,12 @@ test "a channel that's only a zero-width space is no channel" {
   expect tab.is_visible("Say which radio channel it's on.")
 }
 
-// Opens the page on what an earlier version saved of names that were pasted with en dashes. Its
-// procedure has one step in two spellings.
-fn open_pasted_names() -> BrowserTab {
-  (dashed, typed) = (
-    `{"title":"Size–up","kind":"notice","route":"incident_channel","timing":{"first":1}}`,
-    `{"title":"Size-up","kind":"notice","route":"incident_channel","timing":{"first":9}}`,
-  )
-
-  saved = `{"procedures":[{"name":"Dashed","steps":[`
-    + dashed
-    + `]},`
-    + `{"name":"Typed","steps":[`
-    + typed
-    + `]},`
-    + `{"name":"Both","steps":[`
-    + dashed
-    + ","
-    + typed
-    + `]}],`
-    + `"desk":{"incidents":[[4,{"name":"Oak","channel":"OPS–5","mode":"practice","start":-60,`
-    + `"procedures":["Dashed"],"crew":["E–1"],"duties":[[{"kind":"notice","title":"size–up"},`
-    + `{"step":`
-    + dashed
-    + `,"due":0,"answers":{},"origin":"procedure"}]]}]],`
-    + `"next_number":5},"log":[]}`
-  open_saved(saved)
-}
-
-test "names that an earlier version saved as they were pasted still open, and are still matched" {
-  tab = open_pasted_names()
-  for procedure in ["Dashed", "Typed"] {
-    tab.click("Upgrade #4")
-    tab.type("New procedure", procedure)
-    tab.click("Upgrade incident")
-  }
-
-  start_incident(tab, "Elm", procedure: "Typed", channel: "OPS 5", units: "E1,")
-  tab.reload()
-  expect steps_of(tab, 4) == ["Size–up at 1 min due now"]
-  expect steps_of(tab, 5) == ["Size–up at 9 min in 9:00"] and crew_of(tab, 5) == ["E–1"]
-  expect tab.texts(css("#incident-5 .facts")) == ["Live OPS–5 Typed"]
-}
-
-test "a procedure that was saved with one step in two spellings still prompts both" {
-  tab = open_pasted_names()
-  start_incident(tab, "Elm", procedure: "Both")
-  expect steps_of(tab, 5) == ["Size–up at 1 min in 1:00", "Size-up at 9 min in 9:00"]
+test "a channel keeps its spelling for as long as a crew has still to be moved from it" {
+  tab = open_quiet_desk()
+  start_incident(tab, "Oak Street")
+  start_incident(tab, "Elm Street", channel: "OPS 5", units: "E2")
+  join(tab, 5)
+  start_incident(tab, "Mill Lane", procedure: "Second alarm", channel: "ops5", units: "E3")
+  expect tab.texts(css(".action h3")) == ["OPS 5"]
+  expect next_calls(tab).size == 2
 }

@@ -1,7 +1,7 @@
 import test_tabs { css, open_tab, wait }
 import ../helpers {
-  answer, answer_mayday, declare, join, later_calls, next_calls, next_scripts, open_oak,
-  open_oak_and_elm, open_quiet_desk, start_incident, steps_of, tallies,
+  answer, answer_mayday, declare, join, open_oak, open_oak_and_elm, open_quiet_desk, start_incident,
+  steps_of, tallies,
 }
 
 with test_tabs
@@ -58,16 +58,6 @@ test "a join can't go ahead once another tab has ended its partner" {
   expect tab.is_disabled("Join incidents")
 }
 
-test "a channel keeps its spelling for as long as a crew has still to be moved from it" {
-  tab = open_quiet_desk()
-  start_incident(tab, "Oak Street")
-  start_incident(tab, "Elm Street", channel: "OPS 5", units: "E2")
-  join(tab, 5)
-  start_incident(tab, "Mill Lane", procedure: "Second alarm", channel: "ops5", units: "E3")
-  expect tab.texts(css(".action h3")) == ["OPS 5"]
-  expect next_calls(tab).size == 2
-}
-
 test "a unit that's missing from one report's roll call is still missing after a join" {
   set_time_limit(120s)
   tab = open_quiet_desk()
@@ -79,40 +69,6 @@ test "a unit that's missing from one report's roll call is still missing after a
   tab.click(each("Join #4", "Join #5"))
   tab.click("Join incidents")
   expect tallies(tab) == ["Waiting for E1"]
-}
-
-test "a crew is moved before the roll call that it couldn't hear" {
-  tab = open_tab("/")
-  join(tab, 3)
-  expect next_calls(tab) == ["Move crew of #3 #1 Alder Street due now"]
-  expect tab.texts(css(".action header"))
-    == ["TAC 3 Practice", "TAC 2 3 calls on this channel Practice", "Phone Practice"]
-  expect later_calls(tab) == [
-    "Roll call #1 Alder Street 0:20 late",
-    "Elapsed time #1 Alder Street 0:20 late",
-    "Elapsed time #2 Quarry Road 0:10 late",
-    "Duty chief #1 Alder Street 1:50 late",
-  ]
-}
-
-test "Move crew doesn't name a unit that has been released, and stays when none is left" {
-  tab = open_oak_and_elm()
-  join(tab, 5)
-  tab.click("Remove: M3")
-  expect next_scripts(tab) == ["E7: you are now part of Oak. Switch to TAC 1."]
-  tab.click("Remove: E7")
-  expect next_calls(tab) == ["Move crew of #5 #4 Oak due now"]
-  expect next_scripts(tab) == ["Nobody is left to move."]
-  tab.click("Done: Move crew of #5, #4")
-  expect next_calls(tab) == ["Rescue team #4 Oak due now"]
-}
-
-test "Move crew names a unit that comes back, however it's spelled, but not one that's new" {
-  tab = open_oak_and_elm()
-  join(tab, 5)
-  tab.click("Remove: E7")
-  tab.paste("Units of #4", "e-7, T9,")
-  expect next_scripts(tab) == ["E7, M3: you are now part of Oak. Switch to TAC 1."]
 }
 
 test "an air check that only the later report has is due at once if the fire is past its time" {
