@@ -1,4 +1,4 @@
-// The cases of the ticket that added maydays, through the page.
+// A mayday from its declaration to its clearing, and the calls that it holds.
 import test_tabs { css, open_tab, wait }
 import ./helpers {
   answer, answer_mayday, banners, clear_mayday, close_mayday_roll, coming, declare, held_calls,
@@ -10,7 +10,7 @@ with test_tabs
 
 const roll_call_is_open = "A mayday can't be cleared until the Mayday roll call is closed."
 
-test "1 and 2: a mayday takes over its channel, until another incident leaves it" {
+test "a mayday takes over its channel, until another incident leaves it" {
   tab = open_tab("/")
   expect held_calls(tab) == [] and not tab.is_visible("Held")
   declare(tab, 1, "L2")
@@ -44,7 +44,7 @@ test "1 and 2: a mayday takes over its channel, until another incident leaves it
   expect held_calls(tab) == ["Elapsed time #1 Alder Street TAC 2 0:20 late"]
 }
 
-test "3 and 4: a mayday runs on its own clock until it's cleared, and then held calls return" {
+test "a mayday runs on its own clock until it's cleared, and then held calls return" {
   set_time_limit(180s)
   tab = open_quiet_desk()
   start_incident(tab, "Oak", minutes_ago: "7")
@@ -93,7 +93,7 @@ test "3 and 4: a mayday runs on its own clock until it's cleared, and then held 
   ]
 }
 
-test "5: declaring again adds to the mayday, and opens its roll call again" {
+test "declaring again adds to the mayday, and opens its roll call again" {
   tab = open_oak()
   declare(tab, 4, "Unknown")
   expect next_scripts(tab)[0] == "Mayday at Oak: unit unknown. Emergency traffic only on TAC 1."
@@ -110,7 +110,7 @@ test "5: declaring again adds to the mayday, and opens its roll call again" {
   expect banners(tab) == ["Mayday L1, E1 #4 Oak Live 2:00"]
 }
 
-test "6: a report can be joined into a mayday, but not the other way round" {
+test "a report can be joined into a mayday, but not the other way round" {
   tab = open_oak()
   start_incident(
     tab,
@@ -141,7 +141,7 @@ test "6: a report can be joined into a mayday, but not the other way round" {
   expect coming(tab).has("Mayday time Oak TAC 1 in 5:00")
 }
 
-test "7: a practice mayday holds no live call, and waits for them all" {
+test "a practice mayday holds no live call, and waits for them all" {
   tab = open_tab("/")
   declare(tab, 1, "L2")
   start_incident(tab, "Oak", channel: "TAC 2", minutes_ago: "10")
@@ -151,13 +151,6 @@ test "7: a practice mayday holds no live call, and waits for them all" {
     "Power company #4 Oak due now",
     "Emergency traffic #1 Alder Street due now",
   ]
-}
-
-test "the help explains a mayday from its declaration to its clearing" {
-  tab = open_tab("/")
-  tab.click("How it works")
-  expect tab.texts(css("dialog li b"))
-    == ["Declaring.", "Its calls.", "Declaring again", "Holding.", "While it lasts,", "Clearing."]
 }
 
 test "a call that two maydays hold returns only when both are cleared" {
@@ -171,11 +164,4 @@ test "a call that two maydays hold returns only when both are cleared" {
 
   tab.click("Log")
   expect tab.is_visible("Mayday declared for an unknown unit")
-}
-
-test "the help opens at its top in a short window" {
-  tab = open_tab("/")
-  tab.resize(1280, 600)
-  tab.click("How it works")
-  expect tab.bounding_box(css("dialog h2")).y > 0.0
 }

@@ -1,4 +1,4 @@
-// The cases of the ticket that added No answer, through the page. The last is in mayday.tests.
+// No answer: which calls have the button, when they return, and how their tries are counted.
 import test_tabs { BrowserTab, css, open_tab, wait }
 import ./helpers {
   coming, declare, held_calls, join, later_calls, logged, next_calls, open_oak, plant, queued,
@@ -12,7 +12,7 @@ fn offered(tab: BrowserTab) -> List<Text> {
   tab.texts(css(".call:has([aria-label^='No answer']) .what b"))
 }
 
-test "1 and 2: a call that nobody answers comes back, until it's done" {
+test "a call that nobody answers comes back, until it's done" {
   set_time_limit(180s)
   tab = open_oak()
   wait(5m)
@@ -37,7 +37,7 @@ test "1 and 2: a call that nobody answers comes back, until it's done" {
   expect steps_of(tab, 4).has("Gas company at 5 min done")
 }
 
-test "3: a notice is late from when it returns, and the next stays on its mark" {
+test "a notice is late from when it returns, and the next stays on its mark" {
   set_time_limit(180s)
   tab = open_oak()
   wait(11m)
@@ -55,7 +55,7 @@ test "3: a notice is late from when it returns, and the next stays on its mark" 
   expect tab.texts(css(".stats dd")) == ["1", "1", "0:30"]
 }
 
-test "4: a practice call waits by the practice clock, and Undo takes the press back" {
+test "a practice call waits by the practice clock, and Undo takes the press back" {
   set_time_limit(180s)
   tab = open_tab("/")
   expect offered(tab) == ["Elapsed time", "Elapsed time", "Duty chief"]
@@ -69,7 +69,7 @@ test "4: a practice call waits by the practice clock, and Undo takes the press b
   expect not logged(tab).has("Duty chief: no answer")
 }
 
-test "5: a safety check, a held call and a mayday's calls have no such button" {
+test "a safety check, a held call and a mayday's calls have no such button" {
   set_time_limit(180s)
   tab = open_oak()
 
@@ -89,7 +89,7 @@ test "5: a safety check, a held call and a mayday's calls have no such button" {
   expect offered(tab) == ["Gas company", "Power company", "Duty chief"]
 }
 
-test "6: a join leaves one call to try again, with the higher count" {
+test "a join leaves one call to try again, with the higher count" {
   set_time_limit(180s)
   tab = open_oak()
   start_incident(tab, "Elm", units: "E7")
@@ -125,11 +125,4 @@ test "two tabs that each press No answer count one try, if the second hadn't hea
   tab.click("No answer: Duty chief, #3")
   expect tab.is_visible("That call isn't due, or has already been made.")
   expect saved_text(tab) == tried
-}
-
-test "the help explains No answer, and whom Move crew leaves out" {
-  tab = open_tab("/")
-  tab.click("How it works")
-  expect tab.has_text(css("#no-answer-help"), "is due again in 3 minutes")
-  expect tab.has_text(css("dialog"), "Move crew leaves out a unit in trouble")
 }

@@ -1,5 +1,5 @@
-import test_tabs { BrowserTab, becomes_true, css, wait }
-import ../helpers { next_calls, open_quiet_desk, start_incident }
+import test_tabs { BrowserTab, becomes_true, css, open_tab, wait }
+import ../helpers { answer, next_calls, open_quiet_desk, start_incident }
 
 with test_tabs
 
@@ -80,4 +80,28 @@ test "a call that has moved can be pressed half a second later" {
   wait(500ms)
   tab.click("Done: Meter readings, #4")
   expect tab.texts(css(".due-count")) == ["1 due"]
+}
+
+test "a roll call can't be closed until the last unit answers, and a slip can be taken back" {
+  tab = open_tab("/")
+  answer(tab, 1, ["E4", "BC1"])
+  expect tab.is_visible("Waiting for L2") and tab.is_disabled("Close: Roll call, #1")
+  answer(tab, 1, ["L2"])
+  expect tab.is_visible("Every unit has answered.") and not tab.is_disabled("Close: Roll call, #1")
+  answer(tab, 1, ["E1"])
+  expect tab.is_visible("Waiting for E1") and tab.is_disabled("Close: Roll call, #1")
+}
+
+test "a double click makes one call, and not the one that moves up too" {
+  tab = open_tab("/")
+  tab.double_click("Done: Elapsed time, #1")
+  tab.double_click("E4 answered, #1")
+  expect next_calls(tab).size == 2 and tab.is_visible("Waiting for L2, BC1")
+}
+
+test "each action says whether it's live or practice" {
+  tab = open_tab("/")
+  start_incident(tab, "Mill Lane", procedure: "Gas leak")
+  expect tab.texts(css(".action header"))
+    == ["Phone Live", "TAC 2 3 calls on this channel Practice", "Phone Practice"]
 }
