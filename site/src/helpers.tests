@@ -170,6 +170,13 @@ pub fn import_text(tab: BrowserTab, text: Str) {
   tab.type(css("input[type=file]"), "procedures.json")
 }
 
+// Presses a button that asks for a procedure's name, and gives it one.
+pub fn name_procedure(tab: BrowserTab, button: Str, name: Str) {
+  tab.click(button)
+  tab.type("Name", name)
+  tab.click("Save")
+}
+
 // Each unit on an incident's card.
 pub fn crew_of(tab: BrowserTab, number: Int) -> List<Text> {
   tab.texts(css("#incident-{number} .chip")).map(chip => chip.replace(" ×", ""))

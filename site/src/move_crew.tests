@@ -1,8 +1,9 @@
 // The call that a join adds for a crew on another channel: when it comes, and whom it names.
 import test_tabs { css, open_tab }
 import ./helpers {
-  clear_mayday, close_mayday_roll, declare, join, later_calls, later_scripts, moves, next_calls,
-  next_scripts, open_first_version, open_oak, open_oak_and_elm, open_quiet_desk, start_incident,
+  banners, clear_mayday, close_mayday_roll, crew_of, declare, join, later_calls, later_scripts,
+  moves, next_calls, next_scripts, open_first_version, open_oak, open_oak_and_elm, open_quiet_desk,
+  start_incident, tallies,
 }
 
 with test_tabs
@@ -97,4 +98,35 @@ test "a Move crew call that the first version saved leaves out a unit in trouble
   tab = open_first_version()
   declare(tab, 4, "E7")
   expect later_scripts(tab)[0] == "M3: you are now part of Oak. Switch to TAC 1."
+}
+
+test "only its own incident's mayday for Unknown makes Move crew tell any unit in trouble to stay" {
+  tab = open_oak()
+  start_incident(tab, "Elm", channel: "TAC 2", units: "E1, E7")
+  start_incident(tab, "Pine", channel: "TAC 3", units: "E9")
+  declare(tab, 4, "Unknown")
+  join(tab, 5, into: "#6 Pine")
+  switch = "you are now part of Pine. Switch to TAC 3."
+  expect moves(tab) == ["E1, E7: {switch}"]
+  declare(tab, 6, "Unknown")
+  expect moves(tab) == ["E1, E7: {switch} Any unit in trouble: stay on this channel."]
+  declare(tab, 4, "E1")
+  expect moves(tab) == ["E7: {switch} Any unit in trouble: stay on this channel."]
+}
+
+test "a unit in trouble that another report has released isn't moved, even after the clearing" {
+  tab = open_oak()
+  start_incident(tab, "Elm", channel: "TAC 2", units: "E1, E7")
+  declare(tab, 4, "E1")
+  tab.click(css("#incident-5 [aria-label='Remove: E1']"))
+  expect tab.count(css("dialog")) == 0
+  expect crew_of(tab, 5) == ["E7"] and crew_of(tab, 4) == ["E1", "L1"]
+
+  // The crew that's joined in doesn't open the Mayday roll call again.
+  close_mayday_roll(tab, 4, ["E1", "L1"])
+  join(tab, 5)
+  expect tallies(tab) == []
+  clear_mayday(tab, 4)
+  expect banners(tab) == [] and next_calls(tab) == ["Move crew of #5 #4 Oak due now"]
+  expect moves(tab) == ["E7: you are now part of Oak. Switch to TAC 1."]
 }

@@ -1,8 +1,8 @@
 // No answer: which calls have the button, when they return, and how their tries are counted.
 import test_tabs { BrowserTab, css, open_tab, wait }
 import ./helpers {
-  coming, declare, held_calls, join, later_calls, logged, next_calls, open_oak, plant, queued,
-  saved_text, start_incident, steps_of,
+  clear_mayday, close_mayday_roll, coming, declare, held_calls, join, later_calls, logged,
+  next_calls, open_oak, open_quiet_desk, plant, queued, saved_text, start_incident, steps_of,
 }
 
 with test_tabs
@@ -87,6 +87,20 @@ test "a safety check, a held call and a mayday's calls have no such button" {
   expect tab.texts(css("#next .what b"))
     == ["Emergency traffic", "Mayday roll call", "Mayday time", "Water supply"]
   expect offered(tab) == ["Gas company", "Power company", "Duty chief"]
+}
+
+test "a call that returns during a mayday is held, and shows its tries once it's in the queue" {
+  set_time_limit(180s)
+  tab = open_quiet_desk()
+  start_incident(tab, "Oak", minutes_ago: "10")
+  wait(1s)
+  tab.click("No answer: Elapsed time, #4")
+  declare(tab, 4, "E1")
+  wait(3m)
+  expect held_calls(tab) == ["Elapsed time #4 Oak TAC 1 due now"]
+  close_mayday_roll(tab, 4, ["E1", "L1"])
+  clear_mayday(tab, 4)
+  expect queued(tab).has("Elapsed time #4 Oak due now Tried once")
 }
 
 test "a join leaves one call to try again, with the higher count" {

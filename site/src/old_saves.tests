@@ -1,8 +1,8 @@
-// What earlier versions of the page saved still opens. Each text is as that version wrote it.
+// What earlier versions of the page saved still opens.
 import test_tabs { BrowserTab, css }
 import ./helpers {
-  coming, crew_of, declare, held_calls, next_calls, open_first_version, open_saved, start_incident,
-  steps_of, tallies,
+  coming, crew_of, declare, held_calls, next_calls, open_first_version, open_oak, open_saved, plant,
+  saved_text, start_incident, steps_of, tallies,
 }
 
 with test_tabs
@@ -101,4 +101,23 @@ test "a procedure that was saved with one step in two spellings still prompts bo
   tab = open_pasted_names()
   start_incident(tab, "Elm", procedure: "Both")
   expect steps_of(tab, 5) == ["Size–up at 1 min in 1:00", "Size-up at 9 min in 9:00"]
+}
+
+test "a step is saved with a plain channel, even if an open incident has that one as it was pasted" {
+  tab = open_pasted_names()
+  tab.click("Procedures")
+  tab.click("Edit Size–up")
+  tab.type("Goes out on", "Another channel")
+  tab.type("Radio channel", "ops5")
+  tab.click("Save step")
+  expect tab.texts(css(".about")) == ["Time notice on OPS-5, at 1 min"]
+}
+
+test "a crew that was saved with its own spelling of a unit isn't given the other one too" {
+  tab = open_oak()
+  start_incident(tab, "Elm", units: "E7,")
+  plant(tab, saved_text(tab).replace("E7", "E-1"))
+  tab.reload()
+  tab.paste("Units of #5", "e1, l-1,")
+  expect crew_of(tab, 4) == ["E1", "L1"] and crew_of(tab, 5) == ["E-1", "L1"]
 }

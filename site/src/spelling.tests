@@ -1,8 +1,9 @@
 // One unit, channel or step that's written in two ways, through the page.
 import test_tabs { css, open_tab }
 import ./helpers {
-  crew_of, declare, held_calls, import_text, join, later_scripts, next_calls, open_quiet_desk,
-  plant, saved_text, show_board, start_incident, steps_of, tallies,
+  crew_of, declare, held_calls, import_text, join, later_scripts, logged, name_procedure,
+  next_calls, open_oak, open_quiet_desk, plant, saved_text, show_board, start_incident, steps_of,
+  tallies,
 }
 
 with test_tabs
@@ -90,4 +91,35 @@ test "a channel keeps its spelling for as long as a crew has still to be moved f
   start_incident(tab, "Mill Lane", procedure: "Second alarm", channel: "ops5", units: "E3")
   expect tab.texts(css(".action h3")) == ["OPS 5"]
   expect next_calls(tab).size == 2
+}
+
+test "a unit that the crew has is no change, and a new incident's chip shows the known spelling" {
+  tab = open_oak()
+  tab.type("Units of #4", "e-1")
+  tab.press("enter")
+  expect crew_of(tab, 4) == ["E1", "L1"]
+  expect logged(tab) == ["Started Structure fire on TAC 1, with E1, L1"]
+
+  tab.click("New incident")
+  tab.type("Units", "l 1,")
+  expect tab.texts(css("dialog .chip")) == ["L1 ×"]
+  tab.click("Cancel")
+  tab.click("Undo")
+  expect tab.is_visible("No open incidents")
+}
+
+test "an en dash is kept in the name of an incident or a procedure, but not of a channel or a unit" {
+  tab = open_quiet_desk()
+  start_incident(tab, "Oak\u{2013}Elm", channel: "ops\u{2013}5", units: "e\u{2013}5,")
+  expect tab.texts(css(".incident h3")) == ["#4 Oak\u{2013}Elm"]
+  expect tab.texts(css(".facts")) == ["Live OPS-5 Structure fire"] and crew_of(tab, 4) == ["E-5"]
+
+  tab.click("Procedures")
+  for name in ["Barn\u{2013}fire", "Barn-fire", "barn-FIRE"] {
+    name_procedure(tab, "New procedure", name)
+  }
+
+  expect tab.is_visible("There's already a procedure with that name.")
+  tab.click("Cancel")
+  expect tab.texts(css(".choice b"))[4..] == ["Barn\u{2013}fire", "Barn-fire"]
 }

@@ -17,6 +17,7 @@ test "Undo takes back a call and its log entry, and Redo puts them back" {
   tab.click("Done: Duty chief, #3")
   tab.click("Clear practice")
   tab.click("Undo")
+  expect tab.is_visible("Undone: Cleared practice")
   expect next_calls(tab).size == 3 and later_calls(tab) == []
   tab.click("Undo")
   expect tab.is_visible("Undone: Duty chief done (#3 5th and Alder)") and tab.is_disabled("Undo")

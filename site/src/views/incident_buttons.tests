@@ -1,6 +1,7 @@
 import test_tabs { BrowserTab, css, open_tab, wait }
 import ../helpers {
-  answer, banners, later_calls, next_calls, open_oak, open_quiet_desk, start_incident, steps_of,
+  answer, banners, declare, held_calls, later_calls, logged, next_calls, open_oak, open_quiet_desk,
+  start_incident, steps_of,
 }
 
 with test_tabs
@@ -16,6 +17,15 @@ test "moving an incident to another channel regroups its calls" {
   tab.click("Save")
   expect tab.texts(css(".action h3")) == ["TAC 2", "TAC 5", "Phone"]
   expect later_calls(tab)[0] == "Elapsed time #2 Quarry Ridge 0:10 late"
+}
+
+test "correcting an incident's channel adds no call" {
+  tab = open_oak()
+  tab.click("Edit #4")
+  tab.type("Radio channel", "tac3")
+  tab.click("Save")
+  expect tab.texts(css(".facts")) == ["Live TAC 3 Structure fire"]
+  expect tab.is_visible("Nothing is due") and logged(tab)[0] == "Changed to Oak, on TAC 3"
 }
 
 test "an incident ends only once its roll call is answered" {
@@ -134,4 +144,13 @@ test "End counts each of its own calls that came due and wasn't made, once" {
     == due[fates.count(it => it is :untouched | :tried_and_back)]
       + waiting[fates.count(it => it == :tried)]
       + "Its prompts will stop."
+}
+
+test "End counts a held call, though the Board doesn't" {
+  tab = open_oak()
+  start_incident(tab, "Elm", units: "E7", minutes_ago: "10")
+  declare(tab, 4, "E1")
+  expect tab.texts(css(".due-count")) == ["5 due"]
+  expect held_calls(tab) == ["Elapsed time #5 Elm TAC 1 due now"]
+  expect end_warning(tab, 5) == "It still has 4 calls due. Its prompts will stop."
 }

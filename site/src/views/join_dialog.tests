@@ -1,7 +1,7 @@
 import test_tabs { css, open_tab, wait }
 import ../helpers {
-  answer, answer_mayday, declare, join, open_oak, open_oak_and_elm, open_quiet_desk, start_incident,
-  steps_of, tallies,
+  answer, answer_mayday, declare, join, next_calls, open_oak, open_oak_and_elm, open_quiet_desk,
+  start_incident, steps_of, tallies,
 }
 
 with test_tabs
@@ -102,4 +102,14 @@ test "a unit that answered one report, and then called a mayday at the other, ha
   answer_mayday(tab, 4, ["L1", "E7"])
   expect tallies(tab) == ["Waiting for E1", "Waiting for E1"]
   expect tab.is_disabled("Close: Mayday roll call, #4") and tab.is_disabled("Close: Roll call, #4")
+}
+
+test "a join takes a tick off the Mayday roll call if the other report is waiting for that unit" {
+  tab = open_oak()
+  start_incident(tab, "Elm", units: "E1, E7", minutes_ago: "20")
+  declare(tab, 4, "L1")
+  answer_mayday(tab, 4, ["E1", "L1"])
+  join(tab, 5)
+  expect next_calls(tab)[1] == "Mayday roll call #4 Oak due now"
+  expect tallies(tab) == ["Waiting for E1, E7", "Waiting for E1, L1, E7"]
 }

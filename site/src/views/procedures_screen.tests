@@ -1,18 +1,14 @@
-import test_tabs { BrowserTab, css, open_tab, wait }
-import ../helpers { next_scripts, open_quiet_desk, show_board, start_incident, steps_of }
+import test_tabs { css, open_tab, wait }
+import ../helpers {
+  name_procedure, next_scripts, open_quiet_desk, show_board, start_incident, steps_of,
+}
 
 with test_tabs
-
-fn name_it(tab: BrowserTab, button: Str, name: Str) {
-  tab.click(button)
-  tab.type("Name", name)
-  tab.click("Save")
-}
 
 test "a procedure that she writes prompts in her own words, on her own channel" {
   tab = open_quiet_desk()
   tab.click("Procedures")
-  name_it(tab, "New procedure", "Water rescue")
+  name_procedure(tab, "New procedure", "Water rescue")
   tab.click("Add a step")
   tab.type("Title", "Diver check")
   tab.type("Kind", "Safety check")
@@ -84,11 +80,11 @@ test "a duplicate has the same steps, and needs a name of its own" {
   tab = open_tab("/")
   tab.click("Procedures")
   tab.click("Gas leak")
-  name_it(tab, "Duplicate", "gas LEAK")
+  name_procedure(tab, "Duplicate", "gas LEAK")
   expect tab.is_visible("There's already a procedure with that name.")
   tab.click("Cancel")
-  name_it(tab, "Duplicate", "Propane")
-  name_it(tab, "Rename", "Propane leak")
+  name_procedure(tab, "Duplicate", "Propane")
+  name_procedure(tab, "Rename", "Propane leak")
   expect tab.texts(css(".choice"))[3..] == ["Gas leak 4 steps", "Propane leak 4 steps"]
   expect tab.texts(css(".panel h2")) == ["Propane leak"]
 }
