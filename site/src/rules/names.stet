@@ -1,10 +1,14 @@
-// Units and channels are matched by name, so one of them mustn't end up with two spellings.
+// Cleaning up what's typed, and telling when two names are one. spellings.stet says which names
+// are known, and when each is matched against them.
 import unicode
 
+// Use this to keep words as she wrote them, such as a title, a script, or the name of an incident
+// or a procedure. It changes only their spacing.
 pub fn tidy(typed: Str) -> Text { unicode.trim(typed).words().list().join(" ") }
 
-// Pasted text has spaces and dashes that only look like the keyboard's, and characters that don't
-// show at all. This gives the name as she would have typed it.
+// Use this to compare units, channels or steps' titles, or to see whether one is blank. Pasted text
+// has spaces and dashes that only look like the keyboard's, and characters that don't show at all.
+// This gives the name as she would have typed it.
 pub fn plain(pasted: Str) -> Text {
   var typed = ""
   for character in pasted.chars {
@@ -21,21 +25,27 @@ fn is_dash(character: Char) -> Bool {
     or character is '\u{2043}' | '\u{2053}' | '\u{207B}' | '\u{208B}' | '\u{2212}'
 }
 
+// How a unit or a channel is written if it has no spelling yet.
+pub fn capitals(typed: Str) -> Text { unicode.upper(plain(typed)) }
+
 // Returns the name in capitals, or as it's already known if that's another way of writing it. An
 // earlier version may have saved it in two ways, and then a plain one wins.
 pub fn call_sign(typed: Str, known: [Text]) -> Text {
-  sign = unicode.upper(plain(typed))
+  sign = capitals(typed)
   key = squeezed(sign)
   known.filter(other => squeezed(plain(other)) == key).min_by(other => other != plain(other))
     else sign
 }
 
-// The same for several, with any blanks and repeats left out.
+// The same for several, with any blanks and repeats left out. A new name is known from its first
+// use, so that a repeat is found however it's written.
 pub fn call_signs(typed: [Text], known: [Text]) -> List<Text> {
-  var signs = List<Text>()
+  var signs = List<Text>(), known_so_far: List<Text> = known
   for name in typed {
-    sign = call_sign(call_sign(name, signs), known)
-    if not sign.is_empty() and not signs.has(sign) { signs.push(sign) }
+    sign = call_sign(name, known_so_far)
+    if sign.is_empty() or signs.has(sign) { continue }
+    known_so_far.push(sign)
+    signs.push(sign)
   }
 
   signs
@@ -53,6 +63,8 @@ fn squeezed(sign: Str) -> Text {
   joined
 }
 
+expect tidy(" Oak  \u{2013}  Elm ") == "Oak \u{2013} Elm"
+expect plain(" Oak  \u{2013}  Elm ") == "Oak - Elm"
 expect call_sign(" tac2 ", ["TAC 1", "TAC 2"]) == "TAC 2"
 expect call_sign("fire   ground", ["TAC 1"]) == "FIRE GROUND"
 expect call_signs(["e-1", "l 2", " ", "L2", "E11"], ["E1"]) == ["E1", "L 2", "E11"]

@@ -29,7 +29,8 @@ pub data Timing { first: Minutes, repeat: Interval? = none }
 
 pub data Step { title: Text, kind: Kind, route: Route, timing: Timing, script: Text = "" }
 
-// Two procedures have the same step if they give it the same kind and, case aside, the same title.
+// What an incident files a step under: its kind and, case aside, its exact title. Steps with two
+// keys can still be one step, which `likeness` finds and `Spellings.procedure` gives one title.
 // The kind counts so that a courtesy call can never stand in for a roll call of the same name.
 // Nor can any step stand in for one of a mayday's calls, which its key names.
 pub data StepKey { kind: Kind, title: Text, mayday: MaydayCall? = none }

@@ -14,19 +14,27 @@ pub fn Spellings.report(self, typed: Report) -> Report {
   Report { ..typed, channel: @channel(typed.channel), crew: names.call_signs(typed.crew, @units) }
 }
 
+// The procedure as an incident is to follow it. Its steps take the titles of the open incidents'
+// steps that are alike, so that an upgrade or a join sees them as the same.
 pub fn Spellings.procedure(self, typed: Procedure) -> Procedure {
   claim is_respelled(result, typed)
 
-  in_use = Set.of(@steps.map(step => step.key()))
-  alike = Map.of(@steps, step => (step.likeness(), copy step))
-
-  // An earlier version may have saved two steps that are alike in one procedure. Both are owed.
-  var taken = Set.of(typed.steps.map(step => step.key()))
+  open_keys = Set.of(@steps.map(step => step.key()))
+  open_by_likeness = Map.of(@steps, step => (step.likeness(), copy step))
+  var own_keys = Set.of(typed.steps.map(step => step.key()))
   var steps = copy typed.steps
   for edit step in steps {
     if step.route is :other_channel(channel) { step.route = :other_channel(@channel(channel)) }
-    known = alike.get(step.likeness()) else continue
-    if not in_use.has(step.key()) and taken.add(known.key()) { step.title = known.title }
+
+    // Its title stays if an open incident spells it so, or if none has that step.
+    if open_keys.has(step.key()) { continue }
+    open = open_by_likeness.get(step.likeness()) else continue
+
+    // An earlier version may have saved one step in two spellings. Both are owed, so they mustn't
+    // end up with one key.
+    if own_keys.has(open.key()) { continue }
+    own_keys.add(open.key())
+    step.title = open.title
   }
 
   Procedure { name: typed.name, steps }

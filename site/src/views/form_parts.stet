@@ -4,7 +4,7 @@ import ../dispatch
 import ../rules/names
 
 pub view ChannelField(edit channel: Text) {
-  live typed = names.call_sign(@channel, [])
+  live typed = names.capitals(@channel)
   live offered =
     dispatch.spellings.channels.filter(known => known.contains(@typed) and known != @typed)
 
