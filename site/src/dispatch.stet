@@ -88,10 +88,9 @@ pub fn refuse(refusal: Refusal) { toasts.show(refusal.message, kind: :warning) }
 
 // Returns the objection, if there is one, for the form to show.
 pub fn revise(revision: Revision) -> Objection? {
-  (before, change) = @store.change(center => {
-    known_channels = center.spellings().channels
-    (copy center, library.revise(edit center.procedures, revision, known_channels: known_channels))
-  }) catch objection {
+  (before, change) = @store.change(
+    center => (copy center, center.revise(revision))
+  ) catch objection {
     return objection
   }
 

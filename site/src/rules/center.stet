@@ -4,6 +4,7 @@ import ./clock { Clocks }
 import ./desk { Desk, Order }
 import ./incident { Report }
 import ./journal { Entry }
+import ./library { Revision }
 import ./names
 import ./procedure { Procedure, Step }
 import ./samples
@@ -27,13 +28,13 @@ pub fn Center.carry_out(edit self, typed: Order, clocks: Clocks) -> Text {
   claim if fails {
     identical(self, old self)
   } else {
-    @desk.follows(old @desk, (old self).respelled(typed), clocks)
+    @desk.follows(old @desk, (old self).with_known_names(typed), clocks)
   }
 
   claim @procedures == old @procedures
   claim if typed is :clear_practice { @log == (old @log).filter(entry => entry.mode == :live) }
 
-  order = @respelled(typed)
+  order = @with_known_names(typed)
   before = copy @desk
   @desk.carry_out(order, clocks)
   if order is :clear_practice { @log.retain(entry => entry.mode == :live) }
@@ -43,9 +44,15 @@ pub fn Center.carry_out(edit self, typed: Order, clocks: Clocks) -> Text {
   summary
 }
 
-// A name may have been typed before another tab gave it a spelling, so it's only settled here. The
-// other orders pick their names from those that the incident has.
-fn Center.respelled(self, order: Order) -> Order {
+// Changes the procedures, and returns what it did in a few words.
+pub fn Center.revise(edit self, typed: Revision) -> Text {
+  revision = @spellings().revision(typed)
+  library.revise(edit @procedures, revision)
+}
+
+// Only four orders carry names that were typed. The others pick theirs from those that the incident
+// has, so they don't wait for the spellings to be gathered.
+fn Center.with_known_names(self, order: Order) -> Order {
   // Only the names of units, channels and steps change.
   claim match order {
     :start(typed, planned) => result is :start(report, procedure)

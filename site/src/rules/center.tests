@@ -1,4 +1,4 @@
-import ./fixtures { Hand, minutes, procedure, report, step }
+import ./fixtures { Hand, gas, minutes, procedure, report, step }
 import ./prompt { PromptId }
 
 // A state that can't be read back would lose every open incident at the next reload.
@@ -79,4 +79,35 @@ fn has_one_of_each(desk: Desk) -> Bool {
     and Set.of(channels.filter(channel => channel.contains("5"))).size <= 1
     and Set.of(steps.filter(it => it.timing.first == 1).map(it => it.key())).size <= 1
     and Set.of(steps.filter(it => it.kind == :roll_call).map(it => it.key())).size <= 1
+}
+
+fn on_channels(channels: [Text]) -> Procedure {
+  procedure(channels.map(it => Step { ..gas(), title: it, route: :other_channel(it) }))
+}
+
+test "a file's channels take the spellings in use here, or else the file's first" {
+  var center = Center { procedures: [], desk: Desk() }
+  _ = center.revise(:take_in([on_channels(["tac-2", "Marine 16", "MARINE16"])]))
+  expect channels_of(center.procedures[0].steps) == ["TAC 2", "MARINE 16", "MARINE 16"]
+}
+
+test "a step that's saved takes its channel's spelling" {
+  var center = Center { procedures: [procedure([])], desk: Desk() }
+  _ = center.revise(:save_step("Fire", none, Step { ..gas(), route: :other_channel("tac-2") }))
+  expect center.procedures[0].steps[0].route == :other_channel("TAC 2")
+}
+
+test "a copy's channels are made plain, and otherwise keep their spellings" {
+  var center = Center { procedures: [], desk: Desk() }
+  _ = center.revise(:add(on_channels(["TAC2", "OPS\u{2013}5", "OPS 5"])))
+  expect channels_of(center.procedures[0].steps) == ["TAC2", "OPS-5", "OPS 5"]
+}
+
+test "a blank channel is refused, however its step comes in" {
+  blank = Step { ..gas(), route: :other_channel(each("", " ", "\u{200B}")) }
+  var center = Center { procedures: [procedure([])], desk: Desk() }
+  flood = Procedure { name: "Flood", steps: [blank] }
+  for revision in [Revision.save_step("Fire", none, blank), :take_in([flood]), :add(flood)] {
+    expect center.revise(revision) fails :no_channel
+  }
 }

@@ -23,11 +23,7 @@ pub table Objection | message: Str {
 }
 
 // Makes the change and says what it did, or objects and leaves the list as it was.
-pub fn revise(
-  edit procedures: List<Procedure>,
-  revision: Revision,
-  known_channels: [Text] = [],
-) -> Text {
+pub fn revise(edit procedures: List<Procedure>, revision: Revision) -> Text {
   claim if fails { identical(procedures, old procedures) }
   claim if repeats_no_step(old procedures) { repeats_no_step(procedures) }
 
@@ -37,7 +33,7 @@ pub fn revise(
       "Added {procedure.name}"
     }
     :take_in(incoming) => {
-      procedures = taken_in(procedures, respelled(incoming, known_channels))
+      procedures = taken_in(procedures, incoming)
       "Imported procedures"
     }
     :rename(name, new_name) => {
@@ -48,8 +44,7 @@ pub fn revise(
     :delete(name) => "Deleted {procedures.remove(position_of(procedures, name)).name}"
     :save_step(name, replaces, step) => {
       at = position_of(procedures, name)
-      procedures[at].steps =
-        with_step(procedures[at].steps, replaces, on_known_channel(step, known_channels))
+      procedures[at].steps = with_step(procedures[at].steps, replaces, step)
       "Saved {step.title} in {name}"
     }
     :remove_step(name, step) => {
@@ -85,25 +80,6 @@ fn taken_in(procedures: [Procedure], incoming: [Procedure]) -> List<Procedure> {
   merged
 }
 
-// Another console may spell a channel in its own way, and calls are grouped by their spelling.
-fn respelled(take incoming: List<Procedure>, take known_channels: List<Text>) -> List<Procedure> {
-  for edit procedure in incoming {
-    for edit step in procedure.steps {
-      :other_channel(typed) = step.route else continue
-      channel = names.call_sign(typed, known_channels)
-      if not known_channels.has(channel) { known_channels.push(channel) }
-      step.route = :other_channel(channel)
-    }
-  }
-
-  incoming
-}
-
-fn on_known_channel(step: Step, known_channels: [Text]) -> Step {
-  :other_channel(typed) = step.route else return step
-  Step { ..step, route: :other_channel(names.call_sign(typed, known_channels)) }
-}
-
 fn is_same_name(one: Str, other: Str) -> Bool {
   unicode.name_key(names.tidy(one)) == unicode.name_key(names.tidy(other))
 }
@@ -127,11 +103,10 @@ fn free_name(procedures: [Procedure], typed: Str, own: Int?) -> Text {
 fn with_step(steps: [Step], replaces: StepKey?, typed: Step) -> List<Step> {
   claim if succeeds and are_distinct(steps) { are_distinct(result) }
 
-  var step = Step { ..typed, title: names.tidy(typed.title), script: names.tidy(typed.script) }
+  step = Step { ..typed, title: names.tidy(typed.title), script: names.tidy(typed.script) }
   if names.plain(step.title).is_empty() { fail Objection.no_title }
-  if typed.route is :other_channel(channel) {
-    if names.plain(channel).is_empty() { fail Objection.no_channel }
-    step.route = :other_channel(names.call_sign(channel, []))
+  if step.route is :other_channel(channel) and names.plain(channel).is_empty() {
+    fail Objection.no_channel
   }
 
   var kept = steps.filter(other => other.key() != replaces)

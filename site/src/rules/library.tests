@@ -34,24 +34,6 @@ test "a step needs a title, and a channel if it isn't on the incident's" {
   expect all.is_empty()
 }
 
-test "a file's channels take the spellings in use here, or else the file's first" {
-  steps = ["tac-2", "Marine 16", "MARINE16"].map(channel => {
-    Step { ..gas(), title: channel, route: :other_channel(channel) }
-  })
-
-  var all: List<Procedure> = []
-  _ = revise(edit all, :take_in([procedure(steps)]), known_channels: ["TAC 2"])
-  expect all[0].steps.map(step => step.route)
-    == [:other_channel("TAC 2"), :other_channel("MARINE 16"), :other_channel("MARINE 16")]
-}
-
-test "a step that's saved takes its channel's spelling" {
-  var all: List<Procedure> = [procedure([])]
-  typed = Step { ..gas(), route: :other_channel("tac-2") }
-  _ = revise(edit all, :save_step("Fire", none, typed), known_channels: ["TAC 2"])
-  expect all[0].steps[0].route == :other_channel("TAC 2")
-}
-
 test "an imported procedure replaces its namesake, case and spaces aside" {
   var all: List<Procedure> = [procedure([notice()])]
   _ = revise(edit all, :take_in([Procedure { name: " FIRE", steps: [gas()] }]))

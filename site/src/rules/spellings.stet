@@ -1,5 +1,8 @@
-// The desk compares names exactly, so each one that reaches it takes the spelling that's in use.
+// The desk compares names exactly, so each unit, channel and step takes the spelling that's in use.
+// That's decided as a change is saved, by `Center.carry_out` or `Center.revise`, since another tab
+// may have given the name a spelling after it was typed. What a form shows is only a preview.
 import ./incident { Report }
+import ./library { Revision }
 import ./names
 import ./procedure { Procedure, Step }
 
@@ -50,4 +53,37 @@ pub spec fn is_respelled(procedure: Procedure, typed: Procedure) -> Bool {
         and (step.route == was.route
           or (step.route is :other_channel(_) and was.route is :other_channel(_)))
     })
+}
+
+// A change to the procedures, with the channels that its steps are to be saved with. Their titles
+// stay as they were entered.
+pub fn Spellings.revision(self, typed: Revision) -> Revision {
+  match typed {
+    :save_step(name, replaces, step) => :save_step(name, replaces, on_channel(step, @channels))
+    :take_in(incoming) => :take_in(@imported(incoming))
+    // A copy keeps the spellings of its original.
+    :add(procedure) =>
+      :add(Procedure { ..procedure, steps: procedure.steps.map(step => on_channel(step, [])) })
+    :rename(_, _) | :delete(_) | :remove_step(_, _) => typed
+  }
+}
+
+// A channel that's new to this console takes its first spelling in the file.
+fn Spellings.imported(self, take incoming: List<Procedure>) -> List<Procedure> {
+  var known = copy @channels
+  for edit procedure in incoming {
+    for edit step in procedure.steps {
+      step = on_channel(step, known)
+      if step.route is :other_channel(channel) and not known.has(channel) { known.push(channel) }
+    }
+  }
+
+  incoming
+}
+
+// A procedure's channels are always plain, even if an earlier version saved the known one as it was
+// pasted.
+fn on_channel(step: Step, known: [Text]) -> Step {
+  :other_channel(typed) = step.route else return step
+  Step { ..step, route: :other_channel(names.capitals(names.call_sign(typed, known))) }
 }
