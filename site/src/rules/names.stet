@@ -51,6 +51,12 @@ pub fn call_signs(typed: [Text], known: [Text]) -> List<Text> {
   signs
 }
 
+// Whether one of these is the same unit or channel, however it's written.
+pub fn is_among(name: Str, others: [Text]) -> Bool {
+  key = squeezed(capitals(name))
+  others.any(other => squeezed(plain(other)) == key)
+}
+
 // A gap counts only between two numbers, since E1-12 and E11-2 are different engines.
 fn squeezed(sign: Str) -> Text {
   var joined = "", ends_in_digit = false
@@ -68,5 +74,6 @@ expect plain(" Oak  \u{2013}  Elm ") == "Oak - Elm"
 expect call_sign(" tac2 ", ["TAC 1", "TAC 2"]) == "TAC 2"
 expect call_sign("fire   ground", ["TAC 1"]) == "FIRE GROUND"
 expect call_signs(["e-1", "l 2", " ", "L2", "E11"], ["E1"]) == ["E1", "L 2", "E11"]
+expect is_among("e 1", ["L1", "E\u{2013}1"]) and not is_among("E11", ["E1-1"])
 expect call_sign("TAC 1", ["TAC\u{A0}1"]) == "TAC\u{A0}1"
 expect call_sign("tac1", ["TAC\u{A0}1", "TAC 1"]) == "TAC 1"

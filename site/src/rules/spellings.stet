@@ -13,6 +13,16 @@ pub fn Spellings.unit(self, typed: Str) -> Text { names.call_sign(typed, @units)
 
 pub fn Spellings.channel(self, typed: Str) -> Text { names.call_sign(typed, @channels) }
 
+// The chips to show for a new incident's units. Those that are `shown` already keep their spelling.
+pub fn Spellings.chips(self, typed: [Text], shown: [Text]) -> List<Text> {
+  names.call_signs(typed, shown + @units)
+}
+
+// The units that an open incident's crew lacks, so that typing one that it has is no change.
+pub fn Spellings.arrivals(self, typed: [Text], crew: [Text]) -> List<Text> {
+  names.call_signs(typed, @units).filter(unit => not names.is_among(unit, crew))
+}
+
 pub fn Spellings.report(self, typed: Report) -> Report {
   Report { ..typed, channel: @channel(typed.channel), crew: names.call_signs(typed.crew, @units) }
 }

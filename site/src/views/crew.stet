@@ -3,7 +3,6 @@ import widgets/dialog
 import ../clocks
 import ../dispatch
 import ../rules/incident { Incident }
-import ../rules/names
 import ./form_parts { UnitsField }
 
 // The field is never given the crew, since its keys would edit and remove them.
@@ -11,9 +10,8 @@ pub view Crew(number: Int, incident: Incident) {
   var pressed: Text? = none
 
   fn assign(typed: [Text]) {
-    crew = incident.crew.keys()
-    for unit in names.call_signs(typed, crew) {
-      if not crew.has(unit) { dispatch.send(:assign(number, unit)) }
+    for unit in dispatch.spellings.arrivals(typed, incident.crew.keys()) {
+      dispatch.send(:assign(number, unit))
     }
   }
 

@@ -25,6 +25,7 @@ pub view ChannelField(edit channel: Text) {
   </div>
 }
 
+// It hands on the units just as they were typed.
 pub view UnitsField(id: HtmlName, label: Str, units: [Text], on.change: List<Text>) {
   <combobox.MultiSelect
     id={id}
@@ -34,9 +35,7 @@ pub view UnitsField(id: HtmlName, label: Str, units: [Text], on.change: List<Tex
     options={[]}
     no_options=""
     chosen={units.map(unit => combobox.Option { value: unit, label: unit })}
-    on.change={on.change(
-      names.call_signs(value.map(option => option.value), units + dispatch.spellings.units)
-    )}
+    on.change={on.change(value.map(option => option.value))}
   />
 }
 

@@ -81,7 +81,12 @@ view StartForm() {
     </div>
     <div class="field">
       <label for="crew">"Units"</label>
-      <UnitsField id="crew" label="Units" units={@crew} on.change={@crew = value}/>
+      <UnitsField
+        id="crew"
+        label="Units"
+        units={@crew}
+        on.change={@crew = dispatch.spellings.chips(value, @crew)}
+      />
       <small class="muted">"Separate them with commas, as in E1, L2."</small>
     </div>
     <label>
