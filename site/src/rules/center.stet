@@ -5,6 +5,7 @@ import ./desk { Desk, Order }
 import ./incident { Report }
 import ./journal { Entry }
 import ./library { Revision }
+import ./move_crew
 import ./names
 import ./procedure { Procedure, Step }
 import ./samples
@@ -103,7 +104,7 @@ fn Center.units(self) -> List<Text> {
   var found = @desk.incidents.values().flat_map(incident => incident.crew.keys())
   for _, incident in @desk.incidents {
     for _, duty in incident.duties {
-      if duty.crew_to_move() is some(crew) { found.append(crew) }
+      if move_crew.crew_of(duty) is some(crew) { found.append(crew) }
     }
   }
 

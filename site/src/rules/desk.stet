@@ -4,8 +4,9 @@ import ./clock { Clocks, time_at }
 import ./incident { Incident, Mode, Refusal, Report, keeps_deadlines }
 import ./duty { Duty }
 import ./mayday { Mayday, MaydayCall }
-import ./procedure { Procedure, Step, StepKey, Timing, is_mark, is_safety }
-import ./prompt { Hold, Line, Prompt, PromptId, is_held, line_for, move_script, prompts_for }
+import ./move_crew
+import ./procedure { Procedure, Step, StepKey, is_mark, is_safety }
+import ./prompt { Hold, Line, Prompt, PromptId, is_held, line_for, prompts_for }
 import ./queue
 
 part holding
@@ -77,7 +78,7 @@ pub fn Desk.prompts(self, clocks: Clocks) -> List<Prompt> {
     every unit: Text {
       call.moves(unit)
         == (call.is_for_crew(unit, @incidents[call.id.incident])
-          and not @is_trapped(unit, call.mode))
+          and not move_crew.is_in_trouble(unit, @incidents, call.mode))
     }
   }
 
@@ -86,27 +87,11 @@ pub fn Desk.prompts(self, clocks: Clocks) -> List<Prompt> {
   for number, incident in @incidents {
     invariant every call in prompts { not _rest.has(call.id.incident) }
 
-    (now, trapped) = (clocks.now(incident.mode), @trapped(incident.mode))
-    prompts.append(prompts_for(number, incident, now, holds: holds, trapped: trapped))
+    in_trouble = move_crew.units_in_trouble(@incidents, incident.mode)
+    prompts.append(prompts_for(number, incident, clocks.now(incident.mode), holds, in_trouble))
   }
 
   prompts
-}
-
-// The units that are in trouble at any incident of this mode.
-fn Desk.trapped(self, mode: Mode) -> List<Text> {
-  claim every unit: Text { result.has(unit) == @is_trapped(unit, mode) }
-
-  var units = List<Text>()
-  for _, incident in @incidents {
-    if incident.mode == mode { units.append(incident.in_trouble()) }
-  }
-
-  units
-}
-
-spec fn Desk.is_trapped(self, unit: Text, mode: Mode) -> Bool {
-  any _, it in @incidents { it.mode == mode and it.in_trouble().has(unit) }
 }
 
 pub fn Desk.carry_out(edit self, order: Order, clocks: Clocks) {
@@ -178,34 +163,12 @@ fn Desk.join(edit self, kept: Int, other: Int, clocks: Clocks) {
   absorbed = @incidents.get(other) else fail Refusal.no_such_incident
   now = clocks.now(joined.mode)
   joined.absorb(absorbed, now)
-  if channel_change(other, absorbed, joined.channel) is some(step) {
+  if move_crew.step_for(other, absorbed, joined.channel) is some(step) {
     joined.add_if_lacking(step, now, :join(absorbed.crew.keys()))
   }
 
   @incidents[kept] = joined
   @incidents.retain((number, _) => number != other)
-}
-
-// A crew that's left on the other report's channel would miss every later call, so it's told to
-// move.
-pub fn channel_change(number: Int, absorbed: Incident, channel: Str) -> Step? {
-  claim (result is none) == (absorbed.channel == channel or absorbed.crew.is_empty())
-
-  // It's a safety check, made once and straight away, on the channel that the crew can hear.
-  claim if result is some(step) {
-    step.kind == :safety_check
-      and step.route == :other_channel(absorbed.channel)
-      and step.timing == Timing { first: 0, repeat: none }
-  }
-
-  if absorbed.channel == channel or absorbed.crew.is_empty() { return none }
-  Step {
-    title: "Move crew of #{number}",
-    kind: :safety_check,
-    route: :other_channel(absorbed.channel),
-    timing: Timing { first: 0 },
-    script: move_script(absorbed.crew.keys()),
-  }
 }
 
 // Ending an incident is no way round a roll call or a mayday.

@@ -113,25 +113,6 @@ pub fn Duty.without_answers_of(take self, units: [Text]) -> Duty {
   self
 }
 
-// The crew that this is for, if it's a Move crew call.
-pub fn Duty.crew_to_move(self) -> List<Text>? {
-  claim if @origin is :procedure | :mayday { result is none }
-  claim if @origin is :join(crew) { result == crew }
-
-  match @origin {
-    :procedure | :mayday => none
-    :join(crew) => crew
-    :unrecorded => crew_named_by(@step)
-  }
-}
-
-// Only its words mark a Move crew call that an earlier version saved.
-fn crew_named_by(step: Step) -> List<Text>? {
-  if step.kind != :safety_check or not step.title.starts_with("Move crew of #") { return none }
-  (units, some(_)) = step.script.cut_text(": you are now part of [incident]. ") else return none
-  units.split_text(", ").list().map(unit => Text(unit))
-}
-
 // The duty as it stands once its call is finished.
 pub fn Duty.made(self, start: Int, now: Int) -> Duty {
   Duty { ..copy self, due: @deadline_after(start, now), answers: Map(), asked: none, tries: 0 }

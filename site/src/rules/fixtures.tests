@@ -2,6 +2,7 @@
 import unicode
 import ./incident { Incident, Mode, Report }
 import ./procedure { Interval, Kind, Minutes, Procedure, Route, Step, Timing }
+import ./prompt { Prompt, prompts_for }
 
 pub fn minutes(count: Int) -> Int { count * 60 }
 
@@ -31,6 +32,11 @@ pub fn started(steps: [Step], start: Int = 0, crew: [Text] = ["E1", "L1"]) -> In
 }
 
 pub fn deadline(incident: Incident, step: Step) -> Int? { incident.duties[step.key()].due }
+
+// The incident's prompts, with nothing held, as if it were the only one open.
+pub fn prompts(incident: Incident, now: Int) -> List<Prompt> {
+  prompts_for(1, incident, now, [], incident.in_trouble())
+}
 
 fn characters(property: Str) -> List<Text> {
   ranges = unicode.property_ranges(property) else panic("Unicode has no {property}")

@@ -78,7 +78,7 @@ spec fn is_changed(it: Incident, was: Incident, order: Order, before: Desk, now:
     :amend(_, name, channel) => it.is_amended(was, name, channel)
     :upgrade(_, procedure) => it.is_upgraded(was, procedure, now)
     :join(_, other) => before.incidents.get(other) is some(absorbed)
-      and it.is_joined(was, absorbed, channel_change(other, absorbed, was.channel), now)
+      and it.is_joined(was, absorbed, move_crew.step_for(other, absorbed, was.channel), now)
     :declare_mayday(_, unit) => it.is_declared(was, unit, now)
     :clear_mayday(_) => it.is_cleared(was)
     :start(_, _) | :end(_) | :clear_practice => false
@@ -220,10 +220,10 @@ pub proof fn no_answer_never_puts_off_safety(
   require desk.allows(:no_answer(id), clocks)
   claim not is_safety(desk.incidents[id.incident].duties[id.step].step)
   claim id.step.mayday is none
-  claim if channel_change(number, absorbed, channel) is some(move) { id.step != move.key() }
+  claim if move_crew.step_for(number, absorbed, channel) is some(move) { id.step != move.key() }
 }
 
-// A trapped crew is never told to change channel, whichever incident its mayday is at.
+// A unit in trouble is never told to change channel, whichever incident its mayday is at.
 pub proof fn move_crew_spares_units_in_trouble(desk: Desk, clocks: Clocks) {
   claim every call in desk.prompts(clocks) {
     every _, it in desk.incidents {

@@ -1,7 +1,8 @@
 // A prompt is a duty as the dispatcher sees it: what to say, on which line, and how soon.
 import ./duty { Duty }
 import ./incident { Incident, Mode }
-import ./mayday { emergency_script }
+import ./mayday { Mayday, emergency_script }
+import ./move_crew
 import ./procedure { Step, StepKey, minute }
 
 pub type Line = radio(channel: Text) | phone
@@ -29,23 +30,21 @@ pub data Prompt {
   roll: List<Answer>,
   // The units to name, if it's a Move crew call.
   to_move: List<Text>? = none,
-  // Its incident's units in trouble, for Emergency traffic to name.
-  in_trouble: List<Text> = [],
-  // Whether its incident has a mayday that names no unit.
-  has_unnamed_mayday: Bool = false,
+  // Its incident's mayday, which the words of Emergency traffic and Move crew depend on.
+  mayday: Mayday? = none,
   is_held: Bool = false,
   // How often nobody has answered it.
   tries: Int = 0,
 }
 
-// Returns a prompt for each of the incident's duties that isn't finished. `trapped` has the units
-// in trouble at every incident of its mode.
+// Returns a prompt for each of the incident's duties that isn't finished. `in_trouble` has the
+// units in trouble at every incident of its mode.
 pub fn prompts_for(
   number: Int,
   incident: Incident,
   now: Int,
-  holds: [Hold] = [],
-  trapped: [Text] = [],
+  holds: [Hold],
+  in_trouble: [Text],
 ) -> List<Prompt> {
   claim every key, duty in incident.duties {
     if duty.due is some(due) {
@@ -59,7 +58,7 @@ pub fn prompts_for(
   claim every prompt in result { prompt.is_held == is_held(prompt.step, incident, holds) }
   claim every prompt in result {
     every unit: Text {
-      prompt.moves(unit) == (prompt.is_for_crew(unit, incident) and not trapped.has(unit))
+      prompt.moves(unit) == (prompt.is_for_crew(unit, incident) and not in_trouble.has(unit))
     }
   }
 
@@ -74,9 +73,8 @@ pub fn prompts_for(
       wait: (try duty.due) - now,
       elapsed: now - incident.start_of(key),
       roll: roll_for(duty, incident),
-      to_move: left_to_move(duty, incident, trapped),
-      in_trouble: incident.in_trouble(),
-      has_unnamed_mayday: incident.mayday is some(mayday) and mayday.units.is_empty(),
+      to_move: move_crew.left_to_move(duty, incident, in_trouble),
+      mayday: incident.mayday,
       is_held: is_held(duty.step, incident, holds),
       tries: duty.tries,
     }
@@ -97,15 +95,14 @@ pub spec fn Prompt.shows(self, incident: Incident, now: Int) -> Bool {
     and @channel == incident.channel
     and @mode == incident.mode
     and @elapsed == now - incident.start_of(@id.step)
-    and @in_trouble == incident.in_trouble()
-    and @has_unnamed_mayday == (incident.mayday is not none and incident.in_trouble().is_empty())
+    and @mayday == incident.mayday
     and match @step.route {
       :incident_channel => @line == :radio(incident.channel)
       :other_channel(channel) => @line == :radio(channel)
       :phone => @line == :phone
     }
     and is_roll(@roll, duty, incident)
-    and (@to_move is none) == (duty.crew_to_move() is none)
+    and (@to_move is none) == (move_crew.crew_of(duty) is none)
 }
 
 // Whether it tells the unit to change channel.
@@ -114,7 +111,7 @@ pub spec fn Prompt.moves(self, unit: Text) -> Bool { @to_move is some(units) and
 // Whether it's a Move crew call, and the unit is one of its crew who are now assigned.
 pub spec fn Prompt.is_for_crew(self, unit: Text, incident: Incident) -> Bool {
   incident.duties.get(@id.step) is some(duty)
-    and duty.crew_to_move() is some(crew)
+    and move_crew.crew_of(duty) is some(crew)
     and crew.has(unit)
     and incident.crew.has(unit)
 }
@@ -146,11 +143,6 @@ fn roll_for(duty: Duty, incident: Incident) -> List<Answer> {
   incident.crew.map(unit => Answer { unit, has_answered: duty.answers.has(unit) })
 }
 
-fn left_to_move(duty: Duty, incident: Incident, trapped: [Text]) -> List<Text>? {
-  crew = try duty.crew_to_move()
-  crew.filter(unit => incident.crew.has(unit) and not trapped.has(unit))
-}
-
 pub fn Prompt.is_due(self) -> Bool { @wait <= 0 }
 
 // Whether she should be making this call now.
@@ -173,15 +165,8 @@ pub fn Prompt.words(self) -> Text {
     .replace("[incident]", @place)
 }
 
+// Two calls name units that can change while they wait, so their saved scripts aren't used.
 fn Prompt.script(self) -> Text {
-  if @id.step.mayday == :emergency_traffic { return emergency_script(@in_trouble) }
-  units = @to_move else return @step.script
-  if units.is_empty() or not @has_unnamed_mayday { return move_script(units) }
-  "{move_script(units)} Any unit in trouble: stay on this channel."
-}
-
-// The channel to move to is left as a blank, since it may change before the call is made.
-pub fn move_script(units: [Text]) -> Text {
-  if units.is_empty() { return "Nobody is left to move." }
-  "{units.join(", ")}: you are now part of [incident]. Switch to [channel]."
+  if @id.step.mayday == :emergency_traffic { return emergency_script(@mayday?.units else []) }
+  if @to_move is some(units) { move_crew.script(units, @mayday) } else { @step.script }
 }

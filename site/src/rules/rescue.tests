@@ -1,6 +1,5 @@
-import ./fixtures { deadline, minutes, notice, procedure, roll_call, started, step }
+import ./fixtures { deadline, minutes, notice, procedure, prompts, roll_call, started, step }
 import ./outlook
-import ./prompt { prompts_for }
 
 const traffic = MaydayCall.emergency_traffic
 const roll = MaydayCall.roll_call
@@ -8,13 +7,13 @@ const time = MaydayCall.time
 
 // The mayday's calls that are still owed, with their waits in minutes.
 fn owed(fire: Incident, at: Int) -> List<(Text, Int)> {
-  prompts_for(1, fire, minutes(at))
+  prompts(fire, minutes(at))
     .filter(it => it.id.step.mayday is not none)
     .map(it => (it.step.title, it.wait / 60))
 }
 
 fn words(fire: Incident, call: MaydayCall, at: Int) -> Text? {
-  prompts_for(1, fire, minutes(at)).first_where(it => it.id.step == call.key())?.words()
+  prompts(fire, minutes(at)).first_where(it => it.id.step == call.key())?.words()
 }
 
 fn close_roll(edit fire: Incident, at: Int) {
