@@ -37,13 +37,18 @@ claim never uses Desk.carry_out except [
 claim before dispatch.send(order) {
   match order {
     :end(_) | :clear_mayday(_) => dialog.confirm returned true
-    :release(number, unit) => crew.is_missing(number, unit) returned false
-      or (crew.is_missing(number, unit) returned true and dialog.confirm returned true)
+    :release(number, unit) =>
+      crew.is_missing(number, unit) returned false or dialog.confirm returned true
     else => true
   }
 }
 
-// Only a unit's own × makes that check, so nothing that's typed can release a unit.
+// Nothing that's typed can release a unit. Every release has made that check, even one that got a
+// yes, and only a unit's own × makes it.
+claim before dispatch.send(order) {
+  if order is :release(number, unit) { crew.is_missing(number, unit) returned _ }
+}
+
 claim never uses crew.is_missing except [crew.Chip]
 
 // An Undo or a Redo takes a yes if it would stop a live roll call from waiting for a unit.

@@ -184,7 +184,8 @@ fn Desk.end(edit self, number: Int, clocks: Clocks) {
 
   incident = @incidents.get(number) else fail Refusal.no_such_incident
   if incident.mayday is not none { fail Refusal.mayday_ended }
-  if incident.awaits_answers(clocks.now(incident.mode)) { fail Refusal.unanswered }
+  missing = incident.missing_from_any_open_roll(clocks.now(incident.mode))
+  if not missing.is_empty() { fail Refusal.unanswered }
   @incidents.retain((other, _) => other != number)
 }
 

@@ -49,6 +49,11 @@ pub fn Duty.is_roll_call(self) -> Bool { @step.kind == :roll_call }
 
 pub fn Duty.is_open_roll_call(self, now: Int) -> Bool { @is_roll_call() and @is_due(now) }
 
+// Whether it's an open roll call that has no answer from the unit.
+pub fn Duty.is_open_for(self, unit: Str, now: Int) -> Bool {
+  @is_open_roll_call(now) and not @answers.has(unit)
+}
+
 // When it would be due if Call now hadn't been used.
 pub fn Duty.own_due(self) -> Int? {
   claim if @asked is none { result == @due }

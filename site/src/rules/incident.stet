@@ -116,36 +116,19 @@ pub fn Incident.stricter_steps(self, procedure: Procedure) -> List<Step> {
   })
 }
 
-// The units that a roll call is still waiting for.
-pub fn Incident.unanswered(self, duty: Duty) -> List<Text> {
-  @crew.keys().filter(unit => duty.is_roll_call() and not duty.answers.has(unit))
-}
-
-// The units that this step is waiting for, if it's a roll call that's open.
-pub fn Incident.missing(self, key: StepKey, now: Int) -> List<Text> {
+// The units that this step is waiting for. There are none unless it's a roll call that's open.
+pub fn Incident.missing_from_open_roll(self, key: StepKey, now: Int) -> List<Text> {
   claim every unit: Text { result.has(unit) == @waits_for(key, unit, now) }
 
   duty = @duties.get(key) else return []
-  if duty.is_due(now) { @unanswered(duty) } else { [] }
+  @crew.keys().filter(unit => duty.is_open_for(unit, now))
 }
 
-// The units that any open roll call is waiting for.
-fn Incident.all_missing(self, now: Int) -> List<Text> {
+pub fn Incident.missing_from_any_open_roll(self, now: Int) -> List<Text> {
   claim every unit: Text { result.has(unit) == @misses(unit, now) }
+  claim result.is_empty() == not @awaits_answers(now)
 
-  @crew.keys().filter(unit => {
-    @duties.any((_, duty) => duty.is_open_roll_call(now) and not duty.answers.has(unit))
-  })
-}
-
-pub fn Incident.awaits_answers(self, now: Int) -> Bool {
-  claim result == (any _, duty in @duties {
-    duty.step.kind == :roll_call
-      and duty.is_due(now)
-      and (any unit in @crew { not duty.answers.has(unit) })
-  })
-
-  @duties.any((_, duty) => duty.is_due(now) and not @unanswered(duty).is_empty())
+  @crew.keys().filter(unit => @duties.any((_, duty) => duty.is_open_for(unit, now)))
 }
 
 // Records that a call was made, or closes a roll call.
@@ -172,7 +155,7 @@ pub fn Incident.complete(edit self, key: StepKey, now: Int) {
 
   duty = @duties.get(key) else fail Refusal.no_such_step
   if not duty.is_due(now) { fail Refusal.not_due }
-  if not @unanswered(duty).is_empty() { fail Refusal.unanswered }
+  if not @missing_from_open_roll(key, now).is_empty() { fail Refusal.unanswered }
   @duties[key] = duty.made(@start_of(key), now)
 }
 

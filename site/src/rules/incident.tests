@@ -96,7 +96,7 @@ test "a roll call waits for a unit that's assigned while it's open" {
   expect deadline(fire, roll_call()) == minutes(40)
 
   // The next roll call starts from nothing.
-  expect fire.unanswered(fire.duties[roll_call().key()]) == ["E1", "L1", "M3"]
+  expect fire.missing_from_open_roll(roll_call().key(), minutes(40)) == ["E1", "L1", "M3"]
 }
 
 test "a released unit isn't waited for, and has to answer again if it comes back" {
@@ -105,7 +105,7 @@ test "a released unit isn't waited for, and has to answer again if it comes back
   fire.release("E1")
   fire.assign("E1")
   fire.release("L1")
-  expect fire.unanswered(fire.duties[roll_call().key()]) == ["E1"]
+  expect fire.missing_from_open_roll(roll_call().key(), minutes(20)) == ["E1"]
 }
 
 test "an answer counts only from the crew, and only while the roll call is open" {
@@ -199,7 +199,7 @@ test "a roll call that's open at a join keeps its answers, and waits for the oth
   answer(edit fire, "L1", 20)
   var second_report = started([roll_call()], start: minutes(6), crew: ["M3"])
   second_report.absorb(fire, minutes(21))
-  expect second_report.unanswered(second_report.duties[roll_call().key()]) == ["M3"]
+  expect second_report.missing_from_open_roll(roll_call().key(), minutes(21)) == ["M3"]
   expect second_report.complete(roll_call().key(), minutes(21)) fails :unanswered
 }
 
@@ -225,7 +225,7 @@ test "a unit on both crews keeps its answer at a join, unless the other roll cal
   for (now, missing) in [(minutes(26) - 1, 0), (minutes(26), 1)] {
     var joined = copy fire
     joined.absorb(other, now)
-    expect joined.missing(roll_call().key(), now).size == missing
+    expect joined.missing_from_open_roll(roll_call().key(), now).size == missing
   }
 }
 
@@ -271,7 +271,7 @@ test "a once-only roll call that's made early is made afresh at its own time" {
   var fire = started([once])
   fire.call_now(once.key(), minutes(5))
   for (now, next) in [(5, some(minutes(10))), (10, none)] {
-    expect fire.missing(once.key(), minutes(now)) == ["E1", "L1"]
+    expect fire.missing_from_open_roll(once.key(), minutes(now)) == ["E1", "L1"]
     for unit in ["E1", "L1"] { answer(edit fire, unit, now) }
     fire.complete(once.key(), minutes(now))
     expect deadline(fire, once) == next
@@ -296,7 +296,7 @@ type Few = Int where 1 <= it <= 6
 data Side { start: Few, first: Few, repeat: Few?, is_made: Bool, is_asked: Bool }
 
 fn make(edit fire: Incident, key: StepKey, now: Int) {
-  for unit in fire.missing(key, now) { fire.set_answer(key, unit, true, now) }
+  for unit in fire.missing_from_open_roll(key, now) { fire.set_answer(key, unit, true, now) }
   fire.complete(key, now)
 }
 
@@ -363,6 +363,7 @@ test "a join drops a unit's answers to one report if any roll call of the other 
 
   // E1 keeps its answer to Roll call, since only that report's own Sector roll is waiting for it.
   joined = joined_at(21, one, two)
-  expect [roll_call().key(), sector.key(), floor].map(key => joined.missing(key, minutes(21)))
-    == [["L1"], ["E1", "L1"], ["E1", "L1"]]
+  expect [roll_call().key(), sector.key(), floor].map(
+    key => joined.missing_from_open_roll(key, minutes(21))
+  ) == [["L1"], ["E1", "L1"], ["E1", "L1"]]
 }

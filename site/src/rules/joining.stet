@@ -154,7 +154,8 @@ fn combined_duties(own: Incident, theirs: Incident, now: Int) -> Map<StepKey, Du
     }
   }
 
-  (missing_here, missing_there) = (own.all_missing(now), theirs.all_missing(now))
+  missing_here = own.missing_from_any_open_roll(now)
+  missing_there = theirs.missing_from_any_open_roll(now)
   var duties = copy own.duties
   for key, edit duty in duties {
     duty = duty.without_answers_of(missing_there)

@@ -88,8 +88,18 @@ pub spec fn Incident.waits_for(self, key: StepKey, unit: Str, now: Int) -> Bool 
   @can_answer(key, unit, now) and @duties.get(key) is some(duty) and not duty.answers.has(unit)
 }
 
+// Whether any open roll call has yet to hear from the unit.
 pub spec fn Incident.misses(self, unit: Str, now: Int) -> Bool {
   any key, _ in @duties { @waits_for(key, unit, now) }
+}
+
+// Whether any open roll call has yet to hear from any unit.
+pub spec fn Incident.awaits_answers(self, now: Int) -> Bool {
+  any _, duty in @duties {
+    duty.step.kind == :roll_call
+      and duty.is_due(now)
+      and (any unit in @crew { not duty.answers.has(unit) })
+  }
 }
 
 // It counts on this roll call, and if that's the mayday's, on each other that's open.

@@ -148,7 +148,8 @@ pub fn Prompt.is_due(self) -> Bool { @wait <= 0 }
 // Whether she should be making this call now.
 pub fn Prompt.is_ready(self) -> Bool { @is_due() and not @is_held }
 
-pub fn Prompt.unanswered(self) -> List<Text> {
+// The units on its roll that have no tick.
+pub fn Prompt.unticked(self) -> List<Text> {
   claim every unit: Text {
     result.has(unit) == @roll.has(Answer { unit, has_answered: false })
   }

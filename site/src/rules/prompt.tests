@@ -12,7 +12,7 @@ test "each unfinished duty has a prompt, on its own line" {
 test "a roll call's prompt says who is still to answer" {
   var fire = started([roll_call()])
   fire.set_answer(roll_call().key(), "E1", true, minutes(20))
-  expect prompts(fire, minutes(20))[0].unanswered() == ["L1"]
+  expect prompts(fire, minutes(20))[0].unticked() == ["L1"]
 }
 
 test "a script gives the minutes that have really passed, however late it's read" {

@@ -49,7 +49,7 @@ test "declaring again names each unit once, keeps the clock, and asks everyone a
   for unit in [some("E1"), none, some("L1")] { fire.declare_mayday(unit.map(it => it), minutes(2)) }
   expect fire.in_trouble() == ["L1", "E1"]
   expect owed(fire, 2) == [("Emergency traffic", -2), ("Mayday roll call", 0), ("Mayday time", 3)]
-  expect fire.missing(roll.key(), minutes(2)) == ["E1", "L1"]
+  expect fire.missing_from_open_roll(roll.key(), minutes(2)) == ["E1", "L1"]
   close_roll(edit fire, 3)
   expect owed(fire, 3) == [("Emergency traffic", -3), ("Mayday time", 2)]
 }
@@ -61,7 +61,7 @@ test "each declaration takes back every answer, even if the computer's clock was
     if fire.mayday is not none { fire.set_answer(roll.key(), "L1", true, minutes(22)) }
     fire.declare_mayday("E1", minutes(at))
     expect fire.duties.all((_, duty) => duty.answers.is_empty())
-    expect fire.missing(roll.key(), minutes(at)) == ["E1", "L1"]
+    expect fire.missing_from_open_roll(roll.key(), minutes(at)) == ["E1", "L1"]
     expect deadline(fire, roll_call()) == minutes(20)
   }
 }
@@ -94,7 +94,7 @@ test "a tick on the Mayday roll call counts on the others that are open, and not
   }
 
   // One that opens afterwards hasn't heard anyone.
-  expect fire.missing(later.key(), minutes(25)) == ["E1", "L1"]
+  expect fire.missing_from_open_roll(later.key(), minutes(25)) == ["E1", "L1"]
 }
 
 test "a unit in trouble can't be released, even after it answers, though another can" {
@@ -103,7 +103,7 @@ test "a unit in trouble can't be released, even after it answers, though another
   expect fire.release("E1") fails :in_trouble
   fire.assign("M3")
   fire.release("L1")
-  expect fire.missing(roll.key(), 0) == ["E1", "M3"]
+  expect fire.missing_from_open_roll(roll.key(), 0) == ["E1", "M3"]
   close_roll(edit fire, 1)
   expect fire.release("E1") fails :in_trouble
 }
@@ -116,7 +116,7 @@ test "an earlier report that's joined in leaves the mayday's calls alone, and ow
   expect earlier.absorb(fire, minutes(12)) fails :mayday_joined
   fire.absorb(earlier, minutes(12))
   expect owed(fire, 12) == [("Emergency traffic", -1), ("Mayday roll call", -1), ("Mayday time", 4)]
-  expect fire.missing(roll.key(), minutes(12)) == ["E1", "E7"]
+  expect fire.missing_from_open_roll(roll.key(), minutes(12)) == ["E1", "E7"]
   fire.complete(time.key(), minutes(17))
   expect fire.start == 0 and fire.duties[time.key()].due == minutes(21)
 }

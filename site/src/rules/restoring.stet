@@ -40,7 +40,8 @@ fn Desk.forgotten_from(self, number: Int, was: Incident, clocks: Clocks) -> Set<
 
   if was.mode != :live { return Set() }
   Set.of(was.crew.keys().filter(unit => was.duties.any((key, _) => {
-    was.missing(key, clocks.wall).has(unit) and not @accounts_for(number, key, unit, clocks)
+    was.missing_from_open_roll(key, clocks.wall).has(unit)
+      and not @accounts_for(number, key, unit, clocks)
   })))
 }
 
@@ -49,7 +50,8 @@ fn Desk.accounts_for(self, number: Int, key: StepKey, unit: Str, clocks: Clocks)
 
   incident = @incidents.get(number) else return false
   duty = incident.duties.get(key) else return false
-  duty.answers.has(unit) or incident.missing(key, clocks.now(incident.mode)).has(unit)
+  duty.answers.has(unit)
+    or incident.missing_from_open_roll(key, clocks.now(incident.mode)).has(unit)
 }
 
 // The live incidents whose mayday, or one of its units in trouble, isn't there at `next`.

@@ -51,7 +51,7 @@ view Call(call: Prompt, is_first: Bool) {
         class="finish"
         class.primary={is_first}
         aria-label="{@verb}: {call.step.title}, #{call.id.incident}"
-        disabled={not call.unanswered().is_empty()}
+        disabled={not call.unticked().is_empty()}
         on.click={dispatch.send(:complete(call.id))}
       >
         <Icon name={icons.check}/>
@@ -65,7 +65,7 @@ view Call(call: Prompt, is_first: Bool) {
 }
 
 view Roll(call: Prompt, has_keys: Bool) {
-  live missing = call.unanswered()
+  live missing = call.unticked()
   live answered = if call.id.step.mayday is none { "answered" } else { "answered the mayday" }
 
   <div class="roll">

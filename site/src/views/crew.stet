@@ -66,7 +66,7 @@ action release(number: Int, unit: Text) {
 }
 
 fn is_missing(number: Int, unit: Str) -> Bool {
-  dispatch.desk.prompts(clocks.read_now()).any(call => {
-    call.id.incident == number and call.is_due() and call.unanswered().has(unit)
-  })
+  now = clocks.read_now()
+  incident = dispatch.desk.incidents.get(number) else return false
+  incident.missing_from_any_open_roll(now.now(incident.mode)).has(unit)
 }

@@ -65,7 +65,7 @@ action end(number: Int) {
     return
   }
 
-  if incident.awaits_answers(now.now(incident.mode)) {
+  if not incident.missing_from_any_open_roll(now.now(incident.mode)).is_empty() {
     toasts.show("#{number} can't end until every unit has answered its roll call.", kind: :warning)
     return
   }
