@@ -9,9 +9,11 @@ import ./procedure { Procedure, Step, StepKey, is_mark, is_safety }
 import ./prompt { Hold, Line, Prompt, PromptId, is_held, line_for, prompts_for }
 import ./queue
 
+part harms
 part holding
 part orders
 part restoring
+part terms
 
 pub type Order =
   | start(report: Report, procedure: Procedure)

@@ -31,10 +31,6 @@ spec fn Desk.forgets(self, number: Int, was: Incident, unit: Str, clocks: Clocks
     })
 }
 
-spec fn Desk.has_heard(self, number: Int, key: StepKey, unit: Str) -> Bool {
-  @incidents.get(number) is some(it) and it.duties.get(key) is some(duty) and duty.answers.has(unit)
-}
-
 fn Desk.forgotten_from(self, number: Int, was: Incident, clocks: Clocks) -> Set<Text> {
   claim every unit: Text { result.has(unit) == @forgets(number, was, unit, clocks) }
 
