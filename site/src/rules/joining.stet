@@ -86,39 +86,6 @@ pub fn Incident.absorb(edit self, other: Incident, now: Int) {
   }
 }
 
-// Whether this is the two reports joined, with `extra` as a Move crew call if neither has that
-// step.
-pub spec fn Incident.is_joined(
-  self,
-  kept: Incident,
-  other: Incident,
-  extra: Step?,
-  now: Int,
-) -> Bool {
-  @name == kept.name
-    and @channel == kept.channel
-    and @mode == kept.mode
-    and @mayday == kept.mayday
-    and @start == min(kept.start, other.start)
-    and (every unit: Text {
-      @crew.has(unit) == (kept.crew.has(unit) or other.crew.has(unit))
-    })
-    and (every key: StepKey {
-      if extra is some(step)
-          and key == step.key()
-          and not kept.duties.has(key)
-          and not other.duties.has(key) {
-        @duties.get(key) is some(duty)
-          and duty.step == step
-          and duty.is_new(@start, now)
-          and duty.origin is :join(crew)
-          and crew == other.crew.keys()
-      } else {
-        is_combined(@duties.get(key), key, kept, other, now)
-      }
-    })
-}
-
 // The crew that has been there longer doesn't wait past its time for a check that's new to it.
 spec fn checks_first_crew(after: Incident, first: Incident, second: Incident, now: Int) -> Bool {
   first.start >= second.start
@@ -185,44 +152,4 @@ fn combined_duties(own: Incident, theirs: Incident, now: Int) -> Map<StepKey, Du
   }
 
   duties
-}
-
-spec fn is_combined(
-  joined: Duty?,
-  key: StepKey,
-  own: Incident,
-  theirs: Incident,
-  now: Int,
-) -> Bool {
-  duty = joined else return not own.duties.has(key) and not theirs.duties.has(key)
-  (every unit: Text {
-    is_sooner(
-      duty.answers.get(unit),
-      standing_answer(own, theirs, key, unit, now),
-      standing_answer(theirs, own, key, unit, now),
-    )
-  })
-    and match (own.duties.get(key), theirs.duties.get(key)) {
-      (some(one), some(other)) => duty.combines(one, other)
-      (some(only), none) if key.mayday is not none =>
-        identical(duty, Duty { ..only, answers: duty.answers })
-      (some(only), none) =>
-        duty.carries(Duty { ..only, answers: duty.answers }, own.start, theirs.start, now)
-      (none, some(only)) =>
-        duty.carries(Duty { ..only, answers: duty.answers }, theirs.start, own.start, now)
-      (none, none) => false
-    }
-}
-
-// When the unit answered this roll call of `report`. That doesn't stand if any roll call of the
-// partner is waiting for it, since it may have answered before it went missing.
-spec fn standing_answer(
-  report: Incident,
-  partner: Incident,
-  key: StepKey,
-  unit: Str,
-  now: Int,
-) -> Int? {
-  if partner.misses(unit, now) { return none }
-  (try report.duties.get(key)).answers.get(unit)
 }

@@ -1,5 +1,5 @@
-// What each change to an incident does, said once, so that the methods here and the desk's orders
-// are held to the same words.
+// What each change to an incident does, said once, so that its methods and the desk's orders are
+// held to the same words.
 part of incident
 
 // It owes just the procedure's steps, each at its first mark, or at once if that has passed.
@@ -162,6 +162,146 @@ pub spec fn Incident.is_released(self, before: Incident, unit: Str) -> Bool {
     })
 }
 
+// Whether this is the two reports joined, with `extra` as a Move crew call if neither has that
+// step.
+pub spec fn Incident.is_joined(
+  self,
+  kept: Incident,
+  other: Incident,
+  extra: Step?,
+  now: Int,
+) -> Bool {
+  @name == kept.name
+    and @channel == kept.channel
+    and @mode == kept.mode
+    and @mayday == kept.mayday
+    and @start == min(kept.start, other.start)
+    and (every unit: Text {
+      @crew.has(unit) == (kept.crew.has(unit) or other.crew.has(unit))
+    })
+    and (every key: StepKey {
+      if extra is some(step)
+          and key == step.key()
+          and not kept.duties.has(key)
+          and not other.duties.has(key) {
+        @duties.get(key) is some(duty)
+          and duty.step == step
+          and duty.is_new(@start, now)
+          and duty.origin is :join(crew)
+          and crew == other.crew.keys()
+      } else {
+        is_combined(@duties.get(key), key, kept, other, now)
+      }
+    })
+}
+
+spec fn is_combined(
+  joined: Duty?,
+  key: StepKey,
+  own: Incident,
+  theirs: Incident,
+  now: Int,
+) -> Bool {
+  duty = joined else return not own.duties.has(key) and not theirs.duties.has(key)
+  (every unit: Text {
+    is_sooner(
+      duty.answers.get(unit),
+      standing_answer(own, theirs, key, unit, now),
+      standing_answer(theirs, own, key, unit, now),
+    )
+  })
+    and match (own.duties.get(key), theirs.duties.get(key)) {
+      (some(one), some(other)) => duty.combines(one, other)
+      (some(only), none) if key.mayday is not none =>
+        identical(duty, Duty { ..only, answers: duty.answers })
+      (some(only), none) =>
+        duty.carries(Duty { ..only, answers: duty.answers }, own.start, theirs.start, now)
+      (none, some(only)) =>
+        duty.carries(Duty { ..only, answers: duty.answers }, theirs.start, own.start, now)
+      (none, none) => false
+    }
+}
+
+// When the unit answered this roll call of `report`. That doesn't stand if any roll call of the
+// partner is waiting for it, since it may have answered before it went missing.
+spec fn standing_answer(
+  report: Incident,
+  partner: Incident,
+  key: StepKey,
+  unit: Str,
+  now: Int,
+) -> Int? {
+  if partner.misses(unit, now) { return none }
+  (try report.duties.get(key)).answers.get(unit)
+}
+
+pub spec fn Incident.can_declare(self, unit: Text?) -> Bool {
+  if unit is some(named) { @crew.has(named) }
+}
+
+// Every answer is taken back, and the first two calls are due. A mayday that was under way keeps
+// its clock, its marks and the units that it had.
+pub spec fn Incident.is_declared(self, before: Incident, unit: Text?, now: Int) -> Bool {
+  had = before.in_trouble()
+  @differs_only_in_calls(before)
+    and @mayday is some(mayday)
+    and mayday.declared == (before.mayday?.declared else now)
+    and (if unit is some(named) and not had.has(named) {
+      mayday.units == had + [named]
+    } else {
+      mayday.units == had
+    })
+    and (every key, was in before.duties {
+      @duties.get(key) is some(duty) and is_asked_afresh(duty, was, key, now)
+    })
+    and (every key, duty in @duties {
+      before.duties.has(key) or (key.mayday is some(call) and is_first_call(duty, call, now))
+    })
+}
+
+spec fn is_asked_afresh(duty: Duty, was: Duty, key: StepKey, now: Int) -> Bool {
+  duty.step == was.step
+    and duty.origin == was.origin
+    and duty.tries == was.tries
+    and duty.answers.is_empty()
+    and if key.mayday is some(:emergency_traffic | :roll_call) {
+      duty.due == min(was.due else now, now) and duty.own_due() == was.own_due()
+    } else {
+      duty.due == was.due and duty.asked == was.asked
+    }
+}
+
+// Claims say this and don't read the calls' steps, so that a slip there isn't in them too.
+spec fn is_first_call(duty: Duty, call: MaydayCall, now: Int) -> Bool {
+  duty.origin == :mayday
+    and duty.is_new(now, now)
+    and duty.step.route == :incident_channel
+    and is_safety(duty.step)
+    and (duty.step.kind == :roll_call) == (call == :roll_call)
+    and duty.step.timing.first == (if call == :time { 5 } else { 0 })
+    and (if call == :time { duty.step.timing.repeat == 5 } else { duty.step.timing.repeat is none })
+}
+
+pub spec fn Incident.can_clear(self) -> Bool {
+  @mayday is not none
+    and (every key, duty in @duties {
+      if key.mayday == :roll_call { duty.due is none }
+    })
+}
+
+// The mayday's calls go, and every other is just as it was.
+pub spec fn Incident.is_cleared(self, before: Incident) -> Bool {
+  @differs_only_in_calls(before)
+    and @mayday is none
+    and (every key: StepKey {
+      if key.mayday is none {
+        @duties.get(key) == before.duties.get(key)
+      } else {
+        not @duties.has(key)
+      }
+    })
+}
+
 spec fn Incident.has_header_of(self, before: Incident) -> Bool {
   @name == before.name
     and @channel == before.channel
@@ -179,4 +319,8 @@ spec fn Incident.differs_only_in(self, key: StepKey, before: Incident) -> Bool {
     and (every other: StepKey {
       other == key or @duties.get(other) == before.duties.get(other)
     })
+}
+
+spec fn Incident.differs_only_in_calls(self, before: Incident) -> Bool {
+  identical(self, Incident { ..before, duties: @duties, mayday: @mayday })
 }

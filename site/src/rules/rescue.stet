@@ -60,74 +60,3 @@ pub fn Incident.start_of(self, key: StepKey) -> Int {
 
   if key.mayday is not none and @mayday is some(mayday) { mayday.declared } else { @start }
 }
-
-pub spec fn Incident.can_declare(self, unit: Text?) -> Bool {
-  if unit is some(named) { @crew.has(named) }
-}
-
-// Every answer is taken back, and the first two calls are due. A mayday that was under way keeps
-// its clock, its marks and the units that it had.
-pub spec fn Incident.is_declared(self, before: Incident, unit: Text?, now: Int) -> Bool {
-  had = before.in_trouble()
-  @differs_only_in_calls(before)
-    and @mayday is some(mayday)
-    and mayday.declared == (before.mayday?.declared else now)
-    and (if unit is some(named) and not had.has(named) {
-      mayday.units == had + [named]
-    } else {
-      mayday.units == had
-    })
-    and (every key, was in before.duties {
-      @duties.get(key) is some(duty) and is_asked_afresh(duty, was, key, now)
-    })
-    and (every key, duty in @duties {
-      before.duties.has(key) or (key.mayday is some(call) and is_first_call(duty, call, now))
-    })
-}
-
-spec fn is_asked_afresh(duty: Duty, was: Duty, key: StepKey, now: Int) -> Bool {
-  duty.step == was.step
-    and duty.origin == was.origin
-    and duty.tries == was.tries
-    and duty.answers.is_empty()
-    and if key.mayday is some(:emergency_traffic | :roll_call) {
-      duty.due == min(was.due else now, now) and duty.own_due() == was.own_due()
-    } else {
-      duty.due == was.due and duty.asked == was.asked
-    }
-}
-
-// Claims say this and don't read the calls' steps, so that a slip there isn't in them too.
-spec fn is_first_call(duty: Duty, call: MaydayCall, now: Int) -> Bool {
-  duty.origin == :mayday
-    and duty.is_new(now, now)
-    and duty.step.route == :incident_channel
-    and is_safety(duty.step)
-    and (duty.step.kind == :roll_call) == (call == :roll_call)
-    and duty.step.timing.first == (if call == :time { 5 } else { 0 })
-    and (if call == :time { duty.step.timing.repeat == 5 } else { duty.step.timing.repeat is none })
-}
-
-pub spec fn Incident.can_clear(self) -> Bool {
-  @mayday is not none
-    and (every key, duty in @duties {
-      if key.mayday == :roll_call { duty.due is none }
-    })
-}
-
-// The mayday's calls go, and every other is just as it was.
-pub spec fn Incident.is_cleared(self, before: Incident) -> Bool {
-  @differs_only_in_calls(before)
-    and @mayday is none
-    and (every key: StepKey {
-      if key.mayday is none {
-        @duties.get(key) == before.duties.get(key)
-      } else {
-        not @duties.has(key)
-      }
-    })
-}
-
-spec fn Incident.differs_only_in_calls(self, before: Incident) -> Bool {
-  identical(self, Incident { ..before, duties: @duties, mayday: @mayday })
-}
