@@ -88,7 +88,7 @@ fn describe(order: Order, incident: Incident, before: Desk, after: Desk, now: In
       "Mayday cleared, after it lasted {wording.stopwatch(now - mayday.declared)}"
     }
     :end(_) => "Ended"
-    :clear_practice => "Cleared practice"
+    :clear_practice => panic("clearing practice has no entry to describe")
   }
 }
 

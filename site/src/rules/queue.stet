@@ -41,13 +41,23 @@ spec fn is_in_order(calls: [Prompt]) -> Bool {
   }
 }
 
-// The lower its tier, the more urgent a call is.
-fn tier(call: Prompt) -> Int { 6 * Int(call.mode) + tier_within_mode(call) }
+// These are in order, with the most urgent first.
+type Urgency = emergency_traffic | move_crew | mayday | safety | routine | courtesy
 
-fn tier_within_mode(call: Prompt) -> Int {
-  if call.id.step.mayday == :emergency_traffic { return 0 }
-  if call.to_move is not none { return 1 }
-  if call.id.step.mayday is not none { 2 } else { 3 + Int(call.step.kind.rank) }
+const tiers_per_mode = Urgency.all.size
+
+// The lower its tier, the more urgent a call is. Every live tier is below every practice one.
+fn tier(call: Prompt) -> Int { tiers_per_mode * Int(call.mode) + Int(urgency(call)) }
+
+fn urgency(call: Prompt) -> Urgency {
+  if call.id.step.mayday == :emergency_traffic { return :emergency_traffic }
+  if call.to_move is not none { return :move_crew }
+  if call.id.step.mayday is not none { return :mayday }
+  match call.step.kind.rank {
+    :safety => :safety
+    :routine => :routine
+    :courtesy => :courtesy
+  }
 }
 
 pub proof fn tiers_follow_rank(one: Prompt, other: Prompt) {

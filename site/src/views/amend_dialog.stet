@@ -1,4 +1,4 @@
-// Correcting an incident's name, or moving it to another channel.
+// Correcting an incident's name or channel. No crew is told to move.
 import widgets/dialog
 import ../dispatch
 import ../rules/incident { Incident }

@@ -6,7 +6,7 @@ import ../helpers {
 
 with test_tabs
 
-test "moving an incident to another channel regroups its calls" {
+test "correcting an incident's channel regroups its calls" {
   tab = open_tab("/")
   tab.click("Edit #2")
   tab.type("Name", "")
@@ -56,7 +56,7 @@ test "a live incident's open roll call stops its end before any question is aske
   expect tab.is_visible("#4 can't end until every unit has answered its roll call.")
 }
 
-test "an incident that's moved to another's channel joins its calls, however that's typed" {
+test "an incident whose channel is corrected to another's joins its calls, however that's typed" {
   tab = open_quiet_desk()
   start_incident(tab, "Oak Street", procedure: "Second alarm", channel: "OPS 5")
   start_incident(tab, "Elm Street", procedure: "Second alarm")
